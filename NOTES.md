@@ -1,0 +1,15 @@
+# Notes
+
+## Open questions about the spec
+- **What is public?** The spec says "public sizes". Here those are a table's number of slots, the width of its records, its block size, and which calls are made, with their sizes, positions and sort columns. Records, marks, destinations, and which slots are padding are private.
+- **May a refusal reveal something?** Padding to too short a length, or spreading records to slots that clash, can only be seen from private data. Such a call fails, which reveals that one bit, since losing a record silently seemed worse. It makes the same accesses as a call that succeeds.
+- **Is the sort stable?** The spec doesn't say, and a bitonic network isn't. This one is, so that applicants who tie stay in the order in which they applied.
+
+## Rules that must always hold
+1. Someone who watches the storage learns only public sizes: inputs with the same public sizes produce identical sequences of reads and writes.
+2. Compaction keeps exactly the marked records, in their original order.
+3. Sorting puts the records in order, and none is lost, repeated or mixed with another.
+4. Expansion puts every record in the slot that was given for it, and padding in every other slot.
+5. Padding is never mistaken for a real record, nor a record for padding, whatever the record holds.
+6. Any length works, including zero and lengths that aren't powers of two.
+7. A call that would lose a record by accident is refused, and changes nothing.
