@@ -1,0 +1,48 @@
+// What someone who watches the storage would see. Nothing here is marked `secret`, so the compiler
+// rejects any access whose kind or place depends on private data.
+
+pub type AccessKind = read | write
+
+// `table` holds a table's own slots, and `scratch` the temporary ones of an expansion. `argument`
+// is the list of marks or destinations that the caller passed.
+pub type Array = table | scratch | argument
+
+// In `argument` the index counts items. In the other arrays it counts rows of 64 bytes.
+pub data Access { kind: AccessKind, array: Array, index: Int }
+
+// Is told of each array access that a table makes, in order.
+pub trait Observer: Owned {
+  new() -> Self
+  observe(edit self, access: Access)
+}
+
+// The default observer, which compiles to nothing.
+pub data Unobserved {}
+
+pub Unobserved is Observer {
+  fn new() -> Unobserved { Unobserved {} }
+  inline fn observe(edit self, _access: Access) {}
+}
+
+// Keeps every access, so that traces can be compared.
+pub data Recorder { accesses: List<Access> = [] }
+
+pub Recorder is Observer {
+  fn new() -> Recorder { Recorder {} }
+  fn observe(edit self, access: Access) { @accesses.push(access) }
+}
+
+// Returns how many accesses two traces share before they differ, or none if they're identical.
+pub fn Recorder.first_difference(self, other: Recorder) -> Int? {
+  claim (result is none) == (@accesses == other.accesses)
+  claim if result is some(at) {
+    @accesses[..at] == other.accesses[..at] and @accesses.get(at) != other.accesses.get(at)
+  }
+
+  shorter = min(@accesses.size, other.accesses.size)
+  for at in 0..shorter {
+    if @accesses[at] != other.accesses[at] { return at }
+  }
+
+  if @accesses.size == other.accesses.size { none } else { shorter }
+}
