@@ -1,9 +1,13 @@
 // Sorts, compacts, expands and pads private records, with array accesses that depend only on public
 // sizes.
+//
+// Whatever is private is marked `secret`, so the compiler rejects any branch, index or loop bound
+// that depends on it, here and in the caller's code.
 
 pub module
 
 import ./core/recording
+import ./core/storage { Storage, mask_of, record_bit, row_of, tag_row }
 
 pub type Access = recording.Access
 pub type AccessKind = recording.AccessKind
@@ -11,3 +15,59 @@ pub type Array = recording.Array
 pub trait Observer = recording.Observer
 pub type Recorder = recording.Recorder
 pub type Unobserved = recording.Unobserved
+
+// A list of slots, whose number is public and whose contents are private. Each slot is padding, or
+// holds a record of `words` 64-bit words, which may have any values.
+//
+// Write `Table<3, Recorder>` to have `observer` record the table's accesses. That's why even the
+// methods that only read take `edit self`.
+pub type Table<words, O: Observer = Unobserved> {
+  storage: Storage<words>,
+
+  // The number of slots, including padding.
+  pub readonly size: Size,
+  pub observer: O,
+}
+
+pub fn Table.new() -> Table<words, O> {
+  claim result.size == 0
+
+  Table { storage: Storage.new(:table), size: 0, observer: O.new() }
+}
+
+// Adds a slot at the end, which holds the record.
+pub fn Table.push(edit self, record: secret [u64; words]) {
+  claim @size == old @size + 1
+
+  @size += 1
+  @storage.resize(@size, edit @observer)
+  @set(@size - 1, record, is_record: true)
+}
+
+// Returns whether the slot at a public position holds a record, and that record. For padding,
+// that's false and a record of zeros.
+pub fn Table.get(edit self, position: Int) -> secret (Bool, [u64; words]) {
+  require 0 <= position < @size
+
+  is_record = @storage.load_word(position, tag_row, edit @observer) & record_bit != 0
+  var record: secret [u64; words] = [0; words]
+  for word in 0..words {
+    record[word] = @storage.load_word(position, row_of(word), edit @observer)
+  }
+
+  (is_record, record)
+}
+
+// Replaces the slot at a public position. If `is_record` is false, it becomes padding.
+pub fn Table.set(edit self, position: Int, record: secret [u64; words], is_record: secret Bool) {
+  require 0 <= position < @size
+
+  kept = mask_of(is_record)
+  @storage.store_word(position, tag_row, record_bit & kept, edit @observer)
+  for word in 0..words {
+    @storage.store_word(position, row_of(word), record[word] & kept, edit @observer)
+  }
+}
+
+// Returns the number of records, which is private.
+pub fn Table.count(edit self) -> secret Int { @storage.count_records(0, edit @observer) }

@@ -1,0 +1,53 @@
+// Converts between tables and plain lists, in which none stands for padding.
+
+import oblivious { Observer, Table }
+import random
+
+pub type Record = [u64; 2]
+pub type Plain = List<Record?>
+
+pub const largest: u64 = 0xffff_ffff_ffff_ffff
+
+pub fn table_of<O: Observer>(slots: [Record?]) -> Table<2, O> {
+  var table = Table<2, O>()
+  for position, slot in slots {
+    // Padding is given words that aren't zero, which the table has to ignore.
+    record = slot else [largest, 7]
+    table.push(record)
+    table.set(position, record, is_record: slot is not none)
+  }
+
+  table
+}
+
+// Also checks what has to hold after every call: padding is blank, and no record hides past the
+// end.
+pub fn contents<O: Observer>(edit table: Table<2, O>) -> Plain {
+  var slots = Plain()
+  for position in 0..table.size {
+    (is_record, record) = reveal table.get(position)
+    expect is_record or record == [0, 0]
+    slots.push(if is_record { record } else { none })
+  }
+
+  expect reveal table.count() == slots.count(slot => slot is not none)
+  slots
+}
+
+// Returns slots with many ties, and with the values that are likeliest to be confused with padding.
+// The seed also picks how much padding there is, from none to all.
+pub fn sample(size: Size, seed: Int) -> Plain {
+  awkward: [u64; 6] = [0, 1, (1 << 63) - 1, 1 << 63, largest - 1, largest]
+  var rng = random.new(seed), slots = Plain()
+  padding_share = rng.below(5)
+  for _ in 0..size {
+    var record: Record = [0, 0]
+    for word in 0..2 {
+      record[word] = if rng.below(2) == 0 { awkward[rng.below(6)] } else { u64(rng.below(size)) }
+    }
+
+    slots.push(if rng.below(4) < padding_share { none } else { record })
+  }
+
+  slots
+}
