@@ -16,6 +16,17 @@ pub trait Observer = recording.Observer
 pub type Recorder = recording.Recorder
 pub type Unobserved = recording.Unobserved
 
+// Why a call was refused. That it was refused is all that it reveals, and the table is unchanged.
+pub type Refusal = record_cut_off
+
+Refusal is Shown {
+  fn text(self) -> Text {
+    match self {
+      :record_cut_off => "a record lies beyond the length to pad to"
+    }
+  }
+}
+
 // A list of slots, whose number is public and whose contents are private. Each slot is padding, or
 // holds a record of `words` 64-bit words, which may have any values.
 //
@@ -71,3 +82,32 @@ pub fn Table.set(edit self, position: Int, record: secret [u64; words], is_recor
 
 // Returns the number of records, which is private.
 pub fn Table.count(edit self) -> secret Int { @storage.count_records(0, edit @observer) }
+
+// Makes the table `size` slots long, by adding padding at the end or removing it. Fails if that
+// would cut off a record, so compact or sort the table before you shorten it.
+pub fn Table.pad_to(edit self, size: Size) fails Refusal {
+  claim @size == if succeeds { size } else { old @size }
+  claim if size >= old @size { succeeds }
+
+  if size < @size {
+    refuse_unless(@storage.count_records(size, edit @observer) == 0, :record_cut_off)
+  }
+
+  @storage.resize(size, edit @observer)
+  @size = size
+}
+
+// Drops every slot from `size` on, whether or not it holds a record. Unlike `pad_to`, it can't
+// fail, so it doesn't reveal whether there were more records than fit.
+pub fn Table.truncate(edit self, size: Size) {
+  claim @size == min(size, old @size)
+
+  @size = min(size, @size)
+  @storage.resize(@size, edit @observer)
+  @storage.clear_from(@size, edit @observer)
+}
+
+// This is the package's only `reveal`.
+fn refuse_unless(is_allowed: secret Bool, refusal: Refusal) fails Refusal {
+  if not reveal is_allowed { fail refusal }
+}

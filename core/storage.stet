@@ -96,3 +96,10 @@ pub fn Storage.count_records(self, start: Size, edit observer: any Observer) -> 
 
   Int.wrap(count)
 }
+
+// Makes padding of every slot from `start` on.
+pub fn Storage.clear_from(edit self, start: Size, edit observer: any Observer) {
+  for slot in start..@groups.size * lanes {
+    for row in 0..words + 1 { @store_word(slot, row, 0, edit observer) }
+  }
+}

@@ -1,0 +1,35 @@
+// Inputs with the same public sizes have to produce identical sequences of reads and writes.
+
+import oblivious { Recorder, Table }
+import ./helpers { sample, table_of }
+
+// Runs an operation on several tables of one size, including the loading of each. The operation is
+// given a seed from which to make its own private arguments.
+fn expect_one_trace(size: Size, seed: u32, operation: fn(edit Table<2, Recorder>, Int)) {
+  var first = table_of<Recorder>(List.filled(size, none))
+  operation(edit first, 0)
+  for other_seed in Int(seed)..Int(seed) + 3 {
+    var other = table_of<Recorder>(sample(size, other_seed))
+    operation(edit other, other_seed)
+    expect other.observer.first_difference(first.observer) is none
+  }
+}
+
+test "the trace of reading a table depends only on its size" (size: u8, seed: u32) {
+  expect_one_trace(size, seed, (edit table, _) => {
+    _ = table.count()
+    for position in 0..size { _ = table.get(position) }
+  })
+}
+
+test "the trace of padding depends only on sizes, even if it's refused" (
+  size: u8,
+  new_size: u8,
+  seed: u32,
+) {
+  expect_one_trace(size, seed, (edit table, _) => {
+    table.pad_to(new_size) catch _ {}
+  })
+
+  expect_one_trace(size, seed, (edit table, _) => table.truncate(new_size))
+}
