@@ -6,8 +6,10 @@
 
 pub module
 
+import ./core/bitonic
 import ./core/recording
-import ./core/storage { Storage, mask_of, record_bit, row_of, tag_row }
+import ./core/rows { mask_of }
+import ./core/storage { Storage, record_bit, row_of, tag_row }
 
 pub type Access = recording.Access
 pub type AccessKind = recording.AccessKind
@@ -15,6 +17,8 @@ pub type Array = recording.Array
 pub trait Observer = recording.Observer
 pub type Recorder = recording.Recorder
 pub type Unobserved = recording.Unobserved
+
+pub type Order = ascending | descending
 
 // Why a call was refused. That it was refused is all that it reveals, and the table is unchanged.
 pub type Refusal = record_cut_off
@@ -82,6 +86,14 @@ pub fn Table.set(edit self, position: Int, record: secret [u64; words], is_recor
 
 // Returns the number of records, which is private.
 pub fn Table.count(edit self) -> secret Int { @storage.count_records(0, edit @observer) }
+
+// Sorts the records by one of their words, as an unsigned number, and puts the padding after them.
+// Records that tie keep their order, so to sort by several words, start with the least important.
+pub fn Table.sort_by(edit self, word: Int, order: Order = :ascending) {
+  require 0 <= word < words
+
+  bitonic.sort(edit @storage, word, order is :descending, edit @observer)
+}
 
 // Makes the table `size` slots long, by adding padding at the end or removing it. Fails if that
 // would cut off a record, so compact or sort the table before you shorten it.

@@ -8,20 +8,15 @@
 // each algorithm sets before it reads them. Between calls, all of a padding slot is zero.
 
 import ./recording { Access, AccessKind, Array, Observer }
+import ./rows { Row, lanes }
 
-pub const lanes = 8
 pub const tag_row = 0
 pub const record_bit: u64 = 1
-
-pub type Row = [u64; lanes]
 
 pub type Storage<words> { array: Array, groups: secret List<[Row; words + 1]> }
 
 // Returns the row that holds a word of each record.
 pub inline fn row_of(word: Int) -> Int { word + 1 }
-
-// Returns a word of ones if the condition holds, and of zeros if not, with no branch.
-pub inline fn mask_of(condition: constant_time Bool) -> constant_time u64 { 0 -% u64(condition) }
 
 pub fn Storage.new(array: Array) -> Storage<words> { Storage { array, groups: [] } }
 

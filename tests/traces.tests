@@ -33,3 +33,7 @@ test "the trace of padding depends only on sizes, even if it's refused" (
 
   expect_one_trace(size, seed, (edit table, _) => table.truncate(new_size))
 }
+
+test "the trace of a sort depends only on sizes" (size: u8, seed: u32, by_second: Bool) {
+  expect_one_trace(size, seed, (edit table, _) => table.sort_by(Int(by_second)))
+}

@@ -1,0 +1,136 @@
+// A stable sort by a bitonic network, for any number of slots. This module chooses the steps, from
+// sizes alone, and comparators.stet does them. Positions and counts here are in groups.
+
+import ./comparators {
+  Block, Direction, compare_groups, key_row, merge_neighbors, sort_within_groups,
+}
+import ./recording { Observer }
+import ./rows { Row, lanes, mask_of }
+import ./storage { Storage, record_bit, row_of, tag_row }
+
+// Sorts the records by one of their words, and puts the padding after them.
+pub fn sort<words>(
+  edit storage: Storage<words>,
+  word: Int,
+  is_descending: Bool,
+  edit observer: any Observer,
+) {
+  require 0 <= word < words
+
+  key_flip = mask_of(is_descending)
+  set_ranks(edit storage, row_of(word), key_flip, edit observer)
+
+  // The count is a sum of powers of two. Starting from the smallest, which is at the end, each such
+  // run is sorted downward and merged with all that follows it, which has been sorted upward.
+  count = storage.group_count()
+  var start = count
+  while start > 0 {
+    decreases start
+
+    run = 1 << start.trailing_zeros()
+    is_last_run = start == count
+    start -= run
+    sort_run(edit storage, start, run, not is_last_run, edit observer)
+    if not is_last_run { merge_to_end(edit storage, start, edit observer) }
+  }
+
+  restore_records(edit storage, row_of(word), key_flip, edit observer)
+}
+
+// Sorts a run whose count is a power of two.
+fn sort_run<words>(
+  edit storage: Storage<words>,
+  start: Int,
+  count: Int,
+  is_descending: Bool,
+  edit observer: any Observer,
+) {
+  block = Block { start, offset_bits: count - 1 }
+  sort_within_groups(edit storage, block, edit observer)
+  for level in 1..count.bit_width() {
+    run = 1 << level
+    merge_block(
+      edit storage,
+      block,
+      run,
+      Direction { is_descending, reversing_bit: run },
+      edit observer,
+    )
+  }
+}
+
+// Merges each bitonic run of `run` groups in a block.
+fn merge_block<words>(
+  edit storage: Storage<words>,
+  block: Block,
+  run: Int,
+  direction: Direction,
+  edit observer: any Observer,
+) {
+  for level in reverse 1..run.trailing_zeros() {
+    compare_groups(edit storage, block, 1 << level, direction, edit observer)
+  }
+
+  merge_neighbors(edit storage, block, direction, edit observer)
+}
+
+// Sorts the groups from `first` to the end, which fall and then rise. It's the usual merge, as if
+// padding filled them out to a power of two, without the steps that would only touch that padding.
+fn merge_to_end<words>(edit storage: Storage<words>, first: Int, edit observer: any Observer) {
+  ascending = Direction { is_descending: false }
+  var start = first
+  while start < storage.group_count() {
+    run = 1 << ((storage.group_count() - start).bit_width() - 1)
+    block = Block { start, offset_bits: run - 1 }
+    compare_groups(edit storage, block, run, ascending, edit observer)
+    merge_block(edit storage, block, run, ascending, edit observer)
+    start += run
+  }
+}
+
+// Moves each key to the row that the comparators read, and numbers the records in their tags, which
+// breaks ties. Padding gets the largest key and the largest even tag, so it follows every record.
+simd fn set_ranks<words>(
+  edit storage: Storage<words>,
+  row: Int,
+  key_flip: u64,
+  edit observer: any Observer,
+) {
+  for group in 0..storage.group_count() {
+    var tags = storage.load(group, tag_row, edit observer)
+    var keys = storage.load(group, row, edit observer)
+    for lane in 0..lanes {
+      is_padding = mask_of(tags[lane] & record_bit == 0)
+      position = u64.wrap(group *% lanes +% lane)
+      keys[lane] = (keys[lane] ^ key_flip) | is_padding
+      tags[lane] = ((position | is_padding) <<% 1) | (tags[lane] & record_bit)
+    }
+
+    displaced = storage.load(group, key_row, edit observer)
+    storage.store(group, row, displaced, edit observer)
+    storage.store(group, key_row, keys, edit observer)
+    storage.store(group, tag_row, tags, edit observer)
+  }
+}
+
+// Undoes `set_ranks`.
+simd fn restore_records<words>(
+  edit storage: Storage<words>,
+  row: Int,
+  key_flip: u64,
+  edit observer: any Observer,
+) {
+  for group in 0..storage.group_count() {
+    var tags = storage.load(group, tag_row, edit observer)
+    var keys = storage.load(group, key_row, edit observer)
+    for lane in 0..lanes {
+      tags[lane] &= record_bit
+      keys[lane] = (keys[lane] ^ key_flip) & mask_of(tags[lane] != 0)
+    }
+
+    displaced = storage.load(group, row, edit observer)
+    storage.store(group, key_row, displaced, edit observer)
+    storage.store(group, row, keys, edit observer)
+    storage.store(group, tag_row, tags, edit observer)
+  }
+}

@@ -1,0 +1,52 @@
+import oblivious { Order, Table, Unobserved }
+import ./helpers { Plain, Record, contents, largest, sample, table_of }
+
+// An insertion sort, which is stable.
+fn plain_sort(slots: Plain, word: Int, order: Order) -> Plain {
+  var sorted = List<Record>()
+  for record in slots.filter_map(slot => slot) {
+    at = sorted.find_where(other => {
+      if order is :ascending { other[word] > record[word] } else { other[word] < record[word] }
+    })
+
+    sorted.insert(at else sorted.size, record)
+  }
+
+  List.filled_by(slots.size, at => if at < sorted.size { sorted[at] } else { none })
+}
+
+fn expect_plain_order(slots: Plain, word: Int, order: Order) {
+  var table = table_of<Unobserved>(slots)
+  table.sort_by(word, order)
+  expect contents(edit table) == plain_sort(slots, word, order)
+}
+
+test "sorting agrees with a plain stable sort" (slots: Plain, by_second: Bool, order: Order) {
+  expect_plain_order(slots, Int(by_second), order)
+}
+
+test "sorting works at every length" {
+  size = each(0..=260)
+  expect_plain_order(sample(size, size), size % 2, Order.all[size / 2 % 2])
+}
+
+test "sorting works on longer tables" (extra: u8, seed: u32, by_second: Bool, order: Order) {
+  expect_plain_order(sample(4 * Int(extra), seed), Int(by_second), order)
+}
+
+test "records with the most extreme keys still come before padding" {
+  slots: Plain = [none, [largest, largest], none, [0, 0], [largest, 1], [0, 2]]
+  var table = table_of<Unobserved>(slots)
+  table.sort_by(0)
+  expect contents(edit table) == [[0, 0], [0, 2], [largest, largest], [largest, 1], none, none]
+  table.sort_by(0, :descending)
+  expect contents(edit table) == [[largest, largest], [largest, 1], [0, 0], [0, 2], none, none]
+}
+
+test "sorting twice orders by two words" {
+  var table = Table<3>()
+  for record in [[u64(1), 2, 9], [2, 1, 5], [3, 2, 4], [4, 1, 7]] { table.push(record) }
+  table.sort_by(2)
+  table.sort_by(1)
+  for position, id in [u64(2), 4, 3, 1] { expect (reveal table.get(position)).1[0] == id }
+}
