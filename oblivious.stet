@@ -7,6 +7,7 @@
 pub module
 
 import ./core/bitonic
+import ./core/compaction
 import ./core/recording
 import ./core/rows { mask_of }
 import ./core/storage { Storage, record_bit, row_of, tag_row }
@@ -93,6 +94,14 @@ pub fn Table.sort_by(edit self, word: Int, order: Order = :ascending) {
   require 0 <= word < words
 
   bitonic.sort(edit @storage, word, order is :descending, edit @observer)
+}
+
+// Keeps exactly the marked records, in their order, at the front. The rest of the table becomes
+// padding, and its size stays the same. There's a mark for each slot, which is ignored for padding.
+pub fn Table.compact(edit self, marks: secret [Bool]) {
+  require marks.size == @size
+
+  compaction.keep_marked(edit @storage, marks, edit @observer)
 }
 
 // Makes the table `size` slots long, by adding padding at the end or removing it. Fails if that

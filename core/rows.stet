@@ -52,3 +52,33 @@ pub inline fn interleave(edit a: secret Row, edit b: secret Row) {
   a = first
   b = second
 }
+
+// Takes `arriving` where the first mask is set, `own` where the second is, and zero elsewhere. No
+// lane may have both.
+pub inline fn combine(
+  arrives: secret Row,
+  arriving: secret Row,
+  stays: secret Row,
+  own: secret Row,
+) -> secret Row {
+  var row: secret Row = [0; lanes]
+  for lane in 0..lanes {
+    row[lane] = (arriving[lane] & arrives[lane]) | (own[lane] & stays[lane])
+  }
+
+  row
+}
+
+// Returns eight words of `a` followed by `b`, starting from lane `start` of `a`.
+pub inline fn window<start>(a: secret Row, b: secret Row) -> secret Row {
+  var row: secret Row = [0; lanes]
+  for lane in 0..lanes {
+    row[lane] = if start + lane < lanes {
+      a[(start + lane) % lanes]
+    } else {
+      b[(start + lane) % lanes]
+    }
+  }
+
+  row
+}

@@ -51,3 +51,15 @@ pub fn sample(size: Size, seed: Int) -> Plain {
 
   slots
 }
+
+// Adds or drops slots at the end.
+pub fn padded(slots: Plain, size: Size) -> Plain {
+  List.filled_by(size, position => if position < slots.size { slots[position] } else { none })
+}
+
+// The seed also picks how many are marked, from none to all.
+pub fn sample_marks(size: Size, seed: Int) -> List<Bool> {
+  var rng = random.new(seed + 1)
+  share = rng.below(9)
+  List.filled_by(size, _ => rng.below(8) < share)
+}

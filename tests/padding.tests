@@ -1,9 +1,5 @@
 import oblivious { Unobserved }
-import ./helpers { Plain, contents, largest, table_of }
-
-fn padded(slots: Plain, size: Size) -> Plain {
-  List.filled_by(size, position => if position < slots.size { slots[position] } else { none })
-}
+import ./helpers { Plain, contents, largest, padded, table_of }
 
 test "padding keeps every record, or is refused and changes nothing" (slots: Plain, size: u8) {
   var table = table_of<Unobserved>(slots)

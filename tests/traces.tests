@@ -1,7 +1,7 @@
 // Inputs with the same public sizes have to produce identical sequences of reads and writes.
 
 import oblivious { Recorder, Table }
-import ./helpers { sample, table_of }
+import ./helpers { sample, sample_marks, table_of }
 
 // Runs an operation on several tables of one size, including the loading of each. The operation is
 // given a seed from which to make its own private arguments.
@@ -36,4 +36,12 @@ test "the trace of padding depends only on sizes, even if it's refused" (
 
 test "the trace of a sort depends only on sizes" (size: u8, seed: u32, by_second: Bool) {
   expect_one_trace(size, seed, (edit table, _) => table.sort_by(Int(by_second)))
+}
+
+test "the trace of a compaction doesn't show which records were marked" (size: u8, seed: u32) {
+  expect_one_trace(
+    size,
+    seed,
+    (edit table, own_seed) => table.compact(sample_marks(size, own_seed)),
+  )
 }

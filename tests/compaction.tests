@@ -1,0 +1,56 @@
+import oblivious { Recorder, Unobserved }
+import ./helpers { Plain, Record, contents, padded, sample, sample_marks, table_of }
+
+fn expect_marked_records(slots: Plain, marks: [Bool]) {
+  var kept = Plain()
+  for position, slot in slots {
+    if marks[position] and slot is not none { kept.push(slot) }
+  }
+
+  var table = table_of<Unobserved>(slots)
+  table.compact(marks)
+  expect contents(edit table) == padded(kept, slots.size)
+}
+
+fn numbered(size: Size) -> Plain { List.filled_by(size, at => some([u64(at), u64(size - at)])) }
+
+test "compaction keeps exactly the marked records, in order" (marked: List<(Record?, Bool)>) {
+  expect_marked_records(marked.map(pair => pair.0), marked.map(pair => pair.1))
+}
+
+test "compaction works at every length" {
+  size = each(0..=260)
+  expect_marked_records(sample(size, size), sample_marks(size, size))
+}
+
+test "compaction works on longer tables" (extra: u8, seed: u32) {
+  size = 8 * Int(extra)
+  expect_marked_records(sample(size, seed), sample_marks(size, seed))
+}
+
+test "compaction works for every way of marking twelve records" {
+  for pattern in 0..1 << 12 {
+    expect_marked_records(numbered(12), List.filled_by(12, at => (pattern >> at) & 1 == 1))
+  }
+}
+
+test "a single record reaches the front from anywhere" {
+  marked = each(0..130)
+  expect_marked_records(numbered(130), List.filled_by(130, at => at == marked))
+}
+
+test "compacting again doesn't bring back what was dropped" {
+  var table = table_of<Unobserved>(numbered(40))
+  table.compact(List.filled_by(40, at => at >= 37))
+  table.compact(List.filled_by(40, at => at != 1))
+  expect contents(edit table) == padded([[37, 3], [39, 1]], 40)
+}
+
+test "compaction takes fewer accesses than sorting" {
+  var compacted = table_of<Recorder>(numbered(2048)), sorted = table_of<Recorder>(numbered(2048))
+  compacted.observer = Recorder {}
+  sorted.observer = Recorder {}
+  compacted.compact(sample_marks(2048, 1))
+  sorted.sort_by(0)
+  expect compacted.observer.accesses.size < sorted.observer.accesses.size
+}
