@@ -8,6 +8,7 @@ pub module
 
 import ./core/bitonic
 import ./core/compaction
+import ./core/expansion
 import ./core/recording
 import ./core/rows { mask_of }
 import ./core/storage { Storage, record_bit, row_of, tag_row }
@@ -22,12 +23,13 @@ pub type Unobserved = recording.Unobserved
 pub type Order = ascending | descending
 
 // Why a call was refused. That it was refused is all that it reveals, and the table is unchanged.
-pub type Refusal = record_cut_off
+pub type Refusal = record_cut_off | bad_destinations
 
 Refusal is Shown {
   fn text(self) -> Text {
     match self {
       :record_cut_off => "a record lies beyond the length to pad to"
+      :bad_destinations => "the records' destinations are out of range, repeated or out of order"
     }
   }
 }
@@ -102,6 +104,42 @@ pub fn Table.compact(edit self, marks: secret [Bool]) {
   require marks.size == @size
 
   compaction.keep_marked(edit @storage, marks, edit @observer)
+}
+
+// Makes the table `size` slots long, with the record from slot i at `destinations[i]`, and padding
+// everywhere else. There's a destination for each slot, which is ignored for padding. Fails unless
+// the records' destinations increase and are within the new size. `scatter` takes any order.
+pub fn Table.expand(edit self, destinations: secret [Int], size: Size) fails Refusal {
+  require destinations.size == @size
+
+  claim @size == if succeeds { size } else { old @size }
+
+  @spread(destinations, size, :increasing)
+}
+
+// Like `expand`, but the destinations may be in any order. It costs a sort.
+pub fn Table.scatter(edit self, destinations: secret [Int], size: Size) fails Refusal {
+  require destinations.size == @size
+
+  claim @size == if succeeds { size } else { old @size }
+
+  @spread(destinations, size, :any_order)
+}
+
+// The result is built in a new array before the verdict is revealed, so a refused call makes the
+// same accesses as any other, and leaves the table as it was.
+fn Table.spread(
+  edit self,
+  destinations: secret [Int],
+  size: Size,
+  order: expansion.DestinationOrder,
+) fails Refusal {
+  var spread = Storage<words>.new(:table)
+  spread.resize(size, edit @observer)
+  is_valid = expansion.spread(@storage, destinations, order, edit spread, size, edit @observer)
+  refuse_unless(is_valid, :bad_destinations)
+  @storage = spread
+  @size = size
 }
 
 // Makes the table `size` slots long, by adding padding at the end or removing it. Fails if that

@@ -2,7 +2,7 @@
 
 import ./recording { Access, Observer }
 import ./rows { lanes, mask_of }
-import ./shifts { shift_to_front, tag_for }
+import ./shifts { shift, tag_for }
 import ./storage { Storage, record_bit, tag_row }
 
 // Makes padding of each slot that isn't marked, and closes the gaps.
@@ -29,5 +29,5 @@ pub fn close_gaps<words>(edit storage: Storage<words>, edit observer: any Observ
     gaps +%= u64(not is_record)
   }
 
-  shift_to_front(edit storage, edit observer)
+  shift(edit storage, :front, edit observer)
 }

@@ -63,3 +63,11 @@ pub fn sample_marks(size: Size, seed: Int) -> List<Bool> {
   share = rng.below(9)
   List.filled_by(size, _ => rng.below(8) < share)
 }
+
+// Returns `count` different positions below `size`, in any order.
+pub fn sample_positions(count: Size, size: Size, seed: Int) -> List<Int> {
+  var rng = random.new(seed + 2), positions = List.filled_by(size, at => Int(at))
+  rng.shuffle(edit positions)
+  positions.truncate(count)
+  positions
+}

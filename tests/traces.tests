@@ -1,11 +1,15 @@
 // Inputs with the same public sizes have to produce identical sequences of reads and writes.
 
-import oblivious { Recorder, Table }
-import ./helpers { sample, sample_marks, table_of }
+import oblivious { Recorder, Refusal, Table }
+import ./helpers { sample, sample_marks, sample_positions, table_of }
 
 // Runs an operation on several tables of one size, including the loading of each. The operation is
 // given a seed from which to make its own private arguments.
-fn expect_one_trace(size: Size, seed: u32, operation: fn(edit Table<2, Recorder>, Int)) {
+fn expect_one_trace(
+  size: Size,
+  seed: u32,
+  operation: fn(edit Table<2, Recorder>, Int) fails Refusal,
+) {
   var first = table_of<Recorder>(List.filled(size, none))
   operation(edit first, 0)
   for other_seed in Int(seed)..Int(seed) + 3 {
@@ -44,4 +48,28 @@ test "the trace of a compaction doesn't show which records were marked" (size: u
     seed,
     (edit table, own_seed) => table.compact(sample_marks(size, own_seed)),
   )
+}
+
+test "the trace of spreading doesn't show the destinations" (size: u8, spare: u8, seed: u32) {
+  new_size = Int(size) + spare
+  expect_one_trace(size, seed, (edit table, own_seed) => {
+    table.expand(sample_positions(size, new_size, own_seed).sorted(), new_size)
+    table.scatter(sample_positions(new_size, new_size, own_seed), new_size)
+  })
+}
+
+// The table that's all padding is never refused, and the others almost always are.
+test "a refused spread has the same trace as one that succeeds" (
+  size: u8,
+  new_size: u8,
+  seed: u32,
+) {
+  clashing = List.filled(size, 0)
+  expect_one_trace(size, seed, (edit table, _) => {
+    table.expand(clashing, new_size) catch _ {}
+  })
+
+  expect_one_trace(size, seed, (edit table, _) => {
+    table.scatter(clashing, new_size) catch _ {}
+  })
 }

@@ -1,0 +1,116 @@
+import oblivious { Unobserved }
+import ./helpers {
+  Plain, Record, contents, padded, sample, sample_marks, sample_positions, table_of,
+}
+
+// Returns none if a record has no slot of its own.
+fn plain_scatter(slots: Plain, destinations: [Int], size: Size) -> Plain? {
+  var spread = padded([], size)
+  for position, slot in slots {
+    if slot is none { continue }
+    destination = destinations[position]
+    if destination < 0 or destination >= size or spread[destination] is not none { return none }
+    spread[destination] = slot
+  }
+
+  spread
+}
+
+fn expect_plain_spread(slots: Plain, destinations: [Int], size: Size) {
+  var expanded = table_of<Unobserved>(slots), scattered = table_of<Unobserved>(slots)
+  var used = List<Int>()
+  for position, slot in slots {
+    if slot is not none { used.push(destinations[position]) }
+  }
+
+  expected = plain_scatter(slots, destinations, size)
+  if expected is some(spread) {
+    scattered.scatter(destinations, size)
+    expect contents(edit scattered) == spread
+  } else {
+    expect scattered.scatter(destinations, size) fails :bad_destinations
+    expect contents(edit scattered) == slots
+  }
+
+  if expected is some(spread) and used.is_sorted() {
+    expanded.expand(destinations, size)
+    expect contents(edit expanded) == spread
+  } else {
+    expect expanded.expand(destinations, size) fails :bad_destinations
+    expect contents(edit expanded) == slots
+  }
+}
+
+// Gives the records valid destinations, and the padding one that would be refused.
+fn destinations_for(slots: Plain, positions: [Int]) -> List<Int> {
+  var destinations = List<Int>(), used = 0
+  for slot in slots {
+    destinations.push(if slot is none { -1 } else { positions[used] })
+    used += Int(slot is not none)
+  }
+
+  destinations
+}
+
+fn expect_valid_spreads(count: Size, spare: Size, seed: Int) {
+  slots = sample(count, seed)
+  records = slots.count(slot => slot is not none)
+  positions = sample_positions(records, records + spare, seed)
+  expect_plain_spread(slots, destinations_for(slots, positions), records + spare)
+  expect_plain_spread(slots, destinations_for(slots, positions.sorted()), records + spare)
+}
+
+test "spreading agrees with a plain version, or is refused and changes nothing" (
+  placed: List<(Record?, Int)>,
+  size: u8,
+) {
+  expect_plain_spread(placed.map(pair => pair.0), placed.map(pair => pair.1), size)
+}
+
+test "spreading works at every length" {
+  count = each(0..=70)
+  expect_valid_spreads(count, each(0, 1, 100), count)
+}
+
+test "spreading works on longer tables" (count: u8, spare: u8, seed: u32) {
+  expect_valid_spreads(2 * Int(count), 4 * Int(spare), seed)
+}
+
+test "every way of giving three slots a destination is done or refused" {
+  slots: Plain = [[0, 0], each(none, some([u64(1), 1])), [2, 2]]
+  size = each(0..=4)
+  choices = [Int.min_value(), -1, 0, 1, 2, 3, 4, 16, Int.max_value()]
+  for a in choices {
+    for b in choices {
+      for c in choices { expect_plain_spread(slots, [a, b, c], size) }
+    }
+  }
+}
+
+test "more records than slots are refused, even if the first ones fit" {
+  size = each(0, 15, 16, 17, 32)
+  slots: Plain = List.filled(33, [1, 1])
+  expect_plain_spread(slots, List.filled_by(33, at => Int(at)), size)
+}
+
+test "one repeated destination is refused wherever it is" {
+  repeated = each(1..40)
+  destinations = List.filled_by(40, at => 2 * if at == repeated { at - 1 } else { at })
+  expect_plain_spread(List.filled(40, [1, 1]), destinations, 80)
+}
+
+test "expansion undoes compaction" (size: u8, seed: u32) {
+  slots = sample(size, seed)
+  marks = sample_marks(size, seed)
+  var kept = copy slots, origins = List<Int>()
+  for position in 0..size {
+    if not marks[position] { kept[position] = none }
+    if kept[position] is not none { origins.push(position) }
+  }
+
+  var table = table_of<Unobserved>(slots)
+  table.compact(marks)
+  table.pad_to(origins.size)
+  table.expand(origins, size)
+  expect contents(edit table) == kept
+}
