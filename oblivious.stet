@@ -20,6 +20,8 @@ pub trait Observer = recording.Observer
 pub type Recorder = recording.Recorder
 pub type Unobserved = recording.Unobserved
 
+pub const default_block_bytes = 32 * 1024
+
 pub type Order = ascending | descending
 
 // Why a call was refused. That it was refused is all that it reveals, and the table is unchanged.
@@ -47,10 +49,12 @@ pub type Table<words, O: Observer = Unobserved> {
   pub observer: O,
 }
 
-pub fn Table.new() -> Table<words, O> {
+// Steps are grouped into blocks of at most `block_bytes`, or of 16 slots if that's more. That
+// affects speed and the order of the accesses, but never a result.
+pub fn Table.new(block_bytes: Size = default_block_bytes) -> Table<words, O> {
   claim result.size == 0
 
-  Table { storage: Storage.new(:table), size: 0, observer: O.new() }
+  Table { storage: Storage.new(:table, block_bytes), size: 0, observer: O.new() }
 }
 
 // Adds a slot at the end, which holds the record.
@@ -134,7 +138,7 @@ fn Table.spread(
   size: Size,
   order: expansion.DestinationOrder,
 ) fails Refusal {
-  var spread = Storage<words>.new(:table)
+  var spread = Storage<words>.new(:table, @storage.block_bytes)
   spread.resize(size, edit @observer)
   is_valid = expansion.spread(@storage, destinations, order, edit spread, size, edit @observer)
   refuse_unless(is_valid, :bad_destinations)

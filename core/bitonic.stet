@@ -1,5 +1,8 @@
 // A stable sort by a bitonic network, for any number of slots. This module chooses the steps, from
 // sizes alone, and comparators.stet does them. Positions and counts here are in groups.
+//
+// Steps that touch different slots can run in any order, so they're arranged to do as much as
+// possible on one cache-sized block before moving to the next.
 
 import ./comparators {
   Block, Direction, compare_groups, key_row, merge_neighbors, sort_within_groups,
@@ -7,6 +10,10 @@ import ./comparators {
 import ./recording { Observer }
 import ./rows { Row, lanes, mask_of }
 import ./storage { Storage, record_bit, row_of, tag_row }
+
+// A merge that's larger than a block does up to this many steps for each pass over memory. Each one
+// more would halve the length of the runs that it reads, which the processor prefetches less well.
+const steps_per_pass = 4
 
 // Sorts the records by one of their words, and puts the padding after them.
 pub fn sort<words>(
@@ -45,33 +52,69 @@ fn sort_run<words>(
   is_descending: Bool,
   edit observer: any Observer,
 ) {
+  decreases count
+
+  if count > storage.block_groups {
+    half = count / 2
+    sort_run(edit storage, start, half, is_descending: false, edit observer)
+    sort_run(edit storage, start + half, half, is_descending: true, edit observer)
+    merge_run(edit storage, start, count, Direction { is_descending }, edit observer)
+    return
+  }
+
   block = Block { start, offset_bits: count - 1 }
   sort_within_groups(edit storage, block, edit observer)
   for level in 1..count.bit_width() {
-    run = 1 << level
-    merge_block(
-      edit storage,
-      block,
-      run,
-      Direction { is_descending, reversing_bit: run },
-      edit observer,
-    )
+    direction = Direction { is_descending, reversing_bit: 1 << level }
+    compare_strides(edit storage, block, 1 << level, 2, direction, edit observer)
+    merge_neighbors(edit storage, block, direction, edit observer)
   }
 }
 
-// Merges each bitonic run of `run` groups in a block.
-fn merge_block<words>(
+// Sorts a bitonic run whose count is a power of two.
+fn merge_run<words>(
   edit storage: Storage<words>,
-  block: Block,
-  run: Int,
+  start: Int,
+  count: Int,
   direction: Direction,
   edit observer: any Observer,
 ) {
-  for level in reverse 1..run.trailing_zeros() {
-    compare_groups(edit storage, block, 1 << level, direction, edit observer)
+  decreases count
+
+  if count <= storage.block_groups {
+    block = Block { start, offset_bits: count - 1 }
+    compare_strides(edit storage, block, count, 2, direction, edit observer)
+    merge_neighbors(edit storage, block, direction, edit observer)
+    return
   }
 
-  merge_neighbors(edit storage, block, direction, edit observer)
+  // The first steps only compare groups at the same place in different pieces of the run. So a
+  // block here is the same short stretch of every piece.
+  pieces = min(min(count / storage.block_groups, storage.block_groups), 1 << steps_per_pass)
+  piece = count / pieces
+  stretch = storage.block_groups / pieces
+  for place in 0..piece by stretch {
+    block = Block { start: start + place, offset_bits: (count - piece) | (stretch - 1) }
+    compare_strides(edit storage, block, count, piece, direction, edit observer)
+  }
+
+  for piece_start in start..start + count by piece {
+    merge_run(edit storage, piece_start, piece, direction, edit observer)
+  }
+}
+
+// Does the steps that split each bitonic run of `run` groups into bitonic pieces of `piece` groups.
+fn compare_strides<words>(
+  edit storage: Storage<words>,
+  block: Block,
+  run: Int,
+  piece: Int,
+  direction: Direction,
+  edit observer: any Observer,
+) {
+  for level in reverse piece.trailing_zeros()..run.trailing_zeros() {
+    compare_groups(edit storage, block, 1 << level, direction, edit observer)
+  }
 }
 
 // Sorts the groups from `first` to the end, which fall and then rise. It's the usual merge, as if
@@ -83,7 +126,7 @@ fn merge_to_end<words>(edit storage: Storage<words>, first: Int, edit observer: 
     run = 1 << ((storage.group_count() - start).bit_width() - 1)
     block = Block { start, offset_bits: run - 1 }
     compare_groups(edit storage, block, run, ascending, edit observer)
-    merge_block(edit storage, block, run, ascending, edit observer)
+    merge_run(edit storage, start, run, ascending, edit observer)
     start += run
   }
 }

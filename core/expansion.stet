@@ -21,7 +21,7 @@ pub fn spread<words>(
   edit observer: any Observer,
 ) -> secret Bool {
   // The tags are needed for packing, so each destination travels in an extra word after its record.
-  var packed = Storage<words + 1>.new(:scratch)
+  var packed = Storage<words + 1>.new(:scratch, source.block_bytes)
   packed.resize(destinations.size, edit observer)
   for group in 0..source.group_count() {
     for row in 0..words + 1 {

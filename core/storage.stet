@@ -10,15 +10,29 @@
 import ./recording { Access, AccessKind, Array, Observer }
 import ./rows { Row, lanes }
 
+const row_bytes = 8 * lanes
 pub const tag_row = 0
 pub const record_bit: u64 = 1
 
-pub type Storage<words> { array: Array, groups: secret List<[Row; words + 1]> }
+type BlockGroups = Int where it >= 2 and it.is_power_of_two()
+
+pub type Storage<words> {
+  array: Array,
+  groups: secret List<[Row; words + 1]>,
+
+  // How much the algorithms should work on at a time, and the same in groups.
+  pub readonly block_bytes: Size,
+  pub readonly block_groups: BlockGroups,
+}
 
 // Returns the row that holds a word of each record.
 pub inline fn row_of(word: Int) -> Int { word + 1 }
 
-pub fn Storage.new(array: Array) -> Storage<words> { Storage { array, groups: [] } }
+// A block has at least two groups however small `block_bytes` is, since every step needs that many.
+pub fn Storage.new(array: Array, block_bytes: Size) -> Storage<words> {
+  fitting = max(block_bytes / ((words + 1) * row_bytes), 2)
+  Storage { array, groups: [], block_bytes, block_groups: 1 << (fitting.bit_width() - 1) }
+}
 
 pub inline fn Storage.group_count(self) -> Size { @groups.size }
 

@@ -1,6 +1,6 @@
 // Converts between tables and plain lists, in which none stands for padding.
 
-import oblivious { Observer, Table }
+import oblivious { Observer, Table, default_block_bytes }
 import random
 
 pub type Record = [u64; 2]
@@ -8,8 +8,14 @@ pub type Plain = List<Record?>
 
 pub const largest: u64 = 0xffff_ffff_ffff_ffff
 
-pub fn table_of<O: Observer>(slots: [Record?]) -> Table<2, O> {
-  var table = Table<2, O>()
+// Blocks of 2, 4, 16 and 128 groups. With the small ones, a short table takes a long one's paths.
+pub const block_sizes: List<Size> = [0, 1000, 4000, default_block_bytes]
+
+pub fn table_of<O: Observer>(
+  slots: [Record?],
+  block_bytes: Size = default_block_bytes,
+) -> Table<2, O> {
+  var table = Table<2, O>(block_bytes)
   for position, slot in slots {
     // Padding is given words that aren't zero, which the table has to ignore.
     record = slot else [largest, 7]

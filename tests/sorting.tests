@@ -1,5 +1,5 @@
 import oblivious { Order, Table, Unobserved }
-import ./helpers { Plain, Record, contents, largest, sample, table_of }
+import ./helpers { Plain, Record, block_sizes, contents, largest, sample, table_of }
 
 // An insertion sort, which is stable.
 fn plain_sort(slots: Plain, word: Int, order: Order) -> Plain {
@@ -16,9 +16,12 @@ fn plain_sort(slots: Plain, word: Int, order: Order) -> Plain {
 }
 
 fn expect_plain_order(slots: Plain, word: Int, order: Order) {
-  var table = table_of<Unobserved>(slots)
-  table.sort_by(word, order)
-  expect contents(edit table) == plain_sort(slots, word, order)
+  expected = plain_sort(slots, word, order)
+  for block_bytes in block_sizes {
+    var table = table_of<Unobserved>(slots, block_bytes)
+    table.sort_by(word, order)
+    expect contents(edit table) == expected
+  }
 }
 
 test "sorting agrees with a plain stable sort" (slots: Plain, by_second: Bool, order: Order) {
@@ -32,6 +35,14 @@ test "sorting works at every length" {
 
 test "sorting works on longer tables" (extra: u8, seed: u32, by_second: Bool, order: Order) {
   expect_plain_order(sample(4 * Int(extra), seed), Int(by_second), order)
+}
+
+test "sorting works when a merge takes several passes over memory" {
+  expect_plain_order(
+    List.filled_by(4200, at => some([u64(at * 7919 % 1009), u64(at)])),
+    0,
+    :ascending,
+  )
 }
 
 test "records with the most extreme keys still come before padding" {

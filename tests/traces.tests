@@ -1,7 +1,7 @@
 // Inputs with the same public sizes have to produce identical sequences of reads and writes.
 
 import oblivious { Recorder, Refusal, Table }
-import ./helpers { sample, sample_marks, sample_positions, table_of }
+import ./helpers { block_sizes, sample, sample_marks, sample_positions, table_of }
 
 // Runs an operation on several tables of one size, including the loading of each. The operation is
 // given a seed from which to make its own private arguments.
@@ -10,10 +10,11 @@ fn expect_one_trace(
   seed: u32,
   operation: fn(edit Table<2, Recorder>, Int) fails Refusal,
 ) {
-  var first = table_of<Recorder>(List.filled(size, none))
+  block_bytes = block_sizes[seed % block_sizes.size]
+  var first = table_of<Recorder>(List.filled(size, none), block_bytes)
   operation(edit first, 0)
   for other_seed in Int(seed)..Int(seed) + 3 {
-    var other = table_of<Recorder>(sample(size, other_seed))
+    var other = table_of<Recorder>(sample(size, other_seed), block_bytes)
     operation(edit other, other_seed)
     expect other.observer.first_difference(first.observer) is none
   }

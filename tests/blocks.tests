@@ -1,0 +1,37 @@
+// Grouping steps into blocks never changes a result, so these tests count misses in a model cache.
+
+import oblivious { Access, Observer, Table }
+import ./helpers { sample, table_of }
+
+const block_bytes = 12 * 1024
+const cache_rows = 2 * block_bytes / 64
+const size = 8192
+const table_rows = 3 * size / 8
+
+// Holds the rows that it fetched most recently.
+type Cache { fetched_at: List<Int> = List.filled(table_rows, -cache_rows), misses: Int = 0 }
+
+Cache is Observer {
+  fn new() -> Cache { Cache {} }
+
+  fn observe(edit self, access: Access) {
+    if access.array is :table and @misses - @fetched_at[access.index] >= cache_rows {
+      @misses += 1
+      @fetched_at[access.index] = @misses
+    }
+  }
+}
+
+// Returns how many times over an operation fetches a table that's 16 blocks long.
+fn passes_over_memory(operation: fn(edit Table<2, Cache>)) -> Int {
+  var table = table_of<Cache>(sample(size, 1), block_bytes)
+  table.observer = Cache {}
+  operation(edit table)
+  table.observer.misses.ceil_div(table_rows)
+}
+
+// It takes one pass to sort the blocks, at most two for each of the four merges above them, and one
+// at each end to set and restore the ranks.
+test "a sort's 91 steps take at most 11 passes over memory" {
+  expect passes_over_memory((edit table) => table.sort_by(0)) <= 11
+}
