@@ -5,7 +5,8 @@
 // possible on one cache-sized block before moving to the next.
 
 import ./comparators {
-  Block, Direction, compare_groups, key_row, merge_neighbors, sort_within_groups,
+  Block, Direction, compare_groups, compare_groups_twice, key_row, merge_neighbors,
+  sort_within_groups,
 }
 import ./recording { Observer }
 import ./rows { Row, lanes, mask_of }
@@ -112,8 +113,13 @@ fn compare_strides<words>(
   direction: Direction,
   edit observer: any Observer,
 ) {
-  for level in reverse piece.trailing_zeros()..run.trailing_zeros() {
-    compare_groups(edit storage, block, 1 << level, direction, edit observer)
+  steps = run.trailing_zeros() - piece.trailing_zeros()
+  if steps % 2 == 1 {
+    compare_groups(edit storage, block, run / 2, direction, edit observer)
+  }
+
+  for pair in reverse 0..steps / 2 {
+    compare_groups_twice(edit storage, block, piece << (2 * pair), direction, edit observer)
   }
 }
 

@@ -147,6 +147,51 @@ pub simd fn compare_groups<words>(
   })
 }
 
+// Compares groups that are `2 * stride` apart and then `stride` apart, reading and writing each row
+// only once.
+pub simd fn compare_groups_twice<words>(
+  edit storage: Storage<words>,
+  block: Block,
+  stride: Int,
+  direction: Direction,
+  edit observer: any Observer,
+) {
+  simd512.enable()
+
+  block.each_offset(3 * stride, offset => {
+    first = block.start + offset
+    (second, third, fourth) = (first + stride, first + 2 * stride, first + 3 * stride)
+    reversed = [direction.mask_at(offset); lanes]
+
+    var a = load_ranks(storage, first, edit observer), c = load_ranks(storage, third, edit observer)
+    swaps_ac = order(edit a, edit c, reversed)
+    var b = load_ranks(storage, second, edit observer)
+    var d = load_ranks(storage, fourth, edit observer)
+    swaps_bd = order(edit b, edit d, reversed)
+    swaps_ab = order(edit a, edit b, reversed)
+    store_ranks(edit storage, first, a, edit observer)
+    store_ranks(edit storage, second, b, edit observer)
+    swaps_cd = order(edit c, edit d, reversed)
+    store_ranks(edit storage, third, c, edit observer)
+    store_ranks(edit storage, fourth, d, edit observer)
+
+    for row in key_row + 1..words + 1 {
+      var a_words = storage.load(first, row, edit observer)
+      var b_words = storage.load(second, row, edit observer)
+      var c_words = storage.load(third, row, edit observer)
+      var d_words = storage.load(fourth, row, edit observer)
+      exchange(swaps_ac, edit a_words, edit c_words)
+      exchange(swaps_bd, edit b_words, edit d_words)
+      exchange(swaps_ab, edit a_words, edit b_words)
+      exchange(swaps_cd, edit c_words, edit d_words)
+      storage.store(first, row, a_words, edit observer)
+      storage.store(second, row, b_words, edit observer)
+      storage.store(third, row, c_words, edit observer)
+      storage.store(fourth, row, d_words, edit observer)
+    }
+  })
+}
+
 // Does the last four steps of a merge, which compare slots that are 8, 4, 2 and 1 apart, on each
 // pair of neighboring groups.
 pub simd fn merge_neighbors<words>(
