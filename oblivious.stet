@@ -49,8 +49,8 @@ pub type Table<words, O: Observer = Unobserved> {
   pub observer: O,
 }
 
-// Steps are grouped into blocks of at most `block_bytes`, or of 16 slots if that's more. That
-// affects speed and the order of the accesses, but never a result.
+// Steps are grouped into blocks of about `block_bytes`. That affects speed and the order of the
+// accesses, but never a result.
 pub fn Table.new(block_bytes: Size = default_block_bytes) -> Table<words, O> {
   claim result.size == 0
 

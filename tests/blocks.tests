@@ -35,3 +35,8 @@ fn passes_over_memory(operation: fn(edit Table<2, Cache>)) -> Int {
 test "a sort's 91 steps take at most 11 passes over memory" {
   expect passes_over_memory((edit table) => table.sort_by(0)) <= 11
 }
+
+// It takes one pass for each of three bands, and two over just the tags.
+test "a compaction's 13 shifts take at most 4 passes over memory" {
+  expect passes_over_memory((edit table) => table.compact(List.filled(size, true))) <= 4
+}

@@ -1,5 +1,5 @@
 import oblivious { Recorder, Unobserved }
-import ./helpers { Plain, Record, contents, padded, sample, sample_marks, table_of }
+import ./helpers { Plain, Record, block_sizes, contents, padded, sample, sample_marks, table_of }
 
 fn expect_marked_records(slots: Plain, marks: [Bool]) {
   var kept = Plain()
@@ -7,9 +7,11 @@ fn expect_marked_records(slots: Plain, marks: [Bool]) {
     if marks[position] and slot is not none { kept.push(slot) }
   }
 
-  var table = table_of<Unobserved>(slots)
-  table.compact(marks)
-  expect contents(edit table) == padded(kept, slots.size)
+  for block_bytes in block_sizes {
+    var table = table_of<Unobserved>(slots, block_bytes)
+    table.compact(marks)
+    expect contents(edit table) == padded(kept, slots.size)
+  }
 }
 
 fn numbered(size: Size) -> Plain { List.filled_by(size, at => some([u64(at), u64(size - at)])) }
@@ -26,6 +28,11 @@ test "compaction works at every length" {
 test "compaction works on longer tables" (extra: u8, seed: u32) {
   size = 8 * Int(extra)
   expect_marked_records(sample(size, seed), sample_marks(size, seed))
+}
+
+test "compaction works when it takes several bands of passes" {
+  expect_marked_records(numbered(9000), List.filled_by(9000, at => at % 3 == 0 or at > 8500))
+  expect_marked_records(numbered(9000), List.filled_by(9000, at => at % 97 == 5 or at > 8900))
 }
 
 test "compaction works for every way of marking twelve records" {

@@ -1,6 +1,6 @@
-import oblivious { Unobserved }
+import oblivious { Unobserved, default_block_bytes }
 import ./helpers {
-  Plain, Record, contents, padded, sample, sample_marks, sample_positions, table_of,
+  Plain, Record, block_sizes, contents, padded, sample, sample_marks, sample_positions, table_of,
 }
 
 // Returns none if a record has no slot of its own.
@@ -16,8 +16,13 @@ fn plain_scatter(slots: Plain, destinations: [Int], size: Size) -> Plain? {
   spread
 }
 
-fn expect_plain_spread(slots: Plain, destinations: [Int], size: Size) {
-  var expanded = table_of<Unobserved>(slots), scattered = table_of<Unobserved>(slots)
+fn expect_plain_spread(
+  slots: Plain,
+  destinations: [Int],
+  size: Size,
+  block_bytes: Size = default_block_bytes,
+) {
+  var expanded = table_of<Unobserved>(slots, block_bytes), scattered = copy expanded
   var used = List<Int>()
   for position, slot in slots {
     if slot is not none { used.push(destinations[position]) }
@@ -56,8 +61,11 @@ fn expect_valid_spreads(count: Size, spare: Size, seed: Int) {
   slots = sample(count, seed)
   records = slots.count(slot => slot is not none)
   positions = sample_positions(records, records + spare, seed)
-  expect_plain_spread(slots, destinations_for(slots, positions), records + spare)
-  expect_plain_spread(slots, destinations_for(slots, positions.sorted()), records + spare)
+  for block_bytes in block_sizes {
+    for order in [positions, positions.sorted()] {
+      expect_plain_spread(slots, destinations_for(slots, order), records + spare, block_bytes)
+    }
+  }
 }
 
 test "spreading agrees with a plain version, or is refused and changes nothing" (
@@ -75,6 +83,8 @@ test "spreading works at every length" {
 test "spreading works on longer tables" (count: u8, spare: u8, seed: u32) {
   expect_valid_spreads(2 * Int(count), 4 * Int(spare), seed)
 }
+
+test "spreading works when it takes several bands of passes" { expect_valid_spreads(2500, 9000, 1) }
 
 test "every way of giving three slots a destination is done or refused" {
   slots: Plain = [[0, 0], each(none, some([u64(1), 1])), [2, 2]]
