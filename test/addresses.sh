@@ -1,0 +1,41 @@
+#!/bin/sh
+# The recorder shows what the source does. This checks the machine code: for inputs of one size, the
+# built program has to run the same instructions and touch the same addresses, in the same order.
+# Valgrind doesn't offer AVX-512, so that version isn't covered.
+set -e
+
+if ! command -v valgrind > /dev/null; then
+  echo "valgrind isn't installed" > "$SKIP_FILE"
+  exit 0
+fi
+
+work=$(mktemp -d)
+trap 'rm -rf "$work"' EXIT
+stet build test/programs/addresses.stet -o "$work/program"
+
+size=601
+head -c $size /dev/zero > "$work/padding"
+tr '\0' '\377' < "$work/padding" > "$work/ties"
+seq 1000 | tr '\n' g | head -c $size > "$work/mixed"
+
+# Prints a checksum of every address that the program runs, reads or writes.
+trace() {
+  input=$1
+  shift
+  valgrind --tool=lackey --trace-mem=yes --log-file="$work/log" "$work/program" "$@" \
+    < "$work/$input" > "$work/$input.out"
+  grep -v '^==' "$work/log" | cksum
+}
+
+padding=$(trace padding)
+ties=$(trace ties)
+mixed=$(trace mixed)
+echo "traces: $padding, $ties, $mixed"
+test "$padding" = "$ties"
+test "$padding" = "$mixed"
+test "$(cksum < "$work/ties.out")" != "$(cksum < "$work/mixed.out")"
+
+# An ordinary sort has to be caught, or the comparisons above would show nothing.
+ties=$(trace ties leak)
+mixed=$(trace mixed leak)
+test "$ties" != "$mixed"

@@ -1,0 +1,12 @@
+#!/bin/sh
+# Checks large tables in an optimized build, with each width of vector that this processor has.
+set -e
+
+work=$(mktemp -d)
+trap 'rm -rf "$work"' EXIT
+
+stet build test/programs/large.stet -o "$work/widest"
+"$work/widest"
+
+stet build test/programs/large.stet --no-avx512 -o "$work/narrower"
+"$work/narrower"

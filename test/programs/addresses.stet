@@ -1,0 +1,38 @@
+// Runs every operation on private data from standard input, for test/addresses.sh to watch. Each
+// byte makes one slot. With the argument "leak", it also sorts them in an ordinary way.
+
+import io
+import oblivious { Table }
+
+fn main() {
+  input = io.read_stdin()
+  size = input.size
+
+  // The blocks are small, so that the code for long tables runs too.
+  var table = Table<2>(block_bytes: 1024)
+  var marks: secret List<Bool> = [], increasing: secret List<Int> = []
+  var any_order: secret List<Int> = []
+  for position, public_byte in input {
+    byte: secret u64 = u64(public_byte)
+    table.push([0, 0])
+    table.set(position, [byte, u64(position)], is_record: byte & 3 != 0)
+    marks.push(byte & 4 != 0)
+    increasing.push(2 *% position +% Int.wrap(byte & 1))
+    any_order.push(2 *% (position * 7 % size) +% Int.wrap(byte & 1))
+  }
+
+  table.sort_by(0, :descending)
+  table.compact(marks)
+  table.expand(increasing, 2 * size)
+  table.truncate(size)
+  table.scatter(any_order, 2 * size)
+  table.sort_by(1)
+  table.pad_to(size)
+
+  // The result is written whole, so that none of the work can be optimized away.
+  var checksum: secret u64 = u64.wrap(table.count())
+  for position in 0..size { checksum = checksum *% 31 +% table.get(position).1[0] }
+  var output = (reveal checksum).le_bytes().list()
+  if Env.args().size > 0 { output.extend(input.sorted()) }
+  io.write_stdout(output)
+}
