@@ -12,9 +12,11 @@ import ./recording { Observer }
 import ./rows { Row, lanes, mask_of }
 import ./storage { Storage, record_bit, row_of, tag_row }
 
-// A merge that's larger than a block does up to this many steps for each pass over memory. Each one
-// more would halve the length of the runs that it reads, which the processor prefetches less well.
-const steps_per_pass = 4
+// A merge that's larger than a block splits its run into up to this many pieces in one pass over
+// memory, which is four steps. More would mean shorter reads, which are prefetched less well.
+const max_pieces = 16
+
+type Pieces = Int where 2 <= it <= max_pieces
 
 // Sorts the records by one of their words, and puts the padding after them.
 pub fn sort<words>(
@@ -45,7 +47,6 @@ pub fn sort<words>(
   restore_records(edit storage, row_of(word), key_flip, edit observer)
 }
 
-// Sorts a run whose count is a power of two.
 fn sort_run<words>(
   edit storage: Storage<words>,
   start: Int,
@@ -53,6 +54,7 @@ fn sort_run<words>(
   is_descending: Bool,
   edit observer: any Observer,
 ) {
+  require count.is_power_of_two()
   decreases count
 
   if count > storage.block_groups {
@@ -72,7 +74,7 @@ fn sort_run<words>(
   }
 }
 
-// Sorts a bitonic run whose count is a power of two.
+// Sorts a run that is already bitonic.
 fn merge_run<words>(
   edit storage: Storage<words>,
   start: Int,
@@ -80,6 +82,7 @@ fn merge_run<words>(
   direction: Direction,
   edit observer: any Observer,
 ) {
+  require count.is_power_of_two()
   decreases count
 
   if count <= storage.block_groups {
@@ -91,7 +94,7 @@ fn merge_run<words>(
 
   // The first steps only compare groups at the same place in different pieces of the run. So a
   // block here is the same short stretch of every piece.
-  pieces = min(min(count / storage.block_groups, storage.block_groups), 1 << steps_per_pass)
+  pieces: Pieces = min(min(count / storage.block_groups, storage.block_groups), max_pieces)
   piece = count / pieces
   stretch = storage.block_groups / pieces
   for place in 0..piece by stretch {
@@ -145,6 +148,8 @@ simd fn set_ranks<words>(
   key_flip: u64,
   edit observer: any Observer,
 ) {
+  require words > 0
+
   for group in 0..storage.group_count() {
     var tags = storage.load(group, tag_row, edit observer)
     var keys = storage.load(group, row, edit observer)
@@ -169,6 +174,8 @@ simd fn restore_records<words>(
   key_flip: u64,
   edit observer: any Observer,
 ) {
+  require words > 0
+
   for group in 0..storage.group_count() {
     var tags = storage.load(group, tag_row, edit observer)
     var keys = storage.load(group, key_row, edit observer)

@@ -24,9 +24,10 @@ inline fn Direction.mask_at(self, offset: Int) -> u64 {
 inline fn Block.each_offset(self, skipped_bits: Int, visit: fn(Int)) {
   bits = @offset_bits & ~skipped_bits
   var offset = 0
-  loop {
+  for _ in 0..1 << bits.count_ones() {
     visit(offset)
-    if offset == bits { break }
+
+    // This adds 1, with a carry that passes over the bits that aren't in use.
     offset = (offset -% bits) & bits
   }
 }
@@ -90,6 +91,8 @@ simd fn compare_lanes<words, run, stride>(
   block: Block,
   edit observer: any Observer,
 ) {
+  require words > 0
+
   simd512.enable()
 
   // Each lane keeps its own half of a comparison, so the later of two looks at it in reverse.
@@ -126,6 +129,8 @@ pub simd fn compare_groups<words>(
   direction: Direction,
   edit observer: any Observer,
 ) {
+  require words > 0
+
   simd512.enable()
 
   block.each_offset(stride, offset => {
@@ -156,6 +161,8 @@ pub simd fn compare_groups_twice<words>(
   direction: Direction,
   edit observer: any Observer,
 ) {
+  require words > 0
+
   simd512.enable()
 
   block.each_offset(3 * stride, offset => {
@@ -200,6 +207,8 @@ pub simd fn merge_neighbors<words>(
   direction: Direction,
   edit observer: any Observer,
 ) {
+  require words > 0
+
   simd512.enable()
 
   block.each_offset(1, offset => {

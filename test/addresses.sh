@@ -11,7 +11,7 @@ fi
 
 work=$(mktemp -d)
 trap 'rm -rf "$work"' EXIT
-stet build test/programs/addresses.stet -o "$work/program"
+stet build tests/programs/addresses.stet -o "$work/program"
 
 size=601
 head -c $size /dev/zero > "$work/padding"

@@ -5,8 +5,8 @@ set -e
 work=$(mktemp -d)
 trap 'rm -rf "$work"' EXIT
 
-stet build test/programs/large.stet -o "$work/widest"
+stet build tests/programs/large.stet -o "$work/widest"
 "$work/widest"
 
-stet build test/programs/large.stet --no-avx512 -o "$work/narrower"
+stet build tests/programs/large.stet --no-avx512 -o "$work/narrower"
 "$work/narrower"

@@ -7,7 +7,11 @@ import random
 fn check<words>(name: Str, edit table: Table<words>, expected: [[u64; words]?]) {
   if table.size != expected.size { panic("{name} left {table.size} slots of {words} words") }
   for position, slot in expected {
-    if reveal table.get(position) != (slot is not none, slot else [0; words]) {
+    (is_record, record) = table.get(position)
+    expected_record = slot else [0; words]
+    var differs = is_record != (slot is not none)
+    for word in 0..words { differs |= record[word] != expected_record[word] }
+    if reveal differs {
       panic("{name} is wrong at slot {position}, with records of {words} words")
     }
   }
