@@ -1,4 +1,4 @@
-import oblivious { Access, Recorder, Table, Unobserved }
+import oblivious { Access, Recorder, Refusal, Table, Unobserved }
 import ./helpers { Plain, contents, largest, sample, table_of }
 
 test "a table gives back the slots that it was given" (slots: Plain) {
@@ -33,4 +33,9 @@ test "the recorder sees each row that a slot is in" {
   reads = [0, 1, 2].map(index => Access { kind: :read, array: :table, index })
   writes = [3, 4, 5].map(index => Access { kind: :write, array: :table, index })
   expect table.observer.accesses == reads + writes
+}
+
+test "a refusal says what went wrong, and holds nothing private" {
+  expect "{Refusal.record_cut_off}" == "a record lies beyond the length to pad to"
+  expect "{Refusal.bad_destinations}".starts_with("the records' destinations are out of range")
 }
