@@ -4,7 +4,7 @@ import ./helpers {
 }
 
 // Returns none if a record has no slot of its own.
-fn plain_scatter(slots: Plain, destinations: [Int], size: Size) -> Plain? {
+pub fn plain_scatter(slots: Plain, destinations: [Int], size: Size) -> Plain? {
   var spread = padded([], size)
   for position, slot in slots {
     if slot is none { continue }

@@ -2,7 +2,7 @@ import oblivious { Order, Table, Unobserved }
 import ./helpers { Plain, Record, block_sizes, contents, largest, sample, table_of }
 
 // An insertion sort, which is stable.
-fn plain_sort(slots: Plain, word: Int, order: Order) -> Plain {
+pub fn plain_sort(slots: Plain, word: Int, order: Order) -> Plain {
   var sorted = List<Record>()
   for record in slots.filter_map(slot => slot) {
     at = sorted.find_where(other => {
