@@ -1,7 +1,7 @@
 # Notes
 
 ## Open questions about the spec
-- **What is public?** The spec says "public sizes". Here those are a table's number of slots, the width of its records, its block size, and which calls are made, with their sizes, positions and sort columns. Records, marks, destinations, and which slots are padding are private.
+- **What is public?** The spec says "public sizes". Here those are a table's number of slots, the width of its records, its block size, and which calls are made, with their sizes, positions, and the word and order to sort by. Records, marks, destinations, and which slots are padding are private.
 - **May a refusal reveal something?** Padding to too short a length, or spreading records to slots that clash, can only be seen from private data. Such a call fails, which reveals that one bit, since losing a record silently seemed worse. It makes the same accesses as a call that succeeds.
 - **Is the sort stable?** The spec doesn't say, and a bitonic network isn't. This one is, so that applicants who tie stay in the order in which they applied.
 
@@ -13,3 +13,11 @@
 5. Padding is never mistaken for a real record, nor a record for padding, whatever the record holds.
 6. Any length works, including zero and lengths that aren't powers of two.
 7. A call that would lose a record by accident is refused, and changes nothing.
+
+## Other rules
+- Padding reads as a record of zeros, with `is_record` false. What `set` was given for it is dropped.
+- `truncate` to more than a table's size does nothing.
+- A refusal from `expand` or `scatter` doesn't say which destination was wrong, or how, since that's private.
+- `expand` and `scatter` accept records with padding between them, and a new size that's smaller than the old one.
+- The block size changes the order of the accesses, so only traces of tables with the same block size can be compared. It never changes a result.
+- A trace's index counts 64-byte rows, each of which holds one word of eight slots. For marks and destinations, it counts items.
