@@ -43,19 +43,23 @@ fn apply<words>(edit table: Table<words>, count: Size, edit rng: random.Rng) {
   }
 }
 
-fn qualifying<words>(edit table: Table<words>) -> secret List<Bool> {
+fn qualifying<words>(edit table: Table<words>, edit watch: Stopwatch) -> secret List<Bool> {
   var marks: secret List<Bool> = []
+  marks.reserve(table.size)
   for position in 0..table.size {
     marks.push(table.get(position).1[income_word] < income_limit)
   }
 
+  watch.lap(:mark)
   marks
 }
 
 // Returns the slot that each record was first in.
-fn origins<words>(edit table: Table<words>) -> secret List<Int> {
+fn origins<words>(edit table: Table<words>, edit watch: Stopwatch) -> secret List<Int> {
   var slots: secret List<Int> = []
+  slots.reserve(table.size)
   for position in 0..table.size { slots.push(Int.wrap(table.get(position).1[position_word])) }
+  watch.lap(:origins)
   slots
 }
 
@@ -64,21 +68,15 @@ fn run_batch<words>(count: Size, edit rng: random.Rng, edit watch: Stopwatch) ->
   var table = Table<words>()
   apply(edit table, count, edit rng)
   watch.lap(:push)
-  marks = qualifying(edit table)
-  watch.lap(:mark)
-  table.compact(marks)
+  table.compact(qualifying(edit table, edit watch))
   watch.lap(:compact)
-  increasing = origins(edit table)
-  watch.lap(:origins)
-  table.expand(increasing, count)
+  table.expand(origins(edit table, edit watch), count)
   watch.lap(:expand)
   table.sort_by(income_word)
   watch.lap(:sort)
   table.truncate(count / 4)
   watch.lap(:truncate)
-  shuffled = origins(edit table)
-  watch.lap(:origins)
-  table.scatter(shuffled, count)
+  table.scatter(origins(edit table, edit watch), count)
   watch.lap(:scatter)
   table.pad_to(count.round_up(4096))
   watch.lap(:pad)
