@@ -10,7 +10,7 @@ import ./core/bitonic
 import ./core/compaction
 import ./core/expansion
 import ./core/recording
-import ./core/rows { mask_of }
+import ./core/rows { lanes, mask_of }
 import ./core/storage { Storage, record_bit, row_of, tag_row }
 
 pub type Access = recording.Access
@@ -58,17 +58,17 @@ pub fn Table.new(block_bytes: Size = default_block_bytes) -> Table<words, O> {
 }
 
 // Adds a slot at the end, which holds the record.
-pub fn Table.push(edit self, record: secret [u64; words]) {
+pub inline fn Table.push(edit self, record: secret [u64; words]) {
   claim @size == old @size + 1
 
   @size += 1
-  @storage.resize(@size, edit @observer)
+  if @size > @storage.group_count * lanes { @storage.resize(@size, edit @observer) }
   @set(@size - 1, record, is_record: true)
 }
 
 // Returns whether the slot at a public position holds a record, and that record. For padding,
 // that's false and a record of zeros.
-pub fn Table.get(edit self, position: Int) -> secret (Bool, [u64; words]) {
+pub inline fn Table.get(edit self, position: Int) -> secret (Bool, [u64; words]) {
   require 0 <= position < @size
 
   is_record = @storage.load_word(position, tag_row, edit @observer) & record_bit != 0
@@ -81,7 +81,12 @@ pub fn Table.get(edit self, position: Int) -> secret (Bool, [u64; words]) {
 }
 
 // Replaces the slot at a public position. If `is_record` is false, it becomes padding.
-pub fn Table.set(edit self, position: Int, record: secret [u64; words], is_record: secret Bool) {
+pub inline fn Table.set(
+  edit self,
+  position: Int,
+  record: secret [u64; words],
+  is_record: secret Bool,
+) {
   require 0 <= position < @size
 
   kept = mask_of(is_record)

@@ -32,7 +32,7 @@ pub fn sort<words>(
 
   // The count is a sum of powers of two. Starting from the smallest, which is at the end, each such
   // run is sorted downward and merged with all that follows it, which has been sorted upward.
-  count = storage.group_count()
+  count = storage.group_count
   var start = count
   while start > 0 {
     decreases start
@@ -57,7 +57,7 @@ fn sort_run<words>(
   require count.is_power_of_two()
   decreases count
 
-  if count > storage.block_groups {
+  if count > storage.block_groups() {
     half = count / 2
     sort_run(edit storage, start, half, is_descending: false, edit observer)
     sort_run(edit storage, start + half, half, is_descending: true, edit observer)
@@ -85,7 +85,7 @@ fn merge_run<words>(
   require count.is_power_of_two()
   decreases count
 
-  if count <= storage.block_groups {
+  if count <= storage.block_groups() {
     block = Block { start, offset_bits: count - 1 }
     compare_strides(edit storage, block, count, 2, direction, edit observer)
     merge_neighbors(edit storage, block, direction, edit observer)
@@ -94,9 +94,9 @@ fn merge_run<words>(
 
   // The first steps only compare groups at the same place in different pieces of the run. So a
   // block here is the same short stretch of every piece.
-  pieces: Pieces = min(min(count / storage.block_groups, storage.block_groups), max_pieces)
+  pieces: Pieces = min(min(count / storage.block_groups(), storage.block_groups()), max_pieces)
   piece = count / pieces
-  stretch = storage.block_groups / pieces
+  stretch = storage.block_groups() / pieces
   for place in 0..piece by stretch {
     block = Block { start: start + place, offset_bits: (count - piece) | (stretch - 1) }
     compare_strides(edit storage, block, count, piece, direction, edit observer)
@@ -131,8 +131,8 @@ fn compare_strides<words>(
 fn merge_to_end<words>(edit storage: Storage<words>, first: Int, edit observer: any Observer) {
   ascending = Direction { is_descending: false }
   var start = first
-  while start < storage.group_count() {
-    run = 1 << ((storage.group_count() - start).bit_width() - 1)
+  while start < storage.group_count {
+    run = 1 << ((storage.group_count - start).bit_width() - 1)
     block = Block { start, offset_bits: run - 1 }
     compare_groups(edit storage, block, run, ascending, edit observer)
     merge_run(edit storage, start, run, ascending, edit observer)
@@ -150,9 +150,9 @@ simd fn set_ranks<words>(
 ) {
   require words > 0
 
-  for group in 0..storage.group_count() {
-    var tags = storage.load(group, tag_row, edit observer)
-    var keys = storage.load(group, row, edit observer)
+  for group in 0..storage.group_count {
+    var tags = storage.load(storage.place(group), tag_row, edit observer)
+    var keys = storage.load(storage.place(group), row, edit observer)
     for lane in 0..lanes {
       is_padding = mask_of(tags[lane] & record_bit == 0)
       position = u64.wrap(group *% lanes +% lane)
@@ -160,10 +160,10 @@ simd fn set_ranks<words>(
       tags[lane] = ((position | is_padding) <<% 1) | (tags[lane] & record_bit)
     }
 
-    displaced = storage.load(group, key_row, edit observer)
-    storage.store(group, row, displaced, edit observer)
-    storage.store(group, key_row, keys, edit observer)
-    storage.store(group, tag_row, tags, edit observer)
+    displaced = storage.load(storage.place(group), key_row, edit observer)
+    storage.store(storage.place(group), row, displaced, edit observer)
+    storage.store(storage.place(group), key_row, keys, edit observer)
+    storage.store(storage.place(group), tag_row, tags, edit observer)
   }
 }
 
@@ -176,17 +176,17 @@ simd fn restore_records<words>(
 ) {
   require words > 0
 
-  for group in 0..storage.group_count() {
-    var tags = storage.load(group, tag_row, edit observer)
-    var keys = storage.load(group, key_row, edit observer)
+  for group in 0..storage.group_count {
+    var tags = storage.load(storage.place(group), tag_row, edit observer)
+    var keys = storage.load(storage.place(group), key_row, edit observer)
     for lane in 0..lanes {
       tags[lane] &= record_bit
       keys[lane] = (keys[lane] ^ key_flip) & mask_of(tags[lane] != 0)
     }
 
-    displaced = storage.load(group, row, edit observer)
-    storage.store(group, key_row, displaced, edit observer)
-    storage.store(group, row, keys, edit observer)
-    storage.store(group, tag_row, tags, edit observer)
+    displaced = storage.load(storage.place(group), row, edit observer)
+    storage.store(storage.place(group), key_row, displaced, edit observer)
+    storage.store(storage.place(group), row, keys, edit observer)
+    storage.store(storage.place(group), tag_row, tags, edit observer)
   }
 }

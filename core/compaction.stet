@@ -23,7 +23,7 @@ pub fn keep_marked<words>(
 
 pub fn close_gaps<words>(edit storage: Storage<words>, edit observer: any Observer) {
   var gaps: secret u64 = 0
-  for slot in 0..storage.group_count() * lanes {
+  for slot in 0..storage.group_count * lanes {
     is_record = storage.load_word(slot, tag_row, edit observer) & record_bit != 0
     storage.store_word(slot, tag_row, tag_for(gaps) & mask_of(is_record), edit observer)
     gaps +%= u64(not is_record)

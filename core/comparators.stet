@@ -41,8 +41,8 @@ inline fn load_ranks<words>(
   edit observer: any Observer,
 ) -> Ranks {
   Ranks {
-    keys: storage.load(group, key_row, edit observer),
-    tags: storage.load(group, tag_row, edit observer),
+    keys: storage.load(storage.place(group), key_row, edit observer),
+    tags: storage.load(storage.place(group), tag_row, edit observer),
   }
 }
 
@@ -52,8 +52,8 @@ inline fn store_ranks<words>(
   ranks: Ranks,
   edit observer: any Observer,
 ) {
-  storage.store(group, key_row, ranks.keys, edit observer)
-  storage.store(group, tag_row, ranks.tags, edit observer)
+  storage.store(storage.place(group), key_row, ranks.keys, edit observer)
+  storage.store(storage.place(group), tag_row, ranks.tags, edit observer)
 }
 
 // Puts each lane of `a` and `b` in ascending order, or descending where `reversed` is set, and
@@ -112,10 +112,10 @@ simd fn compare_lanes<words, run, stride>(
     swaps = order(edit own, edit other, reversed)
     store_ranks(edit storage, group, own, edit observer)
     for row in key_row + 1..words + 1 {
-      var own_words = storage.load(group, row, edit observer)
+      var own_words = storage.load(storage.place(group), row, edit observer)
       var other_words = partners<stride>(own_words)
       exchange(swaps, edit own_words, edit other_words)
-      storage.store(group, row, own_words, edit observer)
+      storage.store(storage.place(group), row, own_words, edit observer)
     }
   })
 }
@@ -136,18 +136,18 @@ pub simd fn compare_groups<words>(
   block.each_offset(stride, offset => {
     low = block.start + offset
     high = low + stride
-    if high >= storage.group_count() { return }
+    if high >= storage.group_count { return }
 
     var a = load_ranks(storage, low, edit observer), b = load_ranks(storage, high, edit observer)
     swaps = order(edit a, edit b, [direction.mask_at(offset); lanes])
     store_ranks(edit storage, low, a, edit observer)
     store_ranks(edit storage, high, b, edit observer)
     for row in key_row + 1..words + 1 {
-      var low_words = storage.load(low, row, edit observer)
-      var high_words = storage.load(high, row, edit observer)
+      var low_words = storage.load(storage.place(low), row, edit observer)
+      var high_words = storage.load(storage.place(high), row, edit observer)
       exchange(swaps, edit low_words, edit high_words)
-      storage.store(low, row, low_words, edit observer)
-      storage.store(high, row, high_words, edit observer)
+      storage.store(storage.place(low), row, low_words, edit observer)
+      storage.store(storage.place(high), row, high_words, edit observer)
     }
   })
 }
@@ -183,18 +183,18 @@ pub simd fn compare_groups_twice<words>(
     store_ranks(edit storage, fourth, d, edit observer)
 
     for row in key_row + 1..words + 1 {
-      var a_words = storage.load(first, row, edit observer)
-      var b_words = storage.load(second, row, edit observer)
-      var c_words = storage.load(third, row, edit observer)
-      var d_words = storage.load(fourth, row, edit observer)
+      var a_words = storage.load(storage.place(first), row, edit observer)
+      var b_words = storage.load(storage.place(second), row, edit observer)
+      var c_words = storage.load(storage.place(third), row, edit observer)
+      var d_words = storage.load(storage.place(fourth), row, edit observer)
       exchange(swaps_ac, edit a_words, edit c_words)
       exchange(swaps_bd, edit b_words, edit d_words)
       exchange(swaps_ab, edit a_words, edit b_words)
       exchange(swaps_cd, edit c_words, edit d_words)
-      storage.store(first, row, a_words, edit observer)
-      storage.store(second, row, b_words, edit observer)
-      storage.store(third, row, c_words, edit observer)
-      storage.store(fourth, row, d_words, edit observer)
+      storage.store(storage.place(first), row, a_words, edit observer)
+      storage.store(storage.place(second), row, b_words, edit observer)
+      storage.store(storage.place(third), row, c_words, edit observer)
+      storage.store(storage.place(fourth), row, d_words, edit observer)
     }
   })
 }
@@ -224,8 +224,8 @@ pub simd fn merge_neighbors<words>(
     store_ranks(edit storage, low, a, edit observer)
     store_ranks(edit storage, low + 1, b, edit observer)
     for row in key_row + 1..words + 1 {
-      var low_words = storage.load(low, row, edit observer)
-      var high_words = storage.load(low + 1, row, edit observer)
+      var low_words = storage.load(storage.place(low), row, edit observer)
+      var high_words = storage.load(storage.place(low + 1), row, edit observer)
       exchange(swaps_8, edit low_words, edit high_words)
       transpose<4>(edit low_words, edit high_words)
       exchange(swaps_4, edit low_words, edit high_words)
@@ -234,8 +234,8 @@ pub simd fn merge_neighbors<words>(
       transpose<1>(edit low_words, edit high_words)
       exchange(swaps_1, edit low_words, edit high_words)
       interleave(edit low_words, edit high_words)
-      storage.store(low, row, low_words, edit observer)
-      storage.store(low + 1, row, high_words, edit observer)
+      storage.store(storage.place(low), row, low_words, edit observer)
+      storage.store(storage.place(low + 1), row, high_words, edit observer)
     }
   })
 }

@@ -23,9 +23,14 @@ pub fn spread<words>(
   // The tags are needed for packing, so each destination travels in an extra word after its record.
   var packed = Storage<words + 1>.new(:scratch, source.block_bytes)
   packed.resize(destinations.size, edit observer)
-  for group in 0..source.group_count() {
+  for group in 0..source.group_count {
     for row in 0..words + 1 {
-      packed.store(group, row, source.load(group, row, edit observer), edit observer)
+      packed.store(
+        packed.place(group),
+        row,
+        source.load(source.place(group), row, edit observer),
+        edit observer,
+      )
     }
   }
 
@@ -42,9 +47,14 @@ pub fn spread<words>(
   is_valid = set_distances<words>(edit packed, size, edit observer)
 
   // Valid destinations are all different, so every record is in a group that the target has.
-  for group in 0..min(packed.group_count(), target.group_count()) {
+  for group in 0..min(packed.group_count, target.group_count) {
     for row in 0..words + 1 {
-      target.store(group, row, packed.load(group, row, edit observer), edit observer)
+      target.store(
+        target.place(group),
+        row,
+        packed.load(packed.place(group), row, edit observer),
+        edit observer,
+      )
     }
   }
 
@@ -60,7 +70,7 @@ fn set_distances<words>(
   edit observer: any Observer,
 ) -> secret Bool {
   var is_valid: secret Bool = true, first_free: secret u64 = 0
-  for slot in 0..packed.group_count() * lanes {
+  for slot in 0..packed.group_count * lanes {
     is_record = packed.load_word(slot, tag_row, edit observer) & record_bit != 0
     destination = packed.load_word(slot, row_of(words), edit observer)
     is_valid &= (not is_record) | ((first_free <= destination) & (destination < u64(size)))

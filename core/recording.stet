@@ -12,6 +12,9 @@ pub data Access { kind: AccessKind, array: Array, index: Int }
 
 // Is told of each array access that a table makes, in order.
 pub trait Observer: Owned {
+  // If this is false, a table needn't work out its accesses or report them.
+  const is_watching: Bool = true
+
   new() -> Self
   observe(edit self, access: Access)
 }
@@ -20,6 +23,8 @@ pub trait Observer: Owned {
 pub data Unobserved {}
 
 pub Unobserved is Observer {
+  is_watching = false
+
   fn new() -> Unobserved { Unobserved {} }
   inline fn observe(edit self, _access: Access) {}
 }

@@ -37,8 +37,8 @@ pub inline fn tag_for(distance: secret u64) -> secret u64 { (distance <<% 1) | r
 // Moves every record toward one end by its distance, and leaves the other slots blank.
 pub fn shift<words>(edit storage: Storage<words>, toward: End, edit observer: any Observer) {
   // A block has room for a window, and for the lines by which the last pass trails the first.
-  stretch = max(storage.block_groups / (2 * window_lines), 1)
-  for band in bands(storage.group_count(), stretch, toward) {
+  stretch = max(storage.block_groups() / (2 * window_lines), 1)
+  for band in bands(storage.group_count, stretch, toward) {
     for place in 0..band.line_size by stretch {
       shift_band(edit storage, band, place, stretch, toward, edit observer)
     }
@@ -73,7 +73,7 @@ fn shift_band<words>(
   toward: End,
   edit observer: any Observer,
 ) {
-  count = storage.group_count()
+  count = storage.group_count
   window_size = window_lines * band.line_size
   total_lag = band.bits.sum(bit => max(reach(bit), band.line_size))
   for window_start in 0..count + total_lag by window_size {
@@ -113,7 +113,7 @@ simd fn shift_groups<words, crossing>(
 ) {
   simd512.enable()
 
-  count = storage.group_count()
+  count = storage.group_count
   moving_bit = u64(2) << bit
   stripes.each(from_end => {
     // A group with nothing that far away reads itself instead, and nothing arrives from it.
@@ -122,8 +122,8 @@ simd fn shift_groups<words, crossing>(
     group = if toward is :front { from_end } else { count - 1 - from_end }
     source = if toward is :front { source_from_end } else { count - 1 - source_from_end }
 
-    tags = storage.load(group, tag_row, edit observer)
-    var source_tags = storage.load(source, tag_row, edit observer)
+    tags = storage.load(storage.place(group), tag_row, edit observer)
+    var source_tags = storage.load(storage.place(source), tag_row, edit observer)
     for lane in 0..lanes { source_tags[lane] &= mask_of(has_source) }
     arriving_tags = incoming<crossing>(tags, source_tags, toward)
 
@@ -133,11 +133,22 @@ simd fn shift_groups<words, crossing>(
       stays[lane] = mask_of(tags[lane] & (moving_bit | record_bit) == record_bit)
     }
 
-    storage.store(group, tag_row, combine(arrives, arriving_tags, stays, tags), edit observer)
+    storage.store(
+      storage.place(group),
+      tag_row,
+      combine(arrives, arriving_tags, stays, tags),
+      edit observer,
+    )
     for row in 1..words + 1 {
-      own = storage.load(group, row, edit observer)
-      arriving = incoming<crossing>(own, storage.load(source, row, edit observer), toward)
-      storage.store(group, row, combine(arrives, arriving, stays, own), edit observer)
+      own = storage.load(storage.place(group), row, edit observer)
+      arriving =
+        incoming<crossing>(own, storage.load(storage.place(source), row, edit observer), toward)
+      storage.store(
+        storage.place(group),
+        row,
+        combine(arrives, arriving, stays, own),
+        edit observer,
+      )
     }
   })
 }

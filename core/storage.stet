@@ -1,8 +1,11 @@
-// The array that holds a table's slots. Its field is private, so every access goes through this
+// The memory that holds a table's slots. Its field is private, so every access goes through this
 // module, which reports it to an observer.
 //
 // Slots are stored in groups of eight. A group has one row for its slots' tags and then one for
 // each word of their records, so a row is one vector and one cache line's worth of bytes.
+//
+// Groups are stored in cache-sized blocks, each of which is allocated by itself. So a table that
+// grows isn't copied, and doesn't need room for twice its size.
 //
 // A tag's lowest bit is 1 for a record and 0 for padding. Its other bits are scratch space, which
 // each algorithm sets before it reads them. Between calls, all of a padding slot is zero.
@@ -14,54 +17,79 @@ const row_bytes = 8 * lanes
 pub const tag_row = 0
 pub const record_bit: u64 = 1
 
-type BlockGroups = Int where it >= 2 and it.is_power_of_two()
+// The sort's smallest step works on this many groups, so the count is always a multiple of it.
+pub const min_groups = 2
+
+type BlockBits = Int where 1 <= it <= 56
 
 pub type Storage<words> {
   array: Array,
-  groups: secret List<[Row; words + 1]>,
 
-  // How much the algorithms should work on at a time, and the same in groups.
+  // Those that are past the last group are empty, and keep their memory for when the table grows.
+  blocks: secret List<List<[Row; words + 1]>> = [],
+  pub readonly group_count: Size = 0,
+
+  // The size of block that was asked for. A block has 2^`block_bits` groups.
   pub readonly block_bytes: Size,
-  pub readonly block_groups: BlockGroups,
+  pub readonly block_bits: BlockBits,
 }
+
+// Where a group is.
+pub data Place { block: Int, offset: Int }
 
 // Returns the row that holds a word of each record.
 pub inline fn row_of(word: Int) -> Int { word + 1 }
 
-// A block has at least two groups however small `block_bytes` is, since every step needs that many.
 pub fn Storage.new(array: Array, block_bytes: Size) -> Storage<words> {
-  fitting = max(block_bytes / ((words + 1) * row_bytes), 2)
-  Storage { array, groups: [], block_bytes, block_groups: 1 << (fitting.bit_width() - 1) }
+  fitting = max(block_bytes / ((words + 1) * row_bytes), min_groups)
+  Storage { array, block_bytes, block_bits: fitting.bit_width() - 1 }
 }
 
-pub inline fn Storage.group_count(self) -> Size { @groups.size }
+pub inline fn Storage.block_groups(self) -> Size { 1 << @block_bits }
 
-// Adds groups of padding, or drops groups, to have room for `size` slots. The count is always even,
-// because the sort's smallest step works on two groups. The spare slots are padding.
+pub inline fn Storage.place(self, group: Int) -> Place {
+  Place { block: group >> @block_bits, offset: group & (@block_groups() - 1) }
+}
+
+// Adds groups of padding, or drops groups, to have room for `size` slots. The spare slots are
+// padding.
 pub fn Storage.resize(edit self, size: Size, edit observer: any Observer) {
-  count = 2 * size.ceil_div(2 * lanes)
-  for group in @groups.size..count {
-    for row in 0..words + 1 { @report(:write, group, row, edit observer) }
+  count = min_groups * size.ceil_div(min_groups * lanes)
+  for group in @group_count..count {
+    for row in 0..words + 1 { @report(:write, @place(group), row, edit observer) }
   }
 
-  @groups.grow_to(count, [[0; lanes]; words + 1])
-  @groups.truncate(count)
+  full = @block_groups()
+  for block in min(count, @group_count) / full..max(count, @group_count).ceil_div(full) {
+    if block == @blocks.size {
+      @blocks.push([])
+
+      // The first block grows as it's filled, so that a small table stays small.
+      if block > 0 { @blocks[block].reserve_exact(full) }
+    }
+
+    groups = min(max(count - block * full, 0), full)
+    @blocks[block].grow_to(groups, [[0; lanes]; words + 1])
+    @blocks[block].truncate(groups)
+  }
+
+  @group_count = count
 }
 
-pub inline fn Storage.load(self, group: Int, row: Int, edit observer: any Observer) -> secret Row {
-  @report(:read, group, row, edit observer)
-  copy @groups[group][row]
+pub inline fn Storage.load(self, at: Place, row: Int, edit observer: any Observer) -> secret Row {
+  @report(:read, at, row, edit observer)
+  copy @blocks[at.block][at.offset][row]
 }
 
 pub inline fn Storage.store(
   edit self,
-  group: Int,
+  at: Place,
   row: Int,
   value: secret Row,
   edit observer: any Observer,
 ) {
-  @report(:write, group, row, edit observer)
-  @groups[group][row] = copy value
+  @report(:write, at, row, edit observer)
+  @blocks[at.block][at.offset][row] = copy value
 }
 
 // Reads one slot's part of a row.
@@ -71,8 +99,9 @@ pub inline fn Storage.load_word(
   row: Int,
   edit observer: any Observer,
 ) -> secret u64 {
-  @report(:read, slot / lanes, row, edit observer)
-  @groups[slot / lanes][row][slot % lanes]
+  at = @place(slot / lanes)
+  @report(:read, at, row, edit observer)
+  @blocks[at.block][at.offset][row][slot % lanes]
 }
 
 pub inline fn Storage.store_word(
@@ -82,24 +111,35 @@ pub inline fn Storage.store_word(
   value: secret u64,
   edit observer: any Observer,
 ) {
-  @report(:write, slot / lanes, row, edit observer)
-  @groups[slot / lanes][row][slot % lanes] = value
+  at = @place(slot / lanes)
+  @report(:write, at, row, edit observer)
+  @blocks[at.block][at.offset][row][slot % lanes] = value
 }
 
-inline fn Storage.report(
+inline fn Storage.report<words, O: Observer>(
   self,
   kind: AccessKind,
-  group: Int,
+  at: Place,
   row: Int,
-  edit observer: any Observer,
+  edit observer: O,
 ) {
+  if not O.is_watching { return }
+
+  group = at.block * @block_groups() + at.offset
   observer.observe(Access { kind, array: @array, index: group * (words + 1) + row })
 }
 
 // Returns how many of the slots from `start` on hold a record.
-pub fn Storage.count_records(self, start: Size, edit observer: any Observer) -> secret Int {
+pub simd fn Storage.count_records(self, start: Size, edit observer: any Observer) -> secret Int {
+  var counts: secret Row = [0; lanes]
+  for group in start.ceil_div(lanes)..@group_count {
+    tags = @load(@place(group), tag_row, edit observer)
+    for lane in 0..lanes { counts[lane] +%= tags[lane] & record_bit }
+  }
+
   var count: secret u64 = 0
-  for slot in start..@groups.size * lanes {
+  for lane in 0..lanes { count +%= counts[lane] }
+  for slot in start..start.round_up(lanes) {
     count +%= @load_word(slot, tag_row, edit observer) & record_bit
   }
 
@@ -108,7 +148,7 @@ pub fn Storage.count_records(self, start: Size, edit observer: any Observer) -> 
 
 // Makes padding of every slot from `start` on.
 pub fn Storage.clear_from(edit self, start: Size, edit observer: any Observer) {
-  for slot in start..@groups.size * lanes {
+  for slot in start..@group_count * lanes {
     for row in 0..words + 1 { @store_word(slot, row, 0, edit observer) }
   }
 }
