@@ -5,18 +5,19 @@
 // possible on one cache-sized block before moving to the next.
 
 import ./comparators {
-  Block, Direction, compare_groups, compare_groups_twice, key_row, merge_neighbors,
-  sort_within_groups,
+  Direction, Span, compare_blocks, compare_groups, compare_lanes, compare_neighbors, compare_to_end,
+  transpose_eighths,
 }
+import ./ranks { SortKey, restore_records, set_ranks }
 import ./recording { Observer }
-import ./rows { Row, lanes, mask_of }
-import ./storage { Storage, record_bit, row_of, tag_row }
+import ./storage { Blocks, Storage }
 
-// A merge that's larger than a block splits its run into up to this many pieces in one pass over
-// memory, which is four steps. More would mean shorter reads, which are prefetched less well.
-const max_pieces = 16
+// The registers have room for a tile of eight groups, which is three steps of a merge.
+const tile_steps = 3
 
-type Pieces = Int where 2 <= it <= max_pieces
+// A merge of many blocks does up to this many steps in one pass over memory. More would mean
+// shorter reads, which are prefetched less well.
+const pass_steps = 6
 
 // Sorts the records by one of their words, and puts the padding after them.
 pub fn sort<words>(
@@ -27,8 +28,8 @@ pub fn sort<words>(
 ) {
   require 0 <= word < words
 
-  key_flip = mask_of(is_descending)
-  set_ranks(edit storage, row_of(word), key_flip, edit observer)
+  key = SortKey { word, is_descending }
+  set_ranks(edit storage, key, edit observer)
 
   // The count is a sum of powers of two. Starting from the smallest, which is at the end, each such
   // run is sorted downward and merged with all that follows it, which has been sorted upward.
@@ -44,7 +45,7 @@ pub fn sort<words>(
     if not is_last_run { merge_to_end(edit storage, start, edit observer) }
   }
 
-  restore_records(edit storage, row_of(word), key_flip, edit observer)
+  restore_records(edit storage, key, edit observer)
 }
 
 fn sort_run<words>(
@@ -61,17 +62,85 @@ fn sort_run<words>(
     half = count / 2
     sort_run(edit storage, start, half, is_descending: false, edit observer)
     sort_run(edit storage, start + half, half, is_descending: true, edit observer)
-    merge_run(edit storage, start, count, Direction { is_descending }, edit observer)
+    merge_run(edit storage, start, count, is_descending, edit observer)
     return
   }
 
-  block = Block { start, offset_bits: count - 1 }
-  sort_within_groups(edit storage, block, edit observer)
-  for level in 1..count.bit_width() {
+  at = storage.place(start)
+  storage.with_blocks<1>(at.block, 0, (edit block) => {
+    sort_span(edit block, Span { start: at.offset, count }, is_descending, edit observer)
+  })
+}
+
+// Steps that cross lanes cost twice as much as the rest. So this sorts each lane by itself, merges
+// the lanes, which takes only six such steps, and then transposes them. For that to work in place,
+// a lane's order takes a group from each eighth of the span in turn.
+fn sort_span<words>(
+  edit block: Blocks<words, 1>,
+  span: Span,
+  is_descending: Bool,
+  edit observer: any Observer,
+) {
+  eighth = span.count / 8
+  pairs = Direction { is_descending, reversing_bit: 2 * eighth }
+  fours = Direction { is_descending, reversing_bit: 4 * eighth }
+  compare_groups<words, 1>(edit block, span, eighth, pairs, edit observer)
+  compare_groups<words, 2>(edit block, span, eighth, fours, edit observer)
+  for level in 0..eighth.trailing_zeros() {
     direction = Direction { is_descending, reversing_bit: 1 << level }
-    compare_strides(edit storage, block, 1 << level, 2, direction, edit observer)
-    merge_neighbors(edit storage, block, direction, edit observer)
+    merge_each_lane(edit block, span, 1 << level, direction, edit observer)
   }
+
+  direction = Direction { is_descending }
+  merge_each_lane(edit block, span, eighth, direction, edit observer)
+  compare_lanes<words, 2>(edit block, span, is_descending, edit observer)
+  merge_each_lane(edit block, span, eighth, direction, edit observer)
+  compare_lanes<words, 4>(edit block, span, is_descending, edit observer)
+  merge_each_lane(edit block, span, eighth, direction, edit observer)
+  compare_lanes<words, 8>(edit block, span, is_descending, edit observer)
+  merge_each_lane(edit block, span, eighth, direction, edit observer)
+  transpose_eighths(edit block, span, edit observer)
+}
+
+// Sorts each lane's bitonic runs, which have `run` groups in each eighth of the span.
+fn merge_each_lane<words>(
+  edit block: Blocks<words, 1>,
+  span: Span,
+  run: Int,
+  direction: Direction,
+  edit observer: any Observer,
+) {
+  split_runs(edit block, span, run, 1, direction, edit observer)
+  compare_groups<words, 3>(edit block, span, span.count / 8, direction, edit observer)
+}
+
+// Does the steps that split each bitonic run of `run` groups into bitonic pieces of `piece` groups.
+fn split_runs<words>(
+  edit block: Blocks<words, 1>,
+  span: Span,
+  run: Int,
+  piece: Int,
+  direction: Direction,
+  edit observer: any Observer,
+) {
+  var left = run.trailing_zeros() - piece.trailing_zeros()
+  while left > 0 {
+    decreases left
+
+    steps = next_steps(left, tile_steps)
+    left -= steps
+    match steps {
+      1 => compare_groups<words, 1>(edit block, span, piece << left, direction, edit observer)
+      2 => compare_groups<words, 2>(edit block, span, piece << left, direction, edit observer)
+      else => compare_groups<words, 3>(edit block, span, piece << left, direction, edit observer)
+    }
+  }
+}
+
+// Returns how many of the steps that are left to do in one pass. It avoids leaving a single step,
+// which would do little for each read and write.
+fn next_steps(left: Int, most: Int) -> Int {
+  if left == most + 1 { most - 1 } else { min(left, most) }
 }
 
 // Sorts a run that is already bitonic.
@@ -79,114 +148,91 @@ fn merge_run<words>(
   edit storage: Storage<words>,
   start: Int,
   count: Int,
-  direction: Direction,
+  is_descending: Bool,
   edit observer: any Observer,
 ) {
   require count.is_power_of_two()
   decreases count
 
+  at = storage.place(start)
   if count <= storage.block_groups() {
-    block = Block { start, offset_bits: count - 1 }
-    compare_strides(edit storage, block, count, 2, direction, edit observer)
-    merge_neighbors(edit storage, block, direction, edit observer)
+    span = Span { start: at.offset, count }
+    storage.with_blocks<1>(at.block, 0, (edit block) => {
+      split_runs(edit block, span, count, 8, Direction { is_descending }, edit observer)
+      compare_neighbors(edit block, span, is_descending, edit observer)
+    })
+
     return
   }
 
-  // The first steps only compare groups at the same place in different pieces of the run. So a
-  // block here is the same short stretch of every piece.
-  pieces: Pieces = min(min(count / storage.block_groups(), storage.block_groups()), max_pieces)
-  piece = count / pieces
-  stretch = storage.block_groups() / pieces
-  for place in 0..piece by stretch {
-    block = Block { start: start + place, offset_bits: (count - piece) | (stretch - 1) }
-    compare_strides(edit storage, block, count, piece, direction, edit observer)
+  // The first steps only compare groups at the same place in different pieces of the run. So they
+  // can all be done on the same short stretch of every piece, while that's in the cache.
+  blocks = count >> storage.block_bits
+  steps = min(blocks.trailing_zeros(), min(storage.block_bits, pass_steps))
+  spacing = blocks >> steps
+  stretch = storage.block_groups() >> steps
+  for first in at.block..at.block + spacing {
+    last = first + blocks - spacing
+    pieces = if is_descending {
+      Pieces { first: last, spacing: -spacing }
+    } else {
+      Pieces { first, spacing }
+    }
+
+    for offset in 0..storage.block_groups() by stretch {
+      order_pieces(
+        edit storage,
+        pieces,
+        steps,
+        Span { start: offset, count: stretch },
+        edit observer,
+      )
+    }
   }
 
-  for piece_start in start..start + count by piece {
-    merge_run(edit storage, piece_start, piece, direction, edit observer)
+  for piece_start in start..start + count by count >> steps {
+    merge_run(edit storage, piece_start, count >> steps, is_descending, edit observer)
   }
 }
 
-// Does the steps that split each bitonic run of `run` groups into bitonic pieces of `piece` groups.
-fn compare_strides<words>(
+// A block from each piece of a run, starting with the piece that gets the smallest slots.
+data Pieces { first: Int, spacing: Int }
+
+fn order_pieces<words>(
   edit storage: Storage<words>,
-  block: Block,
-  run: Int,
-  piece: Int,
-  direction: Direction,
+  pieces: Pieces,
+  total_steps: Int,
+  span: Span,
   edit observer: any Observer,
 ) {
-  steps = run.trailing_zeros() - piece.trailing_zeros()
-  if steps % 2 == 1 {
-    compare_groups(edit storage, block, run / 2, direction, edit observer)
-  }
+  var left = total_steps
+  while left > 0 {
+    decreases left
 
-  for pair in reverse 0..steps / 2 {
-    compare_groups_twice(edit storage, block, piece << (2 * pair), direction, edit observer)
+    steps = next_steps(left, tile_steps)
+    left -= steps
+    spacing = pieces.spacing * (1 << left)
+    for run_start in 0..1 << total_steps by 1 << (left + steps) {
+      for piece in run_start..run_start + (1 << left) {
+        first = pieces.first + piece * pieces.spacing
+        match steps {
+          1 => compare_blocks<words, 1>(edit storage, first, spacing, span, edit observer)
+          2 => compare_blocks<words, 2>(edit storage, first, spacing, span, edit observer)
+          else => compare_blocks<words, 3>(edit storage, first, spacing, span, edit observer)
+        }
+      }
+    }
   }
 }
 
 // Sorts the groups from `first` to the end, which fall and then rise. It's the usual merge, as if
 // padding filled them out to a power of two, without the steps that would only touch that padding.
 fn merge_to_end<words>(edit storage: Storage<words>, first: Int, edit observer: any Observer) {
-  ascending = Direction { is_descending: false }
   var start = first
   while start < storage.group_count {
     run = 1 << ((storage.group_count - start).bit_width() - 1)
-    block = Block { start, offset_bits: run - 1 }
-    compare_groups(edit storage, block, run, ascending, edit observer)
-    merge_run(edit storage, start, run, ascending, edit observer)
+    compare_to_end(edit storage, start, run, edit observer)
+    merge_run(edit storage, start, run, is_descending: false, edit observer)
     start += run
-  }
-}
-
-// Moves each key to the row that the comparators read, and numbers the records in their tags, which
-// breaks ties. Padding gets the largest key and the largest even tag, so it follows every record.
-simd fn set_ranks<words>(
-  edit storage: Storage<words>,
-  row: Int,
-  key_flip: u64,
-  edit observer: any Observer,
-) {
-  require words > 0
-
-  for group in 0..storage.group_count {
-    var tags = storage.load(storage.place(group), tag_row, edit observer)
-    var keys = storage.load(storage.place(group), row, edit observer)
-    for lane in 0..lanes {
-      is_padding = mask_of(tags[lane] & record_bit == 0)
-      position = u64.wrap(group *% lanes +% lane)
-      keys[lane] = (keys[lane] ^ key_flip) | is_padding
-      tags[lane] = ((position | is_padding) <<% 1) | (tags[lane] & record_bit)
-    }
-
-    displaced = storage.load(storage.place(group), key_row, edit observer)
-    storage.store(storage.place(group), row, displaced, edit observer)
-    storage.store(storage.place(group), key_row, keys, edit observer)
-    storage.store(storage.place(group), tag_row, tags, edit observer)
-  }
-}
-
-// Undoes `set_ranks`.
-simd fn restore_records<words>(
-  edit storage: Storage<words>,
-  row: Int,
-  key_flip: u64,
-  edit observer: any Observer,
-) {
-  require words > 0
-
-  for group in 0..storage.group_count {
-    var tags = storage.load(storage.place(group), tag_row, edit observer)
-    var keys = storage.load(storage.place(group), key_row, edit observer)
-    for lane in 0..lanes {
-      tags[lane] &= record_bit
-      keys[lane] = (keys[lane] ^ key_flip) & mask_of(tags[lane] != 0)
-    }
-
-    displaced = storage.load(storage.place(group), row, edit observer)
-    storage.store(storage.place(group), key_row, displaced, edit observer)
-    storage.store(storage.place(group), row, keys, edit observer)
-    storage.store(storage.place(group), tag_row, tags, edit observer)
   }
 }

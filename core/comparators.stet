@@ -1,247 +1,347 @@
-// The compare-and-swap steps of the sorting network, eight at a time. Slots are ordered by their
-// first word and then by their tag. Each step works out its swaps from those two rows, and then
-// makes the same swaps in the others, so it needs few registers however wide the records are.
+// The compare-and-swap steps of the sorting network, eight at a time. Each function does several
+// steps on a tile of a few groups, and reads and writes their rows only once. It works out its
+// swaps from the rows that decide the order, and then makes the same swaps in the others, so it
+// needs no more registers for wider records.
+//
+// Slots are ordered by their first word and then by their tag. Both have to be below 2^63, so that
+// the sign of a difference says which is larger.
 
 import cpu/simd512
 import ./recording { Observer }
-import ./rows { Row, exchange, interleave, lanes, mask_of, partners, transpose }
-import ./storage { Storage, tag_row }
+import ./rows {
+  Row, exchange, exchange_by_sums, first_of_pair, lanes, mask_of, min_and_max, partners, select,
+  sign_mask, transpose,
+}
+import ./storage { Blocks, Place, Storage, tag_row }
 
 pub const key_row = 1
 
-// The groups that a step visits. They're at `start + offset`, for every offset that has no bits
-// outside `offset_bits`, so they can be one run of groups or many that are evenly spaced.
-pub data Block { start: Int, offset_bits: Int }
+// Neighboring groups in one block.
+pub data Span { start: Size, count: Size }
 
-// Which way a step sorts. It goes the other way at offsets that have `reversing_bit`.
+// Which way a step sorts. It goes the other way in the groups of a span whose number has
+// `reversing_bit`.
 pub data Direction { is_descending: Bool, reversing_bit: Int = 0 }
 
-inline fn Direction.mask_at(self, offset: Int) -> u64 {
-  mask_of(@is_descending != (offset & @reversing_bit != 0))
-}
+// Groups that are `spacing` apart in one block, or one group from each of several blocks.
+data Tile { first: Int, spacing: Int }
 
-// Visits a block's offsets in increasing order, apart from those that have any of `skipped_bits`.
-inline fn Block.each_offset(self, skipped_bits: Int, visit: fn(Int)) {
-  bits = @offset_bits & ~skipped_bits
-  var offset = 0
-  for _ in 0..1 << bits.count_ones() {
-    visit(offset)
-
-    // This adds 1, with a carry that passes over the bits that aren't in use.
-    offset = (offset -% bits) & bits
+// Merging the same groups in reverse is merging them downward.
+inline fn Tile.reversed_if(self, is_reversed: Bool, size: Int) -> Tile {
+  if is_reversed {
+    Tile { first: @first + (size - 1) * @spacing, spacing: -@spacing }
+  } else {
+    self
   }
 }
 
-// The two rows that decide a group's order.
-type Ranks { keys: secret Row, tags: secret Row }
-
-inline fn load_ranks<words>(
-  storage: Storage<words>,
-  group: Int,
+inline fn load_rows<words, count, size>(
+  blocks: Blocks<words, count>,
+  tile: Tile,
+  row: Int,
   edit observer: any Observer,
-) -> Ranks {
-  Ranks {
-    keys: storage.load(storage.place(group), key_row, edit observer),
-    tags: storage.load(storage.place(group), tag_row, edit observer),
+) -> secret [Row; size] {
+  var rows: secret [Row; size] = [[0; lanes]; size]
+  for index in 0..size {
+    at = Place { block: index % count, offset: tile.first + index * tile.spacing }
+    rows[index] = blocks.load(at, row, edit observer)
   }
+
+  rows
 }
 
-inline fn store_ranks<words>(
-  edit storage: Storage<words>,
-  group: Int,
-  ranks: Ranks,
+inline fn store_rows<words, count, size>(
+  edit blocks: Blocks<words, count>,
+  tile: Tile,
+  row: Int,
+  rows: secret [Row; size],
   edit observer: any Observer,
 ) {
-  storage.store(storage.place(group), key_row, ranks.keys, edit observer)
-  storage.store(storage.place(group), tag_row, ranks.tags, edit observer)
+  for index in 0..size {
+    at = Place { block: index % count, offset: tile.first + index * tile.spacing }
+    blocks.store(at, row, rows[index], edit observer)
+  }
 }
 
-// Puts each lane of `a` and `b` in ascending order, or descending where `reversed` is set, and
-// returns the mask of the lanes that it swapped.
-inline fn order(edit a: Ranks, edit b: Ranks, reversed: Row) -> secret Row {
-  var swaps: secret Row = [0; lanes]
+// The rows that decide the order of a tile's slots.
+type Ranks<size> { keys: secret [Row; size], tags: secret [Row; size] }
+
+inline fn load_ranks<words, count, size>(
+  blocks: Blocks<words, count>,
+  tile: Tile,
+  edit observer: any Observer,
+) -> Ranks<size> {
+  Ranks {
+    tags: load_rows<words, count, size>(blocks, tile, tag_row, edit observer),
+    keys: load_rows<words, count, size>(blocks, tile, key_row, edit observer),
+  }
+}
+
+inline fn store_ranks<words, count, size>(
+  edit blocks: Blocks<words, count>,
+  tile: Tile,
+  ranks: Ranks<size>,
+  edit observer: any Observer,
+) {
+  store_rows(edit blocks, tile, key_row, ranks.keys, edit observer)
+  store_rows(edit blocks, tile, tag_row, ranks.tags, edit observer)
+}
+
+// Returns the mask of the lanes in which a group's slot belongs after one with another key and tag.
+inline fn Ranks.follows(self, group: Int, keys: secret Row, tags: secret Row) -> secret Row {
+  var mask: secret Row = [0; lanes]
   for lane in 0..lanes {
-    is_tie = a.keys[lane] == b.keys[lane]
-    is_after = (a.keys[lane] > b.keys[lane]) | (is_tie & (a.tags[lane] > b.tags[lane]))
-    swaps[lane] = mask_of(is_after) ^ reversed[lane]
+    borrow = (tags[lane] -% @tags[group][lane]) >> 63
+    mask[lane] = sign_mask(keys[lane] -% @keys[group][lane] -% borrow)
   }
 
-  exchange(swaps, edit a.keys, edit b.keys)
-  exchange(swaps, edit a.tags, edit b.tags)
+  mask
+}
+
+// Merges each lane of the tile upward, and returns the masks of the swaps that each step made.
+inline fn Ranks.merge_groups<size, steps>(edit self) -> secret [[Row; size / 2]; steps] {
+  var swaps: secret [[Row; size / 2]; steps] = [[[0; lanes]; size / 2]; steps]
+  for step in reverse 0..steps {
+    for pair in 0..size / 2 {
+      low = first_of_pair(pair, 1 << step)
+      high = low + (1 << step)
+      swaps[step][pair] = @follows(low, @keys[high], @tags[high])
+      min_and_max(edit @keys, low, high)
+      exchange_by_sums(swaps[step][pair], edit @tags, low, high)
+    }
+  }
+
   swaps
 }
 
-// Sorts the eight slots of each group, ascending in even groups and descending in odd ones.
-pub fn sort_within_groups<words>(
-  edit storage: Storage<words>,
-  block: Block,
-  edit observer: any Observer,
+inline fn swap_groups<size, steps>(
+  swaps: secret [[Row; size / 2]; steps],
+  edit rows: secret [Row; size],
+  is_stored_next: Bool,
 ) {
-  compare_lanes<words, 2, 1>(edit storage, block, edit observer)
-  compare_lanes<words, 4, 2>(edit storage, block, edit observer)
-  compare_lanes<words, 4, 1>(edit storage, block, edit observer)
-  compare_lanes<words, 8, 4>(edit storage, block, edit observer)
-  compare_lanes<words, 8, 2>(edit storage, block, edit observer)
-  compare_lanes<words, 8, 1>(edit storage, block, edit observer)
+  for step in reverse 0..steps {
+    for pair in 0..size / 2 {
+      low = first_of_pair(pair, 1 << step)
+      if step == 0 and is_stored_next {
+        exchange_by_sums(swaps[step][pair], edit rows, low, low + 1)
+      } else {
+        exchange(swaps[step][pair], edit rows, low, low + (1 << step))
+      }
+    }
+  }
 }
 
-// Compares slots that are `stride` lanes apart, in a direction that changes every `run` slots.
-simd fn compare_lanes<words, run, stride>(
-  edit storage: Storage<words>,
-  block: Block,
-  edit observer: any Observer,
-) {
-  require words > 0
-
-  simd512.enable()
-
-  // Each lane keeps its own half of a comparison, so the later of two looks at it in reverse.
-  var lane_reversed: Row = [0; lanes]
-  for lane in 0..lanes {
-    lane_reversed[lane] = mask_of((lane & run != 0) != (lane & stride != 0))
+// Compares the slots of each group that are `stride` lanes apart, and returns the swaps' masks.
+inline fn Ranks.order_lanes<size, stride>(edit self, is_descending: Bool) -> secret [Row; size] {
+  reversed = reversed_lanes<stride>(is_descending)
+  var swaps: secret [Row; size] = [[0; lanes]; size]
+  for group in 0..size {
+    keys = partners<stride>(@keys[group])
+    tags = partners<stride>(@tags[group])
+    var mask = @follows(group, keys, tags)
+    for lane in 0..lanes { mask[lane] ^= reversed[lane] }
+    @keys[group] = select(mask, keys, @keys[group])
+    @tags[group] = select(mask, tags, @tags[group])
+    swaps[group] = mask
   }
 
-  block.each_offset(0, offset => {
-    group = block.start + offset
-    group_reversed = mask_of((offset * lanes) & run != 0)
-    var reversed: Row = [0; lanes]
-    for lane in 0..lanes { reversed[lane] = lane_reversed[lane] ^ group_reversed }
+  swaps
+}
 
-    var own = load_ranks(storage, group, edit observer)
-    var other = Ranks { keys: partners<stride>(own.keys), tags: partners<stride>(own.tags) }
-    swaps = order(edit own, edit other, reversed)
-    store_ranks(edit storage, group, own, edit observer)
-    for row in key_row + 1..words + 1 {
-      var own_words = storage.load(storage.place(group), row, edit observer)
-      var other_words = partners<stride>(own_words)
-      exchange(swaps, edit own_words, edit other_words)
-      storage.store(storage.place(group), row, own_words, edit observer)
+// Each lane keeps its own half of a comparison, so the later of two looks at it in reverse.
+inline fn reversed_lanes<stride>(is_descending: Bool) -> Row {
+  var reversed: Row = [0; lanes]
+  for lane in 0..lanes {
+    reversed[lane] = mask_of(lane & stride != 0) ^ mask_of(is_descending)
+  }
+
+  reversed
+}
+
+inline fn swap_lanes<size, stride>(swaps: secret [Row; size], edit rows: secret [Row; size]) {
+  for group in 0..size {
+    rows[group] = select(swaps[group], partners<stride>(rows[group]), rows[group])
+  }
+}
+
+inline fn compare_tile<words, count, steps>(
+  edit blocks: Blocks<words, count>,
+  tile: Tile,
+  edit observer: any Observer,
+) {
+  var ranks: Ranks<(1 << steps)> = load_ranks(blocks, tile, edit observer)
+  swaps = ranks.merge_groups<steps>()
+  store_ranks(edit blocks, tile, ranks, edit observer)
+  for row in key_row + 1..words + 1 {
+    var rows: secret [Row; 1 << steps] = load_rows(blocks, tile, row, edit observer)
+    swap_groups<(1 << steps), steps>(swaps, edit rows, is_stored_next: true)
+    store_rows(edit blocks, tile, row, rows, edit observer)
+  }
+}
+
+// Does `steps` steps of a merge, the last of which compares groups that are `stride` apart.
+pub simd fn compare_groups<words, steps>(
+  edit block: Blocks<words, 1>,
+  span: Span,
+  stride: Size,
+  direction: Direction,
+  edit observer: any Observer,
+) {
+  require words > 0
+
+  simd512.enable()
+
+  for number in 0..span.count >> steps {
+    within = number & (stride - 1)
+    group = ((number - within) << steps) + within
+    is_descending = direction.is_descending != (group & direction.reversing_bit != 0)
+    tile =
+      Tile { first: span.start + group, spacing: stride }.reversed_if(is_descending, 1 << steps)
+    compare_tile<words, 1, steps>(edit block, tile, edit observer)
+  }
+}
+
+// Does `steps` steps of a merge on the same span of 2^`steps` blocks, which are `spacing` apart.
+// The smallest slots go to the first block, so a negative spacing merges downward.
+pub simd fn compare_blocks<words, steps>(
+  edit storage: Storage<words>,
+  first: Int,
+  spacing: Int,
+  span: Span,
+  edit observer: any Observer,
+) {
+  require words > 0
+
+  simd512.enable()
+
+  storage.with_blocks<(1 << steps)>(first, spacing, (edit blocks) => {
+    blocks.check_end(span.start + span.count)
+    for group in span.start..span.start + span.count {
+      tile = Tile { first: group, spacing: 0 }
+      compare_tile<words, (1 << steps), steps>(edit blocks, tile, edit observer)
     }
   })
 }
 
-// Compares groups that are `stride` apart. A partner past the end of the storage stands for
-// padding, which is already in place if the direction is ascending.
-pub simd fn compare_groups<words>(
+// Compares each group from `start` on with the one that's `stride` later, if there is one. `start`
+// is a multiple of twice the stride.
+pub simd fn compare_to_end<words>(
   edit storage: Storage<words>,
-  block: Block,
+  start: Int,
   stride: Int,
-  direction: Direction,
   edit observer: any Observer,
 ) {
   require words > 0
 
   simd512.enable()
 
-  block.each_offset(stride, offset => {
-    low = block.start + offset
-    high = low + stride
-    if high >= storage.group_count { return }
-
-    var a = load_ranks(storage, low, edit observer), b = load_ranks(storage, high, edit observer)
-    swaps = order(edit a, edit b, [direction.mask_at(offset); lanes])
-    store_ranks(edit storage, low, a, edit observer)
-    store_ranks(edit storage, high, b, edit observer)
-    for row in key_row + 1..words + 1 {
-      var low_words = storage.load(storage.place(low), row, edit observer)
-      var high_words = storage.load(storage.place(high), row, edit observer)
-      exchange(swaps, edit low_words, edit high_words)
-      storage.store(storage.place(low), row, low_words, edit observer)
-      storage.store(storage.place(high), row, high_words, edit observer)
+  end = storage.group_count - stride
+  for group in start..end by storage.block_groups() {
+    at = storage.place(group)
+    span = Span { start: at.offset, count: min(end - group, storage.block_groups()) }
+    if stride >= storage.block_groups() {
+      compare_blocks<words, 1>(
+        edit storage,
+        at.block,
+        stride >> storage.block_bits,
+        span,
+        edit observer,
+      )
+    } else {
+      storage.with_blocks<1>(at.block, 0, (edit block) => {
+        for first in span.start..span.start + span.count {
+          compare_tile<words, 1, 1>(edit block, Tile { first, spacing: stride }, edit observer)
+        }
+      })
     }
-  })
+  }
 }
 
-// Compares groups that are `2 * stride` apart and then `stride` apart, reading and writing each row
-// only once.
-pub simd fn compare_groups_twice<words>(
-  edit storage: Storage<words>,
-  block: Block,
-  stride: Int,
-  direction: Direction,
+// Does the last six steps of a merge, which compare slots that are from 32 down to 1 apart.
+pub simd fn compare_neighbors<words>(
+  edit block: Blocks<words, 1>,
+  span: Span,
+  is_descending: Bool,
   edit observer: any Observer,
 ) {
   require words > 0
 
   simd512.enable()
 
-  block.each_offset(3 * stride, offset => {
-    first = block.start + offset
-    (second, third, fourth) = (first + stride, first + 2 * stride, first + 3 * stride)
-    reversed = [direction.mask_at(offset); lanes]
-
-    var a = load_ranks(storage, first, edit observer), c = load_ranks(storage, third, edit observer)
-    swaps_ac = order(edit a, edit c, reversed)
-    var b = load_ranks(storage, second, edit observer)
-    var d = load_ranks(storage, fourth, edit observer)
-    swaps_bd = order(edit b, edit d, reversed)
-    swaps_ab = order(edit a, edit b, reversed)
-    store_ranks(edit storage, first, a, edit observer)
-    store_ranks(edit storage, second, b, edit observer)
-    swaps_cd = order(edit c, edit d, reversed)
-    store_ranks(edit storage, third, c, edit observer)
-    store_ranks(edit storage, fourth, d, edit observer)
-
+  for first in span.start..span.start + span.count by 8 {
+    tile = Tile { first, spacing: 1 }.reversed_if(is_descending, 8)
+    var ranks: Ranks<8> = load_ranks(block, tile, edit observer)
+    swaps = ranks.merge_groups<3>()
+    swaps_4 = ranks.order_lanes<4>(is_descending)
+    swaps_2 = ranks.order_lanes<2>(is_descending)
+    swaps_1 = ranks.order_lanes<1>(is_descending)
+    store_ranks(edit block, tile, ranks, edit observer)
     for row in key_row + 1..words + 1 {
-      var a_words = storage.load(storage.place(first), row, edit observer)
-      var b_words = storage.load(storage.place(second), row, edit observer)
-      var c_words = storage.load(storage.place(third), row, edit observer)
-      var d_words = storage.load(storage.place(fourth), row, edit observer)
-      exchange(swaps_ac, edit a_words, edit c_words)
-      exchange(swaps_bd, edit b_words, edit d_words)
-      exchange(swaps_ab, edit a_words, edit b_words)
-      exchange(swaps_cd, edit c_words, edit d_words)
-      storage.store(storage.place(first), row, a_words, edit observer)
-      storage.store(storage.place(second), row, b_words, edit observer)
-      storage.store(storage.place(third), row, c_words, edit observer)
-      storage.store(storage.place(fourth), row, d_words, edit observer)
+      var rows: secret [Row; 8] = load_rows(block, tile, row, edit observer)
+      swap_groups<8, 3>(swaps, edit rows, is_stored_next: false)
+      swap_lanes<8, 4>(swaps_4, edit rows)
+      swap_lanes<8, 2>(swaps_2, edit rows)
+      swap_lanes<8, 1>(swaps_1, edit rows)
+      store_rows(edit block, tile, row, rows, edit observer)
     }
-  })
+  }
 }
 
-// Does the last four steps of a merge, which compare slots that are 8, 4, 2 and 1 apart, on each
-// pair of neighboring groups.
-pub simd fn merge_neighbors<words>(
-  edit storage: Storage<words>,
-  block: Block,
-  direction: Direction,
+// For a span whose slots are ordered down each lane in turn, does the steps that cross lanes in a
+// merge of `width` lanes. Both halves are sorted the same way, so the first step reverses one.
+pub simd fn compare_lanes<words, width>(
+  edit block: Blocks<words, 1>,
+  span: Span,
+  is_descending: Bool,
   edit observer: any Observer,
 ) {
   require words > 0
 
   simd512.enable()
 
-  block.each_offset(1, offset => {
-    low = block.start + offset
-    reversed = [direction.mask_at(offset); lanes]
-    var a = load_ranks(storage, low, edit observer), b = load_ranks(storage, low + 1, edit observer)
-    swaps_8 = order(edit a, edit b, reversed)
-    swaps_4 = order_lanes<4>(edit a, edit b, reversed)
-    swaps_2 = order_lanes<2>(edit a, edit b, reversed)
-    swaps_1 = order_lanes<1>(edit a, edit b, reversed)
-    interleave(edit a.keys, edit b.keys)
-    interleave(edit a.tags, edit b.tags)
-    store_ranks(edit storage, low, a, edit observer)
-    store_ranks(edit storage, low + 1, b, edit observer)
+  reversed = reversed_lanes<(width / 2)>(is_descending)
+  for group in 0..span.count / 2 {
+    tile = Tile { first: span.start + group, spacing: span.count - 1 - 2 * group }
+    var ranks: Ranks<2> = load_ranks(block, tile, edit observer)
+    var swaps =
+      ranks.follows(0, partners<(width - 1)>(ranks.keys[1]), partners<(width - 1)>(ranks.tags[1]))
+    for lane in 0..lanes { swaps[lane] ^= reversed[lane] }
+    swap_mirrored<width>(swaps, edit ranks.keys)
+    swap_mirrored<width>(swaps, edit ranks.tags)
+    swaps_2 = if width > 4 { ranks.order_lanes<2>(is_descending) } else { [[0; lanes]; 2] }
+    swaps_1 = if width > 2 { ranks.order_lanes<1>(is_descending) } else { [[0; lanes]; 2] }
+    store_ranks(edit block, tile, ranks, edit observer)
     for row in key_row + 1..words + 1 {
-      var low_words = storage.load(storage.place(low), row, edit observer)
-      var high_words = storage.load(storage.place(low + 1), row, edit observer)
-      exchange(swaps_8, edit low_words, edit high_words)
-      transpose<4>(edit low_words, edit high_words)
-      exchange(swaps_4, edit low_words, edit high_words)
-      transpose<2>(edit low_words, edit high_words)
-      exchange(swaps_2, edit low_words, edit high_words)
-      transpose<1>(edit low_words, edit high_words)
-      exchange(swaps_1, edit low_words, edit high_words)
-      interleave(edit low_words, edit high_words)
-      storage.store(storage.place(low), row, low_words, edit observer)
-      storage.store(storage.place(low + 1), row, high_words, edit observer)
+      var rows: secret [Row; 2] = load_rows(block, tile, row, edit observer)
+      swap_mirrored<width>(swaps, edit rows)
+      if width > 4 { swap_lanes<2, 2>(swaps_2, edit rows) }
+      if width > 2 { swap_lanes<2, 1>(swaps_1, edit rows) }
+      store_rows(edit block, tile, row, rows, edit observer)
     }
-  })
+  }
 }
 
-inline fn order_lanes<stride>(edit a: Ranks, edit b: Ranks, reversed: Row) -> secret Row {
-  transpose<stride>(edit a.keys, edit b.keys)
-  transpose<stride>(edit a.tags, edit b.tags)
-  order(edit a, edit b, reversed)
+inline fn swap_mirrored<width>(swaps: secret Row, edit rows: secret [Row; 2]) {
+  rows = [
+    select(swaps, partners<(width - 1)>(rows[1]), rows[0]),
+    select(partners<(width - 1)>(swaps), partners<(width - 1)>(rows[0]), rows[1]),
+  ]
+}
+
+// Transposes each eight groups that are an eighth of the span apart.
+pub simd fn transpose_eighths<words>(
+  edit block: Blocks<words, 1>,
+  span: Span,
+  edit observer: any Observer,
+) {
+  simd512.enable()
+
+  for first in span.start..span.start + span.count / lanes {
+    tile = Tile { first, spacing: span.count / lanes }
+    for row in 0..words + 1 {
+      var rows: secret [Row; lanes] = load_rows(block, tile, row, edit observer)
+      transpose(edit rows)
+      store_rows(edit block, tile, row, rows, edit observer)
+    }
+  }
 }

@@ -11,46 +11,102 @@ pub inline fn mask_of(condition: constant_time Bool) -> constant_time u64 {
   0 -% u64(condition)
 }
 
-// Swaps the lanes of `a` and `b` where the mask is set.
-pub inline fn exchange(mask: secret Row, edit a: secret Row, edit b: secret Row) {
+// Returns a mask that's set if the word's highest bit is.
+pub inline fn sign_mask(word: constant_time u64) -> constant_time u64 {
+  u64.wrap(Int.wrap(word) >> 63)
+}
+
+// Returns the positions of a group's slots.
+pub inline fn positions_in(group: Size) -> Row {
+  var positions: Row = [0; lanes]
+  for lane in 0..lanes { positions[lane] = u64(group * lanes) + u64(lane) }
+  positions
+}
+
+// Swaps the lanes of two rows where the mask is set.
+pub inline fn exchange<count>(mask: secret Row, edit rows: secret [Row; count], a: Int, b: Int) {
+  var first = copy rows[a], second = copy rows[b]
   for lane in 0..lanes {
-    difference = (a[lane] ^ b[lane]) & mask[lane]
-    a[lane] ^= difference
-    b[lane] ^= difference
+    difference = (first[lane] ^ second[lane]) & mask[lane]
+    first[lane] ^= difference
+    second[lane] ^= difference
+  }
+
+  rows[a] = first
+  rows[b] = second
+}
+
+// The same by arithmetic. It takes more instructions, but they don't compete with stores for the
+// processor's ports, and a comparison has often worked out the difference already.
+pub inline fn exchange_by_sums<count>(
+  mask: secret Row,
+  edit rows: secret [Row; count],
+  a: Int,
+  b: Int,
+) {
+  var first = copy rows[a], second = copy rows[b]
+  for lane in 0..lanes {
+    difference = (second[lane] -% first[lane]) & mask[lane]
+    first[lane] +%= difference
+    second[lane] -%= difference
+  }
+
+  rows[a] = first
+  rows[b] = second
+}
+
+// Leaves each lane's smaller word in row `a`, and its larger one in row `b`.
+pub inline fn min_and_max<count>(edit rows: secret [Row; count], a: Int, b: Int) {
+  var first = copy rows[a], second = copy rows[b]
+  for lane in 0..lanes {
+    (first[lane], second[lane]) = (min(first[lane], second[lane]), max(first[lane], second[lane]))
+  }
+
+  rows[a] = first
+  rows[b] = second
+}
+
+// Returns the first row of the nth pair, when rows are paired with those that are `stride` away.
+pub inline fn first_of_pair(pair: Int, stride: Int) -> Int { pair + (pair & -stride) }
+
+// Turns each row into a lane, and each lane into a row.
+pub inline fn transpose(edit rows: secret [Row; lanes]) {
+  transpose_bit<4>(edit rows)
+  transpose_bit<2>(edit rows)
+  transpose_bit<1>(edit rows)
+}
+
+inline fn transpose_bit<stride>(edit rows: secret [Row; lanes]) {
+  for pair in 0..lanes / 2 {
+    first = first_of_pair(pair, stride)
+    a = copy rows[first]
+    b = copy rows[first + stride]
+    var earlier: secret Row = [0; lanes], later: secret Row = [0; lanes]
+    for lane in 0..lanes {
+      earlier[lane] = if lane & stride == 0 { a[lane] } else { b[lane ^ stride] }
+      later[lane] = if lane & stride == 0 { a[lane ^ stride] } else { b[lane] }
+    }
+
+    rows[first] = earlier
+    rows[first + stride] = later
   }
 }
 
-// Gives each lane the word of the lane that's `stride` away, for a stride of 1, 2 or 4.
-pub inline fn partners<stride>(row: secret Row) -> secret Row {
+// Gives each lane the word of the lane whose number differs from its own in `bits`.
+pub inline fn partners<bits>(row: secret Row) -> secret Row {
   var swapped: secret Row = [0; lanes]
-  for lane in 0..lanes { swapped[lane] = row[lane ^ stride] }
+  for lane in 0..lanes { swapped[lane] = row[lane ^ bits] }
   swapped
 }
 
-// Rearranges two rows so that words that were `stride` lanes apart are in the same lane, with the
-// earlier one in `a`. Doing it again undoes it.
-pub inline fn transpose<stride>(edit a: secret Row, edit b: secret Row) {
-  var earlier: secret Row = [0; lanes], later: secret Row = [0; lanes]
+// Takes `chosen` where the mask is set, and `otherwise` elsewhere.
+pub inline fn select(mask: secret Row, chosen: secret Row, otherwise: secret Row) -> secret Row {
+  var row: secret Row = [0; lanes]
   for lane in 0..lanes {
-    earlier[lane] = if lane & stride == 0 { a[lane] } else { b[lane ^ stride] }
-    later[lane] = if lane & stride == 0 { a[lane ^ stride] } else { b[lane] }
+    row[lane] = otherwise[lane] ^ ((chosen[lane] ^ otherwise[lane]) & mask[lane])
   }
 
-  a = earlier
-  b = later
-}
-
-// Takes words from `a` and `b` in turn, and leaves the first eight in `a`. That undoes transposing
-// by 4, 2 and then 1.
-pub inline fn interleave(edit a: secret Row, edit b: secret Row) {
-  var first: secret Row = [0; lanes], second: secret Row = [0; lanes]
-  for lane in 0..lanes {
-    first[lane] = if lane & 1 == 0 { a[lane >> 1] } else { b[lane >> 1] }
-    second[lane] = if lane & 1 == 0 { a[4 + (lane >> 1)] } else { b[4 + (lane >> 1)] }
-  }
-
-  a = first
-  b = second
+  row
 }
 
 // Takes `arriving` where the first mask is set, `own` where the second is, and zero elsewhere. No

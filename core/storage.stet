@@ -18,9 +18,9 @@ pub const tag_row = 0
 pub const record_bit: u64 = 1
 
 // The sort's smallest step works on this many groups, so the count is always a multiple of it.
-pub const min_groups = 2
+pub const min_groups = 8
 
-type BlockBits = Int where 1 <= it <= 56
+type BlockBits = Int where 3 <= it <= 56
 
 pub type Storage<words> {
   array: Array,
@@ -40,6 +40,10 @@ pub data Place { block: Int, offset: Int }
 // Returns the row that holds a word of each record.
 pub inline fn row_of(word: Int) -> Int { word + 1 }
 
+// Returns a mask that's set if the tag is a record's.
+pub inline fn record_mask(tag: secret u64) -> secret u64 { 0 -% (tag & record_bit) }
+
+// A block has at least `min_groups`, however small `block_bytes` is.
 pub fn Storage.new(array: Array, block_bytes: Size) -> Storage<words> {
   fitting = max(block_bytes / ((words + 1) * row_bytes), min_groups)
   Storage { array, block_bytes, block_bits: fitting.bit_width() - 1 }
@@ -151,4 +155,78 @@ pub fn Storage.clear_from(edit self, start: Size, edit observer: any Observer) {
   for slot in start..@group_count * lanes {
     for row in 0..words + 1 { @store_word(slot, row, 0, edit observer) }
   }
+}
+
+// Evenly spaced blocks that have been taken out of a storage for a loop to work on. It can keep
+// their addresses in registers, where it would otherwise look one up for every row.
+pub type Blocks<words, count> {
+  array: Array,
+  groups: secret [List<[Row; words + 1]>; count],
+
+  // Where they came from, in blocks.
+  first: Int,
+  spacing: Int,
+  block_bits: BlockBits,
+}
+
+pub inline fn Storage.with_blocks<words, count>(
+  edit self,
+  first: Int,
+  spacing: Int,
+  work: fn(edit Blocks<words, count>),
+) {
+  var blocks = Blocks<words, count> {
+    array: @array,
+    groups: [List<[Row; words + 1]>(); count],
+    first,
+    spacing,
+    block_bits: @block_bits,
+  }
+
+  for index in 0..count {
+    swap(edit blocks.groups[index], edit @blocks[first + index * spacing])
+  }
+
+  work(edit blocks)
+  for index in 0..count {
+    swap(edit blocks.groups[index], edit @blocks[first + index * spacing])
+  }
+}
+
+// Checks a loop's bounds once, so that its accesses needn't.
+pub inline fn Blocks.check_end(self, end: Int) {
+  for index in 0..count {
+    invariant every earlier in 0..index { end <= @groups[earlier].size }
+
+    if end > @groups[index].size { panic("a span reaches past the end of its block") }
+  }
+}
+
+pub inline fn Blocks.load(self, at: Place, row: Int, edit observer: any Observer) -> secret Row {
+  @report(:read, at, row, edit observer)
+  copy @groups[at.block][at.offset][row]
+}
+
+pub inline fn Blocks.store(
+  edit self,
+  at: Place,
+  row: Int,
+  value: secret Row,
+  edit observer: any Observer,
+) {
+  @report(:write, at, row, edit observer)
+  @groups[at.block][at.offset][row] = copy value
+}
+
+inline fn Blocks.report<words, count, O: Observer>(
+  self,
+  kind: AccessKind,
+  at: Place,
+  row: Int,
+  edit observer: O,
+) {
+  if not O.is_watching { return }
+
+  group = ((@first + at.block * @spacing) << @block_bits) + at.offset
+  observer.observe(Access { kind, array: @array, index: group * (words + 1) + row })
 }

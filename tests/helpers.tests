@@ -8,8 +8,9 @@ pub type Plain = List<Record?>
 
 pub const largest: u64 = 0xffff_ffff_ffff_ffff
 
-// Blocks of 2, 4, 16 and 128 groups. With the small ones, a short table takes a long one's paths.
-pub const block_sizes: List<Size> = [0, 1000, 4000, default_block_bytes]
+// Blocks of 8, 16, 128 and 2,048 groups. With the small ones, a short table takes a long one's
+// paths.
+pub const block_sizes: List<Size> = [0, 4000, 32 * 1024, default_block_bytes]
 
 pub fn table_of<O: Observer>(
   slots: [Record?],

@@ -1,5 +1,5 @@
 import oblivious { Order, Table, Unobserved }
-import ./helpers { Plain, Record, block_sizes, contents, largest, sample, table_of }
+import ./helpers { Plain, Record, block_sizes, contents, largest, padded, sample, table_of }
 
 // An insertion sort, which is stable.
 pub fn plain_sort(slots: Plain, word: Int, order: Order) -> Plain {
@@ -43,6 +43,15 @@ test "sorting works when a merge takes several passes over memory" {
     0,
     :ascending,
   )
+}
+
+test "sorting works with any number of tiles, in blocks of any size" {
+  size = 64 * each(5, 7, 11, 16, 21, 31, 47, 130) - 3
+  slots = sample(size, size)
+  records = slots.filter_map(slot => slot).sorted_by(record => record[1])
+  var table = table_of<Unobserved>(slots, each(block_sizes))
+  table.sort_by(1)
+  expect contents(edit table) == padded(records.map(record => some(record)), size)
 }
 
 test "records with the most extreme keys still come before padding" {
