@@ -123,7 +123,8 @@ pub fn Table.expand(edit self, destinations: secret [Int], size: Size) fails Ref
 
   claim @size == if succeeds { size } else { old @size }
 
-  @spread(destinations, size, :increasing)
+  is_valid = expansion.expand(edit @storage, destinations, size, edit @observer)
+  @finish_spread(is_valid, size)
 }
 
 // Like `expand`, but the destinations may be in any order. It costs a sort.
@@ -132,22 +133,21 @@ pub fn Table.scatter(edit self, destinations: secret [Int], size: Size) fails Re
 
   claim @size == if succeeds { size } else { old @size }
 
-  @spread(destinations, size, :any_order)
+  is_valid = expansion.scatter(edit @storage, destinations, size, edit @observer)
+  @finish_spread(is_valid, size)
 }
 
-// The result is built in a new array before the verdict is revealed, so a refused call makes the
-// same accesses as any other, and leaves the table as it was.
-fn Table.spread(
-  edit self,
-  destinations: secret [Int],
-  size: Size,
-  order: expansion.DestinationOrder,
-) fails Refusal {
-  var spread = Storage<words>.new(:table, @storage.block_bytes)
-  spread.resize(size, edit @observer)
-  is_valid = expansion.spread(@storage, destinations, order, edit spread, size, edit @observer)
-  refuse_unless(is_valid, :bad_destinations)
-  @storage = spread
+// The verdict is only revealed once the work is done, so a refused call makes the same accesses as
+// any other. None of them has moved a record.
+fn Table.finish_spread(edit self, is_valid: secret Bool, size: Size) fails Refusal {
+  claim @size == if succeeds { size } else { old @size }
+
+  refuse_unless(is_valid, :bad_destinations) catch refusal {
+    @storage.resize(@size, edit @observer)
+    fail refusal
+  }
+
+  @storage.resize(size, edit @observer)
   @size = size
 }
 

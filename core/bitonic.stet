@@ -5,12 +5,13 @@
 // possible on one cache-sized block before moving to the next.
 
 import ./comparators {
-  Direction, Span, compare_blocks, compare_groups, compare_lanes, compare_neighbors, compare_to_end,
+  Direction, Span, compare_blocks, compare_groups, compare_lanes, compare_neighbors, compare_range,
   transpose_eighths,
 }
 import ./ranks { SortKey, restore_records, set_ranks }
 import ./recording { Observer }
 import ./storage { Blocks, Storage }
+import ./rules { ByKey, Rule }
 
 // The registers have room for a tile of eight groups, which is three steps of a merge.
 const tile_steps = 3
@@ -30,7 +31,11 @@ pub fn sort<words>(
 
   key = SortKey { word, is_descending }
   set_ranks(edit storage, key, edit observer)
+  sort_slots<ByKey, words>(edit storage, edit observer)
+  restore_records(edit storage, key, edit observer)
+}
 
+pub fn sort_slots<R: Rule, words>(edit storage: Storage<words>, edit observer: any Observer) {
   // The count is a sum of powers of two. Starting from the smallest, which is at the end, each such
   // run is sorted downward and merged with all that follows it, which has been sorted upward.
   count = storage.group_count
@@ -41,14 +46,12 @@ pub fn sort<words>(
     run = 1 << start.trailing_zeros()
     is_last_run = start == count
     start -= run
-    sort_run(edit storage, start, run, not is_last_run, edit observer)
-    if not is_last_run { merge_to_end(edit storage, start, edit observer) }
+    sort_run<R, words>(edit storage, start, run, not is_last_run, edit observer)
+    if not is_last_run { merge_to_end<R, words>(edit storage, start, edit observer) }
   }
-
-  restore_records(edit storage, key, edit observer)
 }
 
-fn sort_run<words>(
+fn sort_run<R: Rule, words>(
   edit storage: Storage<words>,
   start: Int,
   count: Int,
@@ -60,22 +63,22 @@ fn sort_run<words>(
 
   if count > storage.block_groups() {
     half = count / 2
-    sort_run(edit storage, start, half, is_descending: false, edit observer)
-    sort_run(edit storage, start + half, half, is_descending: true, edit observer)
-    merge_run(edit storage, start, count, is_descending, edit observer)
+    sort_run<R, words>(edit storage, start, half, is_descending: false, edit observer)
+    sort_run<R, words>(edit storage, start + half, half, is_descending: true, edit observer)
+    merge_run<R, words>(edit storage, start, count, is_descending, edit observer)
     return
   }
 
   at = storage.place(start)
   storage.with_blocks<1>(at.block, 0, (edit block) => {
-    sort_span(edit block, Span { start: at.offset, count }, is_descending, edit observer)
+    sort_span<R, words>(edit block, Span { start: at.offset, count }, is_descending, edit observer)
   })
 }
 
 // Steps that cross lanes cost twice as much as the rest. So this sorts each lane by itself, merges
 // the lanes, which takes only six such steps, and then transposes them. For that to work in place,
 // a lane's order takes a group from each eighth of the span in turn.
-fn sort_span<words>(
+fn sort_span<R: Rule, words>(
   edit block: Blocks<words, 1>,
   span: Span,
   is_descending: Bool,
@@ -84,38 +87,38 @@ fn sort_span<words>(
   eighth = span.count / 8
   pairs = Direction { is_descending, reversing_bit: 2 * eighth }
   fours = Direction { is_descending, reversing_bit: 4 * eighth }
-  compare_groups<words, 1>(edit block, span, eighth, pairs, edit observer)
-  compare_groups<words, 2>(edit block, span, eighth, fours, edit observer)
+  compare_groups<R, words, 1>(edit block, span, eighth, pairs, edit observer)
+  compare_groups<R, words, 2>(edit block, span, eighth, fours, edit observer)
   for level in 0..eighth.trailing_zeros() {
     direction = Direction { is_descending, reversing_bit: 1 << level }
-    merge_each_lane(edit block, span, 1 << level, direction, edit observer)
+    merge_each_lane<R, words>(edit block, span, 1 << level, direction, edit observer)
   }
 
   direction = Direction { is_descending }
-  merge_each_lane(edit block, span, eighth, direction, edit observer)
-  compare_lanes<words, 2>(edit block, span, is_descending, edit observer)
-  merge_each_lane(edit block, span, eighth, direction, edit observer)
-  compare_lanes<words, 4>(edit block, span, is_descending, edit observer)
-  merge_each_lane(edit block, span, eighth, direction, edit observer)
-  compare_lanes<words, 8>(edit block, span, is_descending, edit observer)
-  merge_each_lane(edit block, span, eighth, direction, edit observer)
+  merge_each_lane<R, words>(edit block, span, eighth, direction, edit observer)
+  compare_lanes<R, words, 2>(edit block, span, is_descending, edit observer)
+  merge_each_lane<R, words>(edit block, span, eighth, direction, edit observer)
+  compare_lanes<R, words, 4>(edit block, span, is_descending, edit observer)
+  merge_each_lane<R, words>(edit block, span, eighth, direction, edit observer)
+  compare_lanes<R, words, 8>(edit block, span, is_descending, edit observer)
+  merge_each_lane<R, words>(edit block, span, eighth, direction, edit observer)
   transpose_eighths(edit block, span, edit observer)
 }
 
 // Sorts each lane's bitonic runs, which have `run` groups in each eighth of the span.
-fn merge_each_lane<words>(
+fn merge_each_lane<R: Rule, words>(
   edit block: Blocks<words, 1>,
   span: Span,
   run: Int,
   direction: Direction,
   edit observer: any Observer,
 ) {
-  split_runs(edit block, span, run, 1, direction, edit observer)
-  compare_groups<words, 3>(edit block, span, span.count / 8, direction, edit observer)
+  split_runs<R, words>(edit block, span, run, 1, direction, edit observer)
+  compare_groups<R, words, 3>(edit block, span, span.count / 8, direction, edit observer)
 }
 
 // Does the steps that split each bitonic run of `run` groups into bitonic pieces of `piece` groups.
-fn split_runs<words>(
+fn split_runs<R: Rule, words>(
   edit block: Blocks<words, 1>,
   span: Span,
   run: Int,
@@ -130,9 +133,9 @@ fn split_runs<words>(
     steps = next_steps(left, tile_steps)
     left -= steps
     match steps {
-      1 => compare_groups<words, 1>(edit block, span, piece << left, direction, edit observer)
-      2 => compare_groups<words, 2>(edit block, span, piece << left, direction, edit observer)
-      else => compare_groups<words, 3>(edit block, span, piece << left, direction, edit observer)
+      1 => compare_groups<R, words, 1>(edit block, span, piece << left, direction, edit observer)
+      2 => compare_groups<R, words, 2>(edit block, span, piece << left, direction, edit observer)
+      else => compare_groups<R, words, 3>(edit block, span, piece << left, direction, edit observer)
     }
   }
 }
@@ -144,7 +147,7 @@ fn next_steps(left: Int, most: Int) -> Int {
 }
 
 // Sorts a run that is already bitonic.
-fn merge_run<words>(
+pub fn merge_run<R: Rule, words>(
   edit storage: Storage<words>,
   start: Int,
   count: Int,
@@ -158,8 +161,8 @@ fn merge_run<words>(
   if count <= storage.block_groups() {
     span = Span { start: at.offset, count }
     storage.with_blocks<1>(at.block, 0, (edit block) => {
-      split_runs(edit block, span, count, 8, Direction { is_descending }, edit observer)
-      compare_neighbors(edit block, span, is_descending, edit observer)
+      split_runs<R, words>(edit block, span, count, 8, Direction { is_descending }, edit observer)
+      compare_neighbors<R, words>(edit block, span, is_descending, edit observer)
     })
 
     return
@@ -180,7 +183,7 @@ fn merge_run<words>(
     }
 
     for offset in 0..storage.block_groups() by stretch {
-      order_pieces(
+      order_pieces<R, words>(
         edit storage,
         pieces,
         steps,
@@ -191,14 +194,14 @@ fn merge_run<words>(
   }
 
   for piece_start in start..start + count by count >> steps {
-    merge_run(edit storage, piece_start, count >> steps, is_descending, edit observer)
+    merge_run<R, words>(edit storage, piece_start, count >> steps, is_descending, edit observer)
   }
 }
 
 // A block from each piece of a run, starting with the piece that gets the smallest slots.
 data Pieces { first: Int, spacing: Int }
 
-fn order_pieces<words>(
+fn order_pieces<R: Rule, words>(
   edit storage: Storage<words>,
   pieces: Pieces,
   total_steps: Int,
@@ -216,9 +219,9 @@ fn order_pieces<words>(
       for piece in run_start..run_start + (1 << left) {
         first = pieces.first + piece * pieces.spacing
         match steps {
-          1 => compare_blocks<words, 1>(edit storage, first, spacing, span, edit observer)
-          2 => compare_blocks<words, 2>(edit storage, first, spacing, span, edit observer)
-          else => compare_blocks<words, 3>(edit storage, first, spacing, span, edit observer)
+          1 => compare_blocks<R, words, 1>(edit storage, first, spacing, span, edit observer)
+          2 => compare_blocks<R, words, 2>(edit storage, first, spacing, span, edit observer)
+          else => compare_blocks<R, words, 3>(edit storage, first, spacing, span, edit observer)
         }
       }
     }
@@ -227,12 +230,22 @@ fn order_pieces<words>(
 
 // Sorts the groups from `first` to the end, which fall and then rise. It's the usual merge, as if
 // padding filled them out to a power of two, without the steps that would only touch that padding.
-fn merge_to_end<words>(edit storage: Storage<words>, first: Int, edit observer: any Observer) {
+fn merge_to_end<R: Rule, words>(
+  edit storage: Storage<words>,
+  first: Int,
+  edit observer: any Observer,
+) {
   var start = first
   while start < storage.group_count {
     run = 1 << ((storage.group_count - start).bit_width() - 1)
-    compare_to_end(edit storage, start, run, edit observer)
-    merge_run(edit storage, start, run, is_descending: false, edit observer)
+    compare_range<R, words>(
+      edit storage,
+      start,
+      storage.group_count - start - run,
+      run,
+      edit observer,
+    )
+    merge_run<R, words>(edit storage, start, run, is_descending: false, edit observer)
     start += run
   }
 }

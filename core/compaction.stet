@@ -18,15 +18,20 @@ pub fn keep_marked<words>(
     storage.store_word(slot, tag_row, tag & mask_of(marks[slot]), edit observer)
   }
 
-  close_gaps(edit storage, edit observer)
+  close_gaps(edit storage, is_enabled: true, edit observer)
 }
 
-pub fn close_gaps<words>(edit storage: Storage<words>, edit observer: any Observer) {
+// If it isn't enabled, it makes the same accesses and moves nothing.
+pub fn close_gaps<words>(
+  edit storage: Storage<words>,
+  is_enabled: secret Bool,
+  edit observer: any Observer,
+) {
   var gaps: secret u64 = 0
   for slot in 0..storage.group_count * lanes {
     is_record = storage.load_word(slot, tag_row, edit observer) & record_bit != 0
     storage.store_word(slot, tag_row, tag_for(gaps) & mask_of(is_record), edit observer)
-    gaps +%= u64(not is_record)
+    gaps +%= u64(is_enabled & (not is_record))
   }
 
   shift(edit storage, :front, edit observer)

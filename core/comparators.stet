@@ -2,9 +2,6 @@
 // steps on a tile of a few groups, and reads and writes their rows only once. It works out its
 // swaps from the rows that decide the order, and then makes the same swaps in the others, so it
 // needs no more registers for wider records.
-//
-// Slots are ordered by their first word and then by their tag. Both have to be below 2^63, so that
-// the sign of a difference says which is larger.
 
 import cpu/simd512
 import ./recording { Observer }
@@ -13,6 +10,7 @@ import ./rows {
   sign_mask, transpose,
 }
 import ./storage { Blocks, Place, Storage, tag_row }
+import ./rules { Rule }
 
 pub const key_row = 1
 
@@ -22,6 +20,11 @@ pub data Span { start: Size, count: Size }
 // Which way a step sorts. It goes the other way in the groups of a span whose number has
 // `reversing_bit`.
 pub data Direction { is_descending: Bool, reversing_bit: Int = 0 }
+
+type SlotBit = Int where 0 <= it <= 59
+
+// Returns which bit of a position tells apart the slots of groups that are `stride` apart.
+inline fn slot_bit(stride: Int) -> SlotBit { (stride * lanes).trailing_zeros() }
 
 // Groups that are `spacing` apart in one block, or one group from each of several blocks.
 data Tile { first: Int, spacing: Int }
@@ -63,51 +66,81 @@ inline fn store_rows<words, count, size>(
   }
 }
 
-// The rows that decide the order of a tile's slots.
-type Ranks<size> { keys: secret [Row; size], tags: secret [Row; size] }
+// The rows that decide a tile's swaps. If the rule has no key, the keys are zero and unused.
+type Ranks<R: Rule, size> { keys: secret [Row; size], tags: secret [Row; size] }
 
-inline fn load_ranks<words, count, size>(
+inline fn first_carried_row<R: Rule>() -> Int {
+  if R.has_key { key_row + 1 } else { tag_row + 1 }
+}
+
+inline fn load_ranks<R: Rule, words, count, size>(
   blocks: Blocks<words, count>,
   tile: Tile,
   edit observer: any Observer,
-) -> Ranks<size> {
-  Ranks {
-    tags: load_rows<words, count, size>(blocks, tile, tag_row, edit observer),
-    keys: load_rows<words, count, size>(blocks, tile, key_row, edit observer),
-  }
+) -> Ranks<R, size> {
+  tags: secret [Row; size] = load_rows(blocks, tile, tag_row, edit observer)
+  var keys: secret [Row; size] = [[0; lanes]; size]
+  if R.has_key { keys = load_rows(blocks, tile, key_row, edit observer) }
+  Ranks { keys, tags }
 }
 
-inline fn store_ranks<words, count, size>(
+inline fn store_ranks<R: Rule, words, count, size>(
   edit blocks: Blocks<words, count>,
   tile: Tile,
-  ranks: Ranks<size>,
+  ranks: Ranks<R, size>,
   edit observer: any Observer,
 ) {
-  store_rows(edit blocks, tile, key_row, ranks.keys, edit observer)
+  if R.has_key {
+    store_rows(edit blocks, tile, key_row, ranks.keys, edit observer)
+  }
+
   store_rows(edit blocks, tile, tag_row, ranks.tags, edit observer)
 }
 
-// Returns the mask of the lanes in which a group's slot belongs after one with another key and tag.
-inline fn Ranks.follows(self, group: Int, keys: secret Row, tags: secret Row) -> secret Row {
+// Returns the mask of the lanes in which a group's slot has to change places with the one that's
+// 2^`bit` after it, which has the given key and tag.
+inline fn Ranks.must_swap(
+  self,
+  group: Int,
+  keys: secret Row,
+  tags: secret Row,
+  bit: Int,
+) -> secret Row {
   var mask: secret Row = [0; lanes]
   for lane in 0..lanes {
-    borrow = (tags[lane] -% @tags[group][lane]) >> 63
-    mask[lane] = sign_mask(keys[lane] -% @keys[group][lane] -% borrow)
+    difference = tags[lane] -% @tags[group][lane]
+    mask[lane] = if R.is_routing {
+      sign_mask((tags[lane] | @tags[group][lane]) <<% (62 - bit))
+    } else if R.has_key {
+      sign_mask(keys[lane] -% @keys[group][lane] -% (difference >> 63))
+    } else {
+      sign_mask(difference)
+    }
   }
 
   mask
 }
 
-// Merges each lane of the tile upward, and returns the masks of the swaps that each step made.
-inline fn Ranks.merge_groups<size, steps>(edit self) -> secret [[Row; size / 2]; steps] {
+// Merges each lane of the tile upward, and returns the masks of the swaps that each step made. The
+// last step's slots are 2^`last_bit` apart.
+inline fn Ranks.merge_groups<R: Rule, size, steps>(
+  edit self,
+  last_bit: Int,
+) -> secret [[Row; size / 2]; steps] {
   var swaps: secret [[Row; size / 2]; steps] = [[[0; lanes]; size / 2]; steps]
   for step in reverse 0..steps {
     for pair in 0..size / 2 {
       low = first_of_pair(pair, 1 << step)
       high = low + (1 << step)
-      swaps[step][pair] = @follows(low, @keys[high], @tags[high])
-      min_and_max(edit @keys, low, high)
-      exchange_by_sums(swaps[step][pair], edit @tags, low, high)
+      swaps[step][pair] = @must_swap(low, @keys[high], @tags[high], last_bit + step)
+      if R.is_routing {
+        exchange(swaps[step][pair], edit @tags, low, high)
+      } else if R.has_key {
+        min_and_max(edit @keys, low, high)
+        exchange_by_sums(swaps[step][pair], edit @tags, low, high)
+      } else {
+        min_and_max(edit @tags, low, high)
+      }
     }
   }
 
@@ -132,14 +165,20 @@ inline fn swap_groups<size, steps>(
 }
 
 // Compares the slots of each group that are `stride` lanes apart, and returns the swaps' masks.
-inline fn Ranks.order_lanes<size, stride>(edit self, is_descending: Bool) -> secret [Row; size] {
+inline fn Ranks.order_lanes<R: Rule, size, stride>(
+  edit self,
+  is_descending: Bool,
+) -> secret [Row; size] {
   reversed = reversed_lanes<stride>(is_descending)
   var swaps: secret [Row; size] = [[0; lanes]; size]
   for group in 0..size {
     keys = partners<stride>(@keys[group])
     tags = partners<stride>(@tags[group])
-    var mask = @follows(group, keys, tags)
-    for lane in 0..lanes { mask[lane] ^= reversed[lane] }
+    var mask = @must_swap(group, keys, tags, stride.trailing_zeros())
+    if not R.is_routing {
+      for lane in 0..lanes { mask[lane] ^= reversed[lane] }
+    }
+
     @keys[group] = select(mask, keys, @keys[group])
     @tags[group] = select(mask, tags, @tags[group])
     swaps[group] = mask
@@ -164,15 +203,16 @@ inline fn swap_lanes<size, stride>(swaps: secret [Row; size], edit rows: secret 
   }
 }
 
-inline fn compare_tile<words, count, steps>(
+inline fn compare_tile<R: Rule, words, count, steps>(
   edit blocks: Blocks<words, count>,
   tile: Tile,
+  last_bit: SlotBit,
   edit observer: any Observer,
 ) {
-  var ranks: Ranks<(1 << steps)> = load_ranks(blocks, tile, edit observer)
-  swaps = ranks.merge_groups<steps>()
+  var ranks: Ranks<R, (1 << steps)> = load_ranks(blocks, tile, edit observer)
+  swaps = ranks.merge_groups<steps>(last_bit)
   store_ranks(edit blocks, tile, ranks, edit observer)
-  for row in key_row + 1..words + 1 {
+  for row in first_carried_row<R>()..words + 1 {
     var rows: secret [Row; 1 << steps] = load_rows(blocks, tile, row, edit observer)
     swap_groups<(1 << steps), steps>(swaps, edit rows, is_stored_next: true)
     store_rows(edit blocks, tile, row, rows, edit observer)
@@ -180,67 +220,65 @@ inline fn compare_tile<words, count, steps>(
 }
 
 // Does `steps` steps of a merge, the last of which compares groups that are `stride` apart.
-pub simd fn compare_groups<words, steps>(
+pub simd fn compare_groups<R: Rule, words, steps>(
   edit block: Blocks<words, 1>,
   span: Span,
   stride: Size,
   direction: Direction,
   edit observer: any Observer,
 ) {
-  require words > 0
-
   simd512.enable()
 
+  last_bit = slot_bit(stride)
   for number in 0..span.count >> steps {
     within = number & (stride - 1)
     group = ((number - within) << steps) + within
     is_descending = direction.is_descending != (group & direction.reversing_bit != 0)
     tile =
       Tile { first: span.start + group, spacing: stride }.reversed_if(is_descending, 1 << steps)
-    compare_tile<words, 1, steps>(edit block, tile, edit observer)
+    compare_tile<R, words, 1, steps>(edit block, tile, last_bit, edit observer)
   }
 }
 
 // Does `steps` steps of a merge on the same span of 2^`steps` blocks, which are `spacing` apart.
 // The smallest slots go to the first block, so a negative spacing merges downward.
-pub simd fn compare_blocks<words, steps>(
+pub simd fn compare_blocks<R: Rule, words, steps>(
   edit storage: Storage<words>,
   first: Int,
   spacing: Int,
   span: Span,
   edit observer: any Observer,
 ) {
-  require words > 0
-
   simd512.enable()
 
+  last_bit = slot_bit(spacing.abs() * storage.block_groups())
   storage.with_blocks<(1 << steps)>(first, spacing, (edit blocks) => {
     blocks.check_end(span.start + span.count)
     for group in span.start..span.start + span.count {
       tile = Tile { first: group, spacing: 0 }
-      compare_tile<words, (1 << steps), steps>(edit blocks, tile, edit observer)
+      compare_tile<R, words, (1 << steps), steps>(edit blocks, tile, last_bit, edit observer)
     }
   })
 }
 
-// Compares each group from `start` on with the one that's `stride` later, if there is one. `start`
-// is a multiple of twice the stride.
-pub simd fn compare_to_end<words>(
+// Compares the `count` groups from `start` with those that are `stride` later. Either they're all
+// in one block, or `start` and `stride` are whole numbers of blocks.
+pub simd fn compare_range<R: Rule, words>(
   edit storage: Storage<words>,
   start: Int,
+  count: Int,
   stride: Int,
   edit observer: any Observer,
 ) {
-  require words > 0
-
   simd512.enable()
 
-  end = storage.group_count - stride
+  end = start + count
+  bit = slot_bit(stride)
   for group in start..end by storage.block_groups() {
     at = storage.place(group)
     span = Span { start: at.offset, count: min(end - group, storage.block_groups()) }
     if stride >= storage.block_groups() {
-      compare_blocks<words, 1>(
+      compare_blocks<R, words, 1>(
         edit storage,
         at.block,
         stride >> storage.block_bits,
@@ -250,7 +288,12 @@ pub simd fn compare_to_end<words>(
     } else {
       storage.with_blocks<1>(at.block, 0, (edit block) => {
         for first in span.start..span.start + span.count {
-          compare_tile<words, 1, 1>(edit block, Tile { first, spacing: stride }, edit observer)
+          compare_tile<R, words, 1, 1>(
+            edit block,
+            Tile { first, spacing: stride },
+            bit,
+            edit observer,
+          )
         }
       })
     }
@@ -258,25 +301,23 @@ pub simd fn compare_to_end<words>(
 }
 
 // Does the last six steps of a merge, which compare slots that are from 32 down to 1 apart.
-pub simd fn compare_neighbors<words>(
+pub simd fn compare_neighbors<R: Rule, words>(
   edit block: Blocks<words, 1>,
   span: Span,
   is_descending: Bool,
   edit observer: any Observer,
 ) {
-  require words > 0
-
   simd512.enable()
 
   for first in span.start..span.start + span.count by 8 {
     tile = Tile { first, spacing: 1 }.reversed_if(is_descending, 8)
-    var ranks: Ranks<8> = load_ranks(block, tile, edit observer)
-    swaps = ranks.merge_groups<3>()
+    var ranks: Ranks<R, 8> = load_ranks(block, tile, edit observer)
+    swaps = ranks.merge_groups<3>(slot_bit(1))
     swaps_4 = ranks.order_lanes<4>(is_descending)
     swaps_2 = ranks.order_lanes<2>(is_descending)
     swaps_1 = ranks.order_lanes<1>(is_descending)
     store_ranks(edit block, tile, ranks, edit observer)
-    for row in key_row + 1..words + 1 {
+    for row in first_carried_row<R>()..words + 1 {
       var rows: secret [Row; 8] = load_rows(block, tile, row, edit observer)
       swap_groups<8, 3>(swaps, edit rows, is_stored_next: false)
       swap_lanes<8, 4>(swaps_4, edit rows)
@@ -289,29 +330,28 @@ pub simd fn compare_neighbors<words>(
 
 // For a span whose slots are ordered down each lane in turn, does the steps that cross lanes in a
 // merge of `width` lanes. Both halves are sorted the same way, so the first step reverses one.
-pub simd fn compare_lanes<words, width>(
+pub simd fn compare_lanes<R: Rule, words, width>(
   edit block: Blocks<words, 1>,
   span: Span,
   is_descending: Bool,
   edit observer: any Observer,
 ) {
-  require words > 0
-
   simd512.enable()
 
   reversed = reversed_lanes<(width / 2)>(is_descending)
   for group in 0..span.count / 2 {
     tile = Tile { first: span.start + group, spacing: span.count - 1 - 2 * group }
-    var ranks: Ranks<2> = load_ranks(block, tile, edit observer)
-    var swaps =
-      ranks.follows(0, partners<(width - 1)>(ranks.keys[1]), partners<(width - 1)>(ranks.tags[1]))
+    var ranks: Ranks<R, 2> = load_ranks(block, tile, edit observer)
+    keys = partners<(width - 1)>(ranks.keys[1])
+    tags = partners<(width - 1)>(ranks.tags[1])
+    var swaps = ranks.must_swap(0, keys, tags, bit: 0)
     for lane in 0..lanes { swaps[lane] ^= reversed[lane] }
     swap_mirrored<width>(swaps, edit ranks.keys)
     swap_mirrored<width>(swaps, edit ranks.tags)
     swaps_2 = if width > 4 { ranks.order_lanes<2>(is_descending) } else { [[0; lanes]; 2] }
     swaps_1 = if width > 2 { ranks.order_lanes<1>(is_descending) } else { [[0; lanes]; 2] }
     store_ranks(edit block, tile, ranks, edit observer)
-    for row in key_row + 1..words + 1 {
+    for row in first_carried_row<R>()..words + 1 {
       var rows: secret [Row; 2] = load_rows(block, tile, row, edit observer)
       swap_mirrored<width>(swaps, edit rows)
       if width > 4 { swap_lanes<2, 2>(swaps_2, edit rows) }

@@ -1,83 +1,220 @@
-// Spreads records to given slots. They're first packed at the front in the order of their
-// destinations, and from there each one only has to move toward the back.
+// Spreads records to given slots, in place. They're first packed at the front in the order of their
+// destinations. From there, the steps of one merge take each to its own, by correcting the bits of
+// its position from the highest down. No two ever want the same slot, since their destinations are
+// at least as far apart as they started.
+//
+// The destinations are checked before any record moves. If they aren't valid, the same steps run
+// and swap nothing. Either way, the caller has to cut the storage back to its proper size.
 
-import ./bitonic
-import ./compaction
-import ./recording { Access, Observer }
-import ./rows { lanes, mask_of }
-import ./shifts { shift, tag_for }
-import ./storage { Storage, record_bit, row_of, tag_row }
+import cpu/simd512
+import ./arguments { load_destinations }
+import ./bitonic { merge_run, sort_slots }
+import ./compaction { close_gaps }
+import ./comparators { compare_range }
+import ./recording { Observer }
+import ./rows { Row, lanes, mask_of, positions_in, window }
+import ./rules { ByRoute, ByTag }
+import ./storage { Storage, groups_for, record_bit, record_mask, row_of, tag_row }
 
-pub type DestinationOrder = increasing | any_order
+// A record's label is a tag with its destination above the record bit. Padding's is above them all.
+const padding_label: u64 = 1 << 62
 
-// Fills the first `size` slots of `target`, which starts as padding. Returns false if the
-// destinations aren't valid, and then `target` holds nothing of use.
-pub fn spread<words>(
-  source: Storage<words>,
+// Returns whether the records' destinations increase and are below `size`.
+pub fn expand<words>(
+  edit storage: Storage<words>,
   destinations: secret [Int],
-  order: DestinationOrder,
-  edit target: Storage<words>,
   size: Size,
   edit observer: any Observer,
 ) -> secret Bool {
-  // The tags are needed for packing, so each destination travels in an extra word after its record.
-  var packed = Storage<words + 1>.new(:scratch, source.block_bytes)
-  packed.resize(destinations.size, edit observer)
-  for group in 0..source.group_count {
-    for row in 0..words + 1 {
-      packed.store(
-        packed.place(group),
-        row,
-        source.load(source.place(group), row, edit observer),
-        edit observer,
-      )
-    }
-  }
+  // Packing needs the tags, so the labels are packed by themselves, as records of one word.
+  var labels = copy_of_tags<words, 1>(storage, edit observer)
+  set_labels(edit labels, row_of(0), destinations, size, edit observer)
+  close_gaps(edit labels, is_enabled: true, edit observer)
+  is_valid = are_increasing(labels, row_of(0), size, edit observer)
 
-  for slot in 0..destinations.size {
-    observer.observe(Access { kind: :read, array: :argument, index: slot })
-    packed.store_word(slot, row_of(words), u64.wrap(destinations[slot]), edit observer)
-  }
-
-  match order {
-    :increasing => compaction.close_gaps(edit packed, edit observer)
-    :any_order => bitonic.sort(edit packed, words, is_descending: false, edit observer)
-  }
-
-  is_valid = set_distances<words>(edit packed, size, edit observer)
-
-  // Valid destinations are all different, so every record is in a group that the target has.
-  for group in 0..min(packed.group_count, target.group_count) {
-    for row in 0..words + 1 {
-      target.store(
-        target.place(group),
-        row,
-        packed.load(packed.place(group), row, edit observer),
-        edit observer,
-      )
-    }
-  }
-
-  shift(edit target, :back, edit observer)
+  close_gaps(edit storage, is_valid, edit observer)
+  adopt_labels(edit storage, labels, edit observer)
+  route(edit storage, size, is_valid, edit observer)
   is_valid
 }
 
-// Tags each record with how far it has to move. Returns whether the destinations increase and are
-// below `size`. A negative one has wrapped to a number that's larger than any size.
-fn set_distances<words>(
-  edit packed: Storage<words + 1>,
+// Returns whether the records' destinations are all different, and are below `size`.
+pub fn scatter<words>(
+  edit storage: Storage<words>,
+  destinations: secret [Int],
   size: Size,
   edit observer: any Observer,
 ) -> secret Bool {
-  var is_valid: secret Bool = true, first_free: secret u64 = 0
-  for slot in 0..packed.group_count * lanes {
-    is_record = packed.load_word(slot, tag_row, edit observer) & record_bit != 0
-    destination = packed.load_word(slot, row_of(words), edit observer)
-    is_valid &= (not is_record) | ((first_free <= destination) & (destination < u64(size)))
-    first_free = destination +% 1
-    tag = tag_for(destination -% u64(slot))
-    packed.store_word(slot, tag_row, tag & mask_of(is_record), edit observer)
+  set_labels(edit storage, tag_row, destinations, size, edit observer)
+  is_valid = are_different(storage, size, edit observer)
+  hold_unless(is_valid, edit storage, edit observer)
+  sort_slots<ByTag, words>(edit storage, edit observer)
+  route(edit storage, size, is_valid, edit observer)
+  is_valid
+}
+
+fn are_different<words>(
+  storage: Storage<words>,
+  size: Size,
+  edit observer: any Observer,
+) -> secret Bool {
+  var labels = copy_of_tags<words, 0>(storage, edit observer)
+  sort_slots<ByTag, 0>(edit labels, edit observer)
+  are_increasing(labels, tag_row, size, edit observer)
+}
+
+// Moves packed records to the slots that their tags are labeled with.
+fn route<words>(
+  edit storage: Storage<words>,
+  size: Size,
+  is_valid: secret Bool,
+  edit observer: any Observer,
+) {
+  var end = groups_for(size)
+  if end > storage.block_groups() { end = end.round_up(storage.block_groups()) }
+
+  // A merge needs a power of two. The groups that are missing count as being before the first one,
+  // where no record ever goes, since none is ever nearer the front than it started.
+  missing = (1 << end.bit_width()) - end
+  set_routes(edit storage, missing, is_valid, edit observer)
+  storage.resize(max(end, storage.group_count) * lanes, edit observer)
+  while end > 0 {
+    run = 1 << (end.bit_width() - 1)
+    end -= run
+    compare_range<ByRoute, words>(edit storage, 0, end, run, edit observer)
+    merge_run<ByRoute, words>(edit storage, end, run, is_descending: false, edit observer)
+  }
+}
+
+fn copy_of_tags<words, kept>(
+  storage: Storage<words>,
+  edit observer: any Observer,
+) -> Storage<kept> {
+  var tags = Storage<kept>.new(:scratch, storage.block_bytes)
+  tags.resize(storage.group_count * lanes, edit observer)
+  for group in 0..storage.group_count {
+    row = storage.load(storage.place(group), tag_row, edit observer)
+    tags.store(tags.place(group), tag_row, row, edit observer)
   }
 
-  is_valid
+  tags
+}
+
+// Any destination that's out of range is labeled as `size`, which the check refuses. A negative one
+// has wrapped to a number that's larger than any size.
+simd fn set_labels<words>(
+  edit storage: Storage<words>,
+  row: Int,
+  destinations: secret [Int],
+  size: Size,
+  edit observer: any Observer,
+) {
+  simd512.enable()
+
+  for group in 0..storage.group_count {
+    at = storage.place(group)
+    tags = storage.load(at, tag_row, edit observer)
+    var labels = load_destinations(destinations, group, edit observer)
+    for lane in 0..lanes {
+      is_record = record_mask(tags[lane])
+      label = (min(labels[lane], u64(size)) <<% 1) | record_bit
+      labels[lane] = (label & is_record) | (padding_label & ~is_record)
+    }
+
+    storage.store(at, row, labels, edit observer)
+  }
+}
+
+// Returns whether packed records' destinations increase and are below `size`.
+simd fn are_increasing<words>(
+  storage: Storage<words>,
+  row: Int,
+  size: Size,
+  edit observer: any Observer,
+) -> secret Bool {
+  simd512.enable()
+
+  limit = 2 * u64(size)
+  var previous: secret Row = [0; lanes], faults: secret Row = [0; lanes]
+  for group in 0..storage.group_count {
+    labels = storage.load(storage.place(group), row, edit observer)
+    before = window<(lanes - 1)>(previous, labels)
+    for lane in 0..lanes {
+      faults[lane] |= labels[lane]
+        & (mask_of(labels[lane] <= before[lane]) | mask_of(labels[lane] > limit))
+    }
+
+    previous = labels
+  }
+
+  // A fault only counts if its label is a record's.
+  var fault: secret u64 = 0
+  for lane in 0..lanes { fault |= faults[lane] }
+  fault & record_bit == 0
+}
+
+// Each tag keeps its own record bit, since the records haven't been packed if the call is refused.
+simd fn adopt_labels<words>(
+  edit storage: Storage<words>,
+  labels: Storage<1>,
+  edit observer: any Observer,
+) {
+  simd512.enable()
+
+  for group in 0..storage.group_count {
+    at = storage.place(group)
+    var tags = storage.load(at, tag_row, edit observer)
+    adopted = labels.load(labels.place(group), row_of(0), edit observer)
+    for lane in 0..lanes {
+      tags[lane] = (adopted[lane] & ~record_bit) | (tags[lane] & record_bit)
+    }
+
+    storage.store(at, tag_row, tags, edit observer)
+  }
+}
+
+// If the labels aren't valid, labels each slot with its own position, so that a sort leaves it
+// there.
+simd fn hold_unless<words>(
+  is_valid: secret Bool,
+  edit storage: Storage<words>,
+  edit observer: any Observer,
+) {
+  simd512.enable()
+
+  kept = mask_of(is_valid) | record_bit
+  for group in 0..storage.group_count {
+    at = storage.place(group)
+    var tags = storage.load(at, tag_row, edit observer)
+    positions = positions_in(group)
+    for lane in 0..lanes {
+      tags[lane] = (tags[lane] & kept) | ((positions[lane] <<% 1) & ~kept)
+    }
+
+    storage.store(at, tag_row, tags, edit observer)
+  }
+}
+
+// Turns each record's label into its route, which is the bits of its position that have to change.
+simd fn set_routes<words>(
+  edit storage: Storage<words>,
+  missing_groups: Size,
+  is_valid: secret Bool,
+  edit observer: any Observer,
+) {
+  simd512.enable()
+
+  moves = mask_of(is_valid)
+  missing_slots = u64(missing_groups * lanes)
+  for group in 0..storage.group_count {
+    at = storage.place(group)
+    var tags = storage.load(at, tag_row, edit observer)
+    positions = positions_in(missing_groups + group)
+    for lane in 0..lanes {
+      changes = positions[lane] ^ (missing_slots +% (tags[lane] >> 1))
+      tags[lane] = (((changes & moves) <<% 1) | record_bit) & record_mask(tags[lane])
+    }
+
+    storage.store(at, tag_row, tags, edit observer)
+  }
 }

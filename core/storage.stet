@@ -8,7 +8,7 @@
 // grows isn't copied, and doesn't need room for twice its size.
 //
 // A tag's lowest bit is 1 for a record and 0 for padding. Its other bits are scratch space, which
-// each algorithm sets before it reads them. Between calls, all of a padding slot is zero.
+// each algorithm sets before it reads them. Between calls, a padding slot's words are zero.
 
 import ./recording { Access, AccessKind, Array, Observer }
 import ./rows { Row, lanes }
@@ -37,6 +37,9 @@ pub type Storage<words> {
 // Where a group is.
 pub data Place { block: Int, offset: Int }
 
+// Returns how many groups a storage of `size` slots has.
+pub fn groups_for(size: Size) -> Size { min_groups * size.ceil_div(min_groups * lanes) }
+
 // Returns the row that holds a word of each record.
 pub inline fn row_of(word: Int) -> Int { word + 1 }
 
@@ -58,7 +61,7 @@ pub inline fn Storage.place(self, group: Int) -> Place {
 // Adds groups of padding, or drops groups, to have room for `size` slots. The spare slots are
 // padding.
 pub fn Storage.resize(edit self, size: Size, edit observer: any Observer) {
-  count = min_groups * size.ceil_div(min_groups * lanes)
+  count = groups_for(size)
   for group in @group_count..count {
     for row in 0..words + 1 { @report(:write, @place(group), row, edit observer) }
   }

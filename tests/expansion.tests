@@ -86,6 +86,22 @@ test "spreading works on longer tables" (count: u8, spare: u8, seed: u32) {
 
 test "spreading works when it takes several bands of passes" { expect_valid_spreads(2500, 9000, 1) }
 
+test "spreading works with any number of blocks" {
+  size = 64 * each(3, 4, 5, 7, 11, 21) - each(0, 63)
+  for count in [size / 5, size] { expect_valid_spreads(count, size - count, size) }
+}
+
+test "a refusal changes nothing in a table of several blocks" (spare: u8, seed: u32) {
+  var slots = sample(300, seed)
+  (first, second) = (Int(seed) % 150, 150 + Int(spare) % 150)
+  slots[first] = [1, 2]
+  slots[second] = [3, 4]
+  size = 300 + Int(spare)
+  var destinations = sample_positions(300, size, seed).sorted()
+  destinations[second] = destinations[first]
+  expect_plain_spread(slots, destinations, size, block_bytes: 0)
+}
+
 test "every way of giving three slots a destination is done or refused" {
   slots: Plain = [[0, 0], each(none, some([u64(1), 1])), [2, 2]]
   size = each(0..=4)

@@ -1,0 +1,32 @@
+// Reads a caller's list, which has an item for each slot, a group at a time. The slots that are
+// past its end read as zero.
+
+import ./recording { Access, Observer }
+import ./rows { Row, lanes }
+
+pub inline fn load_destinations(
+  destinations: secret [Int],
+  group: Size,
+  edit observer: any Observer,
+) -> secret Row {
+  first = group * lanes
+  report_reads(first, min(first + lanes, destinations.size), edit observer)
+  var row: secret Row = [0; lanes]
+  if first + lanes > destinations.size { return last_destinations(destinations, first) }
+  for lane in 0..lanes { row[lane] = u64.wrap(destinations[first + lane]) }
+  row
+}
+
+fn last_destinations(destinations: secret [Int], first: Int) -> secret Row {
+  var row: secret Row = [0; lanes]
+  for slot in first..destinations.size { row[slot - first] = u64.wrap(destinations[slot]) }
+  row
+}
+
+inline fn report_reads<O: Observer>(start: Int, end: Int, edit observer: O) {
+  if not O.is_watching { return }
+
+  for index in start..end {
+    observer.observe(Access { kind: :read, array: :argument, index })
+  }
+}
