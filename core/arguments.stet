@@ -2,7 +2,28 @@
 // past its end read as zero.
 
 import ./recording { Access, Observer }
-import ./rows { Row, lanes }
+import ./rows { Row, lanes, mask_of }
+
+// Returns a mask for each mark.
+pub inline fn load_marks(
+  marks: secret [Bool],
+  group: Size,
+  edit observer: any Observer,
+) -> secret Row {
+  first = group * lanes
+  report_reads(first, min(first + lanes, marks.size), edit observer)
+  if first + lanes > marks.size { return last_marks(marks, first) }
+
+  var row: secret Row = [0; lanes]
+  for lane in 0..lanes { row[lane] = mask_of(marks[first + lane]) }
+  row
+}
+
+fn last_marks(marks: secret [Bool], first: Int) -> secret Row {
+  var row: secret Row = [0; lanes]
+  for slot in first..marks.size { row[slot - first] = mask_of(marks[slot]) }
+  row
+}
 
 pub inline fn load_destinations(
   destinations: secret [Int],
@@ -11,8 +32,9 @@ pub inline fn load_destinations(
 ) -> secret Row {
   first = group * lanes
   report_reads(first, min(first + lanes, destinations.size), edit observer)
-  var row: secret Row = [0; lanes]
   if first + lanes > destinations.size { return last_destinations(destinations, first) }
+
+  var row: secret Row = [0; lanes]
   for lane in 0..lanes { row[lane] = u64.wrap(destinations[first + lane]) }
   row
 }

@@ -14,10 +14,10 @@ import ./comparators { compare_range }
 import ./recording { Observer }
 import ./rows { Row, lanes, mask_of, positions_in, window }
 import ./rules { ByRoute, ByTag }
-import ./storage { Storage, groups_for, record_bit, record_mask, row_of, tag_row }
+import ./storage { Storage, groups_for, record_bit, record_mask, row_of, tag_for, tag_row }
 
-// A record's label is a tag with its destination above the record bit. Padding's is above them all.
-const padding_label: u64 = 1 << 62
+// This sorts after every record's label.
+const padding_tag: u64 = 1 << 62
 
 // Returns whether the records' destinations increase and are below `size`.
 pub fn expand<words>(
@@ -47,7 +47,7 @@ pub fn scatter<words>(
 ) -> secret Bool {
   set_labels(edit storage, tag_row, destinations, size, edit observer)
   is_valid = are_different(storage, size, edit observer)
-  hold_unless(is_valid, edit storage, edit observer)
+  set_sort_tags(is_valid, edit storage, edit observer)
   sort_slots<ByTag, words>(edit storage, edit observer)
   route(edit storage, size, is_valid, edit observer)
   is_valid
@@ -100,8 +100,9 @@ fn copy_of_tags<words, kept>(
   tags
 }
 
-// Any destination that's out of range is labeled as `size`, which the check refuses. A negative one
-// has wrapped to a number that's larger than any size.
+// A record's label is a tag with its destination, and padding's is zero. Any destination that's out
+// of range is labeled as `size`, which the check refuses. A negative one has wrapped to a number
+// that's larger than any size.
 simd fn set_labels<words>(
   edit storage: Storage<words>,
   row: Int,
@@ -116,9 +117,7 @@ simd fn set_labels<words>(
     tags = storage.load(at, tag_row, edit observer)
     var labels = load_destinations(destinations, group, edit observer)
     for lane in 0..lanes {
-      is_record = record_mask(tags[lane])
-      label = (min(labels[lane], u64(size)) <<% 1) | record_bit
-      labels[lane] = (label & is_record) | (padding_label & ~is_record)
+      labels[lane] = tag_for(min(labels[lane], u64(size))) & record_mask(tags[lane])
     }
 
     storage.store(at, row, labels, edit observer)
@@ -173,9 +172,9 @@ simd fn adopt_labels<words>(
   }
 }
 
-// If the labels aren't valid, labels each slot with its own position, so that a sort leaves it
-// there.
-simd fn hold_unless<words>(
+// Tags the padding to be sorted last. But if the labels aren't valid, it tags each slot with its
+// own position, so that a sort leaves it there.
+simd fn set_sort_tags<words>(
   is_valid: secret Bool,
   edit storage: Storage<words>,
   edit observer: any Observer,
@@ -188,7 +187,8 @@ simd fn hold_unless<words>(
     var tags = storage.load(at, tag_row, edit observer)
     positions = positions_in(group)
     for lane in 0..lanes {
-      tags[lane] = (tags[lane] & kept) | ((positions[lane] <<% 1) & ~kept)
+      tag = tags[lane] | (padding_tag & ~record_mask(tags[lane]))
+      tags[lane] = (tag & kept) | ((positions[lane] <<% 1) & ~kept)
     }
 
     storage.store(at, tag_row, tags, edit observer)
@@ -212,7 +212,7 @@ simd fn set_routes<words>(
     positions = positions_in(missing_groups + group)
     for lane in 0..lanes {
       changes = positions[lane] ^ (missing_slots +% (tags[lane] >> 1))
-      tags[lane] = (((changes & moves) <<% 1) | record_bit) & record_mask(tags[lane])
+      tags[lane] = tag_for(changes & moves) & record_mask(tags[lane])
     }
 
     storage.store(at, tag_row, tags, edit observer)

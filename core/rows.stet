@@ -109,22 +109,6 @@ pub inline fn select(mask: secret Row, chosen: secret Row, otherwise: secret Row
   row
 }
 
-// Takes `arriving` where the first mask is set, `own` where the second is, and zero elsewhere. No
-// lane may have both.
-pub inline fn combine(
-  arrives: secret Row,
-  arriving: secret Row,
-  stays: secret Row,
-  own: secret Row,
-) -> secret Row {
-  var row: secret Row = [0; lanes]
-  for lane in 0..lanes {
-    row[lane] = (arriving[lane] & arrives[lane]) | (own[lane] & stays[lane])
-  }
-
-  row
-}
-
 // Returns eight words of `a` followed by `b`, starting from lane `start` of `a`.
 pub inline fn window<start>(a: secret Row, b: secret Row) -> secret Row {
   var row: secret Row = [0; lanes]
@@ -137,4 +121,15 @@ pub inline fn window<start>(a: secret Row, b: secret Row) -> secret Row {
   }
 
   row
+}
+
+// Gives each lane the sum of its own word and those before it.
+pub inline fn running_sums(row: secret Row) -> secret Row {
+  add_earlier<4>(add_earlier<2>(add_earlier<1>(row)))
+}
+
+inline fn add_earlier<distance>(row: secret Row) -> secret Row {
+  var sums = window<(lanes - distance)>([0; lanes], row)
+  for lane in 0..lanes { sums[lane] +%= row[lane] }
+  sums
 }

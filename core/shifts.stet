@@ -1,163 +1,220 @@
-// Moves each record by its own distance, with one pass over the slots for each bit of a distance.
-// In the pass for bit k, every slot takes the record that's 2^k away if its distance has that bit.
-// A record's distance is in its tag, above the record bit.
+// Moves each record toward the front by its own distance, with one shift for each bit of a
+// distance. The shift for bit k moves a record by 2^k slots if its distance has that bit. A
+// record's distance is in its tag, above the record bit, and all of a padding slot has to be zero.
 //
 // The records have to keep their order, and no distance may be less than the one before it. Then no
-// two ever meet, as long as a move to the front starts with the lowest bit. A move to the back is
-// the same thing in reverse, so it starts with the highest.
+// two ever meet, as long as the shifts start with the lowest bit.
+//
+// One sweep from the front does a band of several shifts. It picks up each group in turn, puts back
+// the records that stay, and carries the rest to the group that the first shift reaches. That group
+// has then had all of that shift, so it's picked up for the second, and so on.
 
 import cpu/simd512
 import ./recording { Observer }
-import ./rows { Row, combine, lanes, mask_of, window }
-import ./storage { Storage, record_bit, tag_row }
+import ./rows { Row, lanes, sign_mask, window }
+import ./storage { Storage, tag_row }
 
-// A band reaches less than a window, so after the first, each has four passes.
-const window_lines = 16
+const lane_bits = 3
 
-pub type End = front | back
+// The first shifts, of up to a group, each reach just the group before.
+const short_bits = lane_bits + 1
 
-// Passes that run together, so that each group is fetched once for all of them. Think of the groups
-// as laid out in lines of `line_size`. Apart from the first band's, the passes move records by
-// whole lines, so a short stretch of every line can be finished without looking at the rest.
-data Band { line_size: Int, bits: List<Int> }
+// The most shifts in a band that reaches across blocks.
+const far_bits = 10
 
-// Runs of `stretch` groups that begin `spacing` apart, counted from the end that records move
-// toward.
-data Stripes { start: Int, end: Int, spacing: Int, stretch: Int }
+type Bit = Int where 0 <= it <= 60
 
-inline fn Stripes.each(self, visit: fn(Int)) {
-  for first in @start..@end by @spacing {
-    for group in first..min(first + @stretch, @end) { visit(group) }
-  }
-}
+// The shifts for a range of bits.
+data Band { first: Bit, end: Bit }
 
-// Returns the tag of a record that has to move by `distance` slots.
-pub inline fn tag_for(distance: secret u64) -> secret u64 { (distance <<% 1) | record_bit }
+// How many groups away a shift moves records.
+inline fn reach(bit: Bit) -> Int { 1 << max(bit - lane_bits, 0) }
 
-// Moves every record toward one end by its distance, and leaves the other slots blank.
-pub fn shift<words>(edit storage: Storage<words>, toward: End, edit observer: any Observer) {
-  // A block has room for a window, and for the lines by which the last pass trails the first.
-  stretch = max(storage.block_groups() / (2 * window_lines), 1)
-  for band in bands(storage.group_count, stretch, toward) {
-    for place in 0..band.line_size by stretch {
-      shift_band(edit storage, band, place, stretch, toward, edit observer)
-    }
-  }
-}
+// How many neighboring groups a sweep does at a time. That's few enough for the innermost cache.
+fn stretch_of<words>(storage: Storage<words>) -> Int { storage.block_groups().ceil_div(64) }
 
-// Returns all of the passes, in the order that they have to run.
-fn bands(group_count: Size, stretch: Int, toward: End) -> List<Band> {
-  var all = List<Band>(), line_size = stretch
-  for bit in 0..max(group_count * lanes - 1, 0).bit_width() {
-    is_out_of_reach = reach(bit) >= line_size * window_lines
-    if is_out_of_reach { line_size *= window_lines }
-    if is_out_of_reach or all.is_empty() { all.push(Band { line_size, bits: [] }) }
-    all[all.size - 1].bits.push(bit)
-  }
-
-  if toward is :back {
-    all.reverse()
-    for edit band in all { band.bits.reverse() }
-  }
-
-  all
-}
-
-// Runs a band's passes on one stretch of every line, a window of lines at a time. Each pass trails
-// the one before it by as far as it reaches, so it only reads what that one has finished.
-fn shift_band<words>(
+// Moves every record by its distance. `prepare` is called on each range of groups in turn, just
+// before it's needed, to set the tags.
+pub fn shift<words, O: Observer>(
   edit storage: Storage<words>,
-  band: Band,
-  place: Int,
-  stretch: Int,
-  toward: End,
-  edit observer: any Observer,
+  edit observer: O,
+  prepare: fn(edit Storage<words>, Int, Int, edit O),
 ) {
   count = storage.group_count
-  window_size = window_lines * band.line_size
-  total_lag = band.bits.sum(bit => max(reach(bit), band.line_size))
-  for window_start in 0..count + total_lag by window_size {
-    var start = window_start
-    for bit in band.bits {
-      start -= max(reach(bit), band.line_size)
-      stripes = Stripes {
-        start: max(start, 0) + place,
-        end: min(start + window_size, count),
-        spacing: band.line_size,
-        stretch,
-      }
+  if count == 0 { return }
 
-      if stripes.start >= stripes.end { continue }
-      match bit {
-        0 => shift_groups<words, 1>(edit storage, stripes, bit, toward, edit observer)
-        1 => shift_groups<words, 2>(edit storage, stripes, bit, toward, edit observer)
-        2 => shift_groups<words, 4>(edit storage, stripes, bit, toward, edit observer)
-        else => shift_groups<words, lanes>(edit storage, stripes, bit, toward, edit observer)
-      }
-    }
+  bits = (count * lanes - 1).bit_width()
+  near = Band { first: short_bits, end: min(bits, lane_bits + storage.block_bits) }
+
+  // The first two bands take turns on each stretch. Each short shift trails by one group.
+  stretch = stretch_of(storage)
+  for start in 0..count by stretch {
+    end = min(start + stretch, count)
+    prepare(edit storage, start, end, edit observer)
+    sweep_short(edit storage, start, end, 0, edit observer)
+    sweep(
+      edit storage,
+      max(start - short_bits, 0),
+      end - short_bits,
+      near,
+      2 * stretch,
+      edit observer,
+    )
+  }
+
+  for bit in 1..short_bits {
+    sweep_short(edit storage, count - 1, count, bit, edit observer)
+  }
+
+  sweep(edit storage, count - short_bits, count, near, 0, edit observer)
+  near.each_ending(
+    count,
+    (start, rest) => sweep(edit storage, start, count, rest, 0, edit observer),
+  )
+
+  for first in near.end..bits by far_bits {
+    shift_far(edit storage, Band { first, end: min(first + far_bits, bits) }, edit observer)
   }
 }
 
-// How many groups away a pass reads.
-inline fn reach(bit: Int) -> Int { max((1 << bit) / lanes, 1) }
+// A shift carries nothing to the last groups, so a sweep doesn't pick them up for the later ones.
+// This visits where each such range starts, with the shifts that it still needs.
+inline fn Band.each_ending(self, count: Int, visit: fn(Int, Band)) {
+  for bit in @first + 1..@end {
+    visit(max(count - reach(bit - 1), 0), Band { ..self, first: bit })
+  }
+}
 
-// Does part of a pass in place, starting from the end that the records move toward, so that each
-// group reads one that hasn't changed yet. `crossing` lanes come from that group, and the rest are
-// its own.
-simd fn shift_groups<words, crossing>(
+// Think of the groups as laid out in lines, each as long as the first shift reaches. The band moves
+// records by whole lines, so a short stretch of every line can be finished by itself.
+fn shift_far<words>(edit storage: Storage<words>, band: Band, edit observer: any Observer) {
+  count = storage.group_count
+  line = reach(band.first)
+  stretch = stretch_of(storage)
+  for column in 0..line by stretch {
+    for start in column..count by line {
+      sweep(edit storage, start, min(start + stretch, count), band, line, edit observer)
+    }
+
+    band.each_ending(count, (ending, rest) => {
+      for start in ending / line * line + column..count by line {
+        sweep(edit storage, max(start, ending), min(start + stretch, count), rest, 0, edit observer)
+      }
+    })
+  }
+}
+
+// Does the short shifts, starting with the one for `first_bit`.
+simd fn sweep_short<words>(
   edit storage: Storage<words>,
-  stripes: Stripes,
-  bit: Int,
-  toward: End,
+  start: Size,
+  end: Size,
+  first_bit: Int,
   edit observer: any Observer,
 ) {
   simd512.enable()
 
-  count = storage.group_count
-  moving_bit = u64(2) << bit
-  stripes.each(from_end => {
-    // A group with nothing that far away reads itself instead, and nothing arrives from it.
-    has_source = from_end + reach(bit) < count
-    source_from_end = if has_source { from_end + reach(bit) } else { from_end }
-    group = if toward is :front { from_end } else { count - 1 - from_end }
-    source = if toward is :front { source_from_end } else { count - 1 - source_from_end }
-
-    tags = storage.load(storage.place(group), tag_row, edit observer)
-    var source_tags = storage.load(storage.place(source), tag_row, edit observer)
-    for lane in 0..lanes { source_tags[lane] &= mask_of(has_source) }
-    arriving_tags = incoming<crossing>(tags, source_tags, toward)
-
-    var arrives: secret Row = [0; lanes], stays: secret Row = [0; lanes]
-    for lane in 0..lanes {
-      arrives[lane] = mask_of(arriving_tags[lane] & moving_bit == moving_bit)
-      stays[lane] = mask_of(tags[lane] & (moving_bit | record_bit) == record_bit)
-    }
-
-    storage.store(
-      storage.place(group),
-      tag_row,
-      combine(arrives, arriving_tags, stays, tags),
-      edit observer,
-    )
-    for row in 1..words + 1 {
-      own = storage.load(storage.place(group), row, edit observer)
-      arriving =
-        incoming<crossing>(own, storage.load(storage.place(source), row, edit observer), toward)
-      storage.store(
-        storage.place(group),
-        row,
-        combine(arrives, arriving, stays, own),
-        edit observer,
-      )
-    }
-  })
+  for first in start..end { carry_short(edit storage, first, first_bit, edit observer) }
 }
 
-// Returns the word that each lane would get if every slot moved.
-inline fn incoming<crossing>(own: secret Row, source: secret Row, toward: End) -> secret Row {
-  if toward is :front {
-    window<crossing>(own, source)
-  } else {
-    window<lanes - crossing>(source, own)
+inline fn carry_short<words>(
+  edit storage: Storage<words>,
+  first: Int,
+  first_bit: Int,
+  edit observer: any Observer,
+) {
+  var group = first, held = storage.load_group(storage.place(first), edit observer)
+  if first_bit <= 0 and not carry<words, 1>(edit storage, edit group, edit held, edit observer) {
+    return
+  }
+
+  if first_bit <= 1 and not carry<words, 2>(edit storage, edit group, edit held, edit observer) {
+    return
+  }
+
+  if first_bit <= 2 and not carry<words, 4>(edit storage, edit group, edit held, edit observer) {
+    return
+  }
+
+  if carry<words, 8>(edit storage, edit group, edit held, edit observer) {
+    storage.store_group(storage.place(group), held, edit observer)
+  }
+}
+
+// Shifts the group that's held by `distance` lanes, puts back what's still in it, and picks up the
+// one before it. Returns false if there isn't one.
+inline fn carry<words, distance>(
+  edit storage: Storage<words>,
+  edit group: Int,
+  edit held: secret [Row; words + 1],
+  edit observer: any Observer,
+) -> Bool {
+  var staying = split_off(edit held, distance.trailing_zeros())
+  if distance < lanes {
+    for row in 0..words + 1 {
+      moved = window<distance>(held[row], [0; lanes])
+      for lane in 0..lanes { staying[row][lane] |= moved[lane] }
+    }
+  }
+
+  storage.store_group(storage.place(group), staying, edit observer)
+  if group == 0 { return false }
+
+  group -= 1
+  for row in 0..words + 1 { held[row] = window<distance>([0; lanes], held[row]) }
+  join(edit held, storage.load_group(storage.place(group), edit observer))
+  true
+}
+
+// Does a band of longer shifts. Meanwhile it fetches the groups that are `ahead` of these.
+simd fn sweep<words>(
+  edit storage: Storage<words>,
+  start: Size,
+  end: Int,
+  band: Band,
+  ahead: Size,
+  edit observer: any Observer,
+) {
+  require band.first >= short_bits
+
+  simd512.enable()
+
+  for first in start..end {
+    storage.prefetch(storage.place(first + ahead), 1)
+
+    var group = first, at = storage.place(first), distance = reach(band.first)
+    var held = storage.load_group(at, edit observer)
+    for bit in band.first..band.end {
+      if distance > group { break }
+
+      storage.store_group(at, split_off(edit held, bit), edit observer)
+      group -= distance
+      distance *= 2
+      at = storage.place(group)
+      join(edit held, storage.load_group(at, edit observer))
+    }
+
+    storage.store_group(at, held, edit observer)
+  }
+}
+
+// Leaves just the records that a shift moves, and returns those that stay.
+inline fn split_off<size>(edit group: secret [Row; size], bit: Bit) -> secret [Row; size] {
+  var moves: secret Row = [0; lanes], staying: secret [Row; size] = [[0; lanes]; size]
+  for lane in 0..lanes { moves[lane] = sign_mask(group[tag_row][lane] <<% (62 - bit)) }
+  for row in 0..size {
+    for lane in 0..lanes {
+      staying[row][lane] = group[row][lane] & ~moves[lane]
+      group[row][lane] &= moves[lane]
+    }
+  }
+
+  staying
+}
+
+// Adds records that are in other slots.
+inline fn join<size>(edit group: secret [Row; size], others: secret [Row; size]) {
+  for row in 0..size {
+    for lane in 0..lanes { group[row][lane] |= others[row][lane] }
   }
 }

@@ -37,11 +37,16 @@ pub type Storage<words> {
 // Where a group is.
 pub data Place { block: Int, offset: Int }
 
+pub inline fn Place.plus(self, groups: Int) -> Place { Place { ..self, offset: @offset + groups } }
+
 // Returns how many groups a storage of `size` slots has.
 pub fn groups_for(size: Size) -> Size { min_groups * size.ceil_div(min_groups * lanes) }
 
 // Returns the row that holds a word of each record.
 pub inline fn row_of(word: Int) -> Int { word + 1 }
+
+// Returns a record's tag, with a number in its scratch space.
+pub inline fn tag_for(number: secret u64) -> secret u64 { (number <<% 1) | record_bit }
 
 // Returns a mask that's set if the tag is a record's.
 pub inline fn record_mask(tag: secret u64) -> secret u64 { 0 -% (tag & record_bit) }
@@ -97,6 +102,34 @@ pub inline fn Storage.store(
 ) {
   @report(:write, at, row, edit observer)
   @blocks[at.block][at.offset][row] = copy value
+}
+
+pub inline fn Storage.load_group(
+  self,
+  at: Place,
+  edit observer: any Observer,
+) -> secret [Row; words + 1] {
+  var group: secret [Row; words + 1] = [[0; lanes]; words + 1]
+  for row in 0..words + 1 { group[row] = @load(at, row, edit observer) }
+  group
+}
+
+pub inline fn Storage.store_group(
+  edit self,
+  at: Place,
+  group: secret [Row; words + 1],
+  edit observer: any Observer,
+) {
+  for row in 0..words + 1 { @store(at, row, group[row], edit observer) }
+}
+
+// Asks for neighboring groups to be brought into the cache, if they exist.
+pub inline fn Storage.prefetch(self, at: Place, count: Size) {
+  if at.block >= @blocks.size or at.offset + count > @blocks[at.block].size { return }
+
+  for index in 0..count {
+    for row in 0..words + 1 { @blocks[at.block][at.offset + index][row].prefetch(0) }
+  }
 }
 
 // Reads one slot's part of a row.

@@ -36,7 +36,7 @@ test "a sort's 91 steps take at most 11 passes over memory" {
   expect passes_over_memory((edit table) => table.sort_by(0)) <= 11
 }
 
-// It takes one pass for each of three bands, and two over just the tags.
-test "a compaction's 13 shifts take at most 4 passes over memory" {
-  expect passes_over_memory((edit table) => table.compact(List.filled(size, true))) <= 4
+// It takes one pass for the shifts within a block, and one for those across blocks.
+test "a compaction's 13 shifts take at most 2 passes over memory" {
+  expect passes_over_memory((edit table) => table.compact(List.filled(size, true))) <= 2
 }

@@ -1,16 +1,21 @@
 import oblivious { Recorder, Unobserved }
 import ./helpers { Plain, Record, block_sizes, contents, padded, sample, sample_marks, table_of }
 
-fn expect_marked_records(slots: Plain, marks: [Bool]) {
+fn plain_compact(slots: Plain, marks: [Bool]) -> Plain {
   var kept = Plain()
   for position, slot in slots {
     if marks[position] and slot is not none { kept.push(slot) }
   }
 
+  padded(kept, slots.size)
+}
+
+fn expect_marked_records(slots: Plain, marks: [Bool]) {
+  expected = plain_compact(slots, marks)
   for block_bytes in block_sizes {
     var table = table_of<Unobserved>(slots, block_bytes)
     table.compact(marks)
-    expect contents(edit table) == padded(kept, slots.size)
+    expect contents(edit table) == expected
   }
 }
 
@@ -33,6 +38,14 @@ test "compaction works on longer tables" (extra: u8, seed: u32) {
 test "compaction works when it takes several bands of passes" {
   expect_marked_records(numbered(9000), List.filled_by(9000, at => at % 3 == 0 or at > 8500))
   expect_marked_records(numbered(9000), List.filled_by(9000, at => at % 97 == 5 or at > 8900))
+}
+
+test "compaction works when it takes two bands that reach across blocks" {
+  slots = numbered(70_001)
+  marks = List.filled_by(slots.size, at => at % 997 == 5 or at > 69_000)
+  var table = table_of<Unobserved>(slots, block_bytes: 0)
+  table.compact(marks)
+  expect contents(edit table) == plain_compact(slots, marks)
 }
 
 test "compaction works for every way of marking twelve records" {
