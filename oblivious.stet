@@ -47,6 +47,10 @@ pub type Table<words, O: Observer = Unobserved> {
   // The number of slots, including padding.
   pub readonly size: Size,
   pub observer: O,
+
+  // Whether the calls so far are sure to have left every record before all of the padding. It's
+  // public, so it mustn't ever be worked out from the slots.
+  is_packed: Bool = false,
 }
 
 // Steps are grouped into blocks of about `block_bytes`. That affects speed and the order of the
@@ -89,6 +93,7 @@ pub inline fn Table.set(
 ) {
   require 0 <= position < @size
 
+  @is_packed = false
   kept = mask_of(is_record)
   @storage.store_word(position, tag_row, record_bit & kept, edit @observer)
   for word in 0..words {
@@ -105,6 +110,7 @@ pub fn Table.sort_by(edit self, word: Int, order: Order = :ascending) {
   require 0 <= word < words
 
   bitonic.sort(edit @storage, word, order is :descending, edit @observer)
+  @is_packed = true
 }
 
 // Keeps exactly the marked records, in their order, at the front. The rest of the table becomes
@@ -113,17 +119,25 @@ pub fn Table.compact(edit self, marks: secret [Bool]) {
   require marks.size == @size
 
   compaction.keep_marked(edit @storage, marks, edit @observer)
+  @is_packed = true
 }
 
 // Makes the table `size` slots long, with the record from slot i at `destinations[i]`, and padding
 // everywhere else. There's a destination for each slot, which is ignored for padding. Fails unless
 // the records' destinations increase and are within the new size. `scatter` takes any order.
+//
+// It's faster after `compact` or `sort_by`, since it then knows that there are no gaps to close.
 pub fn Table.expand(edit self, destinations: secret [Int], size: Size) fails Refusal {
   require destinations.size == @size
 
   claim @size == if succeeds { size } else { old @size }
 
-  is_valid = expansion.expand(edit @storage, destinations, size, edit @observer)
+  is_valid = if @is_packed {
+    expansion.expand_packed(edit @storage, destinations, size, edit @observer)
+  } else {
+    expansion.expand(edit @storage, destinations, size, edit @observer)
+  }
+
   @finish_spread(is_valid, size)
 }
 
@@ -147,6 +161,7 @@ fn Table.finish_spread(edit self, is_valid: secret Bool, size: Size) fails Refus
     fail refusal
   }
 
+  @is_packed = false
   @storage.resize(size, edit @observer)
   @size = size
 }

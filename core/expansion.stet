@@ -38,6 +38,19 @@ pub fn expand<words>(
   is_valid
 }
 
+// The same, for records that are already packed.
+pub fn expand_packed<words>(
+  edit storage: Storage<words>,
+  destinations: secret [Int],
+  size: Size,
+  edit observer: any Observer,
+) -> secret Bool {
+  set_labels(edit storage, tag_row, destinations, size, edit observer)
+  is_valid = are_increasing(storage, tag_row, size, edit observer)
+  route(edit storage, size, is_valid, edit observer)
+  is_valid
+}
+
 // Returns whether the records' destinations are all different, and are below `size`.
 pub fn scatter<words>(
   edit storage: Storage<words>,

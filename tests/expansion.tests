@@ -140,3 +140,41 @@ test "expansion undoes compaction" (size: u8, seed: u32) {
   table.expand(origins, size)
   expect contents(edit table) == kept
 }
+
+test "a compacted table's expansion is done, or is refused and changes nothing" {
+  slots: Plain = [[0, 0], [1, 1], each(none, some([u64(2), 2]))]
+  size = each(0..=4)
+  destinations = [each(-1, 0, 1), each(0, 1, 2, Int.max_value()), each(1, 2, 3, 4, 1 << 62)]
+  var table = table_of<Unobserved>(slots)
+  table.compact([true; 3])
+  used = destinations[..slots.count(slot => slot is not none)]
+  if plain_scatter(slots, destinations, size) is some(spread) and used.is_sorted() {
+    table.expand(destinations, size)
+    expect contents(edit table) == spread
+  } else {
+    expect table.expand(destinations, size) fails :bad_destinations
+    expect contents(edit table) == slots
+  }
+}
+
+type Unpacking = push | set | expand | scatter
+
+test "expansion closes the gaps that a call has made since the last compaction" {
+  var table = table_of<Unobserved>(List.filled_by(100, at => some([u64(at), 1])))
+  table.compact(List.filled_by(100, at => at < 64))
+  doubled = List.filled_by(100, at => 2 * at)
+  match each(Unpacking.all) {
+    :push => {
+      table.pad_to(128)
+      table.push([7, 7])
+    }
+    :set => table.set(5, [0, 0], is_record: false)
+    :expand => table.expand(doubled, 200)
+    :scatter => table.scatter(doubled, 200)
+  }
+
+  slots = contents(edit table)
+  records = slots.filter(slot => slot is not none)
+  table.expand(destinations_for(slots, List.filled_by(records.size, at => Int(at))), records.size)
+  expect contents(edit table) == records
+}

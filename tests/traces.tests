@@ -59,6 +59,26 @@ test "the trace of spreading doesn't show the destinations" (size: u8, spare: u8
   })
 }
 
+test "expanding a compacted table has one trace, even if it's refused" (size: u8, seed: u32) {
+  expect_one_trace(size, seed, (edit table, own_seed) => {
+    table.compact(sample_marks(size, own_seed))
+    destinations = sample_positions(size, 300, own_seed)
+    table.expand(
+      if own_seed % 2 == 0 { destinations.sorted() } else { destinations },
+      300,
+    ) catch _ {}
+  })
+}
+
+test "a table of many blocks has one trace" {
+  expect_one_trace(1350, 0, (edit table, own_seed) => {
+    table.sort_by(1)
+    table.compact(sample_marks(1350, own_seed))
+    table.scatter(sample_positions(1350, 1500, own_seed), 1500)
+    table.expand(sample_positions(1500, 1600, own_seed).sorted(), 1600)
+  })
+}
+
 // The table that's all padding is never refused, and the others almost always are.
 test "a refused spread has the same trace as one that succeeds" (
   size: u8,
