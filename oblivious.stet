@@ -20,7 +20,7 @@ pub trait Observer = recording.Observer
 pub type Recorder = recording.Recorder
 pub type Unobserved = recording.Unobserved
 
-pub const default_block_bytes = 512 * 1024
+pub const default_block_bytes = 320 * 1024
 
 pub type Order = ascending | descending
 

@@ -11,6 +11,7 @@ import ./comparators {
 import ./ranks { SortKey, restore_records, set_ranks }
 import ./recording { Observer }
 import ./storage { Blocks, Storage }
+import ./rows { lanes }
 import ./rules { ByKey, Rule }
 
 // The registers have room for a tile of eight groups, which is three steps of a merge.
@@ -70,7 +71,8 @@ fn sort_run<R: Rule, words>(
   }
 
   at = storage.place(start)
-  storage.with_blocks<1>(at.block, 0, (edit block) => {
+  levels = merge_steps(count)
+  storage.with_block(at.block, levels * (levels + 1) / 2, (edit block) => {
     sort_span<R, words>(edit block, Span { start: at.offset, count }, is_descending, edit observer)
   })
 }
@@ -146,6 +148,9 @@ fn next_steps(left: Int, most: Int) -> Int {
   if left == most + 1 { most - 1 } else { min(left, most) }
 }
 
+// How many steps it takes to merge a run of `count` groups.
+fn merge_steps(count: Int) -> Size { (count * lanes).trailing_zeros() }
+
 // Sorts a run that is already bitonic.
 pub fn merge_run<R: Rule, words>(
   edit storage: Storage<words>,
@@ -160,7 +165,7 @@ pub fn merge_run<R: Rule, words>(
   at = storage.place(start)
   if count <= storage.block_groups() {
     span = Span { start: at.offset, count }
-    storage.with_blocks<1>(at.block, 0, (edit block) => {
+    storage.with_block(at.block, merge_steps(count), (edit block) => {
       split_runs<R, words>(edit block, span, count, 8, Direction { is_descending }, edit observer)
       compare_neighbors<R, words>(edit block, span, is_descending, edit observer)
     })
@@ -208,6 +213,10 @@ fn order_pieces<R: Rule, words>(
   span: Span,
   edit observer: any Observer,
 ) {
+  // Half of the next stretch is prefetched in each of two rounds. With only one round, the stretch
+  // is long, and the processor does that itself.
+  var next = span.start + span.count
+  next_end = if total_steps > tile_steps { next + span.count } else { next }
   var left = total_steps
   while left > 0 {
     decreases left
@@ -215,13 +224,30 @@ fn order_pieces<R: Rule, words>(
     steps = next_steps(left, tile_steps)
     left -= steps
     spacing = pieces.spacing * (1 << left)
+    upcoming: Size? = if next < next_end { next } else { none }
+    next += span.count / 2
     for run_start in 0..1 << total_steps by 1 << (left + steps) {
       for piece in run_start..run_start + (1 << left) {
         first = pieces.first + piece * pieces.spacing
         match steps {
-          1 => compare_blocks<R, words, 1>(edit storage, first, spacing, span, edit observer)
-          2 => compare_blocks<R, words, 2>(edit storage, first, spacing, span, edit observer)
-          else => compare_blocks<R, words, 3>(edit storage, first, spacing, span, edit observer)
+          1 => compare_blocks<R, words, 1>(
+            edit storage,
+            first,
+            spacing,
+            span,
+            upcoming,
+            edit observer,
+          )
+          2 => compare_blocks<R, words, 2>(
+            edit storage,
+            first,
+            spacing,
+            span,
+            upcoming,
+            edit observer,
+          )
+          else =>
+            compare_blocks<R, words, 3>(edit storage, first, spacing, span, upcoming, edit observer)
         }
       }
     }

@@ -231,6 +231,7 @@ pub simd fn compare_groups<R: Rule, words, steps>(
 
   last_bit = slot_bit(stride)
   for number in 0..span.count >> steps {
+    block.note_progress(1 << steps, steps)
     within = number & (stride - 1)
     group = ((number - within) << steps) + within
     is_descending = direction.is_descending != (group & direction.reversing_bit != 0)
@@ -241,12 +242,14 @@ pub simd fn compare_groups<R: Rule, words, steps>(
 }
 
 // Does `steps` steps of a merge on the same span of 2^`steps` blocks, which are `spacing` apart.
-// The smallest slots go to the first block, so a negative spacing merges downward.
+// The smallest slots go to the first block, so a negative spacing merges downward. Meanwhile it
+// prefetches half as many groups of each block, starting from `upcoming`.
 pub simd fn compare_blocks<R: Rule, words, steps>(
   edit storage: Storage<words>,
   first: Int,
   spacing: Int,
   span: Span,
+  upcoming: Size?,
   edit observer: any Observer,
 ) {
   simd512.enable()
@@ -255,6 +258,10 @@ pub simd fn compare_blocks<R: Rule, words, steps>(
   storage.with_blocks<(1 << steps)>(first, spacing, (edit blocks) => {
     blocks.check_end(span.start + span.count)
     for group in span.start..span.start + span.count {
+      if upcoming is some(start) {
+        blocks.prefetch_alternate(start + (group - span.start) / 2, are_odd: group % 2 == 1)
+      }
+
       tile = Tile { first: group, spacing: 0 }
       compare_tile<R, words, (1 << steps), steps>(edit blocks, tile, last_bit, edit observer)
     }
@@ -283,6 +290,7 @@ pub simd fn compare_range<R: Rule, words>(
         at.block,
         stride >> storage.block_bits,
         span,
+        upcoming: none,
         edit observer,
       )
     } else {
@@ -310,6 +318,7 @@ pub simd fn compare_neighbors<R: Rule, words>(
   simd512.enable()
 
   for first in span.start..span.start + span.count by 8 {
+    block.note_progress(8, 6)
     tile = Tile { first, spacing: 1 }.reversed_if(is_descending, 8)
     var ranks: Ranks<R, 8> = load_ranks(block, tile, edit observer)
     swaps = ranks.merge_groups<3>(slot_bit(1))

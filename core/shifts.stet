@@ -180,7 +180,7 @@ simd fn sweep<words>(
   simd512.enable()
 
   for first in start..end {
-    storage.prefetch(storage.place(first + ahead), 1)
+    storage.prefetch(first + ahead)
 
     var group = first, at = storage.place(first), distance = reach(band.first)
     var held = storage.load_group(at, edit observer)

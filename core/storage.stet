@@ -123,13 +123,16 @@ pub inline fn Storage.store_group(
   for row in 0..words + 1 { @store(at, row, group[row], edit observer) }
 }
 
-// Asks for neighboring groups to be brought into the cache, if they exist.
-pub inline fn Storage.prefetch(self, at: Place, count: Size) {
-  if at.block >= @blocks.size or at.offset + count > @blocks[at.block].size { return }
-
-  for index in 0..count {
-    for row in 0..words + 1 { @blocks[at.block][at.offset + index][row].prefetch(0) }
+// Asks for a group to be brought into the cache, if it exists.
+pub inline fn Storage.prefetch(self, group: Size) {
+  at = @place(group)
+  if at.block < @blocks.size and at.offset < @blocks[at.block].size {
+    prefetch_group(@blocks[at.block][at.offset])
   }
+}
+
+inline fn prefetch_group<size>(group: secret [Row; size]) {
+  for row in 0..size { group[row].prefetch(0) }
 }
 
 // Reads one slot's part of a row.
@@ -203,6 +206,13 @@ pub type Blocks<words, count> {
   first: Int,
   spacing: Int,
   block_bits: BlockBits,
+
+  // The block that's likely to be worked on next, of which the first `fetched` groups have been
+  // prefetched. Each takes `pace` of the `work` that's been done on this one.
+  upcoming: secret List<[Row; words + 1]> = [],
+  fetched: Size = 0,
+  pace: Size = 0,
+  work: Int = 0,
 }
 
 pub inline fn Storage.with_blocks<words, count>(
@@ -226,6 +236,51 @@ pub inline fn Storage.with_blocks<words, count>(
   work(edit blocks)
   for index in 0..count {
     swap(edit blocks.groups[index], edit @blocks[first + index * spacing])
+  }
+}
+
+// Lends one block, for work that takes each of its groups through `steps` steps. The next block is
+// prefetched evenly over that time, since a burst of prefetches would only stall the processor.
+pub inline fn Storage.with_block(
+  edit self,
+  number: Int,
+  steps: Size,
+  work: fn(edit Blocks<words, 1>),
+) {
+  var block = Blocks<words, 1> {
+    array: @array,
+    groups: [@blocks[number].take()],
+    first: number,
+    spacing: 0,
+    block_bits: @block_bits,
+    pace: steps,
+  }
+
+  has_next = number + 1 < @blocks.size
+  if has_next { swap(edit block.upcoming, edit @blocks[number + 1]) }
+  work(edit block)
+  swap(edit block.groups[0], edit @blocks[number])
+  if has_next { swap(edit block.upcoming, edit @blocks[number + 1]) }
+}
+
+// Notes that some groups have been through some steps, and prefetches in proportion.
+pub inline fn Blocks.note_progress(edit self, groups: Size, steps: Size) {
+  if @fetched == @upcoming.size { return }
+
+  @work += groups * steps
+  while @work >= @pace and @fetched < @upcoming.size {
+    prefetch_group(@upcoming[@fetched])
+    @fetched += 1
+    @work -= @pace
+  }
+}
+
+// Prefetches the same group of every other block, where it exists.
+pub inline fn Blocks.prefetch_alternate(self, offset: Size, are_odd: Bool) {
+  for index in 0..count {
+    if (index % 2 == 1) == are_odd and offset < @groups[index].size {
+      prefetch_group(@groups[index][offset])
+    }
   }
 }
 
