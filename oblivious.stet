@@ -9,6 +9,7 @@ pub module
 import ./core/bitonic
 import ./core/compaction
 import ./core/expansion
+import ./core/ranks { SortKey }
 import ./core/recording
 import ./core/rows { lanes, mask_of }
 import ./core/storage { Storage, record_bit, row_of, tag_row }
@@ -109,7 +110,8 @@ pub fn Table.count(edit self) -> secret Int { @storage.count_records(0, edit @ob
 pub fn Table.sort_by(edit self, word: Int, order: Order = :ascending) {
   require 0 <= word < words
 
-  bitonic.sort(edit @storage, word, order is :descending, edit @observer)
+  key = SortKey { word, is_descending: order is :descending }
+  bitonic.sort_by_key(edit @storage, key, edit @observer)
   @is_packed = true
 }
 

@@ -12,7 +12,7 @@ import ./ranks { SortKey, restore_records, set_ranks }
 import ./recording { Observer }
 import ./storage { Blocks, Storage }
 import ./rows { lanes }
-import ./rules { ByKey, Rule }
+import ./rules { ByKey, ByTag, Rule }
 
 // The registers have room for a tile of eight groups, which is three steps of a merge.
 const tile_steps = 3
@@ -21,60 +21,81 @@ const tile_steps = 3
 // shorter reads, which are prefetched less well.
 const pass_steps = 6
 
-// Sorts the records by one of their words, and puts the padding after them.
-pub fn sort<words>(
-  edit storage: Storage<words>,
-  word: Int,
-  is_descending: Bool,
-  edit observer: any Observer,
-) {
-  require 0 <= word < words
+type PassSteps = Int where 1 <= it <= pass_steps
 
-  key = SortKey { word, is_descending }
-  set_ranks(edit storage, key, edit observer)
-  sort_slots<ByKey, words>(edit storage, edit observer)
-  restore_records(edit storage, key, edit observer)
+// Groups to sort or merge, whose count is a power of two. If nothing more will be done to them,
+// `restoring` is the key whose ranks can be turned back into records, while they're in the cache.
+pub data Run { start: Int, count: Int, is_descending: Bool = false, restoring: SortKey? = none }
+
+// Sorts the records by one of their words, and puts the padding after them.
+pub fn sort_by_key<words>(edit storage: Storage<words>, key: SortKey, edit observer: any Observer) {
+  require 0 <= key.word < words
+
+  sort<ByKey, words>(edit storage, key, edit observer)
 }
 
-pub fn sort_slots<R: Rule, words>(edit storage: Storage<words>, edit observer: any Observer) {
+pub fn sort_by_tag<words>(edit storage: Storage<words>, edit observer: any Observer) {
+  sort<ByTag, words>(edit storage, none, edit observer)
+}
+
+fn sort<R: Rule, words>(edit storage: Storage<words>, key: SortKey?, edit observer: any Observer) {
   // The count is a sum of powers of two. Starting from the smallest, which is at the end, each such
   // run is sorted downward and merged with all that follows it, which has been sorted upward.
-  count = storage.group_count
-  var start = count
+  var start = storage.group_count
   while start > 0 {
     decreases start
 
-    run = 1 << start.trailing_zeros()
-    is_last_run = start == count
-    start -= run
-    sort_run<R, words>(edit storage, start, run, not is_last_run, edit observer)
-    if not is_last_run { merge_to_end<R, words>(edit storage, start, edit observer) }
+    count = 1 << start.trailing_zeros()
+    is_last_run = start == storage.group_count
+    start -= count
+    restoring = if start == 0 { key } else { none }
+    if is_last_run {
+      sort_run<R, words>(edit storage, Run { start, count, restoring }, key, edit observer)
+    } else {
+      falling = Run { start, count, is_descending: true }
+      sort_run<R, words>(edit storage, falling, key, edit observer)
+      merge_to_end<R, words>(edit storage, start, restoring, edit observer)
+    }
   }
 }
 
 fn sort_run<R: Rule, words>(
   edit storage: Storage<words>,
-  start: Int,
-  count: Int,
-  is_descending: Bool,
+  run: Run,
+  key: SortKey?,
   edit observer: any Observer,
 ) {
-  require count.is_power_of_two()
-  decreases count
+  require run.count.is_power_of_two()
+  decreases run.count
 
-  if count > storage.block_groups() {
-    half = count / 2
-    sort_run<R, words>(edit storage, start, half, is_descending: false, edit observer)
-    sort_run<R, words>(edit storage, start + half, half, is_descending: true, edit observer)
-    merge_run<R, words>(edit storage, start, count, is_descending, edit observer)
+  if run.count > storage.block_groups() {
+    rising = Run { start: run.start, count: run.count / 2 }
+    falling = Run { start: run.start + rising.count, count: rising.count, is_descending: true }
+    sort_run<R, words>(edit storage, rising, key, edit observer)
+    sort_run<R, words>(edit storage, falling, key, edit observer)
+    merge_run<R, words>(edit storage, run, edit observer)
     return
   }
 
-  at = storage.place(start)
-  levels = merge_steps(count)
+  at = storage.place(run.start)
+  span = Span { start: at.offset, count: run.count }
+  levels = merge_steps(run.count)
   storage.with_block(at.block, levels * (levels + 1) / 2, (edit block) => {
-    sort_span<R, words>(edit block, Span { start: at.offset, count }, is_descending, edit observer)
+    if R.has_key and key is some(ranked) { set_ranks(edit block, span, ranked, edit observer) }
+    sort_span<R, words>(edit block, span, run.is_descending, edit observer)
+    finish<R, words>(edit block, span, run, edit observer)
   })
+}
+
+fn finish<R: Rule, words>(
+  edit block: Blocks<words, 1>,
+  span: Span,
+  run: Run,
+  edit observer: any Observer,
+) {
+  if R.has_key and run.restoring is some(key) {
+    restore_records(edit block, span, key, edit observer)
+  }
 }
 
 // Steps that cross lanes cost twice as much as the rest. So this sorts each lane by itself, merges
@@ -154,52 +175,57 @@ fn merge_steps(count: Int) -> Size { (count * lanes).trailing_zeros() }
 // Sorts a run that is already bitonic.
 pub fn merge_run<R: Rule, words>(
   edit storage: Storage<words>,
-  start: Int,
-  count: Int,
-  is_descending: Bool,
+  run: Run,
   edit observer: any Observer,
 ) {
-  require count.is_power_of_two()
-  decreases count
+  require run.count.is_power_of_two()
+  decreases run.count
 
-  at = storage.place(start)
-  if count <= storage.block_groups() {
-    span = Span { start: at.offset, count }
-    storage.with_block(at.block, merge_steps(count), (edit block) => {
-      split_runs<R, words>(edit block, span, count, 8, Direction { is_descending }, edit observer)
-      compare_neighbors<R, words>(edit block, span, is_descending, edit observer)
+  if run.count <= storage.block_groups() {
+    at = storage.place(run.start)
+    span = Span { start: at.offset, count: run.count }
+    direction = Direction { is_descending: run.is_descending }
+    storage.with_block(at.block, merge_steps(run.count), (edit block) => {
+      split_runs<R, words>(edit block, span, run.count, 1 << tile_steps, direction, edit observer)
+      compare_neighbors<R, words>(edit block, span, run.is_descending, edit observer)
+      finish<R, words>(edit block, span, run, edit observer)
     })
 
     return
   }
 
-  // The first steps only compare groups at the same place in different pieces of the run. So they
-  // can all be done on the same short stretch of every piece, while that's in the cache.
-  blocks = count >> storage.block_bits
-  steps = min(blocks.trailing_zeros(), min(storage.block_bits, pass_steps))
+  steps_left = run.count.trailing_zeros() - storage.block_bits
+  steps: PassSteps = min(steps_left, min(storage.block_bits, pass_steps))
+  split_across_blocks<R, words>(edit storage, run, steps, edit observer)
+  count = run.count >> steps
+  for start in run.start..run.start + run.count by count {
+    merge_run<R, words>(edit storage, Run { ..run, start, count }, edit observer)
+  }
+}
+
+// A merge's first steps only compare groups at the same place in different pieces of the run. So
+// they can all be done on the same short stretch of every piece, while that's in the cache.
+fn split_across_blocks<R: Rule, words>(
+  edit storage: Storage<words>,
+  run: Run,
+  steps: PassSteps,
+  edit observer: any Observer,
+) {
+  first_block = run.start >> storage.block_bits
+  blocks = run.count >> storage.block_bits
   spacing = blocks >> steps
   stretch = storage.block_groups() >> steps
-  for first in at.block..at.block + spacing {
-    last = first + blocks - spacing
-    pieces = if is_descending {
-      Pieces { first: last, spacing: -spacing }
+  for first in first_block..first_block + spacing {
+    pieces = if run.is_descending {
+      Pieces { first: first + blocks - spacing, spacing: -spacing }
     } else {
       Pieces { first, spacing }
     }
 
-    for offset in 0..storage.block_groups() by stretch {
-      order_pieces<R, words>(
-        edit storage,
-        pieces,
-        steps,
-        Span { start: offset, count: stretch },
-        edit observer,
-      )
+    for start in 0..storage.block_groups() by stretch {
+      span = Span { start, count: stretch }
+      order_pieces<R, words>(edit storage, pieces, steps, span, edit observer)
     }
-  }
-
-  for piece_start in start..start + count by count >> steps {
-    merge_run<R, words>(edit storage, piece_start, count >> steps, is_descending, edit observer)
   }
 }
 
@@ -259,19 +285,15 @@ fn order_pieces<R: Rule, words>(
 fn merge_to_end<R: Rule, words>(
   edit storage: Storage<words>,
   first: Int,
+  restoring: SortKey?,
   edit observer: any Observer,
 ) {
   var start = first
   while start < storage.group_count {
-    run = 1 << ((storage.group_count - start).bit_width() - 1)
-    compare_range<R, words>(
-      edit storage,
-      start,
-      storage.group_count - start - run,
-      run,
-      edit observer,
-    )
-    merge_run<R, words>(edit storage, start, run, is_descending: false, edit observer)
-    start += run
+    left = storage.group_count - start
+    count = 1 << (left.bit_width() - 1)
+    compare_range<R, words>(edit storage, start, left - count, count, edit observer)
+    merge_run<R, words>(edit storage, Run { start, count, restoring }, edit observer)
+    start += count
   }
 }

@@ -8,7 +8,7 @@
 
 import cpu/simd512
 import ./arguments { load_destinations }
-import ./bitonic { merge_run, sort_slots }
+import ./bitonic { Run, merge_run, sort_by_tag }
 import ./compaction { close_gaps }
 import ./comparators { compare_range }
 import ./recording { Observer }
@@ -61,7 +61,7 @@ pub fn scatter<words>(
   set_labels(edit storage, tag_row, destinations, size, edit observer)
   is_valid = are_different(storage, size, edit observer)
   set_sort_tags(is_valid, edit storage, edit observer)
-  sort_slots<ByTag, words>(edit storage, edit observer)
+  sort_by_tag(edit storage, edit observer)
   route(edit storage, size, is_valid, edit observer)
   is_valid
 }
@@ -72,7 +72,7 @@ fn are_different<words>(
   edit observer: any Observer,
 ) -> secret Bool {
   var labels = copy_of_tags<words, 0>(storage, edit observer)
-  sort_slots<ByTag, 0>(edit labels, edit observer)
+  sort_by_tag(edit labels, edit observer)
   are_increasing(labels, tag_row, size, edit observer)
 }
 
@@ -92,10 +92,10 @@ fn route<words>(
   set_routes(edit storage, missing, is_valid, edit observer)
   storage.resize(max(end, storage.group_count) * lanes, edit observer)
   while end > 0 {
-    run = 1 << (end.bit_width() - 1)
-    end -= run
-    compare_range<ByRoute, words>(edit storage, 0, end, run, edit observer)
-    merge_run<ByRoute, words>(edit storage, end, run, is_descending: false, edit observer)
+    count = 1 << (end.bit_width() - 1)
+    end -= count
+    compare_range<ByRoute, words>(edit storage, 0, end, count, edit observer)
+    merge_run<ByRoute, words>(edit storage, Run { start: end, count }, edit observer)
   }
 }
 

@@ -5,10 +5,10 @@
 // Padding is also given the largest key, so it follows every record.
 
 import cpu/simd512
-import ./comparators { key_row }
+import ./comparators { Span, key_row }
 import ./recording { Observer }
 import ./rows { lanes, positions_in }
-import ./storage { Storage, record_bit, record_mask, row_of, tag_row }
+import ./storage { Blocks, Place, record_bit, record_mask, row_of, tag_row }
 
 const key_shift = 62
 const padding_bit: u64 = 1 << 61
@@ -22,7 +22,8 @@ inline fn SortKey.flip(self) -> u64 {
 
 // The key changes places with the word that's in the row that the comparators read.
 pub simd fn set_ranks<words>(
-  edit storage: Storage<words>,
+  edit block: Blocks<words, 1>,
+  span: Span,
   key: SortKey,
   edit observer: any Observer,
 ) {
@@ -31,11 +32,11 @@ pub simd fn set_ranks<words>(
   simd512.enable()
 
   flip = key.flip()
-  for group in 0..storage.group_count {
-    at = storage.place(group)
-    var tags = storage.load(at, tag_row, edit observer)
-    var keys = storage.load(at, row_of(key.word), edit observer)
-    positions = positions_in(group)
+  for offset in span.start..span.start + span.count {
+    at = Place { block: 0, offset }
+    var tags = block.load(at, tag_row, edit observer)
+    var keys = block.load(at, row_of(key.word), edit observer)
+    positions = positions_in(block.group_at(at))
     for lane in 0..lanes {
       is_padding = ~record_mask(tags[lane])
       whole = (keys[lane] ^ flip) | is_padding
@@ -45,16 +46,17 @@ pub simd fn set_ranks<words>(
         | (positions[lane] <<% 1)
     }
 
-    displaced = storage.load(at, key_row, edit observer)
-    storage.store(at, row_of(key.word), displaced, edit observer)
-    storage.store(at, key_row, keys, edit observer)
-    storage.store(at, tag_row, tags, edit observer)
+    displaced = block.load(at, key_row, edit observer)
+    block.store(at, row_of(key.word), displaced, edit observer)
+    block.store(at, key_row, keys, edit observer)
+    block.store(at, tag_row, tags, edit observer)
   }
 }
 
 // Undoes `set_ranks`.
 pub simd fn restore_records<words>(
-  edit storage: Storage<words>,
+  edit block: Blocks<words, 1>,
+  span: Span,
   key: SortKey,
   edit observer: any Observer,
 ) {
@@ -63,17 +65,17 @@ pub simd fn restore_records<words>(
   simd512.enable()
 
   flip = key.flip()
-  for group in 0..storage.group_count {
-    at = storage.place(group)
-    tags = storage.load(at, tag_row, edit observer)
-    var keys = storage.load(at, key_row, edit observer)
+  for offset in span.start..span.start + span.count {
+    at = Place { block: 0, offset }
+    tags = block.load(at, tag_row, edit observer)
+    var keys = block.load(at, key_row, edit observer)
     for lane in 0..lanes {
       whole = (keys[lane] <<% 1) | (tags[lane] >> key_shift)
       keys[lane] = (whole ^ flip) & record_mask(tags[lane])
     }
 
-    displaced = storage.load(at, row_of(key.word), edit observer)
-    storage.store(at, key_row, displaced, edit observer)
-    storage.store(at, row_of(key.word), keys, edit observer)
+    displaced = block.load(at, row_of(key.word), edit observer)
+    block.store(at, key_row, displaced, edit observer)
+    block.store(at, row_of(key.word), keys, edit observer)
   }
 }

@@ -284,6 +284,11 @@ pub inline fn Blocks.prefetch_alternate(self, offset: Size, are_odd: Bool) {
   }
 }
 
+// Returns a group's number in the whole storage.
+pub inline fn Blocks.group_at(self, at: Place) -> Int {
+  ((@first + at.block * @spacing) << @block_bits) + at.offset
+}
+
 // Checks a loop's bounds once, so that its accesses needn't.
 pub inline fn Blocks.check_end(self, end: Int) {
   for index in 0..count {
@@ -318,6 +323,5 @@ inline fn Blocks.report<words, count, O: Observer>(
 ) {
   if not O.is_watching { return }
 
-  group = ((@first + at.block * @spacing) << @block_bits) + at.offset
-  observer.observe(Access { kind, array: @array, index: group * (words + 1) + row })
+  observer.observe(Access { kind, array: @array, index: @group_at(at) * (words + 1) + row })
 }

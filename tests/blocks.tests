@@ -30,10 +30,9 @@ fn passes_over_memory(operation: fn(edit Table<2, Cache>)) -> Int {
   table.observer.misses.ceil_div(table_rows)
 }
 
-// It takes one pass to sort the blocks, at most two for each of the four merges above them, and one
-// at each end to set and restore the ranks.
-test "a sort's 91 steps take at most 11 passes over memory" {
-  expect passes_over_memory((edit table) => table.sort_by(0)) <= 11
+// It takes one pass to sort the blocks, and at most two for each of the four merges above them.
+test "a sort's 91 steps take at most 9 passes over memory" {
+  expect passes_over_memory((edit table) => table.sort_by(0)) <= 9
 }
 
 // It takes one pass for the shifts within a block, and one for those across blocks.
