@@ -28,7 +28,7 @@ pub fn expand<words>(
 ) -> secret Bool {
   // Packing needs the tags, so the labels are packed by themselves, as records of one word.
   var labels = copy_of_tags<words, 1>(storage, edit observer)
-  set_labels(edit labels, row_of(0), destinations, size, edit observer)
+  _ = set_labels(edit labels, row_of(0), destinations, size, edit observer)
   close_gaps(edit labels, is_enabled: true, edit observer)
   is_valid = are_increasing(labels, row_of(0), size, edit observer)
 
@@ -45,8 +45,7 @@ pub fn expand_packed<words>(
   size: Size,
   edit observer: any Observer,
 ) -> secret Bool {
-  set_labels(edit storage, tag_row, destinations, size, edit observer)
-  is_valid = are_increasing(storage, tag_row, size, edit observer)
+  is_valid = set_labels(edit storage, tag_row, destinations, size, edit observer)
   route(edit storage, size, is_valid, edit observer)
   is_valid
 }
@@ -58,7 +57,7 @@ pub fn scatter<words>(
   size: Size,
   edit observer: any Observer,
 ) -> secret Bool {
-  set_labels(edit storage, tag_row, destinations, size, edit observer)
+  _ = set_labels(edit storage, tag_row, destinations, size, edit observer)
   is_valid = are_different(storage, size, edit observer)
   set_sort_tags(is_valid, edit storage, edit observer)
   sort_by_tag(edit storage, edit observer)
@@ -113,18 +112,38 @@ fn copy_of_tags<words, kept>(
   tags
 }
 
+// Checks packed records' labels, a group at a time.
+type OrderCheck { previous: secret Row = [0; lanes], faults: secret Row = [0; lanes] }
+
+inline fn OrderCheck.add(edit self, labels: secret Row, size: Size) {
+  before = window<(lanes - 1)>(@previous, labels)
+  for lane in 0..lanes {
+    is_wrong = mask_of(labels[lane] <= before[lane]) | mask_of(labels[lane] > 2 * u64(size))
+    @faults[lane] |= is_wrong & labels[lane] & record_bit
+  }
+
+  @previous = copy labels
+}
+
+inline fn OrderCheck.passes(self) -> secret Bool {
+  var fault: secret u64 = 0
+  for lane in 0..lanes { fault |= @faults[lane] }
+  fault == 0
+}
+
 // A record's label is a tag with its destination, and padding's is zero. Any destination that's out
 // of range is labeled as `size`, which the check refuses. A negative one has wrapped to a number
-// that's larger than any size.
+// that's larger than any size. If the records are packed, it returns what `are_increasing` would.
 simd fn set_labels<words>(
   edit storage: Storage<words>,
   row: Int,
   destinations: secret [Int],
   size: Size,
   edit observer: any Observer,
-) {
+) -> secret Bool {
   simd512.enable()
 
+  var check = OrderCheck {}
   for group in 0..storage.group_count {
     at = storage.place(group)
     tags = storage.load(at, tag_row, edit observer)
@@ -134,7 +153,10 @@ simd fn set_labels<words>(
     }
 
     storage.store(at, row, labels, edit observer)
+    check.add(labels, size)
   }
+
+  check.passes()
 }
 
 // Returns whether packed records' destinations increase and are below `size`.
@@ -146,23 +168,12 @@ simd fn are_increasing<words>(
 ) -> secret Bool {
   simd512.enable()
 
-  limit = 2 * u64(size)
-  var previous: secret Row = [0; lanes], faults: secret Row = [0; lanes]
+  var check = OrderCheck {}
   for group in 0..storage.group_count {
-    labels = storage.load(storage.place(group), row, edit observer)
-    before = window<(lanes - 1)>(previous, labels)
-    for lane in 0..lanes {
-      faults[lane] |= labels[lane]
-        & (mask_of(labels[lane] <= before[lane]) | mask_of(labels[lane] > limit))
-    }
-
-    previous = labels
+    check.add(storage.load(storage.place(group), row, edit observer), size)
   }
 
-  // A fault only counts if its label is a record's.
-  var fault: secret u64 = 0
-  for lane in 0..lanes { fault |= faults[lane] }
-  fault & record_bit == 0
+  check.passes()
 }
 
 // Each tag keeps its own record bit, since the records haven't been packed if the call is refused.
