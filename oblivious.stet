@@ -76,6 +76,7 @@ pub inline fn Table.push(edit self, record: secret [u64; words]) {
 pub inline fn Table.get(edit self, position: Int) -> secret (Bool, [u64; words]) {
   require 0 <= position < @size
 
+  @storage.read_ahead(position)
   is_record = @storage.load_word(position, tag_row, edit @observer) & record_bit != 0
   var record: secret [u64; words] = [0; words]
   for word in 0..words {

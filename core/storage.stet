@@ -20,6 +20,8 @@ pub const record_bit: u64 = 1
 // The sort's smallest step works on this many groups, so the count is always a multiple of it.
 pub const min_groups = 8
 
+const read_ahead_groups = 16
+
 type BlockBits = Int where 3 <= it <= 56
 
 pub type Storage<words> {
@@ -128,6 +130,15 @@ pub inline fn Storage.prefetch(self, group: Size) {
   at = @place(group)
   if at.block < @blocks.size and at.offset < @blocks[at.block].size {
     prefetch_group(@blocks[at.block][at.offset])
+  }
+}
+
+// For a loop that reads the slots in order, prefetches a group that it will soon reach.
+pub inline fn Storage.read_ahead(self, slot: Size) {
+  at = @place(slot / lanes)
+  ahead = at.offset + read_ahead_groups
+  if slot % lanes == 0 and ahead < @blocks[at.block].size {
+    prefetch_group(@blocks[at.block][ahead])
   }
 }
 
