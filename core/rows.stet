@@ -55,11 +55,13 @@ pub inline fn exchange_by_sums<count>(
   rows[b] = second
 }
 
-// Leaves each lane's smaller word in row `a`, and its larger one in row `b`.
+// Leaves each lane's smaller word in row `a`, and its larger one in row `b`. They have to be below
+// 2^63, since it compares them as signed numbers, which is all that AVX2 has an instruction for.
 pub inline fn min_and_max<count>(edit rows: secret [Row; count], a: Int, b: Int) {
   var first = copy rows[a], second = copy rows[b]
   for lane in 0..lanes {
-    (first[lane], second[lane]) = (min(first[lane], second[lane]), max(first[lane], second[lane]))
+    (x, y) = (Int.wrap(first[lane]), Int.wrap(second[lane]))
+    (first[lane], second[lane]) = (u64.wrap(min(x, y)), u64.wrap(max(x, y)))
   }
 
   rows[a] = first

@@ -177,10 +177,12 @@ inline fn Storage.report<words, O: Observer>(
   row: Int,
   edit observer: O,
 ) {
-  if not O.is_watching { return }
+  if O.is_watching { observer.observe(@access(kind, at, row)) }
+}
 
+fn Storage.access(self, kind: AccessKind, at: Place, row: Int) -> Access {
   group = at.block * @block_groups() + at.offset
-  observer.observe(Access { kind, array: @array, index: group * (words + 1) + row })
+  Access { kind, array: @array, index: group * (words + 1) + row }
 }
 
 // Returns how many of the slots from `start` on hold a record.
@@ -332,7 +334,9 @@ inline fn Blocks.report<words, count, O: Observer>(
   row: Int,
   edit observer: O,
 ) {
-  if not O.is_watching { return }
+  if O.is_watching { observer.observe(@access(kind, at, row)) }
+}
 
-  observer.observe(Access { kind, array: @array, index: @group_at(at) * (words + 1) + row })
+fn Blocks.access(self, kind: AccessKind, at: Place, row: Int) -> Access {
+  Access { kind, array: @array, index: @group_at(at) * (words + 1) + row }
 }
