@@ -81,7 +81,10 @@ fn sort_run<R: Rule, words>(
   span = Span { start: at.offset, count: run.count }
   levels = merge_steps(run.count)
   storage.with_block(at.block, levels * (levels + 1) / 2, (edit block) => {
-    if R.has_key and key is some(ranked) { set_ranks(edit block, span, ranked, edit observer) }
+    if words > 0 and R.has_key and key is some(ranked) {
+      set_ranks(edit block, span, ranked, edit observer)
+    }
+
     sort_span<R, words>(edit block, span, run.is_descending, edit observer)
     finish<R, words>(edit block, span, run, edit observer)
   })
@@ -93,7 +96,7 @@ fn finish<R: Rule, words>(
   run: Run,
   edit observer: any Observer,
 ) {
-  if R.has_key and run.restoring is some(key) {
+  if words > 0 and R.has_key and run.restoring is some(key) {
     restore_records(edit block, span, key, edit observer)
   }
 }

@@ -1,7 +1,7 @@
 // The compare-and-swap steps of the sorting network, eight at a time. Each function does several
 // steps on a tile of a few groups, and reads and writes their rows only once. It works out its
 // swaps from the rows that decide the order, and then makes the same swaps in the others, so it
-// needs no more registers for wider records.
+// needs no more registers for wider records. What decides a swap is up to a rule, from rules.stet.
 
 import cpu/simd512
 import ./recording { Observer }

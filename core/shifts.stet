@@ -77,7 +77,7 @@ pub fn shift<words, O: Observer>(
   }
 }
 
-// A shift carries nothing to the last groups, so a sweep doesn't pick them up for the later ones.
+// A shift carries nothing to the last groups, so a sweep doesn't pick them up for later shifts.
 // This visits where each such range starts, with the shifts that it still needs.
 inline fn Band.each_ending(self, count: Int, visit: fn(Int, Band)) {
   for bit in @first + 1..@end {

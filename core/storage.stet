@@ -20,6 +20,7 @@ pub const record_bit: u64 = 1
 // The sort's smallest step works on this many groups, so the count is always a multiple of it.
 pub const min_groups = 8
 
+// Reading this many groups takes about as long as fetching one from memory.
 const read_ahead_groups = 16
 
 type BlockBits = Int where 3 <= it <= 56
@@ -36,10 +37,8 @@ pub type Storage<words> {
   pub readonly block_bits: BlockBits,
 }
 
-// Where a group is.
+// Where a group is, in a storage or among some blocks that it has lent.
 pub data Place { block: Int, offset: Int }
-
-pub inline fn Place.plus(self, groups: Int) -> Place { Place { ..self, offset: @offset + groups } }
 
 // Returns how many groups a storage of `size` slots has.
 pub fn groups_for(size: Size) -> Size { min_groups * size.ceil_div(min_groups * lanes) }
@@ -228,6 +227,7 @@ pub type Blocks<words, count> {
   work: Int = 0,
 }
 
+// Lends `count` blocks that are `spacing` apart.
 pub inline fn Storage.with_blocks<words, count>(
   edit self,
   first: Int,
@@ -305,6 +305,7 @@ pub inline fn Blocks.group_at(self, at: Place) -> Int {
 // Checks a loop's bounds once, so that its accesses needn't.
 pub inline fn Blocks.check_end(self, end: Int) {
   for index in 0..count {
+    // This is what lets the compiler drop the guards from the caller's loop.
     invariant every earlier in 0..index { end <= @groups[earlier].size }
 
     if end > @groups[index].size { panic("a span reaches past the end of its block") }
