@@ -25,6 +25,10 @@ fn main() {
   table.compact(marks)
   table.expand(increasing, 2 * size)
   table.truncate(size)
+
+  // This time there are gaps to close first.
+  table.expand(increasing, 2 * size)
+  table.truncate(size)
   table.scatter(any_order, 2 * size)
   table.sort_by(1)
   table.pad_to(size)

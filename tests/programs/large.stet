@@ -52,6 +52,10 @@ fn check_operations<words>(size: Size) {
   table.expand(origins, size)
   check("expand", edit table, expanded)
 
+  // This moves no record, but has gaps to close first.
+  table.expand(List.filled_by(size, at => Int(at)), size)
+  check("expand with gaps", edit table, expanded)
+
   var destinations = List.filled_by(size, at => Int(at)), scattered = copy expanded
   rng.shuffle(edit destinations)
   for position, slot in expanded { scattered[destinations[position]] = slot }
