@@ -2,6 +2,7 @@
 
 ## Open questions about the spec
 - **What is public?** The spec says "public sizes". Here those are a table's number of slots, the width of its records, its block size, and which calls are made, with their sizes, positions, and the word and order to sort by. Records, marks, destinations, and which slots are padding are private.
+- **May a trace depend on earlier calls?** `expand`'s does. It skips closing the gaps if `compact` or `sort_by` has been called since the last `push`, `set`, or `expand` or `scatter` that succeeded. That shows nothing but which calls were made.
 - **May a refusal reveal something?** Padding to too short a length, or spreading records to slots that clash, can only be seen from private data. Such a call fails, which reveals that one bit, since losing a record silently seemed worse. It makes the same accesses as a call that succeeds.
 - **Is the sort stable?** The spec doesn't say, and a bitonic network isn't. This one is, so that applicants who tie stay in the order in which they applied.
 
@@ -20,4 +21,5 @@
 - A refusal from `expand` or `scatter` doesn't say which destination was wrong, or how, since that's private.
 - `expand` and `scatter` accept records with padding between them, and a new size that's smaller than the old one.
 - The block size changes the order of the accesses, so only traces of tables with the same block size can be compared. It never changes a result.
+- Every call runs on one thread, so that its accesses have one order.
 - A trace's index counts 64-byte rows, each of which holds one word of eight slots. For marks and destinations, it counts items.

@@ -52,22 +52,26 @@ A `Table<words>` is a list of slots, each of which is padding or a record of `wo
 There's one mark or destination for each slot, and those of padding are ignored. A call that fails changes nothing, and makes the same accesses as one that succeeds. **The failure itself reveals one bit.** If it's private whether the records fit, use `truncate`.
 
 ## Comparing traces
-A `Table<2, Recorder>` keeps each of its reads and writes in `table.observer.accesses`, and `a.observer.first_difference(b.observer)` is none if two traces are identical. The recorder sees the table, its scratch space and your marks or destinations. It doesn't see the allocator copy a table that grows. A trace takes far more memory than its table, so for a large one, write an `Observer` that hashes or counts the accesses. A table with no observer pays nothing for this.
+A `Table<2, Recorder>` keeps each of its reads and writes in `table.observer.accesses`, and `a.observer.first_difference(b.observer)` is none if two traces are identical. Compare tables that have had the same calls. The recorder sees the table, its scratch space and your marks or destinations. It doesn't see prefetches, or the allocator copy a small table that grows, and neither depends on private data. A trace takes far more memory than its table, so for a large one, write an `Observer` that hashes or counts the accesses. A table with no observer pays nothing for this.
 
 ## Speed
-The sort is a bitonic network, and compaction and expansion make one pass of shifts for each bit of the length. Both work on eight slots at a time in vector registers, and group their steps into blocks of 32 KB, which `Table<2>(block_bytes: n)` changes. `expand` and `scatter` need room for a scratch copy and for the result, beside the table. The rest work in place.
+The sort is a bitonic network, and compaction makes one shift for each bit of the length. Expansion packs the records at the front, and then spreads them with the steps of one merge. They all work on eight slots at a time in vector registers, on one thread. A table is stored and worked on in blocks of at most 320 KB, which `Table<2>(block_bytes: n)` changes. Two blocks should fit in a core's cache.
 
-These are bench/main.stet's times for records of three words, on one core of a shared Xeon with AVX-512. With only AVX2, the sort takes about twice as long.
+Every call works in place. A slot takes 8 bytes more than its record, and a table keeps its memory when it's shortened. While they run, `scatter` needs another 8 bytes for each of the old slots, and `expand` needs 16. But after `compact` or `sort_by`, `expand` needs none and is several times faster, as long as the table has only been read, padded or truncated since.
+
+These are bench/main.stet's times for records of three words, on one core of a shared EPYC with AVX-512. They vary by a third with the machine's load. With only AVX2, the sort takes about three times as long.
 
 | Records | `sort_by` | `compact` | `expand` to twice the size | `scatter` to twice the size | std's sort, which isn't oblivious |
 |-|-|-|-|-|-|
-| 1 million | 90 ms | 30 ms | 140 ms | 230 ms | 65 ms |
-| 30 million | 4.8 s | 1.2 s | 5.0 s | 8.4 s | 2.1 s |
+| 1 million | 47 ms | 9 ms | 34 ms | 63 ms | 38 ms |
+| 30 million | 2.0 s | 0.36 s | 1.4 s | 3.2 s | 1.6 s |
+
+bench/batch.stet takes a portal's applications through a whole batch of calls. That takes 1.25 s and 390 MB for 10 million records of three words, 0.64 s for 3 million of eight words, and 0.17 ms for 5,000 of three words. Work is done 64 slots at a time, so a smaller table costs nearly as much as one of 64.
 
 ## What's checked
 - **By the compiler, for every input:** no branch, index, loop bound or recorded access in the source depends on a record, a mark, a destination or which slots are padding. The package's only `reveal` is of whether a call fails.
 - **Proved,** for a sample width of record: `push` and `truncate` leave the right `size`, and `pad_to`, `expand` and `scatter` leave the size that was asked for, or the old one if they fail. `pad_to` never fails when it lengthens a table. `first_difference` finds the first difference between two traces, and is none only if they're identical.
-- **Only tested:** what the slots hold after each call, and which calls are refused. That's compared with plain versions at every small length, on generated inputs, and in a build with up to two million records. The blocking is tested against a model cache.
+- **Only tested:** what the slots hold after each call, and which calls are refused. That's compared with plain versions at every small length, on generated inputs, and in a build with up to two million records. A batch of ten million is compared with known checksums. The blocking is tested against a model cache.
 - **Only tested:** that the machine code is oblivious too. test/addresses.sh compares every address that a build runs, reads and writes on different inputs. It covers the AVX2 code, and not the AVX-512 code.
 - **Checked at run time:** positions, word numbers, the number of marks or destinations, and the package's own indexes. A wrong one panics. All of those are public.
 

@@ -10,9 +10,9 @@ import ./comparators {
 }
 import ./ranks { SortKey, restore_records, set_ranks }
 import ./recording { Observer }
-import ./storage { Blocks, Storage }
 import ./rows { lanes }
 import ./rules { ByKey, ByTag, Rule }
+import ./storage { Blocks, Storage }
 
 // The registers have room for a tile of eight groups, which is three steps of a merge.
 const tile_steps = 3
