@@ -1,7 +1,7 @@
 import oblivious { Recorder, Unobserved }
 import ./helpers { Plain, Record, block_sizes, contents, padded, sample, sample_marks, table_of }
 
-fn plain_compact(slots: Plain, marks: [Bool]) -> Plain {
+pub fn plain_compact(slots: Plain, marks: [Bool]) -> Plain {
   var kept = Plain()
   for position, slot in slots {
     if marks[position] and slot is not none { kept.push(slot) }

@@ -16,6 +16,16 @@ pub fn plain_scatter(slots: Plain, destinations: [Int], size: Size) -> Plain? {
   spread
 }
 
+// The same, but it's also none if the records' destinations are out of order.
+pub fn plain_expand(slots: Plain, destinations: [Int], size: Size) -> Plain? {
+  var used = List<Int>()
+  for position, slot in slots {
+    if slot is not none { used.push(destinations[position]) }
+  }
+
+  if used.is_sorted() { plain_scatter(slots, destinations, size) } else { none }
+}
+
 fn expect_plain_spread(
   slots: Plain,
   destinations: [Int],
@@ -23,13 +33,7 @@ fn expect_plain_spread(
   block_bytes: Size = default_block_bytes,
 ) {
   var expanded = table_of<Unobserved>(slots, block_bytes), scattered = copy expanded
-  var used = List<Int>()
-  for position, slot in slots {
-    if slot is not none { used.push(destinations[position]) }
-  }
-
-  expected = plain_scatter(slots, destinations, size)
-  if expected is some(spread) {
+  if plain_scatter(slots, destinations, size) is some(spread) {
     scattered.scatter(destinations, size)
     expect contents(edit scattered) == spread
   } else {
@@ -37,7 +41,7 @@ fn expect_plain_spread(
     expect contents(edit scattered) == slots
   }
 
-  if expected is some(spread) and used.is_sorted() {
+  if plain_expand(slots, destinations, size) is some(spread) {
     expanded.expand(destinations, size)
     expect contents(edit expanded) == spread
   } else {
@@ -147,8 +151,7 @@ test "a compacted table's expansion is done, or is refused and changes nothing" 
   destinations = [each(-1, 0, 1), each(0, 1, 2, Int.max_value()), each(1, 2, 3, 4, 1 << 62)]
   var table = table_of<Unobserved>(slots)
   table.compact([true; 3])
-  used = destinations[..slots.count(slot => slot is not none)]
-  if plain_scatter(slots, destinations, size) is some(spread) and used.is_sorted() {
+  if plain_expand(slots, destinations, size) is some(spread) {
     table.expand(destinations, size)
     expect contents(edit table) == spread
   } else {

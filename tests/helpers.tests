@@ -27,9 +27,9 @@ pub fn table_of<O: Observer>(
   table
 }
 
-// Also checks what has to hold after every call: padding is blank, and no record hides past the
-// end.
-pub fn contents<O: Observer>(edit table: Table<2, O>) -> Plain {
+// Also checks what has to hold after every call: padding is blank, and so is every slot past
+// the end.
+pub fn contents(edit table: Table<2>) -> Plain {
   var slots = Plain()
   for position in 0..table.size {
     (is_record, record) = reveal table.get(position)
@@ -38,6 +38,14 @@ pub fn contents<O: Observer>(edit table: Table<2, O>) -> Plain {
   }
 
   expect reveal table.count() == slots.count(slot => slot is not none)
+
+  // The storage has up to 63 spare slots, which a longer table starts to use.
+  var longer = copy table
+  longer.pad_to(table.size.round_up(64)) catch _ { panic("lengthening can't be refused") }
+  for position in table.size..longer.size {
+    expect (reveal longer.get(position)) == (false, [0, 0])
+  }
+
   slots
 }
 

@@ -1,73 +1,146 @@
-// Each operation leaves its own scratch values in the tags, so this mixes them on one table.
+// Each operation leaves its own scratch values in the tags, and `expand` relies on which calls came
+// before it. So this mixes them on one table, including calls that are refused.
 
-import oblivious { Order, Unobserved }
-import ./expansion { plain_scatter }
+import oblivious { Order, Table, Unobserved }
+import random
+import ./compaction { plain_compact }
+import ./expansion { plain_expand, plain_scatter }
 import ./helpers {
   Plain, Record, block_sizes, contents, padded, sample, sample_marks, sample_positions, table_of,
 }
 import ./sorting { plain_sort }
+
+// What's wrong with one record's destination.
+type Fault = negative | too_large | repeated | out_of_order
+
+// The table is given `spare` more slots than it has records, so it may get longer or shorter.
+data Spread { spare: u8, fault: Fault? }
 
 type Step =
   | push(Record)
   | set(u8, Record?)
   | sort(Bool, Order)
   | compact(u8)
-  | expand(u8)
-  | scatter(u8)
+  | expand(Spread)
+  | scatter(Spread)
   | lengthen(u8)
+  | shorten(i8)
   | truncate(u8)
 
 type Steps = List<Step> where it.size <= 12
 
-test "any mix of calls agrees with a plain list" (size: u8, seed: u32, steps: Steps) {
+// Returns a destination for each slot, and the new size. Those of padding are out of range.
+fn destinations_of(model: Plain, spread: Spread, is_ordered: Bool, seed: Int) -> (List<Int>, Size) {
+  count = model.count(slot => slot is not none)
+  size = count + spread.spare
+  var used = sample_positions(count, size, seed), rng = random.new(seed)
+  if is_ordered { used.sort() }
+  if spread.fault is some(fault) and count > 1 {
+    at = 1 + rng.below(count - 1)
+    match fault {
+      :negative => used[at] = -1
+      :too_large => used[at] = size
+      :repeated => used[at] = used[at - 1]
+      :out_of_order => used.swap(at - 1, at)
+    }
+  }
+
+  used.reverse()
+  (model.map(slot => if slot is none { size } else { used.pop() else 0 }), size)
+}
+
+fn take_step(edit table: Table<2>, edit model: Plain, step: Step, seed: Int) {
+  match step {
+    :push(record) => {
+      table.push(record)
+      model.push(record)
+    }
+    :set(position, slot) => if position < model.size {
+      table.set(position, slot else [1, 1], is_record: slot is not none)
+      model[position] = slot
+    }
+    :sort(by_second, order) => {
+      table.sort_by(Int(by_second), order)
+      model = plain_sort(model, Int(by_second), order)
+    }
+    :compact(choice) => {
+      marks = sample_marks(model.size, choice)
+      table.compact(marks)
+      model = plain_compact(model, marks)
+    }
+    :expand(spread) => {
+      (destinations, size) = destinations_of(model, spread, is_ordered: true, seed)
+      if plain_expand(model, destinations, size) is some(expanded) {
+        table.expand(destinations, size)
+        model = expanded
+      } else {
+        expect table.expand(destinations, size) fails :bad_destinations
+      }
+    }
+    :scatter(spread) => {
+      (destinations, size) = destinations_of(model, spread, is_ordered: false, seed)
+      if plain_scatter(model, destinations, size) is some(scattered) {
+        table.scatter(destinations, size)
+        model = scattered
+      } else {
+        expect table.scatter(destinations, size) fails :bad_destinations
+      }
+    }
+    :lengthen(spare) => {
+      table.pad_to(model.size + spare)
+      model = padded(model, model.size + spare)
+    }
+
+    // It's cut to `spare` slots after the last record, so a negative number is refused.
+    :shorten(spare) => {
+      end = (model.find_last_where(slot => slot is not none) else -1) + 1
+      size = (end + spare).clamp(0, model.size)
+      if size < end {
+        expect table.pad_to(size) fails :record_cut_off
+      } else {
+        table.pad_to(size)
+        model = padded(model, size)
+      }
+    }
+    :truncate(size) => {
+      table.truncate(size)
+      model.truncate(size)
+    }
+  }
+}
+
+fn expect_plain_steps(size: Size, seed: Int, steps: [Step]) {
   var model = sample(size, seed)
   var table = table_of<Unobserved>(model, block_sizes[seed % block_sizes.size])
   for step in steps {
-    match step {
-      :push(record) => {
-        table.push(record)
-        model.push(record)
-      }
-      :set(position, slot) => if position < model.size {
-        table.set(position, slot else [1, 1], is_record: slot is not none)
-        model[position] = slot
-      }
-      :sort(by_second, order) => {
-        table.sort_by(Int(by_second), order)
-        model = plain_sort(model, Int(by_second), order)
-      }
-      :compact(choice) => {
-        marks = sample_marks(model.size, choice)
-        table.compact(marks)
-        var kept = Plain()
-        for position, slot in model {
-          if marks[position] and slot is not none { kept.push(slot) }
-        }
-
-        model = padded(kept, model.size)
-      }
-      :expand(spare) | :scatter(spare) => {
-        new_size = model.size + spare
-        var destinations = sample_positions(model.size, new_size, seed)
-        if step is :expand(_) {
-          destinations.sort()
-          table.expand(destinations, new_size)
-        } else {
-          table.scatter(destinations, new_size)
-        }
-
-        model = plain_scatter(model, destinations, new_size) else panic("they're all different")
-      }
-      :lengthen(spare) => {
-        table.pad_to(model.size + spare)
-        model = padded(model, model.size + spare)
-      }
-      :truncate(new_size) => {
-        table.truncate(new_size)
-        model.truncate(new_size)
-      }
-    }
-
+    take_step(edit table, edit model, step, seed)
     expect contents(edit table) == model
+  }
+}
+
+test "any mix of calls agrees with a plain list" (size: u8, seed: u32, steps: Steps) {
+  expect_plain_steps(size, seed, steps)
+}
+
+const each_kind: List<Step> = [
+  :push([0, 0]),
+  :set(1, none),
+  :sort(true, :descending),
+  :compact(2),
+  :expand(Spread { spare: 70, fault: none }),
+  :expand(Spread { spare: 70, fault: :out_of_order }),
+  :scatter(Spread { spare: 9, fault: none }),
+  :scatter(Spread { spare: 9, fault: :repeated }),
+  :lengthen(70),
+  :shorten(0),
+  :shorten(-1),
+  :truncate(30),
+]
+
+// The last call goes wrong if the others leave gaps in a table that's thought to be packed.
+test "any three kinds of call can be followed by an expansion" {
+  (first, second) = (each(each_kind), each(each_kind))
+  for third in each_kind {
+    expect_plain_steps(100, 4, [first, second, third, :expand(Spread { spare: 0, fault: none })])
   }
 }
