@@ -1,0 +1,83 @@
+// Equal traces only show something if the recorder sees every access. These tests check that it
+// does, in each call and each array.
+
+import oblivious { Access, AccessKind, Array, Recorder }
+import ./helpers { block_sizes, sample, sample_marks, table_of }
+
+// `expand_packed` is an expansion that follows a compaction.
+type Call = sort | compact | expand | expand_packed | scatter
+
+fn trace_of(call: Call, size: Size, block_bytes: Size) -> List<Access> {
+  var table = table_of<Recorder>(sample(size, 4), block_bytes)
+  if call is :expand_packed { table.compact(List.filled(size, true)) }
+  table.observer = Recorder {}
+  in_place = List.filled_by(size, at => Int(at))
+  match call {
+    :sort => table.sort_by(1)
+    :compact => table.compact(sample_marks(size, 1))
+    :expand | :expand_packed => table.expand(in_place, size) catch _ { panic("they're valid") }
+    :scatter => table.scatter(in_place, size) catch _ { panic("they're valid") }
+  }
+
+  table.observer.accesses
+}
+
+fn indexes(trace: [Access], kind: AccessKind, array: Array) -> List<Int> {
+  trace.filter(access => access.kind == kind and access.array == array).map(access => access.index)
+}
+
+fn distinct(indexes: [Int]) -> List<Int> { Set.of(indexes).keys().sorted() }
+
+fn up_to(end: Size) -> List<Int> { List.filled_by(end, at => Int(at)) }
+
+test "each mark or destination is read once, in order, and is never written" {
+  (call, size) = (each(Call.all), each(0, 1, 7, 8, 9, 64, 65, 300))
+  trace = trace_of(call, size, each(block_sizes))
+  expect indexes(trace, :read, :argument) == if call is :sort { [] } else { up_to(size) }
+  expect indexes(trace, :write, :argument).is_empty()
+}
+
+test "each call reads and writes every row of the table" {
+  trace = trace_of(each(Call.all), 256, each(block_sizes))
+  expect distinct(indexes(trace, each(AccessKind.all), :table)) == up_to(3 * 32)
+}
+
+test "each row of scratch space is written, and is later read" {
+  call = each(Call.all)
+  trace = trace_of(call, 256, each(block_sizes))
+  rows_in_a_group = match call {
+    :expand => 2
+    :scatter => 1
+    else => 0
+  }
+
+  expect distinct(indexes(trace, each(AccessKind.all), :scratch)) == up_to(rows_in_a_group * 32)
+
+  var written = Set<Int>()
+  for access in trace.filter(access => access.array is :scratch) {
+    if access.kind is :write { _ = written.add(access.index) }
+    expect written.has(access.index)
+  }
+}
+
+// Returns the reads and the writes of the table, and then those of the scratch space. With these
+// sizes, every kind of step runs.
+fn access_counts(call: Call) -> [Int; 4] {
+  trace = trace_of(call, 1350, block_bytes: 4000)
+  [
+    indexes(trace, :read, :table).size,
+    indexes(trace, :write, :table).size,
+    indexes(trace, :read, :scratch).size,
+    indexes(trace, :write, :scratch).size,
+  ]
+}
+
+// A step that went unreported would lower one of these. They only record today's steps, so update
+// them when you change the steps on purpose.
+test access_counts {
+  :sort          => [15_120, 14_944, 0, 0]
+  :compact       => [7685, 7685, 0, 0]
+  :expand        => [9605, 9429, 5358, 5534]
+  :expand_packed => [2272, 2272, 0, 0]
+  :scatter       => [16_688, 16_512, 4640, 4816]
+}
