@@ -37,6 +37,8 @@ demo/main.stet is a longer example, which `stet build demo/main.stet -o tmp/demo
 ## Calls
 A `Table<words>` is a list of slots, each of which is padding or a record of `words` u64s. Padding has a flag of its own, so a record may hold any values. A table may have any length.
 
+Records of up to 200 words are tested, and take no longer to build than those of eight. Some steps keep several groups of eight records on the stack, so somewhere above 30,000 words the compiler refuses the program.
+
 | Call | What it does | Work |
 |-|-|-|
 | `push(record)` | Adds a record at the end. | 1 |

@@ -212,7 +212,7 @@ inline fn compare_tile<R: Rule, words, count, steps>(
   var ranks: Ranks<R, (1 << steps)> = load_ranks(blocks, tile, edit observer)
   swaps = ranks.merge_groups<steps>(last_bit)
   store_ranks(edit blocks, tile, ranks, edit observer)
-  for row in first_carried_row<R>()..words + 1 {
+  for row in first_carried_row<R>()..blocks.row_count() {
     var rows: secret [Row; 1 << steps] = load_rows(blocks, tile, row, edit observer)
     swap_groups<(1 << steps), steps>(swaps, edit rows, is_stored_next: true)
     store_rows(edit blocks, tile, row, rows, edit observer)
@@ -326,7 +326,7 @@ pub simd fn compare_neighbors<R: Rule, words>(
     swaps_2 = ranks.order_lanes<2>(is_descending)
     swaps_1 = ranks.order_lanes<1>(is_descending)
     store_ranks(edit block, tile, ranks, edit observer)
-    for row in first_carried_row<R>()..words + 1 {
+    for row in first_carried_row<R>()..block.row_count() {
       var rows: secret [Row; 8] = load_rows(block, tile, row, edit observer)
       swap_groups<8, 3>(swaps, edit rows, is_stored_next: false)
       swap_lanes<8, 4>(swaps_4, edit rows)
@@ -360,7 +360,7 @@ pub simd fn compare_lanes<R: Rule, words, width>(
     swaps_2 = if width > 4 { ranks.order_lanes<2>(is_descending) } else { [[0; lanes]; 2] }
     swaps_1 = if width > 2 { ranks.order_lanes<1>(is_descending) } else { [[0; lanes]; 2] }
     store_ranks(edit block, tile, ranks, edit observer)
-    for row in first_carried_row<R>()..words + 1 {
+    for row in first_carried_row<R>()..block.row_count() {
       var rows: secret [Row; 2] = load_rows(block, tile, row, edit observer)
       swap_mirrored<width>(swaps, edit rows)
       if width > 4 { swap_lanes<2, 2>(swaps_2, edit rows) }
@@ -387,7 +387,7 @@ pub simd fn transpose_eighths<words>(
 
   for first in span.start..span.start + span.count / lanes {
     tile = Tile { first, spacing: span.count / lanes }
-    for row in 0..words + 1 {
+    for row in 0..block.row_count() {
       var rows: secret [Row; lanes] = load_rows(block, tile, row, edit observer)
       transpose(edit rows)
       store_rows(edit block, tile, row, rows, edit observer)

@@ -23,6 +23,9 @@ pub const min_groups = 8
 // Reading this many groups takes about as long as fetching one from memory.
 const read_ahead_groups = 16
 
+// A step's loop over the rows is unrolled for records of up to this many words.
+const unrolled_words = 8
+
 type BlockBits = Int where 3 <= it <= 56
 
 pub type Storage<words> {
@@ -35,7 +38,10 @@ pub type Storage<words> {
   // The size of block that was asked for. A block has 2^`block_bits` groups.
   pub readonly block_bytes: Size,
   pub readonly block_bits: BlockBits,
-}
+
+  // It's stored so that the compiler can't see it, for `Blocks.row_count`.
+  rows: Size = words + 1,
+} where rows == words + 1
 
 // Where a group is, in a storage or among some blocks that it has lent.
 pub data Place { block: Int, offset: Int }
@@ -218,6 +224,7 @@ pub type Blocks<words, count> {
   first: Int,
   spacing: Int,
   block_bits: BlockBits,
+  rows: Size,
 
   // The block that's likely to be worked on next, of which the first `fetched` groups have been
   // prefetched. Each takes `pace` of the `work` that's been done on this one.
@@ -225,7 +232,7 @@ pub type Blocks<words, count> {
   fetched: Size = 0,
   pace: Size = 0,
   work: Int = 0,
-}
+} where rows == words + 1
 
 // Lends `count` blocks that are `spacing` apart.
 pub inline fn Storage.with_blocks<words, count>(
@@ -240,6 +247,7 @@ pub inline fn Storage.with_blocks<words, count>(
     first,
     spacing,
     block_bits: @block_bits,
+    rows: @rows,
   }
 
   for index in 0..count {
@@ -266,6 +274,7 @@ pub inline fn Storage.with_block(
     first: number,
     spacing: 0,
     block_bits: @block_bits,
+    rows: @rows,
     pace: steps,
   }
 
@@ -274,6 +283,12 @@ pub inline fn Storage.with_block(
   work(edit block)
   swap(edit block.groups[0], edit @blocks[number])
   if has_next { swap(edit block.upcoming, edit @blocks[number + 1]) }
+}
+
+// Returns how many rows a group has. The compiler unrolls a loop whose count it knows, which for
+// wide records would take it many minutes.
+pub inline fn Blocks.row_count(self) -> Size {
+  if words <= unrolled_words { words + 1 } else { @rows }
 }
 
 // Notes that some groups have been through some steps, and prefetches in proportion.

@@ -67,4 +67,5 @@ fn main() {
   check_operations<1>((1 << 21) + 1)
   check_operations<3>(1_000_003)
   check_operations<20>((1 << 17) - 1)
+  check_operations<200>(10_007)
 }
