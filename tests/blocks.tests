@@ -1,7 +1,7 @@
 // Grouping steps into blocks never changes a result, so these tests count misses in a model cache.
 
 import oblivious { Access, Observer, Table }
-import ./helpers { sample, table_of }
+import ./helpers { sample, observed_table_of }
 
 const block_bytes = 12 * 1024
 const cache_rows = 2 * block_bytes / 64
@@ -24,7 +24,7 @@ Cache is Observer {
 
 // Returns how many times over an operation fetches a table that's 16 blocks long.
 fn passes_over_memory(operation: fn(edit Table<2, Cache>)) -> Int {
-  var table = table_of<Cache>(sample(size, 1), block_bytes)
+  var table = observed_table_of<Cache, 2>(sample(size, 1), block_bytes)
   table.observer = Cache {}
   operation(edit table)
   table.observer.misses.ceil_div(table_rows)

@@ -1,8 +1,11 @@
 import oblivious { Recorder, Unobserved }
-import ./helpers { Plain, Record, block_sizes, contents, padded, sample, sample_marks, table_of }
+import ./helpers {
+  Plain, Record, Slots, block_sizes, contents, padded, sample, sample_marks, observed_table_of,
+  table_of,
+}
 
-pub fn plain_compact(slots: Plain, marks: [Bool]) -> Plain {
-  var kept = Plain()
+pub fn plain_compact<words>(slots: Slots<words>, marks: [Bool]) -> Slots<words> {
+  var kept = Slots<words>()
   for position, slot in slots {
     if marks[position] and slot is not none { kept.push(slot) }
   }
@@ -13,7 +16,7 @@ pub fn plain_compact(slots: Plain, marks: [Bool]) -> Plain {
 fn expect_marked_records(slots: Plain, marks: [Bool]) {
   expected = plain_compact(slots, marks)
   for block_bytes in block_sizes {
-    var table = table_of<Unobserved>(slots, block_bytes)
+    var table = table_of(slots, block_bytes)
     table.compact(marks)
     expect contents(edit table) == expected
   }
@@ -43,7 +46,7 @@ test "compaction works when it takes several bands of passes" {
 test "compaction works when it takes two bands that reach across blocks" {
   slots = numbered(70_001)
   marks = List.filled_by(slots.size, at => at % 997 == 5 or at > 69_000)
-  var table = table_of<Unobserved>(slots, block_bytes: 0)
+  var table = table_of(slots, block_bytes: 0)
   table.compact(marks)
   expect contents(edit table) == plain_compact(slots, marks)
 }
@@ -60,14 +63,15 @@ test "a single record reaches the front from anywhere" {
 }
 
 test "compacting again doesn't bring back what was dropped" {
-  var table = table_of<Unobserved>(numbered(40))
+  var table = table_of(numbered(40))
   table.compact(List.filled_by(40, at => at >= 37))
   table.compact(List.filled_by(40, at => at != 1))
   expect contents(edit table) == padded([[37, 3], [39, 1]], 40)
 }
 
 test "compaction takes fewer accesses than sorting" {
-  var compacted = table_of<Recorder>(numbered(2048)), sorted = table_of<Recorder>(numbered(2048))
+  var compacted = observed_table_of<Recorder, 2>(numbered(2048))
+  var sorted = observed_table_of<Recorder, 2>(numbered(2048))
   compacted.observer = Recorder {}
   sorted.observer = Recorder {}
   compacted.compact(sample_marks(2048, 1))

@@ -1,11 +1,12 @@
 import oblivious { Unobserved, default_block_bytes }
 import ./helpers {
-  Plain, Record, block_sizes, contents, padded, sample, sample_marks, sample_positions, table_of,
+  Plain, Record, Slots, block_sizes, contents, padded, sample, sample_marks, sample_positions,
+  table_of,
 }
 
 // Returns none if a record has no slot of its own.
-pub fn plain_scatter(slots: Plain, destinations: [Int], size: Size) -> Plain? {
-  var spread = padded([], size)
+pub fn plain_scatter<words>(slots: Slots<words>, destinations: [Int], size: Size) -> Slots<words>? {
+  var spread = padded<words>([], size)
   for position, slot in slots {
     if slot is none { continue }
     destination = destinations[position]
@@ -17,7 +18,7 @@ pub fn plain_scatter(slots: Plain, destinations: [Int], size: Size) -> Plain? {
 }
 
 // The same, but it's also none if the records' destinations are out of order.
-pub fn plain_expand(slots: Plain, destinations: [Int], size: Size) -> Plain? {
+pub fn plain_expand<words>(slots: Slots<words>, destinations: [Int], size: Size) -> Slots<words>? {
   var used = List<Int>()
   for position, slot in slots {
     if slot is not none { used.push(destinations[position]) }
@@ -32,7 +33,7 @@ fn expect_plain_spread(
   size: Size,
   block_bytes: Size = default_block_bytes,
 ) {
-  var expanded = table_of<Unobserved>(slots, block_bytes), scattered = copy expanded
+  var expanded = table_of(slots, block_bytes), scattered = copy expanded
   if plain_scatter(slots, destinations, size) is some(spread) {
     scattered.scatter(destinations, size)
     expect contents(edit scattered) == spread
@@ -138,7 +139,7 @@ test "expansion undoes compaction" (size: u8, seed: u32) {
     if kept[position] is not none { origins.push(position) }
   }
 
-  var table = table_of<Unobserved>(slots)
+  var table = table_of(slots)
   table.compact(marks)
   table.pad_to(origins.size)
   table.expand(origins, size)
@@ -149,7 +150,7 @@ test "a compacted table's expansion is done, or is refused and changes nothing" 
   slots: Plain = [[0, 0], [1, 1], each(none, some([u64(2), 2]))]
   size = each(0..=4)
   destinations = [each(-1, 0, 1), each(0, 1, 2, Int.max_value()), each(1, 2, 3, 4, 1 << 62)]
-  var table = table_of<Unobserved>(slots)
+  var table = table_of(slots)
   table.compact([true; 3])
   if plain_expand(slots, destinations, size) is some(spread) {
     table.expand(destinations, size)
@@ -163,7 +164,7 @@ test "a compacted table's expansion is done, or is refused and changes nothing" 
 type Unpacking = push | set | expand | scatter
 
 test "expansion closes the gaps that a call has made since the last compaction" {
-  var table = table_of<Unobserved>(List.filled_by(100, at => some([u64(at), 1])))
+  var table = table_of(List.filled_by(100, at => some([u64(at), 1])))
   table.compact(List.filled_by(100, at => at < 64))
   doubled = List.filled_by(100, at => 2 * at)
   match each(Unpacking.all) {

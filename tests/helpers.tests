@@ -1,10 +1,13 @@
 // Converts between tables and plain lists, in which none stands for padding.
 
-import oblivious { Observer, Table, default_block_bytes }
+import oblivious { Observer, Table, Unobserved, default_block_bytes }
 import random
 
+pub type Slots<words> = List<[u64; words]?>
+
+// Most tests use records of two words.
 pub type Record = [u64; 2]
-pub type Plain = List<Record?>
+pub type Plain = Slots<2>
 
 pub const largest: u64 = 0xffff_ffff_ffff_ffff
 
@@ -12,14 +15,14 @@ pub const largest: u64 = 0xffff_ffff_ffff_ffff
 // paths.
 pub const block_sizes: List<Size> = [0, 4000, 32 * 1024, default_block_bytes]
 
-pub fn table_of<O: Observer>(
-  slots: [Record?],
+pub fn observed_table_of<O: Observer, words>(
+  slots: [[u64; words]?],
   block_bytes: Size = default_block_bytes,
-) -> Table<2, O> {
-  var table = Table<2, O>(block_bytes)
+) -> Table<words, O> {
+  var table = Table<words, O>(block_bytes)
   for position, slot in slots {
     // Padding is given words that aren't zero, which the table has to ignore.
-    record = slot else [largest, 7]
+    record = slot else [largest; words]
     table.push(record)
     table.set(position, record, is_record: slot is not none)
   }
@@ -27,13 +30,20 @@ pub fn table_of<O: Observer>(
   table
 }
 
+pub fn table_of<words>(
+  slots: [[u64; words]?],
+  block_bytes: Size = default_block_bytes,
+) -> Table<words> {
+  observed_table_of<Unobserved, words>(slots, block_bytes)
+}
+
 // Also checks what has to hold after every call: padding is blank, and so is every slot past
 // the end.
-pub fn contents(edit table: Table<2>) -> Plain {
-  var slots = Plain()
+pub fn contents<words>(edit table: Table<words>) -> Slots<words> {
+  var slots = Slots<words>()
   for position in 0..table.size {
     (is_record, record) = reveal table.get(position)
-    expect is_record or record == [0, 0]
+    expect is_record or record == [0; words]
     slots.push(if is_record { record } else { none })
   }
 
@@ -43,7 +53,7 @@ pub fn contents(edit table: Table<2>) -> Plain {
   var longer = copy table
   longer.pad_to(table.size.round_up(64)) catch _ { panic("lengthening can't be refused") }
   for position in table.size..longer.size {
-    expect (reveal longer.get(position)) == (false, [0, 0])
+    expect (reveal longer.get(position)) == (false, [0; words])
   }
 
   slots
@@ -51,13 +61,13 @@ pub fn contents(edit table: Table<2>) -> Plain {
 
 // Returns slots with many ties, and with the values that are likeliest to be confused with padding.
 // The seed also picks how much padding there is, from none to all.
-pub fn sample(size: Size, seed: Int) -> Plain {
+pub fn sample_of<words>(size: Size, seed: Int) -> Slots<words> {
   awkward: [u64; 6] = [0, 1, (1 << 63) - 1, 1 << 63, largest - 1, largest]
-  var rng = random.new(seed), slots = Plain()
+  var rng = random.new(seed), slots = Slots<words>()
   padding_share = rng.below(5)
   for _ in 0..size {
-    var record: Record = [0, 0]
-    for word in 0..2 {
+    var record: [u64; words] = [0; words]
+    for word in 0..words {
       record[word] = if rng.below(2) == 0 { awkward[rng.below(6)] } else { u64(rng.below(size)) }
     }
 
@@ -67,8 +77,10 @@ pub fn sample(size: Size, seed: Int) -> Plain {
   slots
 }
 
+pub fn sample(size: Size, seed: Int) -> Plain { sample_of<2>(size, seed) }
+
 // Adds or drops slots at the end.
-pub fn padded(slots: Plain, size: Size) -> Plain {
+pub fn padded<words>(slots: Slots<words>, size: Size) -> Slots<words> {
   List.filled_by(size, position => if position < slots.size { slots[position] } else { none })
 }
 

@@ -2,13 +2,13 @@
 // does, in each call and each array.
 
 import oblivious { Access, AccessKind, Array, Recorder }
-import ./helpers { block_sizes, sample, sample_marks, table_of }
+import ./helpers { block_sizes, sample, sample_marks, observed_table_of }
 
 // `expand_packed` is an expansion that follows a compaction.
 type Call = sort | compact | expand | expand_packed | scatter
 
 fn trace_of(call: Call, size: Size, block_bytes: Size) -> List<Access> {
-  var table = table_of<Recorder>(sample(size, 4), block_bytes)
+  var table = observed_table_of<Recorder, 2>(sample(size, 4), block_bytes)
   if call is :expand_packed { table.compact(List.filled(size, true)) }
   table.observer = Recorder {}
   in_place = List.filled_by(size, at => Int(at))

@@ -6,7 +6,7 @@ import random
 import ./compaction { plain_compact }
 import ./expansion { plain_expand, plain_scatter }
 import ./helpers {
-  Plain, Record, block_sizes, contents, padded, sample, sample_marks, sample_positions, table_of,
+  Slots, block_sizes, contents, padded, sample_marks, sample_of, sample_positions, table_of,
 }
 import ./sorting { plain_sort }
 
@@ -17,9 +17,9 @@ type Fault = negative | too_large | repeated | out_of_order
 data Spread { spare: u8, fault: Fault? }
 
 type Step =
-  | push(Record)
-  | set(u8, Record?)
-  | sort(Bool, Order)
+  | push(u64)
+  | set(u8, u64?)
+  | sort(u8, Order)
   | compact(u8)
   | expand(Spread)
   | scatter(Spread)
@@ -30,7 +30,12 @@ type Step =
 type Steps = List<Step> where it.size <= 12
 
 // Returns a destination for each slot, and the new size. Those of padding are out of range.
-fn destinations_of(model: Plain, spread: Spread, is_ordered: Bool, seed: Int) -> (List<Int>, Size) {
+fn destinations_of<words>(
+  model: Slots<words>,
+  spread: Spread,
+  is_ordered: Bool,
+  seed: Int,
+) -> (List<Int>, Size) {
   count = model.count(slot => slot is not none)
   size = count + spread.spare
   var used = sample_positions(count, size, seed), rng = random.new(seed)
@@ -49,19 +54,27 @@ fn destinations_of(model: Plain, spread: Spread, is_ordered: Bool, seed: Int) ->
   (model.map(slot => if slot is none { size } else { used.pop() else 0 }), size)
 }
 
-fn take_step(edit table: Table<2>, edit model: Plain, step: Step, seed: Int) {
+// Each of its words is different, unless they're all zero.
+fn record_from<words>(value: u64) -> [u64; words] {
+  var record = [value; words]
+  for word in 0..words { record[word] *%= 2 * u64(word) + 1 }
+  record
+}
+
+fn take_step<words>(edit table: Table<words>, edit model: Slots<words>, step: Step, seed: Int) {
   match step {
-    :push(record) => {
-      table.push(record)
-      model.push(record)
+    :push(value) => {
+      table.push(record_from<words>(value))
+      model.push(record_from<words>(value))
     }
-    :set(position, slot) => if position < model.size {
-      table.set(position, slot else [1, 1], is_record: slot is not none)
-      model[position] = slot
+    :set(position, value) => if position < model.size {
+      record = record_from<words>(value else 1)
+      table.set(position, record, is_record: value is not none)
+      model[position] = if value is none { none } else { record }
     }
-    :sort(by_second, order) => {
-      table.sort_by(Int(by_second), order)
-      model = plain_sort(model, Int(by_second), order)
+    :sort(choice, order) => if words > 0 {
+      table.sort_by(choice % words, order)
+      model = plain_sort(model, choice % words, order)
     }
     :compact(choice) => {
       marks = sample_marks(model.size, choice)
@@ -109,9 +122,9 @@ fn take_step(edit table: Table<2>, edit model: Plain, step: Step, seed: Int) {
   }
 }
 
-fn expect_plain_steps(size: Size, seed: Int, steps: [Step]) {
-  var model = sample(size, seed)
-  var table = table_of<Unobserved>(model, block_sizes[seed % block_sizes.size])
+fn expect_plain_steps<words>(size: Size, seed: Int, steps: [Step]) {
+  var model = sample_of<words>(size, seed)
+  var table = table_of(model, block_sizes[seed % block_sizes.size])
   for step in steps {
     take_step(edit table, edit model, step, seed)
     expect contents(edit table) == model
@@ -119,13 +132,25 @@ fn expect_plain_steps(size: Size, seed: Int, steps: [Step]) {
 }
 
 test "any mix of calls agrees with a plain list" (size: u8, seed: u32, steps: Steps) {
-  expect_plain_steps(size, seed, steps)
+  expect_plain_steps<2>(size, seed, steps)
+}
+
+// Above eight words, the steps loop over a record in another way.
+fn expect_plain_steps_at_other_widths(size: Size, seed: Int, steps: [Step]) {
+  expect_plain_steps<0>(size, seed, steps)
+  expect_plain_steps<1>(size, seed, steps)
+  expect_plain_steps<3>(size, seed, steps)
+  expect_plain_steps<9>(size, seed, steps)
+}
+
+test "any mix of calls works on records of other widths" (size: u8, seed: u32, steps: Steps) {
+  expect_plain_steps_at_other_widths(size, seed, steps)
 }
 
 const each_kind: List<Step> = [
-  :push([0, 0]),
+  :push(0),
   :set(1, none),
-  :sort(true, :descending),
+  :sort(1, :descending),
   :compact(2),
   :expand(Spread { spare: 70, fault: none }),
   :expand(Spread { spare: 70, fault: :out_of_order }),
@@ -137,10 +162,14 @@ const each_kind: List<Step> = [
   :truncate(30),
 ]
 
+test "every kind of call works on several blocks of records of other widths" {
+  expect_plain_steps_at_other_widths(333, each(0..8), each_kind)
+}
+
 // The last call goes wrong if the others leave gaps in a table that's thought to be packed.
 test "any three kinds of call can be followed by an expansion" {
   (first, second) = (each(each_kind), each(each_kind))
   for third in each_kind {
-    expect_plain_steps(100, 4, [first, second, third, :expand(Spread { spare: 0, fault: none })])
+    expect_plain_steps<2>(100, 4, [first, second, third, :expand(Spread { spare: 0, fault: none })])
   }
 }

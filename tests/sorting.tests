@@ -1,9 +1,9 @@
 import oblivious { Order, Table, Unobserved }
-import ./helpers { Plain, Record, block_sizes, contents, largest, padded, sample, table_of }
+import ./helpers { Plain, Slots, block_sizes, contents, largest, padded, sample, table_of }
 
 // An insertion sort, which is stable.
-pub fn plain_sort(slots: Plain, word: Int, order: Order) -> Plain {
-  var sorted = List<Record>()
+pub fn plain_sort<words>(slots: Slots<words>, word: Int, order: Order) -> Slots<words> {
+  var sorted = List<[u64; words]>()
   for record in slots.filter_map(slot => slot) {
     at = sorted.find_where(other => {
       if order is :ascending { other[word] > record[word] } else { other[word] < record[word] }
@@ -18,7 +18,7 @@ pub fn plain_sort(slots: Plain, word: Int, order: Order) -> Plain {
 fn expect_plain_order(slots: Plain, word: Int, order: Order) {
   expected = plain_sort(slots, word, order)
   for block_bytes in block_sizes {
-    var table = table_of<Unobserved>(slots, block_bytes)
+    var table = table_of(slots, block_bytes)
     table.sort_by(word, order)
     expect contents(edit table) == expected
   }
@@ -49,14 +49,14 @@ test "sorting works with any number of tiles, in blocks of any size" {
   size = 64 * each(5, 7, 11, 16, 21, 31, 47, 130) - 3
   slots = sample(size, size)
   records = slots.filter_map(slot => slot).sorted_by(record => record[1])
-  var table = table_of<Unobserved>(slots, each(block_sizes))
+  var table = table_of(slots, each(block_sizes))
   table.sort_by(1)
   expect contents(edit table) == padded(records.map(record => some(record)), size)
 }
 
 test "records with the most extreme keys still come before padding" {
   slots: Plain = [none, [largest, largest], none, [0, 0], [largest, 1], [0, 2]]
-  var table = table_of<Unobserved>(slots)
+  var table = table_of(slots)
   table.sort_by(0)
   expect contents(edit table) == [[0, 0], [0, 2], [largest, largest], [largest, 1], none, none]
   table.sort_by(0, :descending)

@@ -1,15 +1,15 @@
 import oblivious { Access, Recorder, Refusal, Table, Unobserved }
-import ./helpers { Plain, contents, largest, sample, table_of }
+import ./helpers { Plain, contents, largest, sample, observed_table_of, table_of }
 
 test "a table gives back the slots that it was given" (slots: Plain) {
-  var table = table_of<Unobserved>(slots)
+  var table = table_of(slots)
   expect table.size == slots.size
   expect contents(edit table) == slots
 }
 
 test "a table of any length holds its slots" {
   slots = sample(each(0..=40), 1)
-  var table = table_of<Unobserved>(slots)
+  var table = table_of(slots)
   expect contents(edit table) == slots
 }
 
@@ -26,7 +26,7 @@ test "a record of zeros or of ones isn't padding" {
 }
 
 test "the recorder sees each row that a slot is in" {
-  var table = table_of<Recorder>(sample(9, 1))
+  var table = observed_table_of<Recorder, 2>(sample(9, 1))
   table.observer = Recorder {}
   (is_record, record) = table.get(7)
   table.set(8, record, is_record)

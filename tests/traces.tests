@@ -1,27 +1,27 @@
 // Inputs with the same public sizes have to produce identical sequences of reads and writes.
 
 import oblivious { Recorder, Refusal, Table }
-import ./helpers { block_sizes, sample, sample_marks, sample_positions, table_of }
+import ./helpers { block_sizes, sample_marks, sample_of, sample_positions, observed_table_of }
 
 // Runs an operation on several tables of one size, including the loading of each. The operation is
 // given a seed from which to make its own private arguments.
-fn expect_one_trace(
+fn expect_one_trace<words>(
   size: Size,
   seed: u32,
-  operation: fn(edit Table<2, Recorder>, Int) fails Refusal,
+  operation: fn(edit Table<words, Recorder>, Int) fails Refusal,
 ) {
   block_bytes = block_sizes[seed % block_sizes.size]
-  var first = table_of<Recorder>(List.filled(size, none), block_bytes)
+  var first = observed_table_of<Recorder, words>(List.filled(size, none), block_bytes)
   operation(edit first, 0)
   for other_seed in Int(seed)..Int(seed) + 3 {
-    var other = table_of<Recorder>(sample(size, other_seed), block_bytes)
+    var other = observed_table_of<Recorder, words>(sample_of<words>(size, other_seed), block_bytes)
     operation(edit other, other_seed)
     expect other.observer.first_difference(first.observer) is none
   }
 }
 
 test "the trace of reading a table depends only on its size" (size: u8, seed: u32) {
-  expect_one_trace(size, seed, (edit table, _) => {
+  expect_one_trace<2>(size, seed, (edit table, _) => {
     _ = table.count()
     for position in 0..size { _ = table.get(position) }
   })
@@ -32,19 +32,19 @@ test "the trace of padding depends only on sizes, even if it's refused" (
   new_size: u8,
   seed: u32,
 ) {
-  expect_one_trace(size, seed, (edit table, _) => {
+  expect_one_trace<2>(size, seed, (edit table, _) => {
     table.pad_to(new_size) catch _ {}
   })
 
-  expect_one_trace(size, seed, (edit table, _) => table.truncate(new_size))
+  expect_one_trace<2>(size, seed, (edit table, _) => table.truncate(new_size))
 }
 
 test "the trace of a sort depends only on sizes" (size: u8, seed: u32, by_second: Bool) {
-  expect_one_trace(size, seed, (edit table, _) => table.sort_by(Int(by_second)))
+  expect_one_trace<2>(size, seed, (edit table, _) => table.sort_by(Int(by_second)))
 }
 
 test "the trace of a compaction doesn't show which records were marked" (size: u8, seed: u32) {
-  expect_one_trace(
+  expect_one_trace<2>(
     size,
     seed,
     (edit table, own_seed) => table.compact(sample_marks(size, own_seed)),
@@ -53,14 +53,14 @@ test "the trace of a compaction doesn't show which records were marked" (size: u
 
 test "the trace of spreading doesn't show the destinations" (size: u8, spare: u8, seed: u32) {
   new_size = Int(size) + spare
-  expect_one_trace(size, seed, (edit table, own_seed) => {
+  expect_one_trace<2>(size, seed, (edit table, own_seed) => {
     table.expand(sample_positions(size, new_size, own_seed).sorted(), new_size)
     table.scatter(sample_positions(new_size, new_size, own_seed), new_size)
   })
 }
 
 test "expanding a compacted table has one trace, even if it's refused" (size: u8, seed: u32) {
-  expect_one_trace(size, seed, (edit table, own_seed) => {
+  expect_one_trace<2>(size, seed, (edit table, own_seed) => {
     table.compact(sample_marks(size, own_seed))
     destinations = sample_positions(size, 300, own_seed)
     table.expand(
@@ -71,7 +71,7 @@ test "expanding a compacted table has one trace, even if it's refused" (size: u8
 }
 
 test "a table of many blocks has one trace" {
-  expect_one_trace(1350, 0, (edit table, own_seed) => {
+  expect_one_trace<2>(1350, 0, (edit table, own_seed) => {
     table.sort_by(1)
     table.compact(sample_marks(1350, own_seed))
     table.scatter(sample_positions(1350, 1500, own_seed), 1500)
@@ -86,11 +86,30 @@ test "a refused spread has the same trace as one that succeeds" (
   seed: u32,
 ) {
   clashing = List.filled(size, 0)
-  expect_one_trace(size, seed, (edit table, _) => {
+  expect_one_trace<2>(size, seed, (edit table, _) => {
     table.expand(clashing, new_size) catch _ {}
   })
 
-  expect_one_trace(size, seed, (edit table, _) => {
+  expect_one_trace<2>(size, seed, (edit table, _) => {
     table.scatter(clashing, new_size) catch _ {}
   })
+}
+
+fn expect_one_trace_of_every_call<words>(size: Size, seed: u32) {
+  expect_one_trace<words>(size, seed, (edit table, own_seed) => {
+    table.expand(List.filled(size, 0), size) catch _ {}
+    table.scatter(sample_positions(size, 2 * size, own_seed), 2 * size)
+    if words > 0 { table.sort_by(words - 1, :descending) }
+    table.truncate(size)
+    table.compact(sample_marks(size, own_seed))
+    table.expand(sample_positions(size, 2 * size, own_seed).sorted(), 2 * size)
+    table.pad_to(size) catch _ {}
+  })
+}
+
+test "records of other widths have one trace" (size: u8, seed: u32) {
+  expect_one_trace_of_every_call<0>(size, seed)
+  expect_one_trace_of_every_call<1>(size, seed)
+  expect_one_trace_of_every_call<3>(size, seed)
+  expect_one_trace_of_every_call<9>(size, seed)
 }
