@@ -1,6 +1,7 @@
 #!/bin/sh
 # The recorder shows what the source does. This checks the machine code: for inputs of one size, the
 # built program has to run the same instructions and touch the same addresses, in the same order.
+# That includes calls that are refused, each time for a different fault.
 # Valgrind doesn't offer AVX-512, so that version isn't covered.
 set -e
 

@@ -4,6 +4,35 @@
 import io
 import oblivious { Table }
 
+// Makes calls that are all refused. The first byte chooses which slot is at fault, and whether its
+// destination is repeated (0), too large (from 7 to 127) or negative. Returns the count of records.
+fn make_refused_calls(input: [u8]) -> secret Int {
+  size = input.size
+  choice: secret u8 = input[0]
+  culprit = (size / 2) +% Int(choice)
+  wrong = 100 *% Int(i8.wrap(choice))
+
+  var table = Table<2>(block_bytes: 1024)
+  var with_gaps: secret List<Int> = [], packed: secret List<Int> = []
+  for position, public_byte in input {
+    byte: secret u64 = u64(public_byte)
+    is_culprit = position == culprit
+    table.push([0, 0])
+    table.set(position, [byte, 1], is_record: (byte & 3 != 0) | is_culprit | (position == 0))
+    with_gaps.push(position +% (Int(is_culprit) *% (wrong -% position)))
+    packed.push(if position == 1 { wrong } else { position })
+  }
+
+  var refused = 0
+  table.pad_to(size / 2) catch _ { refused += 1 }
+  table.expand(with_gaps, size) catch _ { refused += 1 }
+  table.scatter(with_gaps, size) catch _ { refused += 1 }
+  table.compact(List.filled(size, true))
+  table.expand(packed, size) catch _ { refused += 1 }
+  if refused != 4 { panic("only {refused} of the calls were refused") }
+  table.count()
+}
+
 fn main() {
   input = io.read_stdin()
   size = input.size
@@ -34,7 +63,7 @@ fn main() {
   table.pad_to(size)
 
   // The result is written whole, so that none of the work can be optimized away.
-  var checksum: secret u64 = u64.wrap(table.count())
+  var checksum: secret u64 = u64.wrap(table.count() +% make_refused_calls(input))
   for position in 0..size { checksum = checksum *% 31 +% table.get(position).1[0] }
   var output = (reveal checksum).le_bytes().list()
   if Env.args().size > 0 { output.extend(input.sorted()) }
