@@ -74,7 +74,7 @@ bench/batch.stet takes a portal's applications through a whole batch of calls. T
 - **By the compiler, for every input:** no branch, index, loop bound or recorded access in the source depends on a record, a mark, a destination or which slots are padding. The package's only `reveal` is of whether a call fails.
 - **Proved,** for a sample width of record: `push` and `truncate` leave the right `size`, and `pad_to`, `expand` and `scatter` leave the size that was asked for, or the old one if they fail. `pad_to` never fails when it lengthens a table. `first_difference` finds the first difference between two traces, and is none only if they're identical.
 - **Only tested:** what the slots hold after each call, and which calls are refused. That's compared with plain versions at every small length, on generated inputs, and in a build with up to two million records. A batch of ten million is compared with known checksums. The blocking is tested against a model cache.
-- **Only tested:** that the machine code is oblivious too. test/addresses.sh compares every address that a build runs, reads and writes on different inputs. It covers the AVX2 code, and not the AVX-512 code.
+- **Only tested:** that the machine code is oblivious too. test/addresses.sh compares every address that a build runs, reads and writes on different inputs. It covers the AVX2 code, and test/addresses_avx512.sh covers the AVX-512 code. Both include refused calls.
 - **Checked at run time:** positions, word numbers, the number of marks or destinations, and the package's own indexes. A wrong one panics. All of those are public.
 
 The package doesn't encrypt or wipe memory, and does nothing about power or speculation. Someone who can read the memory's contents, and not just watch its addresses, sees the records.

@@ -2,7 +2,7 @@
 # The recorder shows what the source does. This checks the machine code: for inputs of one size, the
 # built program has to run the same instructions and touch the same addresses, in the same order.
 # That includes calls that are refused, each time for a different fault.
-# Valgrind doesn't offer AVX-512, so that version isn't covered.
+# Valgrind doesn't offer AVX-512, so addresses_avx512.sh covers that version.
 set -e
 
 if ! command -v valgrind > /dev/null; then
@@ -36,7 +36,9 @@ test "$padding" = "$ties"
 test "$padding" = "$mixed"
 test "$(cksum < "$work/ties.out")" != "$(cksum < "$work/mixed.out")"
 
-# An ordinary sort has to be caught, or the comparisons above would show nothing.
-ties=$(trace ties leak)
-mixed=$(trace mixed leak)
-test "$ties" != "$mixed"
+# Both kinds of leak have to be caught, or the comparisons above would show nothing.
+for leak in sort index; do
+  ties=$(trace ties $leak)
+  mixed=$(trace mixed $leak)
+  test "$ties" != "$mixed"
+done

@@ -1,5 +1,6 @@
-// Runs every operation on private data from standard input, for test/addresses.sh to watch. Each
-// byte makes one slot. With the argument "leak", it also sorts them in an ordinary way.
+// Runs every operation on private data from standard input, for the scripts that watch addresses.
+// Each byte makes one slot. To show that they can see a leak, the argument "sort" sorts the bytes
+// in an ordinary way instead, and "index" uses one as an index, with no branch that depends on it.
 
 import io
 import oblivious { Table }
@@ -36,6 +37,10 @@ fn make_refused_calls(input: [u8]) -> secret Int {
 fn main() {
   input = io.read_stdin()
   size = input.size
+  if Env.args() is [leak] {
+    io.write_stdout(if leak == "sort" { input.sorted() } else { [input[input[0]]] })
+    return
+  }
 
   // The blocks are small, so that the code for long tables runs too.
   var table = Table<2>(block_bytes: 1024)
@@ -65,7 +70,5 @@ fn main() {
   // The result is written whole, so that none of the work can be optimized away.
   var checksum: secret u64 = u64.wrap(table.count() +% make_refused_calls(input))
   for position in 0..size { checksum = checksum *% 31 +% table.get(position).1[0] }
-  var output = (reveal checksum).le_bytes().list()
-  if Env.args().size > 0 { output.extend(input.sorted()) }
-  io.write_stdout(output)
+  io.write_stdout((reveal checksum).le_bytes())
 }
