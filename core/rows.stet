@@ -5,19 +5,49 @@ pub const lanes = 8
 
 pub type Row = [u64; lanes]
 
+pub const all_ones: u64 = 0xffff_ffff_ffff_ffff
+
+pub spec fn are_masks(row: Row) -> Bool {
+  every lane in 0..lanes { row[lane] == 0 or row[lane] == all_ones }
+}
+
+// Whether `after` is `before` with rows `a` and `b` swapped in the lanes where the mask is set.
+pub spec fn is_exchange<count>(
+  mask: Row,
+  before: [Row; count],
+  after: [Row; count],
+  a: Int,
+  b: Int,
+) -> Bool {
+  require 0 <= a < b < count
+
+  (every row in 0..count { row == a or row == b or after[row] == before[row] })
+    and every lane in 0..lanes {
+      if mask[lane] == 0 {
+        after[a][lane] == before[a][lane] and after[b][lane] == before[b][lane]
+      } else {
+        after[a][lane] == before[b][lane] and after[b][lane] == before[a][lane]
+      }
+    }
+}
+
 pub inline fn mask_of(condition: constant_time Bool) -> constant_time u64 {
-  claim result == if condition { 0xffff_ffff_ffff_ffff } else { 0 }
+  claim result == if condition { all_ones } else { 0 }
 
   0 -% u64(condition)
 }
 
 // Returns a mask that's set if the word's highest bit is.
 pub inline fn sign_mask(word: constant_time u64) -> constant_time u64 {
+  claim result == if word >= 1 << 63 { all_ones } else { 0 }
+
   u64.wrap(Int.wrap(word) >> 63)
 }
 
 // Returns the positions of a group's slots.
 pub inline fn positions_in(group: Size) -> Row {
+  claim every lane in 0..lanes { result[lane] == group * lanes + lane }
+
   var positions: Row = [0; lanes]
   for lane in 0..lanes { positions[lane] = u64(group * lanes) + u64(lane) }
   positions
@@ -25,6 +55,9 @@ pub inline fn positions_in(group: Size) -> Row {
 
 // Swaps the lanes of two rows where the mask is set.
 pub inline fn exchange<count>(mask: secret Row, edit rows: secret [Row; count], a: Int, b: Int) {
+  require 0 <= a < b < count
+  claim if are_masks(mask) { is_exchange(mask, old rows, rows, a, b) }
+
   var first = copy rows[a], second = copy rows[b]
   for lane in 0..lanes {
     difference = (first[lane] ^ second[lane]) & mask[lane]
@@ -44,6 +77,9 @@ pub inline fn exchange_by_sums<count>(
   a: Int,
   b: Int,
 ) {
+  require 0 <= a < b < count
+  claim if are_masks(mask) { is_exchange(mask, old rows, rows, a, b) }
+
   var first = copy rows[a], second = copy rows[b]
   for lane in 0..lanes {
     difference = (second[lane] -% first[lane]) & mask[lane]
@@ -58,6 +94,13 @@ pub inline fn exchange_by_sums<count>(
 // Leaves each lane's smaller word in row `a`, and its larger one in row `b`. They have to be below
 // 2^63, since it compares them as signed numbers, which is all that AVX2 has an instruction for.
 pub inline fn min_and_max<count>(edit rows: secret [Row; count], a: Int, b: Int) {
+  require 0 <= a < b < count
+  claim every row in 0..count { row == a or row == b or rows[row] == (old rows)[row] }
+  claim every lane in 0..lanes {
+    spec (x, y) = ((old rows)[a][lane], (old rows)[b][lane])
+    if max(x, y) < 1 << 63 { rows[a][lane] == min(x, y) and rows[b][lane] == max(x, y) }
+  }
+
   var first = copy rows[a], second = copy rows[b]
   for lane in 0..lanes {
     (x, y) = (Int.wrap(first[lane]), Int.wrap(second[lane]))
@@ -73,6 +116,10 @@ pub inline fn first_of_pair(pair: Int, stride: Int) -> Int { pair + (pair & -str
 
 // Turns each row into a lane, and each lane into a row.
 pub inline fn transpose(edit rows: secret [Row; lanes]) {
+  claim every row in 0..lanes {
+    every lane in 0..lanes { rows[row][lane] == (old rows)[lane][row] }
+  }
+
   transpose_bit<4>(edit rows)
   transpose_bit<2>(edit rows)
   transpose_bit<1>(edit rows)
@@ -96,6 +143,8 @@ inline fn transpose_bit<stride>(edit rows: secret [Row; lanes]) {
 
 // Gives each lane the word of the lane whose number differs from its own in `bits`.
 pub inline fn partners<bits>(row: secret Row) -> secret Row {
+  claim every lane in 0..lanes { result[lane] == row[lane ^ bits] }
+
   var swapped: secret Row = [0; lanes]
   for lane in 0..lanes { swapped[lane] = row[lane ^ bits] }
   swapped
@@ -103,6 +152,14 @@ pub inline fn partners<bits>(row: secret Row) -> secret Row {
 
 // Takes `chosen` where the mask is set, and `otherwise` elsewhere.
 pub inline fn select(mask: secret Row, chosen: secret Row, otherwise: secret Row) -> secret Row {
+  claim every lane in 0..lanes {
+    if mask[lane] == 0 {
+      result[lane] == otherwise[lane]
+    } else if mask[lane] == all_ones {
+      result[lane] == chosen[lane]
+    }
+  }
+
   var row: secret Row = [0; lanes]
   for lane in 0..lanes {
     row[lane] = otherwise[lane] ^ ((chosen[lane] ^ otherwise[lane]) & mask[lane])
@@ -113,6 +170,8 @@ pub inline fn select(mask: secret Row, chosen: secret Row, otherwise: secret Row
 
 // Returns eight words of `a` followed by `b`, starting from lane `start` of `a`.
 pub inline fn window<start>(a: secret Row, b: secret Row) -> secret Row {
+  claim every lane in 0..lanes { result[lane] == (a[..] + b[..])[start + lane] }
+
   var row: secret Row = [0; lanes]
   for lane in 0..lanes {
     row[lane] = if start + lane < lanes {
@@ -127,6 +186,10 @@ pub inline fn window<start>(a: secret Row, b: secret Row) -> secret Row {
 
 // Gives each lane the sum of its own word and those before it.
 pub inline fn running_sums(row: secret Row) -> secret Row {
+  claim if every word in row { word <= 1 } {
+    every lane in 0..lanes { result[lane] == row[..=lane].sum() }
+  }
+
   add_earlier<4>(add_earlier<2>(add_earlier<1>(row)))
 }
 
