@@ -53,6 +53,7 @@ pub type Table<words, O: Observer = Unobserved> {
   // public, so it mustn't ever be worked out from the slots.
   is_packed: Bool = false,
 }
+  claim @size <= @storage.group_count * lanes
 
 // Steps are grouped into blocks of about `block_bytes`. That affects speed and the order of the
 // accesses, but never a result.

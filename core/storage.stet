@@ -26,14 +26,23 @@ const read_ahead_groups = 16
 // A step's loop over the rows is unrolled for records of up to this many words.
 const unrolled_words = 8
 
-type BlockBits = Int where 3 <= it <= 56
+// This is enough for as many slots as a Size can count.
+pub type GroupCount = Int where 0 <= it <= 1 << 53
+
+type BlockBits = Int where 3 <= it <= 50
+
+// How many groups a block has, if there are `total` in all.
+spec fn groups_in_block(total: Int, block_bits: BlockBits, block: Int) -> Int {
+  opaque
+  min(max(total - (block << block_bits), 0), 1 << block_bits)
+}
 
 pub type Storage<words> {
   array: Array,
 
   // Those that are past the last group are empty, and keep their memory for when the table grows.
   blocks: secret List<List<[Row; words + 1]>> = [],
-  pub readonly group_count: Size = 0,
+  pub readonly group_count: GroupCount = 0,
 
   // The size of block that was asked for. A block has 2^`block_bits` groups.
   pub readonly block_bytes: Size,
@@ -42,12 +51,23 @@ pub type Storage<words> {
   // It's stored so that the compiler can't see it, for `Blocks.row_count`.
   rows: Size = words + 1,
 } where rows == words + 1
+  claim @group_count % min_groups == 0
+
+  // The blocks hold exactly the groups, in order.
+  claim @group_count <= @blocks.size << @block_bits
+  claim every block in 0..@blocks.size {
+    @blocks[block].size == groups_in_block(@group_count, @block_bits, block)
+  }
 
 // Where a group is, in a storage or among some blocks that it has lent.
 pub data Place { block: Int, offset: Int }
 
 // Returns how many groups a storage of `size` slots has.
-pub fn groups_for(size: Size) -> Size { min_groups * size.ceil_div(min_groups * lanes) }
+pub fn groups_for(size: Size) -> GroupCount {
+  claim result % min_groups == 0 and size <= result * lanes < size + min_groups * lanes
+
+  min_groups * size.ceil_div(min_groups * lanes)
+}
 
 // Returns the row that holds a word of each record.
 pub inline fn row_of(word: Int) -> Int { word + 1 }
@@ -73,6 +93,8 @@ pub inline fn Storage.place(self, group: Int) -> Place {
 // Adds groups of padding, or drops groups, to have room for `size` slots. The spare slots are
 // padding.
 pub fn Storage.resize(edit self, size: Size, edit observer: any Observer) {
+  claim @group_count == groups_for(size)
+
   count = groups_for(size)
   for group in @group_count..count {
     for row in 0..words + 1 { @report(:write, @place(group), row, edit observer) }
@@ -80,6 +102,12 @@ pub fn Storage.resize(edit self, size: Size, edit observer: any Observer) {
 
   full = @block_groups()
   for block in min(count, @group_count) / full..max(count, @group_count).ceil_div(full) {
+    invariant block <= @blocks.size and @group_count <= @blocks.size << @block_bits
+    invariant every other in 0..@blocks.size {
+      @blocks[other].size
+        == groups_in_block(if other < block { count } else { @group_count }, @block_bits, other)
+    }
+
     if block == @blocks.size {
       @blocks.push([])
 
@@ -226,6 +254,9 @@ pub type Blocks<words, count> {
   block_bits: BlockBits,
   rows: Size,
 
+  // The number of groups in the storage.
+  total: ProofOnly<Int>,
+
   // The block that's likely to be worked on next, of which the first `fetched` groups have been
   // prefetched. Each takes `pace` of the `work` that's been done on this one.
   upcoming: secret List<[Row; words + 1]> = [],
@@ -233,6 +264,13 @@ pub type Blocks<words, count> {
   pace: Size = 0,
   work: Int = 0,
 } where rows == words + 1
+  // No work changes a block's size, so the storage is whole again once they're back.
+  claim every index in 0..count {
+    @groups[index].size == groups_in_block(@total, @block_bits, nth_block(@first, @spacing, index))
+  }
+  claim @fetched <= @upcoming.size
+  claim @upcoming.size
+    == if @pace == 0 { 0 } else { groups_in_block(@total, @block_bits, @first + 1) }
 
 // Lends `count` blocks that are `spacing` apart.
 pub inline fn Storage.with_blocks<words, count>(
@@ -241,6 +279,8 @@ pub inline fn Storage.with_blocks<words, count>(
   spacing: Int,
   work: fn(edit Blocks<words, count>),
 ) {
+  proved require count == 1 or spacing != 0
+
   var blocks = Blocks<words, count> {
     array: @array,
     groups: [List<[Row; words + 1]>(); count],
@@ -248,16 +288,62 @@ pub inline fn Storage.with_blocks<words, count>(
     spacing,
     block_bits: @block_bits,
     rows: @rows,
+    total: proof_only(@group_count),
   }
 
-  for index in 0..count {
-    swap(edit blocks.groups[index], edit @blocks[first + index * spacing])
-  }
-
+  swap_blocks(edit blocks.groups, edit @blocks, first, spacing)
   work(edit blocks)
+  swap_blocks(edit blocks.groups, edit @blocks, first, spacing)
+}
+
+// The number of the nth of some evenly spaced blocks.
+spec fn nth_block(first: Int, spacing: Int, index: Int) -> Int {
+  opaque
+  first + index * spacing
+}
+
+// Swaps each of the `lent` lists with its block.
+inline fn swap_blocks<size, count>(
+  edit lent: secret [List<[Row; size]>; count],
+  edit all: secret List<List<[Row; size]>>,
+  first: Int,
+  spacing: Int,
+) {
+  proved require count == 1 or spacing != 0
+  claim are_swapped(old lent, old all, lent, all, first, spacing, count)
+
   for index in 0..count {
-    swap(edit blocks.groups[index], edit @blocks[first + index * spacing])
+    invariant are_swapped(old lent, old all, lent, all, first, spacing, index)
+
+    swap(edit lent[index], edit all[first + index * spacing])
   }
+}
+
+// Whether the sizes are as they should be once the first `done` lists have been swapped.
+spec fn are_swapped<size, count>(
+  old_lent: [List<[Row; size]>; count],
+  old_all: [List<[Row; size]>],
+  lent: [List<[Row; size]>; count],
+  all: [List<[Row; size]>],
+  first: Int,
+  spacing: Int,
+  done: Int,
+) -> Bool {
+  all.size == old_all.size
+    and (every index in 0..count {
+      block = nth_block(first, spacing, index)
+      if index < done {
+        0 <= block < all.size
+          and lent[index].size == old_all[block].size
+          and all[block].size == old_lent[index].size
+      } else {
+        lent[index].size == old_lent[index].size
+      }
+    })
+    and every block in 0..all.size {
+      all[block].size == old_all[block].size
+        or any index in 0..done { block == nth_block(first, spacing, index) }
+    }
 }
 
 // Lends one block, for work that takes each of its groups through `steps` steps. The next block is
@@ -268,6 +354,8 @@ pub inline fn Storage.with_block(
   steps: Size,
   work: fn(edit Blocks<words, 1>),
 ) {
+  proved require steps > 0
+
   var block = Blocks<words, 1> {
     array: @array,
     groups: [@blocks[number].take()],
@@ -275,6 +363,7 @@ pub inline fn Storage.with_block(
     spacing: 0,
     block_bits: @block_bits,
     rows: @rows,
+    total: proof_only(@group_count),
     pace: steps,
   }
 
