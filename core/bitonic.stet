@@ -4,9 +4,15 @@
 // Steps that touch different slots can run in any order, so they're arranged to do as much as
 // possible on one cache-sized block before moving to the next.
 
+must only panic explicitly
+
 import ./comparators {
   Direction, Span, compare_blocks, compare_groups, compare_lanes, compare_neighbors, compare_range,
   transpose_eighths,
+}
+import ./layout {
+  GroupCount, first_run_of_tail, last_run_before_tail, min_groups, next_piece_fits, nth_block,
+  piece_is_run, pieces_of_run, short_range_is_in_block, some_of_blocks, spacing_fits,
 }
 import ./ranks { SortKey, restore_records, set_ranks }
 import ./recording { Observer }
@@ -25,7 +31,15 @@ type PassSteps = Int where 1 <= it <= pass_steps
 
 // Groups to sort or merge, whose count is a power of two. If nothing more will be done to them,
 // `restoring` is the key whose ranks can be turned back into records, while they're in the cache.
-pub data Run { start: Int, count: Int, is_descending: Bool = false, restoring: SortKey? = none }
+pub data Run { start: Size, count: Size, is_descending: Bool = false, restoring: SortKey? = none }
+
+inline fn is_key_for<words>(key: SortKey?) -> Bool {
+  if key is some(chosen) { 0 <= chosen.word < words } else { true }
+}
+
+inline fn Run.is_valid<words>(self) -> Bool {
+  @count.is_power_of_two() and @count >= min_groups and is_key_for<words>(@restoring)
+}
 
 // Sorts the records by one of their words, and puts the padding after them.
 pub fn sort_by_key<words>(edit storage: Storage<words>, key: SortKey, edit observer: any Observer) {
@@ -39,12 +53,16 @@ pub fn sort_by_tag<words>(edit storage: Storage<words>, edit observer: any Obser
 }
 
 fn sort<R: Rule, words>(edit storage: Storage<words>, key: SortKey?, edit observer: any Observer) {
+  proved require is_key_for<words>(key)
+
   // The count is a sum of powers of two. Starting from the smallest, which is at the end, each such
   // run is sorted downward and merged with all that follows it, which has been sorted upward.
   var start = storage.group_count
   while start > 0 {
+    invariant storage.layout().is_tail(start)
     decreases start
 
+    proof last_run_before_tail(storage.layout(), start)
     count = 1 << start.trailing_zeros()
     is_last_run = start == storage.group_count
     start -= count
@@ -65,22 +83,26 @@ fn sort_run<R: Rule, words>(
   key: SortKey?,
   edit observer: any Observer,
 ) {
-  require run.count.is_power_of_two()
+  require run.is_valid<words>() and is_key_for<words>(key)
+  proved require storage.layout().has_run(run.start, run.count)
   decreases run.count
 
   if run.count > storage.block_groups() {
     rising = Run { start: run.start, count: run.count / 2 }
     falling = Run { start: run.start + rising.count, count: rising.count, is_descending: true }
+    proof piece_is_run(storage.layout(), run.start, run.count, rising.start, rising.count)
+    proof piece_is_run(storage.layout(), run.start, run.count, falling.start, falling.count)
     sort_run<R, words>(edit storage, rising, key, edit observer)
     sort_run<R, words>(edit storage, falling, key, edit observer)
     merge_run<R, words>(edit storage, run, edit observer)
     return
   }
 
+  proof short_range_is_in_block(storage.layout(), run.start, run.count)
   at = storage.place(run.start)
   span = Span { start: at.offset, count: run.count }
   levels = merge_steps(run.count)
-  storage.with_block(at.block, levels * (levels + 1) / 2, (edit block) => {
+  storage.with_block(at.block, span.start + span.count, levels * (levels + 1) / 2, (edit block) => {
     if words > 0 and R.has_key and key is some(ranked) {
       set_ranks(edit block, span, ranked, edit observer)
     }
@@ -96,6 +118,8 @@ fn finish<R: Rule, words>(
   run: Run,
   edit observer: any Observer,
 ) {
+  require span.is_run_of(block) and is_key_for<words>(run.restoring)
+
   if words > 0 and R.has_key and run.restoring is some(key) {
     restore_records(edit block, span, key, edit observer)
   }
@@ -110,6 +134,8 @@ fn sort_span<R: Rule, words>(
   is_descending: Bool,
   edit observer: any Observer,
 ) {
+  require span.is_run_of(block)
+
   eighth = span.count / 8
   pairs = Direction { is_descending, reversing_bit: 2 * eighth }
   fours = Direction { is_descending, reversing_bit: 4 * eighth }
@@ -139,6 +165,8 @@ fn merge_each_lane<R: Rule, words>(
   direction: Direction,
   edit observer: any Observer,
 ) {
+  require span.is_run_of(block) and run.is_power_of_two() and run <= span.count
+
   split_runs<R, words>(edit block, span, run, 1, direction, edit observer)
   compare_groups<R, words, 3>(edit block, span, span.count / 8, direction, edit observer)
 }
@@ -152,8 +180,12 @@ fn split_runs<R: Rule, words>(
   direction: Direction,
   edit observer: any Observer,
 ) {
+  require span.is_run_of(block)
+  require run.is_power_of_two() and piece.is_power_of_two() and piece <= run <= span.count
+
   var left = run.trailing_zeros() - piece.trailing_zeros()
   while left > 0 {
+    invariant 0 <= left and piece << left <= run
     decreases left
 
     steps = next_steps(left, tile_steps)
@@ -168,12 +200,12 @@ fn split_runs<R: Rule, words>(
 
 // Returns how many of the steps that are left to do in one pass. It avoids leaving a single step,
 // which would do little for each read and write.
-fn next_steps(left: Int, most: Int) -> Int {
+fn next_steps(left: Size, most: Size) -> Int {
   if left == most + 1 { most - 1 } else { min(left, most) }
 }
 
 // How many steps it takes to merge a run of `count` groups.
-fn merge_steps(count: Int) -> Size { (count * lanes).trailing_zeros() }
+fn merge_steps(count: Size) -> Size { (count * lanes).trailing_zeros() }
 
 // Sorts a run that is already bitonic.
 pub fn merge_run<R: Rule, words>(
@@ -181,14 +213,16 @@ pub fn merge_run<R: Rule, words>(
   run: Run,
   edit observer: any Observer,
 ) {
-  require run.count.is_power_of_two()
+  require run.is_valid<words>()
+  proved require storage.layout().has_run(run.start, run.count)
   decreases run.count
 
   if run.count <= storage.block_groups() {
+    proof short_range_is_in_block(storage.layout(), run.start, run.count)
     at = storage.place(run.start)
     span = Span { start: at.offset, count: run.count }
     direction = Direction { is_descending: run.is_descending }
-    storage.with_block(at.block, merge_steps(run.count), (edit block) => {
+    storage.with_block(at.block, span.start + span.count, merge_steps(run.count), (edit block) => {
       split_runs<R, words>(edit block, span, run.count, 1 << tile_steps, direction, edit observer)
       compare_neighbors<R, words>(edit block, span, run.is_descending, edit observer)
       finish<R, words>(edit block, span, run, edit observer)
@@ -202,6 +236,7 @@ pub fn merge_run<R: Rule, words>(
   split_across_blocks<R, words>(edit storage, run, steps, edit observer)
   count = run.count >> steps
   for start in run.start..run.start + run.count by count {
+    proof piece_is_run(storage.layout(), run.start, run.count, start, count)
     merge_run<R, words>(edit storage, Run { ..run, start, count }, edit observer)
   }
 }
@@ -214,6 +249,10 @@ fn split_across_blocks<R: Rule, words>(
   steps: PassSteps,
   edit observer: any Observer,
 ) {
+  require steps <= storage.block_bits
+  proved require storage.layout().has_run(run.start, run.count)
+  proved require storage.layout().full() << steps <= run.count
+
   first_block = run.start >> storage.block_bits
   blocks = run.count >> storage.block_bits
   spacing = blocks >> steps
@@ -227,6 +266,8 @@ fn split_across_blocks<R: Rule, words>(
 
     for start in 0..storage.block_groups() by stretch {
       span = Span { start, count: stretch }
+      proof next_piece_fits(start, stretch, storage.block_groups())
+      proof pieces_of_run(storage.layout(), run.start, run.count, steps, first, start + stretch)
       order_pieces<R, words>(edit storage, pieces, steps, span, edit observer)
     }
   }
@@ -238,25 +279,46 @@ data Pieces { first: Int, spacing: Int }
 fn order_pieces<R: Rule, words>(
   edit storage: Storage<words>,
   pieces: Pieces,
-  total_steps: Int,
+  total_steps: PassSteps,
   span: Span,
   edit observer: any Observer,
 ) {
+  proved require span.count > 0
+  proved require storage.layout()
+    .has_blocks(pieces.first, pieces.spacing, 1 << total_steps, span.start + span.count)
+
+  spec end = span.start + span.count
+  proof spacing_fits(storage.layout(), pieces.first, pieces.spacing, 1 << total_steps, end)
+
   // Half of the next stretch is prefetched in each of two rounds. With only one round, the stretch
   // is long, and the processor does that itself.
   var next = span.start + span.count
   next_end = if total_steps > tile_steps { next + span.count } else { next }
   var left = total_steps
   while left > 0 {
+    invariant 0 <= left <= total_steps and end <= next <= end + (total_steps - left) * span.count
     decreases left
 
     steps = next_steps(left, tile_steps)
     left -= steps
     spacing = pieces.spacing * (1 << left)
-    upcoming: Size? = if next < next_end { next } else { none }
+    upcoming: GroupCount? = if next < next_end { next } else { none }
     next += span.count / 2
     for run_start in 0..1 << total_steps by 1 << (left + steps) {
       for piece in run_start..run_start + (1 << left) {
+        proof next_piece_fits(run_start, 1 << (left + steps), 1 << total_steps)
+        prove 1 << (left + steps) == (1 << steps) * (1 << left)
+        proof some_of_blocks(
+          storage.layout(),
+          pieces.first,
+          pieces.spacing,
+          1 << total_steps,
+          end,
+          piece,
+          1 << left,
+          1 << steps,
+        )
+        prove storage.layout().has_block(nth_block(pieces.first, pieces.spacing, piece), end)
         first = pieces.first + piece * pieces.spacing
         match steps {
           1 => compare_blocks<R, words, 1>(
@@ -291,8 +353,14 @@ fn merge_to_end<R: Rule, words>(
   restoring: SortKey?,
   edit observer: any Observer,
 ) {
+  proved require storage.layout().is_tail(first)
+  proved require is_key_for<words>(restoring)
+
   var start = first
   while start < storage.group_count {
+    invariant storage.layout().is_tail(start)
+
+    proof first_run_of_tail(storage.layout(), start)
     left = storage.group_count - start
     count = 1 << (left.bit_width() - 1)
     compare_range<R, words>(edit storage, start, left - count, count, edit observer)

@@ -3,7 +3,13 @@
 // swaps from the rows that decide the order, and then makes the same swaps in the others, so it
 // needs no more registers for wider records. What decides a swap is up to a rule, from rules.stet.
 
+must only panic explicitly
+
 import cpu/simd512
+import ./layout {
+  GroupCount, min_groups, partner_blocks, short_range_is_in_block, short_stride_is_in_block,
+  spacing_fits,
+}
 import ./recording { Observer }
 import ./rows {
   Row, exchange, exchange_by_sums, first_of_pair, lanes, mask_of, min_and_max, partners, select,
@@ -16,6 +22,11 @@ pub const key_row = 1
 
 // Neighboring groups in one block.
 pub data Span { start: Size, count: Size }
+
+// Whether the span is in the block, and its count is a power of two that's at least `min_groups`.
+pub inline fn Span.is_run_of<words>(self, block: Blocks<words, 1>) -> Bool {
+  @count.is_power_of_two() and @count >= min_groups and @start + @count <= block.end
+}
 
 // Which way a step sorts. It goes the other way in the groups of a span whose number has
 // `reversing_bit`.
@@ -227,6 +238,9 @@ pub simd fn compare_groups<R: Rule, words, steps>(
   direction: Direction,
   edit observer: any Observer,
 ) {
+  require span.is_run_of(block)
+  require stride.is_power_of_two() and stride << steps <= span.count
+
   simd512.enable()
 
   last_bit = slot_bit(stride)
@@ -249,15 +263,19 @@ pub simd fn compare_blocks<R: Rule, words, steps>(
   first: Int,
   spacing: Int,
   span: Span,
-  upcoming: Size?,
+  upcoming: GroupCount?,
   edit observer: any Observer,
 ) {
+  proved require span.count > 0
+    and storage.layout().has_blocks(first, spacing, 1 << steps, span.start + span.count)
+
   simd512.enable()
 
+  proof spacing_fits(storage.layout(), first, spacing, 1 << steps, span.start + span.count)
   last_bit = slot_bit(spacing.abs() * storage.block_groups())
-  storage.with_blocks<(1 << steps)>(first, spacing, (edit blocks) => {
-    blocks.check_end(span.start + span.count)
-    for group in span.start..span.start + span.count {
+  storage.with_blocks<(1 << steps)>(first, spacing, span.start + span.count, (edit blocks) => {
+    blocks.check_end()
+    for group in span.start..blocks.end {
       if upcoming is some(start) {
         blocks.prefetch_alternate(start + (group - span.start) / 2, are_odd: group % 2 == 1)
       }
@@ -272,11 +290,14 @@ pub simd fn compare_blocks<R: Rule, words, steps>(
 // in one block, or `start` and `stride` are whole numbers of blocks.
 pub simd fn compare_range<R: Rule, words>(
   edit storage: Storage<words>,
-  start: Int,
-  count: Int,
-  stride: Int,
+  start: Size,
+  count: Size,
+  stride: Size,
   edit observer: any Observer,
 ) {
+  proved require stride.is_power_of_two() and 0 <= count < stride
+  proved require storage.layout().has_range(start, stride + count)
+
   simd512.enable()
 
   end = start + count
@@ -285,6 +306,7 @@ pub simd fn compare_range<R: Rule, words>(
     at = storage.place(group)
     span = Span { start: at.offset, count: min(end - group, storage.block_groups()) }
     if stride >= storage.block_groups() {
+      proof partner_blocks(storage.layout(), start, stride, count, group)
       compare_blocks<R, words, 1>(
         edit storage,
         at.block,
@@ -294,8 +316,11 @@ pub simd fn compare_range<R: Rule, words>(
         edit observer,
       )
     } else {
-      storage.with_blocks<1>(at.block, 0, (edit block) => {
-        for first in span.start..span.start + span.count {
+      proof short_stride_is_in_block(storage.layout(), start, stride, count)
+      proof short_range_is_in_block(storage.layout(), start, stride + count)
+      prove group == start
+      storage.with_blocks<1>(at.block, 0, span.start + span.count + stride, (edit block) => {
+        for first in span.start..block.end - stride {
           compare_tile<R, words, 1, 1>(
             edit block,
             Tile { first, spacing: stride },
@@ -315,6 +340,8 @@ pub simd fn compare_neighbors<R: Rule, words>(
   is_descending: Bool,
   edit observer: any Observer,
 ) {
+  require span.is_run_of(block)
+
   simd512.enable()
 
   for first in span.start..span.start + span.count by 8 {
@@ -345,6 +372,8 @@ pub simd fn compare_lanes<R: Rule, words, width>(
   is_descending: Bool,
   edit observer: any Observer,
 ) {
+  require span.is_run_of(block)
+
   simd512.enable()
 
   reversed = reversed_lanes<(width / 2)>(is_descending)
@@ -383,6 +412,8 @@ pub simd fn transpose_eighths<words>(
   span: Span,
   edit observer: any Observer,
 ) {
+  require span.is_run_of(block)
+
   simd512.enable()
 
   for first in span.start..span.start + span.count / lanes {

@@ -11,6 +11,7 @@ import ./arguments { load_destinations }
 import ./bitonic { Run, merge_run, sort_by_tag }
 import ./compaction { close_gaps }
 import ./comparators { compare_range }
+import ./layout { last_run_of_head }
 import ./recording { Observer }
 import ./rows { Row, lanes, mask_of, positions_in, window }
 import ./rules { ByRoute, ByTag }
@@ -82,6 +83,8 @@ fn route<words>(
   is_valid: secret Bool,
   edit observer: any Observer,
 ) {
+  claim storage.group_count >= old storage.group_count
+
   var end = groups_for(size)
   if end > storage.block_groups() { end = end.round_up(storage.block_groups()) }
 
@@ -91,6 +94,9 @@ fn route<words>(
   set_routes(edit storage, missing, is_valid, edit observer)
   storage.resize(max(end, storage.group_count) * lanes, edit observer)
   while end > 0 {
+    invariant storage.layout().is_head(end)
+
+    proof last_run_of_head(storage.layout(), end)
     count = 1 << (end.bit_width() - 1)
     end -= count
     compare_range<ByRoute, words>(edit storage, 0, end, count, edit observer)

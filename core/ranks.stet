@@ -4,6 +4,8 @@
 // tag, which has that bit, then one that's set for padding, then the position, which breaks ties.
 // Padding is also given the largest key, so it follows every record.
 
+must only panic explicitly
+
 import cpu/simd512
 import ./comparators { Span, key_row }
 import ./recording { Observer }
@@ -28,6 +30,7 @@ pub simd fn set_ranks<words>(
   edit observer: any Observer,
 ) {
   require 0 <= key.word < words
+  require span.is_run_of(block)
 
   simd512.enable()
 
@@ -61,6 +64,7 @@ pub simd fn restore_records<words>(
   edit observer: any Observer,
 ) {
   require 0 <= key.word < words
+  require span.is_run_of(block)
 
   simd512.enable()
 

@@ -10,6 +10,7 @@
 // A tag's lowest bit is 1 for a record and 0 for padding. Its other bits are scratch space, which
 // each algorithm sets before it reads them. Between calls, a padding slot's words are zero.
 
+import ./layout { BlockBits, GroupCount, Layout, group_is_in_block, min_groups, nth_block }
 import ./recording { Access, AccessKind, Array, Observer }
 import ./rows { Row, lanes }
 
@@ -17,25 +18,11 @@ const row_bytes = 8 * lanes
 pub const tag_row = 0
 pub const record_bit: u64 = 1
 
-// The sort's smallest step works on this many groups, so the count is always a multiple of it.
-pub const min_groups = 8
-
 // Reading this many groups takes about as long as fetching one from memory.
 const read_ahead_groups = 16
 
 // A step's loop over the rows is unrolled for records of up to this many words.
 const unrolled_words = 8
-
-// This is enough for as many slots as a Size can count.
-pub type GroupCount = Int where 0 <= it <= 1 << 53
-
-type BlockBits = Int where 3 <= it <= 50
-
-// How many groups a block has, if there are `total` in all.
-spec fn groups_in_block(total: Int, block_bits: BlockBits, block: Int) -> Int {
-  opaque
-  min(max(total - (block << block_bits), 0), 1 << block_bits)
-}
 
 pub type Storage<words> {
   array: Array,
@@ -54,10 +41,12 @@ pub type Storage<words> {
   claim @group_count % min_groups == 0
 
   // The blocks hold exactly the groups, in order.
-  claim @group_count <= @blocks.size << @block_bits
+  claim Layout { total: @group_count, bits: @block_bits }.block_count() <= @blocks.size
   claim every block in 0..@blocks.size {
-    @blocks[block].size == groups_in_block(@group_count, @block_bits, block)
+    @blocks[block].size == Layout { total: @group_count, bits: @block_bits }.groups_in(block)
   }
+
+pub spec fn Storage.layout(self) -> Layout { Layout { total: @group_count, bits: @block_bits } }
 
 // Where a group is, in a storage or among some blocks that it has lent.
 pub data Place { block: Int, offset: Int }
@@ -87,6 +76,9 @@ pub fn Storage.new(array: Array, block_bytes: Size) -> Storage<words> {
 pub inline fn Storage.block_groups(self) -> Size { 1 << @block_bits }
 
 pub inline fn Storage.place(self, group: Int) -> Place {
+  claim if 0 <= group < @group_count { @layout().has_block(result.block, result.offset + 1) }
+
+  proof if 0 <= group < @group_count { group_is_in_block(@layout(), group) }
   Place { block: group >> @block_bits, offset: group & (@block_groups() - 1) }
 }
 
@@ -101,11 +93,13 @@ pub fn Storage.resize(edit self, size: Size, edit observer: any Observer) {
   }
 
   full = @block_groups()
+  spec before = @layout()
+  spec after = Layout { ..before, total: count }
   for block in min(count, @group_count) / full..max(count, @group_count).ceil_div(full) {
-    invariant block <= @blocks.size and @group_count <= @blocks.size << @block_bits
+    invariant block <= @blocks.size and before.block_count() <= @blocks.size
     invariant every other in 0..@blocks.size {
       @blocks[other].size
-        == groups_in_block(if other < block { count } else { @group_count }, @block_bits, other)
+        == if other < block { after.groups_in(other) } else { before.groups_in(other) }
     }
 
     if block == @blocks.size {
@@ -249,13 +243,15 @@ pub type Blocks<words, count> {
   groups: secret [List<[Row; words + 1]>; count],
 
   // Where they came from, in blocks.
-  first: Int,
+  first: Size,
   spacing: Int,
   block_bits: BlockBits,
   rows: Size,
 
-  // The number of groups in the storage.
-  total: ProofOnly<Int>,
+  layout: ProofOnly<Layout>,
+
+  // The work only touches each block's groups before this one.
+  pub readonly end: Size,
 
   // The block that's likely to be worked on next, of which the first `fetched` groups have been
   // prefetched. Each takes `pace` of the `work` that's been done on this one.
@@ -266,20 +262,25 @@ pub type Blocks<words, count> {
 } where rows == words + 1
   // No work changes a block's size, so the storage is whole again once they're back.
   claim every index in 0..count {
-    @groups[index].size == groups_in_block(@total, @block_bits, nth_block(@first, @spacing, index))
+    @groups[index].size == @layout.groups_in(nth_block(@first, @spacing, index))
   }
+  claim every index in 0..count { @layout.has_block(nth_block(@first, @spacing, index), @end) }
+  claim @block_bits == @layout.bits
   claim @fetched <= @upcoming.size
-  claim @upcoming.size
-    == if @pace == 0 { 0 } else { groups_in_block(@total, @block_bits, @first + 1) }
+  claim @upcoming.size == if @pace == 0 { 0 } else { @layout.groups_in(@first + 1) }
 
 // Lends `count` blocks that are `spacing` apart.
 pub inline fn Storage.with_blocks<words, count>(
   edit self,
   first: Int,
   spacing: Int,
+  end: Size,
   work: fn(edit Blocks<words, count>),
 ) {
   proved require count == 1 or spacing != 0
+  proved require every index in 0..count {
+    @layout().has_block(nth_block(first, spacing, index), end)
+  }
 
   var blocks = Blocks<words, count> {
     array: @array,
@@ -288,18 +289,13 @@ pub inline fn Storage.with_blocks<words, count>(
     spacing,
     block_bits: @block_bits,
     rows: @rows,
-    total: proof_only(@group_count),
+    layout: proof_only(@layout()),
+    end,
   }
 
   swap_blocks(edit blocks.groups, edit @blocks, first, spacing)
   work(edit blocks)
   swap_blocks(edit blocks.groups, edit @blocks, first, spacing)
-}
-
-// The number of the nth of some evenly spaced blocks.
-spec fn nth_block(first: Int, spacing: Int, index: Int) -> Int {
-  opaque
-  first + index * spacing
 }
 
 // Swaps each of the `lent` lists with its block.
@@ -351,19 +347,21 @@ spec fn are_swapped<size, count>(
 pub inline fn Storage.with_block(
   edit self,
   number: Int,
+  end: Size,
   steps: Size,
   work: fn(edit Blocks<words, 1>),
 ) {
-  proved require steps > 0
+  proved require @layout().has_block(number, end) and steps > 0
 
   var block = Blocks<words, 1> {
     array: @array,
+    layout: proof_only(@layout()),
     groups: [@blocks[number].take()],
     first: number,
     spacing: 0,
     block_bits: @block_bits,
     rows: @rows,
-    total: proof_only(@group_count),
+    end,
     pace: steps,
   }
 
@@ -407,12 +405,12 @@ pub inline fn Blocks.group_at(self, at: Place) -> Int {
 }
 
 // Checks a loop's bounds once, so that its accesses needn't.
-pub inline fn Blocks.check_end(self, end: Int) {
+pub inline fn Blocks.check_end(self) {
   for index in 0..count {
     // This is what lets the compiler drop the guards from the caller's loop.
-    invariant every earlier in 0..index { end <= @groups[earlier].size }
+    invariant every earlier in 0..index { @end <= @groups[earlier].size }
 
-    if end > @groups[index].size { panic("a span reaches past the end of its block") }
+    _ = @groups[index][..@end]
   }
 }
 

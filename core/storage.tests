@@ -38,12 +38,12 @@ test "a row, a word and a group are each reported where they are" {
 test "a row of a lent block is reported where it came from" {
   array = each(Array.all)
   var storage = three_blocks(array), recorder = recording.Recorder {}
-  storage.with_blocks<2>(2, -2, (edit blocks) => {
+  storage.with_blocks<2>(2, -2, 8, (edit blocks) => {
     row = blocks.load(Place { block: 0, offset: 1 }, 2, edit recorder)
     blocks.store(Place { block: 1, offset: 3 }, 1, row, edit recorder)
   })
 
-  storage.with_block(1, 1, (edit block) => {
+  storage.with_block(1, 8, 1, (edit block) => {
     at = Place { block: 0, offset: 7 }
     block.store(at, 0, block.load(at, 1, edit recorder), edit recorder)
   })
