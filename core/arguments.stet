@@ -1,13 +1,14 @@
 // Reads a caller's list, which has an item for each slot, a group at a time. The slots that are
 // past its end read as zero.
 
+import ./layout { GroupCount }
 import ./recording { Access, Observer }
 import ./rows { Row, lanes, mask_of }
 
 // Returns a mask for each mark.
 pub inline fn load_marks(
   marks: secret [Bool],
-  group: Size,
+  group: GroupCount,
   edit observer: any Observer,
 ) -> secret Row {
   first = group * lanes
@@ -19,7 +20,9 @@ pub inline fn load_marks(
   row
 }
 
-fn last_marks(marks: secret [Bool], first: Int) -> secret Row {
+fn last_marks(marks: secret [Bool], first: Size) -> secret Row {
+  require first + lanes > marks.size
+
   var row: secret Row = [0; lanes]
   for slot in first..marks.size { row[slot - first] = mask_of(marks[slot]) }
   row
@@ -27,7 +30,7 @@ fn last_marks(marks: secret [Bool], first: Int) -> secret Row {
 
 pub inline fn load_destinations(
   destinations: secret [Int],
-  group: Size,
+  group: GroupCount,
   edit observer: any Observer,
 ) -> secret Row {
   first = group * lanes
@@ -39,7 +42,9 @@ pub inline fn load_destinations(
   row
 }
 
-fn last_destinations(destinations: secret [Int], first: Int) -> secret Row {
+fn last_destinations(destinations: secret [Int], first: Size) -> secret Row {
+  require first + lanes > destinations.size
+
   var row: secret Row = [0; lanes]
   for slot in first..destinations.size { row[slot - first] = u64.wrap(destinations[slot]) }
   row

@@ -4,8 +4,6 @@
 // Steps that touch different slots can run in any order, so they're arranged to do as much as
 // possible on one cache-sized block before moving to the next.
 
-must only panic explicitly
-
 import ./comparators {
   Direction, Span, compare_blocks, compare_groups, compare_lanes, compare_neighbors, compare_range,
   transpose_eighths,
@@ -13,6 +11,7 @@ import ./comparators {
 import ./layout {
   GroupCount, first_run_of_tail, last_run_before_tail, min_groups, next_piece_fits, nth_block,
   piece_is_run, pieces_of_run, short_range_is_in_block, some_of_blocks, spacing_fits,
+  stride_is_in_run,
 }
 import ./ranks { SortKey, restore_records, set_ranks }
 import ./recording { Observer }
@@ -31,7 +30,7 @@ type PassSteps = Int where 1 <= it <= pass_steps
 
 // Groups to sort or merge, whose count is a power of two. If nothing more will be done to them,
 // `restoring` is the key whose ranks can be turned back into records, while they're in the cache.
-pub data Run { start: Size, count: Size, is_descending: Bool = false, restoring: SortKey? = none }
+pub data Run { start: Int, count: Size, is_descending: Bool = false, restoring: SortKey? = none }
 
 inline fn is_key_for<words>(key: SortKey?) -> Bool {
   if key is some(chosen) { 0 <= chosen.word < words } else { true }
@@ -165,7 +164,8 @@ fn merge_each_lane<R: Rule, words>(
   direction: Direction,
   edit observer: any Observer,
 ) {
-  require span.is_run_of(block) and run.is_power_of_two() and run <= span.count
+  require span.is_run_of(block)
+  proved require run.is_power_of_two() and run <= span.count
 
   split_runs<R, words>(edit block, span, run, 1, direction, edit observer)
   compare_groups<R, words, 3>(edit block, span, span.count / 8, direction, edit observer)
@@ -185,11 +185,12 @@ fn split_runs<R: Rule, words>(
 
   var left = run.trailing_zeros() - piece.trailing_zeros()
   while left > 0 {
-    invariant 0 <= left and piece << left <= run
+    invariant 0 <= left <= run.trailing_zeros() - piece.trailing_zeros()
     decreases left
 
     steps = next_steps(left, tile_steps)
     left -= steps
+    proof stride_is_in_run(run, piece, left, steps)
     match steps {
       1 => compare_groups<R, words, 1>(edit block, span, piece << left, direction, edit observer)
       2 => compare_groups<R, words, 2>(edit block, span, piece << left, direction, edit observer)

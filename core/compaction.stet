@@ -46,6 +46,8 @@ simd fn drop_unmarked<words>(
   marks: Marks,
   edit observer: any Observer,
 ) {
+  proved require end <= storage.group_count
+
   simd512.enable()
 
   for group in start..end {
@@ -66,6 +68,8 @@ simd fn set_distances<words>(
   edit gaps: Gaps,
   edit observer: any Observer,
 ) {
+  proved require end <= storage.group_count
+
   simd512.enable()
 
   var total = copy gaps.total

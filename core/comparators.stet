@@ -3,12 +3,10 @@
 // swaps from the rows that decide the order, and then makes the same swaps in the others, so it
 // needs no more registers for wider records. What decides a swap is up to a rule, from rules.stet.
 
-must only panic explicitly
-
 import cpu/simd512
 import ./layout {
-  GroupCount, min_groups, partner_blocks, short_range_is_in_block, short_stride_is_in_block,
-  spacing_fits,
+  GroupCount, min_groups, next_piece_fits, partner_blocks, short_range_is_in_block,
+  short_stride_is_in_block, spacing_fits, tile_is_in_span,
 }
 import ./recording { Observer }
 import ./rows {
@@ -40,6 +38,11 @@ inline fn slot_bit(stride: Int) -> SlotBit { (stride * lanes).trailing_zeros() }
 // Groups that are `spacing` apart in one block, or one group from each of several blocks.
 data Tile { first: Int, spacing: Int }
 
+// Whether the first and the last of a tile's groups are before `end`, and so all of them are.
+spec fn Tile.fits(self, size: Int, end: Int) -> Bool {
+  0 <= @first < end and 0 <= @first + (size - 1) * @spacing < end
+}
+
 // Merging the same groups in reverse is merging them downward.
 inline fn Tile.reversed_if(self, is_reversed: Bool, size: Int) -> Tile {
   if is_reversed {
@@ -55,6 +58,8 @@ inline fn load_rows<words, count, size>(
   row: Int,
   edit observer: any Observer,
 ) -> secret [Row; size] {
+  proved require tile.fits(size, blocks.end) and 0 <= row <= words
+
   var rows: secret [Row; size] = [[0; lanes]; size]
   for index in 0..size {
     at = Place { block: index % count, offset: tile.first + index * tile.spacing }
@@ -71,6 +76,8 @@ inline fn store_rows<words, count, size>(
   rows: secret [Row; size],
   edit observer: any Observer,
 ) {
+  proved require tile.fits(size, blocks.end) and 0 <= row <= words
+
   for index in 0..size {
     at = Place { block: index % count, offset: tile.first + index * tile.spacing }
     blocks.store(at, row, rows[index], edit observer)
@@ -89,6 +96,8 @@ inline fn load_ranks<R: Rule, words, count, size>(
   tile: Tile,
   edit observer: any Observer,
 ) -> Ranks<R, size> {
+  proved require tile.fits(size, blocks.end)
+
   tags: secret [Row; size] = load_rows(blocks, tile, tag_row, edit observer)
   var keys: secret [Row; size] = [[0; lanes]; size]
   if R.has_key { keys = load_rows(blocks, tile, key_row, edit observer) }
@@ -101,6 +110,8 @@ inline fn store_ranks<R: Rule, words, count, size>(
   ranks: Ranks<R, size>,
   edit observer: any Observer,
 ) {
+  proved require tile.fits(size, blocks.end)
+
   if R.has_key {
     store_rows(edit blocks, tile, key_row, ranks.keys, edit observer)
   }
@@ -220,6 +231,8 @@ inline fn compare_tile<R: Rule, words, count, steps>(
   last_bit: SlotBit,
   edit observer: any Observer,
 ) {
+  proved require tile.fits(1 << steps, blocks.end)
+
   var ranks: Ranks<R, (1 << steps)> = load_ranks(blocks, tile, edit observer)
   swaps = ranks.merge_groups<steps>(last_bit)
   store_ranks(edit blocks, tile, ranks, edit observer)
@@ -239,7 +252,8 @@ pub simd fn compare_groups<R: Rule, words, steps>(
   edit observer: any Observer,
 ) {
   require span.is_run_of(block)
-  require stride.is_power_of_two() and stride << steps <= span.count
+  require 1 <= steps <= 3
+  proved require stride.is_power_of_two() and stride << steps <= span.count
 
   simd512.enable()
 
@@ -251,6 +265,7 @@ pub simd fn compare_groups<R: Rule, words, steps>(
     is_descending = direction.is_descending != (group & direction.reversing_bit != 0)
     tile =
       Tile { first: span.start + group, spacing: stride }.reversed_if(is_descending, 1 << steps)
+    proof tile_is_in_span(span.count, stride, steps, number)
     compare_tile<R, words, 1, steps>(edit block, tile, last_bit, edit observer)
   }
 }
@@ -345,6 +360,7 @@ pub simd fn compare_neighbors<R: Rule, words>(
   simd512.enable()
 
   for first in span.start..span.start + span.count by 8 {
+    proof next_piece_fits(first - span.start, 8, span.count)
     block.note_progress(8, 6)
     tile = Tile { first, spacing: 1 }.reversed_if(is_descending, 8)
     var ranks: Ranks<R, 8> = load_ranks(block, tile, edit observer)

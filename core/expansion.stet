@@ -11,7 +11,7 @@ import ./arguments { load_destinations }
 import ./bitonic { Run, merge_run, sort_by_tag }
 import ./compaction { close_gaps }
 import ./comparators { compare_range }
-import ./layout { last_run_of_head }
+import ./layout { GroupCount, last_run_of_head }
 import ./recording { Observer }
 import ./rows { Row, lanes, mask_of, positions_in, window }
 import ./rules { ByRoute, ByTag }
@@ -108,6 +108,8 @@ fn copy_of_tags<words, kept>(
   storage: Storage<words>,
   edit observer: any Observer,
 ) -> Storage<kept> {
+  claim result.group_count == storage.group_count
+
   var tags = Storage<kept>.new(:scratch, storage.block_bytes)
   tags.resize(storage.group_count * lanes, edit observer)
   for group in 0..storage.group_count {
@@ -147,6 +149,8 @@ simd fn set_labels<words>(
   size: Size,
   edit observer: any Observer,
 ) -> secret Bool {
+  require 0 <= row <= words
+
   simd512.enable()
 
   var check = OrderCheck {}
@@ -172,6 +176,8 @@ simd fn are_increasing<words>(
   size: Size,
   edit observer: any Observer,
 ) -> secret Bool {
+  require 0 <= row <= words
+
   simd512.enable()
 
   var check = OrderCheck {}
@@ -188,6 +194,8 @@ simd fn adopt_labels<words>(
   labels: Storage<1>,
   edit observer: any Observer,
 ) {
+  proved require labels.group_count == storage.group_count
+
   simd512.enable()
 
   for group in 0..storage.group_count {
@@ -228,7 +236,7 @@ simd fn set_sort_tags<words>(
 // Turns each record's label into its route, which is the bits of its position that have to change.
 simd fn set_routes<words>(
   edit storage: Storage<words>,
-  missing_groups: Size,
+  missing_groups: GroupCount,
   is_valid: secret Bool,
   edit observer: any Observer,
 ) {

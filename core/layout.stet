@@ -81,8 +81,8 @@ pub spec fn Layout.is_head(self, end: Int) -> Bool {
   0 <= end <= @total and end % min_groups == 0 and (end <= @full() or end & (@full() - 1) == 0)
 }
 
-proof fn smaller_power_divides(number: GroupCount, small: Int, large: Int) {
-  require small.is_power_of_two() and large.is_power_of_two() and small <= large <= 1 << 55
+proof fn smaller_power_divides(number: Size, small: Int, large: Int) {
+  require small.is_power_of_two() and large.is_power_of_two() and small <= large <= 1 << 56
   require number % large == 0
   claim number % small == 0
 }
@@ -93,7 +93,7 @@ proof fn next_multiple_fits(number: Int, step: Int, whole: Int) {
 }
 
 proof fn multiple_is_aligned(layout: Layout, start: GroupCount, size: Int, count: Int) {
-  require size.is_power_of_two() and count <= size <= 1 << 55 and start % size == 0
+  require size.is_power_of_two() and count <= size <= 1 << 56 and start % size == 0
   claim layout.is_aligned(start, count)
 
   full = layout.full()
@@ -107,7 +107,7 @@ proof fn multiple_is_aligned(layout: Layout, start: GroupCount, size: Int, count
 }
 
 pub proof fn next_piece_fits(start: Int, size: Int, whole: Int) {
-  require size.is_power_of_two() and whole.is_power_of_two() and size <= whole <= 1 << 53
+  require size.is_power_of_two() and whole.is_power_of_two() and size <= whole <= 1 << 56
   require 0 <= start < whole and start % size == 0
   claim start + size <= whole
 
@@ -118,6 +118,11 @@ pub proof fn next_piece_fits(start: Int, size: Int, whole: Int) {
 pub proof fn group_is_in_block(layout: Layout, group: Int) {
   require 0 <= group < layout.total
   claim layout.has_block(group >> layout.bits, (group & (layout.full() - 1)) + 1)
+}
+
+pub proof fn group_is_in_storage(layout: Layout, block: Int, count: Int) {
+  require layout.has_block(block, count)
+  claim 0 <= block << layout.bits and (block << layout.bits) + count <= layout.total
 }
 
 pub proof fn short_range_is_in_block(layout: Layout, start: Int, count: Int) {
@@ -260,4 +265,31 @@ pub proof fn some_of_blocks(
     prove nth_block(first + skip * spacing, spacing * stride, index)
       == nth_block(first, spacing, skip + index * stride)
   }
+}
+
+// The tiles of a span each have 2^`steps` groups that are `stride` apart. This is the nth.
+pub proof fn tile_is_in_span(count: Size, stride: Size, steps: Int, number: Int) {
+  require count.is_power_of_two() and stride.is_power_of_two() and 1 <= steps <= 3
+  require stride << steps <= count and 0 <= number < count >> steps
+
+  spec within = number & (stride - 1)
+  claim 0 <= within <= number and within < stride
+  claim ((number - within) << steps) + (stride << steps) <= count
+
+  prove (count >> steps).is_power_of_two()
+      and stride <= count >> steps
+      and (count >> steps) << steps == count by {
+    cases steps
+  }
+
+  next_piece_fits(number - within, stride, count >> steps)
+}
+
+pub proof fn stride_is_in_run(run: Size, piece: Size, left: Int, steps: Int) {
+  require run.is_power_of_two() and piece.is_power_of_two() and left >= 0 and 1 <= steps <= 3
+  require left + steps <= run.trailing_zeros() - piece.trailing_zeros()
+  claim left <= 56 and (piece << left) << steps <= run and (piece << left).is_power_of_two()
+
+  shift_of_sum(piece.trailing_zeros(), left)
+  shift_of_sum(piece.trailing_zeros() + left, steps)
 }

@@ -4,8 +4,6 @@
 // tag, which has that bit, then one that's set for padding, then the position, which breaks ties.
 // Padding is also given the largest key, so it follows every record.
 
-must only panic explicitly
-
 import cpu/simd512
 import ./comparators { Span, key_row }
 import ./recording { Observer }

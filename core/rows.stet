@@ -112,7 +112,7 @@ pub inline fn min_and_max<count>(edit rows: secret [Row; count], a: Int, b: Int)
 }
 
 // Returns the first row of the nth pair, when rows are paired with those that are `stride` away.
-pub inline fn first_of_pair(pair: Int, stride: Int) -> Int { pair + (pair & -stride) }
+pub inline fn first_of_pair(pair: Size, stride: Size) -> Int { pair + (pair & -stride) }
 
 // Turns each row into a lane, and each lane into a row.
 pub inline fn transpose(edit rows: secret [Row; lanes]) {

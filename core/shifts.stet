@@ -10,6 +10,7 @@
 // has then had all of that shift, so it's picked up for the second, and so on.
 
 import cpu/simd512
+import ./layout { GroupCount }
 import ./recording { Observer }
 import ./rows { Row, lanes, sign_mask, window }
 import ./storage { Storage, tag_row }
@@ -22,24 +23,26 @@ const short_bits = lane_bits + 1
 // The most shifts in a band that reaches across blocks.
 const far_bits = 10
 
-type Bit = Int where 0 <= it <= 60
+type Bit = Int where 0 <= it <= 56
 
-// The shifts for a range of bits.
-data Band { first: Bit, end: Bit }
+// The shifts for a range of bits, which aren't the short ones.
+data Band { first: Bit, end: Bit } where first >= short_bits
 
 // How many groups away a shift moves records.
-inline fn reach(bit: Bit) -> Int { 1 << max(bit - lane_bits, 0) }
+inline fn reach(bit: Bit) -> GroupCount { 1 << max(bit - lane_bits, 0) }
 
 // How many neighboring groups a sweep does at a time. That's few enough for the innermost cache.
-fn stretch_of<words>(storage: Storage<words>) -> Int { storage.block_groups().ceil_div(64) }
+fn stretch_of<words>(storage: Storage<words>) -> GroupCount { storage.block_groups().ceil_div(64) }
 
 // Moves every record by its distance. `prepare` is called on each range of groups in turn, just
 // before it's needed, to set the tags.
 pub fn shift<words, O: Observer>(
   edit storage: Storage<words>,
   edit observer: O,
-  prepare: fn(edit Storage<words>, Int, Int, edit O),
+  prepare: fn(edit Storage<words>, Size, Size, edit O),
 ) {
+  claim storage.group_count == old storage.group_count
+
   count = storage.group_count
   if count == 0 { return }
 
@@ -79,7 +82,7 @@ pub fn shift<words, O: Observer>(
 
 // A shift carries nothing to the last groups, so a sweep doesn't pick them up for later shifts.
 // This visits where each such range starts, with the shifts that it still needs.
-inline fn Band.each_ending(self, count: Int, visit: fn(Int, Band)) {
+inline fn Band.each_ending(self, count: GroupCount, visit: fn(GroupCount, Band)) {
   for bit in @first + 1..@end {
     visit(max(count - reach(bit - 1), 0), Band { ..self, first: bit })
   }
@@ -112,6 +115,8 @@ simd fn sweep_short<words>(
   first_bit: Int,
   edit observer: any Observer,
 ) {
+  proved require end <= storage.group_count
+
   simd512.enable()
 
   for first in start..end { carry_short(edit storage, first, first_bit, edit observer) }
@@ -123,6 +128,8 @@ inline fn carry_short<words>(
   first_bit: Int,
   edit observer: any Observer,
 ) {
+  proved require 0 <= first < storage.group_count
+
   var group = first, held = storage.load_group(storage.place(first), edit observer)
   if first_bit <= 0 and not carry<words, 1>(edit storage, edit group, edit held, edit observer) {
     return
@@ -149,6 +156,9 @@ inline fn carry<words, distance>(
   edit held: secret [Row; words + 1],
   edit observer: any Observer,
 ) -> Bool {
+  proved require 0 <= group < storage.group_count
+  claim 0 <= group <= old group
+
   var staying = split_off(edit held, distance.trailing_zeros())
   if distance < lanes {
     for row in 0..words + 1 {
@@ -172,10 +182,10 @@ simd fn sweep<words>(
   start: Size,
   end: Int,
   band: Band,
-  ahead: Size,
+  ahead: GroupCount,
   edit observer: any Observer,
 ) {
-  require band.first >= short_bits
+  proved require end <= storage.group_count
 
   simd512.enable()
 
@@ -185,6 +195,8 @@ simd fn sweep<words>(
     var group = first, at = storage.place(first), distance = reach(band.first)
     var held = storage.load_group(at, edit observer)
     for bit in band.first..band.end {
+      invariant 0 <= group <= first and distance > 0 and identical(at, storage.place(group))
+
       if distance > group { break }
 
       storage.store_group(at, split_off(edit held, bit), edit observer)

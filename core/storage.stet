@@ -10,7 +10,9 @@
 // A tag's lowest bit is 1 for a record and 0 for padding. Its other bits are scratch space, which
 // each algorithm sets before it reads them. Between calls, a padding slot's words are zero.
 
-import ./layout { BlockBits, GroupCount, Layout, group_is_in_block, min_groups, nth_block }
+import ./layout {
+  BlockBits, GroupCount, Layout, group_is_in_block, group_is_in_storage, min_groups, nth_block,
+}
 import ./recording { Access, AccessKind, Array, Observer }
 import ./rows { Row, lanes }
 
@@ -59,7 +61,7 @@ pub fn groups_for(size: Size) -> GroupCount {
 }
 
 // Returns the row that holds a word of each record.
-pub inline fn row_of(word: Int) -> Int { word + 1 }
+pub inline fn row_of(word: Size) -> Int { word + 1 }
 
 // Returns a record's tag, with a number in its scratch space.
 pub inline fn tag_for(number: secret u64) -> secret u64 { (number <<% 1) | record_bit }
@@ -76,10 +78,14 @@ pub fn Storage.new(array: Array, block_bytes: Size) -> Storage<words> {
 pub inline fn Storage.block_groups(self) -> Size { 1 << @block_bits }
 
 pub inline fn Storage.place(self, group: Int) -> Place {
-  claim if 0 <= group < @group_count { @layout().has_block(result.block, result.offset + 1) }
+  claim if 0 <= group < @group_count { @has(result) }
 
   proof if 0 <= group < @group_count { group_is_in_block(@layout(), group) }
   Place { block: group >> @block_bits, offset: group & (@block_groups() - 1) }
+}
+
+pub spec fn Storage.has(self, at: Place) -> Bool {
+  at.offset >= 0 and @layout().has_block(at.block, at.offset + 1)
 }
 
 // Adds groups of padding, or drops groups, to have room for `size` slots. The spare slots are
@@ -89,7 +95,7 @@ pub fn Storage.resize(edit self, size: Size, edit observer: any Observer) {
 
   count = groups_for(size)
   for group in @group_count..count {
-    for row in 0..words + 1 { @report(:write, @place(group), row, edit observer) }
+    for row in 0..words + 1 { @report_new(group, row, edit observer) }
   }
 
   full = @block_groups()
@@ -118,6 +124,8 @@ pub fn Storage.resize(edit self, size: Size, edit observer: any Observer) {
 }
 
 pub inline fn Storage.load(self, at: Place, row: Int, edit observer: any Observer) -> secret Row {
+  proved require @has(at) and 0 <= row <= words
+
   @report(:read, at, row, edit observer)
   copy @blocks[at.block][at.offset][row]
 }
@@ -129,6 +137,8 @@ pub inline fn Storage.store(
   value: secret Row,
   edit observer: any Observer,
 ) {
+  proved require @has(at) and 0 <= row <= words
+
   @report(:write, at, row, edit observer)
   @blocks[at.block][at.offset][row] = copy value
 }
@@ -138,6 +148,8 @@ pub inline fn Storage.load_group(
   at: Place,
   edit observer: any Observer,
 ) -> secret [Row; words + 1] {
+  proved require @has(at)
+
   var group: secret [Row; words + 1] = [[0; lanes]; words + 1]
   for row in 0..words + 1 { group[row] = @load(at, row, edit observer) }
   group
@@ -149,6 +161,8 @@ pub inline fn Storage.store_group(
   group: secret [Row; words + 1],
   edit observer: any Observer,
 ) {
+  proved require @has(at)
+
   for row in 0..words + 1 { @store(at, row, group[row], edit observer) }
 }
 
@@ -162,6 +176,8 @@ pub inline fn Storage.prefetch(self, group: Size) {
 
 // For a loop that reads the slots in order, prefetches a group that it will soon reach.
 pub inline fn Storage.read_ahead(self, slot: Size) {
+  proved require slot < @group_count * lanes
+
   at = @place(slot / lanes)
   ahead = at.offset + read_ahead_groups
   if slot % lanes == 0 and ahead < @blocks[at.block].size {
@@ -180,6 +196,8 @@ pub inline fn Storage.load_word(
   row: Int,
   edit observer: any Observer,
 ) -> secret u64 {
+  proved require slot < @group_count * lanes and 0 <= row <= words
+
   at = @place(slot / lanes)
   @report(:read, at, row, edit observer)
   @blocks[at.block][at.offset][row][slot % lanes]
@@ -192,6 +210,8 @@ pub inline fn Storage.store_word(
   value: secret u64,
   edit observer: any Observer,
 ) {
+  proved require slot < @group_count * lanes and 0 <= row <= words
+
   at = @place(slot / lanes)
   @report(:write, at, row, edit observer)
   @blocks[at.block][at.offset][row][slot % lanes] = value
@@ -204,16 +224,33 @@ inline fn Storage.report<words, O: Observer>(
   row: Int,
   edit observer: O,
 ) {
+  proved require @has(at)
+
   if O.is_watching { observer.observe(@access(kind, at, row)) }
 }
 
+inline fn Storage.report_new<words, O: Observer>(self, group: Int, row: Int, edit observer: O) {
+  if O.is_watching {
+    observer.observe(access_to<words>(:write, @array, group, row))
+  }
+}
+
 fn Storage.access(self, kind: AccessKind, at: Place, row: Int) -> Access {
-  group = at.block * @block_groups() + at.offset
-  Access { kind, array: @array, index: group * (words + 1) + row }
+  proved require @has(at)
+
+  proof group_is_in_storage(@layout(), at.block, at.offset + 1)
+  access_to<words>(kind, @array, (at.block << @block_bits) + at.offset, row)
+}
+
+// The index can't wrap, since it counts rows that are in memory. A proof can't see that.
+fn access_to<words>(kind: AccessKind, array: Array, group: Int, row: Int) -> Access {
+  Access { kind, array, index: group *% (words + 1) +% row }
 }
 
 // Returns how many of the slots from `start` on hold a record.
 pub simd fn Storage.count_records(self, start: Size, edit observer: any Observer) -> secret Int {
+  proved require start <= @group_count * lanes
+
   var counts: secret Row = [0; lanes]
   for group in start.ceil_div(lanes)..@group_count {
     tags = @load(@place(group), tag_row, edit observer)
@@ -243,7 +280,7 @@ pub type Blocks<words, count> {
   groups: secret [List<[Row; words + 1]>; count],
 
   // Where they came from, in blocks.
-  first: Size,
+  first: Int,
   spacing: Int,
   block_bits: BlockBits,
   rows: Size,
@@ -266,7 +303,7 @@ pub type Blocks<words, count> {
   }
   claim every index in 0..count { @layout.has_block(nth_block(@first, @spacing, index), @end) }
   claim @block_bits == @layout.bits
-  claim @fetched <= @upcoming.size
+  claim @fetched == @upcoming.size or (@fetched < @upcoming.size and 0 <= @work < @pace)
   claim @upcoming.size == if @pace == 0 { 0 } else { @layout.groups_in(@first + 1) }
 
 // Lends `count` blocks that are `spacing` apart.
@@ -306,11 +343,13 @@ inline fn swap_blocks<size, count>(
   spacing: Int,
 ) {
   proved require count == 1 or spacing != 0
+  proved require every index in 0..count { 0 <= nth_block(first, spacing, index) < all.size }
   claim are_swapped(old lent, old all, lent, all, first, spacing, count)
 
   for index in 0..count {
     invariant are_swapped(old lent, old all, lent, all, first, spacing, index)
 
+    prove 0 <= nth_block(first, spacing, index) < all.size
     swap(edit lent[index], edit all[first + index * spacing])
   }
 }
@@ -372,6 +411,8 @@ pub inline fn Storage.with_block(
   if has_next { swap(edit block.upcoming, edit @blocks[number + 1]) }
 }
 
+pub spec fn Blocks.has(self, at: Place) -> Bool { 0 <= at.block < count and 0 <= at.offset < @end }
+
 // Returns how many rows a group has. The compiler unrolls a loop whose count it knows, which for
 // wide records would take it many minutes.
 pub inline fn Blocks.row_count(self) -> Size {
@@ -380,6 +421,8 @@ pub inline fn Blocks.row_count(self) -> Size {
 
 // Notes that some groups have been through some steps, and prefetches in proportion.
 pub inline fn Blocks.note_progress(edit self, groups: Size, steps: Size) {
+  proved require groups <= 8 and steps <= 6
+
   if @fetched == @upcoming.size { return }
 
   @work += groups * steps
@@ -400,7 +443,10 @@ pub inline fn Blocks.prefetch_alternate(self, offset: Size, are_odd: Bool) {
 }
 
 // Returns a group's number in the whole storage.
-pub inline fn Blocks.group_at(self, at: Place) -> Int {
+pub inline fn Blocks.group_at(self, at: Place) -> GroupCount {
+  proved require @has(at)
+
+  proof group_is_in_storage(@layout, nth_block(@first, @spacing, at.block), @end)
   ((@first + at.block * @spacing) << @block_bits) + at.offset
 }
 
@@ -415,6 +461,8 @@ pub inline fn Blocks.check_end(self) {
 }
 
 pub inline fn Blocks.load(self, at: Place, row: Int, edit observer: any Observer) -> secret Row {
+  proved require @has(at) and 0 <= row <= words
+
   @report(:read, at, row, edit observer)
   copy @groups[at.block][at.offset][row]
 }
@@ -426,6 +474,8 @@ pub inline fn Blocks.store(
   value: secret Row,
   edit observer: any Observer,
 ) {
+  proved require @has(at) and 0 <= row <= words
+
   @report(:write, at, row, edit observer)
   @groups[at.block][at.offset][row] = copy value
 }
@@ -437,9 +487,13 @@ inline fn Blocks.report<words, count, O: Observer>(
   row: Int,
   edit observer: O,
 ) {
+  proved require @has(at)
+
   if O.is_watching { observer.observe(@access(kind, at, row)) }
 }
 
 fn Blocks.access(self, kind: AccessKind, at: Place, row: Int) -> Access {
-  Access { kind, array: @array, index: @group_at(at) * (words + 1) + row }
+  proved require @has(at)
+
+  access_to<words>(kind, @array, @group_at(at), row)
 }

@@ -1,0 +1,56 @@
+// Has `stet prove` show that no guard in the package can fail, for any call that meets its
+// `require` lines. Generic code is only proved for the types that it's given, so this file gives it
+// some.
+//
+// The `must` line is here and not in oblivious.stet. There it would cover an importer's release
+// too, which rejects the guards that only the package's claims can prove.
+
+must only panic explicitly
+
+import ./oblivious { Observer, Order, Recorder, Table }
+
+// Any arguments at all.
+pub data Arguments {
+  position: Int,
+  word: Int,
+  order: Order,
+  marks: List<Bool>,
+  destinations: List<Int>,
+  size: Size,
+}
+
+// Records of more than eight words take other loops.
+pub fn no_call_panics(
+  edit narrow: Table<1>,
+  edit recorded: Table<3, Recorder>,
+  edit wide: Table<16>,
+  arguments: Arguments,
+) {
+  make_each_call(edit narrow, arguments)
+  make_each_call(edit recorded, arguments)
+  make_each_call(edit wide, arguments)
+}
+
+fn make_each_call<words, O: Observer>(edit table: Table<words, O>, arguments: Arguments) {
+  Arguments { position, word, order, marks, destinations, size } = arguments
+  table.push([0; words])
+  if 0 <= position < table.size {
+    (is_record, record) = table.get(position)
+    table.set(position, record, is_record)
+  }
+
+  _ = table.count()
+  if 0 <= word < words { table.sort_by(word, order) }
+  if marks.size == table.size { table.compact(marks) }
+  if destinations.size == table.size {
+    table.expand(destinations, size) catch _ {}
+  }
+
+  if destinations.size == table.size {
+    table.scatter(destinations, size) catch _ {}
+  }
+
+  table.pad_to(size) catch _ {}
+  table.truncate(size)
+  table = Table<words, O>(block_bytes: size)
+}
