@@ -10,8 +10,8 @@ import ./layout {
 }
 import ./recording { Observer }
 import ./rows {
-  Row, exchange, exchange_by_sums, first_of_pair, lanes, mask_of, min_and_max, partners, select,
-  sign_mask, transpose,
+  Row, are_masks, is_exchange, exchange, exchange_by_sums, first_of_pair, lanes, mask_of,
+  min_and_max, partners, select, sign_mask, transpose,
 }
 import ./storage { Blocks, Place, Storage, tag_row }
 import ./rules { Rule }
@@ -87,6 +87,22 @@ inline fn store_rows<words, count, size>(
 // The rows that decide a tile's swaps. If the rule has no key, the keys are zero and unused.
 type Ranks<R: Rule, size> { keys: secret [Row; size], tags: secret [Row; size] }
 
+// Whether each rank is small enough for the comparisons to be right.
+spec fn are_small(ranks: Row) -> Bool {
+  every lane in 0..lanes { ranks[lane] < 1 << 63 }
+}
+
+// Whether a slot has to change places with a later one, which is 2^`bit` away.
+spec fn is_swapped<R: Rule>(key: u64, tag: u64, later_key: u64, later_tag: u64, bit: Int) -> Bool {
+  if R.is_routing {
+    has_bit(tag, bit + 1) or has_bit(later_tag, bit + 1)
+  } else if R.has_key {
+    later_key < key or (later_key == key and later_tag < tag)
+  } else {
+    later_tag < tag
+  }
+}
+
 inline fn first_carried_row<R: Rule>() -> Int {
   if R.has_key { key_row + 1 } else { tag_row + 1 }
 }
@@ -128,6 +144,19 @@ inline fn Ranks.must_swap(
   tags: secret Row,
   bit: Int,
 ) -> secret Row {
+  require 0 <= group < size and 0 <= bit <= 62
+  claim are_masks(result)
+  claim if R.is_routing
+      or are_small(@keys[group])
+        and are_small(@tags[group])
+        and are_small(keys)
+        and are_small(tags) {
+    every lane in 0..lanes {
+      (result[lane] != 0)
+        == is_swapped<R>(@keys[group][lane], @tags[group][lane], keys[lane], tags[lane], bit)
+    }
+  }
+
   var mask: secret Row = [0; lanes]
   for lane in 0..lanes {
     difference = tags[lane] -% @tags[group][lane]
@@ -143,6 +172,42 @@ inline fn Ranks.must_swap(
   mask
 }
 
+// Does one step on two groups whose slots are 2^`bit` apart, and returns the mask of its swaps.
+inline fn Ranks.compare_and_swap(edit self, low: Int, high: Int, bit: Int) -> secret Row {
+  require 0 <= low < high < size and 0 <= bit <= 62
+
+  spec keys = old @keys
+  spec tags = old @tags
+  spec can_compare = R.is_routing
+    or are_small(keys[low])
+      and are_small(keys[high])
+      and are_small(tags[low])
+      and are_small(tags[high])
+  claim are_masks(result)
+  claim if can_compare {
+    every lane in 0..lanes {
+      (result[lane] != 0)
+        == is_swapped<R>(keys[low][lane], tags[low][lane], keys[high][lane], tags[high][lane], bit)
+    }
+  }
+
+  // A key stays with its tag, and the mask is true to both, so it can move the rest of each slot.
+  claim if can_compare { is_exchange(result, tags, @tags, low, high) }
+  claim if can_compare and R.has_key { is_exchange(result, keys, @keys, low, high) }
+
+  swaps = @must_swap(low, @keys[high], @tags[high], bit)
+  if R.is_routing {
+    exchange(swaps, edit @tags, low, high)
+  } else if R.has_key {
+    min_and_max(edit @keys, low, high)
+    exchange_by_sums(swaps, edit @tags, low, high)
+  } else {
+    min_and_max(edit @tags, low, high)
+  }
+
+  swaps
+}
+
 // Merges each lane of the tile upward, and returns the masks of the swaps that each step made. The
 // last step's slots are 2^`last_bit` apart.
 inline fn Ranks.merge_groups<R: Rule, size, steps>(
@@ -153,16 +218,7 @@ inline fn Ranks.merge_groups<R: Rule, size, steps>(
   for step in reverse 0..steps {
     for pair in 0..size / 2 {
       low = first_of_pair(pair, 1 << step)
-      high = low + (1 << step)
-      swaps[step][pair] = @must_swap(low, @keys[high], @tags[high], last_bit + step)
-      if R.is_routing {
-        exchange(swaps[step][pair], edit @tags, low, high)
-      } else if R.has_key {
-        min_and_max(edit @keys, low, high)
-        exchange_by_sums(swaps[step][pair], edit @tags, low, high)
-      } else {
-        min_and_max(edit @tags, low, high)
-      }
+      swaps[step][pair] = @compare_and_swap(low, low + (1 << step), last_bit + step)
     }
   }
 
@@ -191,6 +247,34 @@ inline fn Ranks.order_lanes<R: Rule, size, stride>(
   edit self,
   is_descending: Bool,
 ) -> secret [Row; size] {
+  spec keys_before = old @keys
+  spec tags_before = old @tags
+  claim every group in 0..size { are_masks(result[group]) }
+
+  // A lane takes its partner's key and tag exactly where its mask is set.
+  claim every group in 0..size {
+    every lane in 0..lanes {
+      source = if result[group][lane] == 0 { lane } else { lane ^ stride }
+      @keys[group][lane] == keys_before[group][source]
+        and @tags[group][lane] == tags_before[group][source]
+    }
+  }
+
+  // The two lanes of a pair agree, unless they tie, and swap if they're the wrong way round.
+  claim every group in 0..size {
+    (keys, tags) = (keys_before[group], tags_before[group])
+    every low in 0..lanes {
+      high = low | stride
+      if low != high
+          and (R.is_routing or are_small(keys) and are_small(tags) and tags[low] != tags[high]) {
+        is_wrong =
+          is_swapped<R>(keys[low], tags[low], keys[high], tags[high], stride.trailing_zeros())
+        result[group][low] == result[group][high]
+          and (result[group][low] != 0) == (is_wrong != (is_descending and not R.is_routing))
+      }
+    }
+  }
+
   reversed = reversed_lanes<stride>(is_descending)
   var swaps: secret [Row; size] = [[0; lanes]; size]
   for group in 0..size {
@@ -220,6 +304,13 @@ inline fn reversed_lanes<stride>(is_descending: Bool) -> Row {
 }
 
 inline fn swap_lanes<size, stride>(swaps: secret [Row; size], edit rows: secret [Row; size]) {
+  claim every group in 0..size {
+    every lane in 0..lanes {
+      source = if swaps[group][lane] == 0 { lane } else { lane ^ stride }
+      if are_masks(swaps[group]) { rows[group][lane] == (old rows)[group][source] }
+    }
+  }
+
   for group in 0..size {
     rows[group] = select(swaps[group], partners<stride>(rows[group]), rows[group])
   }
@@ -416,6 +507,15 @@ pub simd fn compare_lanes<R: Rule, words, width>(
 }
 
 inline fn swap_mirrored<width>(swaps: secret Row, edit rows: secret [Row; 2]) {
+  claim if are_masks(swaps) {
+    every lane in 0..lanes {
+      mirror = lane ^ (width - 1)
+      before = ((old rows)[0][lane], (old rows)[1][mirror])
+      (rows[0][lane], rows[1][mirror])
+        == if swaps[lane] == 0 { before } else { (before.1, before.0) }
+    }
+  }
+
   rows = [
     select(swaps, partners<(width - 1)>(rows[1]), rows[0]),
     select(partners<(width - 1)>(swaps), partners<(width - 1)>(rows[0]), rows[1]),
