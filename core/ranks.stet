@@ -8,7 +8,7 @@ import cpu/simd512
 import ./comparators { Span, key_row }
 import ./recording { Observer }
 import ./rows { lanes, positions_in }
-import ./storage { Blocks, Place, record_bit, record_mask, row_of, tag_row }
+import ./storage { Blocks, Place, is_record, record_bit, record_mask, row_of, tag_row }
 
 const key_shift = 62
 const padding_bit: u64 = 1 << 61
@@ -18,6 +18,62 @@ pub data SortKey { word: Int, is_descending: Bool }
 // Sorting downward is sorting the keys' complements upward.
 inline fn SortKey.flip(self) -> u64 {
   if @is_descending { ~u64(0) } else { 0 }
+}
+
+// Returns the two numbers for a slot with this key, tag and position.
+inline fn rank_of(
+  key: constant_time u64,
+  tag: constant_time u64,
+  position: u64,
+  flip: u64,
+) -> constant_time (u64, u64) {
+  is_padding = ~record_mask(tag)
+  whole = (key ^ flip) | is_padding
+  flags = ((whole & 1) <<% key_shift) | (is_padding & padding_bit) | (tag & record_bit)
+  (whole >> 1, flags | (position <<% 1))
+}
+
+// Returns the key that a rank was made from, or zero for padding.
+inline fn key_of(first: constant_time u64, tag: constant_time u64, flip: u64) -> constant_time u64 {
+  whole = (first <<% 1) | (tag >> key_shift)
+  (whole ^ flip) & record_mask(tag)
+}
+
+// What a sort needs to know of a slot.
+pub spec data Slot { key: u64, tag: u64, position: Size }
+
+spec fn Slot.rank(self, key: SortKey) -> (u64, u64) {
+  rank_of(@key, @tag, u64(@position), key.flip())
+}
+
+// Whether a slot belongs before another. Records come first, and ties keep their order.
+spec fn Slot.belongs_before(self, other: Slot, key: SortKey) -> Bool {
+  if is_record(@tag) != is_record(other.tag) {
+    is_record(@tag)
+  } else if is_record(@tag) and @key != other.key {
+    (@key < other.key) != key.is_descending
+  } else {
+    @position < other.position
+  }
+}
+
+// Ranks are in the order that a stable sort has to give, whatever the keys are.
+pub proof fn ranks_are_in_order(a: Slot, b: Slot, key: SortKey) {
+  spec first = a.rank(key)
+  spec second = b.rank(key)
+  claim (first.0 < second.0 or (first.0 == second.0 and first.1 < second.1))
+    == a.belongs_before(b, key)
+
+  // The comparators need these two.
+  claim first.0 < 1 << 63 and first.1 < 1 << 63
+  claim if a.position != b.position { first.1 != second.1 }
+}
+
+// A record gets its key back, and padding stays padding and gets a zero.
+pub proof fn ranks_can_be_undone(slot: Slot, key: SortKey) {
+  spec rank = slot.rank(key)
+  claim is_record(rank.1) == is_record(slot.tag)
+  claim key_of(rank.0, rank.1, key.flip()) == if is_record(slot.tag) { slot.key } else { 0 }
 }
 
 // The key changes places with the word that's in the row that the comparators read.
@@ -39,12 +95,7 @@ pub simd fn set_ranks<words>(
     var keys = block.load(at, row_of(key.word), edit observer)
     positions = positions_in(block.group_at(at))
     for lane in 0..lanes {
-      is_padding = ~record_mask(tags[lane])
-      whole = (keys[lane] ^ flip) | is_padding
-      keys[lane] = whole >> 1
-      tags[lane] &= record_bit
-      tags[lane] |= (((whole & 1) <<% key_shift) | (is_padding & padding_bit))
-        | (positions[lane] <<% 1)
+      (keys[lane], tags[lane]) = rank_of(keys[lane], tags[lane], positions[lane], flip)
     }
 
     displaced = block.load(at, key_row, edit observer)
@@ -71,11 +122,7 @@ pub simd fn restore_records<words>(
     at = Place { block: 0, offset }
     tags = block.load(at, tag_row, edit observer)
     var keys = block.load(at, key_row, edit observer)
-    for lane in 0..lanes {
-      whole = (keys[lane] <<% 1) | (tags[lane] >> key_shift)
-      keys[lane] = (whole ^ flip) & record_mask(tags[lane])
-    }
-
+    for lane in 0..lanes { keys[lane] = key_of(keys[lane], tags[lane], flip) }
     displaced = block.load(at, row_of(key.word), edit observer)
     block.store(at, key_row, displaced, edit observer)
     block.store(at, row_of(key.word), keys, edit observer)

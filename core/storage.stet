@@ -63,11 +63,15 @@ pub fn groups_for(size: Size) -> GroupCount {
 // Returns the row that holds a word of each record.
 pub inline fn row_of(word: Size) -> Int { word + 1 }
 
+pub spec fn is_record(tag: u64) -> Bool { tag % 2 == 1 }
+
 // Returns a record's tag, with a number in its scratch space.
-pub inline fn tag_for(number: secret u64) -> secret u64 { (number <<% 1) | record_bit }
+pub inline fn tag_for(number: constant_time u64) -> constant_time u64 {
+  (number <<% 1) | record_bit
+}
 
 // Returns a mask that's set if the tag is a record's.
-pub inline fn record_mask(tag: secret u64) -> secret u64 { 0 -% (tag & record_bit) }
+pub inline fn record_mask(tag: constant_time u64) -> constant_time u64 { 0 -% (tag & record_bit) }
 
 // A block has at least `min_groups`, however small `block_bytes` is.
 pub fn Storage.new(array: Array, block_bytes: Size) -> Storage<words> {
