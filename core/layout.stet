@@ -31,6 +31,27 @@ pub spec fn Layout.groups_in(self, block: Int) -> Int {
   min(max(@total - (block << @bits), 0), @full())
 }
 
+pub spec fn Layout.block_of(self, group: Int) -> Int {
+  opaque
+
+  group >> @bits
+}
+
+pub spec fn Layout.offset_of(self, group: Int) -> Int {
+  opaque
+
+  claim result >= 0
+  claim if group >= 0 { @group_at(@block_of(group), result) == group }
+
+  group & (@full() - 1)
+}
+
+pub spec fn Layout.group_at(self, block: Int, offset: Int) -> Int {
+  opaque
+
+  (block << @bits) + offset
+}
+
 // Whether a block exists, and has at least `count` groups.
 pub spec fn Layout.has_block(self, block: Int, count: Int) -> Bool {
   0 <= block < @block_count() and 0 < count <= @groups_in(block)
@@ -116,13 +137,19 @@ pub proof fn next_piece_fits(start: Int, size: Int, whole: Int) {
 }
 
 pub proof fn group_is_in_block(layout: Layout, group: Int) {
-  require 0 <= group < layout.total
-  claim layout.has_block(group >> layout.bits, (group & (layout.full() - 1)) + 1)
+  require 0 <= group
+  claim layout.has_block(layout.block_of(group), layout.offset_of(group) + 1)
+    == (group < layout.total)
 }
 
 pub proof fn group_is_in_storage(layout: Layout, block: Int, count: Int) {
   require layout.has_block(block, count)
   claim 0 <= block << layout.bits and (block << layout.bits) + count <= layout.total
+
+  spec group = layout.group_at(block, count - 1)
+  claim 0 <= group < layout.total
+    and layout.block_of(group) == block
+    and layout.offset_of(group) == count - 1
 }
 
 pub proof fn short_range_is_in_block(layout: Layout, start: Int, count: Int) {

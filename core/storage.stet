@@ -82,7 +82,10 @@ pub fn Storage.new(array: Array, block_bytes: Size) -> Storage<words> {
 pub inline fn Storage.block_groups(self) -> Size { 1 << @block_bits }
 
 pub inline fn Storage.place(self, group: Int) -> Place {
-  claim if 0 <= group < @group_count { @has(result) }
+  claim if 0 <= group < @group_count { @has(result) and @group_at(result) == group }
+  claim if group >= 0 {
+    result.block == @layout().block_of(group) and result.offset == @layout().offset_of(group)
+  }
 
   proof if 0 <= group < @group_count { group_is_in_block(@layout(), group) }
   Place { block: group >> @block_bits, offset: group & (@block_groups() - 1) }
@@ -92,10 +95,29 @@ pub spec fn Storage.has(self, at: Place) -> Bool {
   at.offset >= 0 and @layout().has_block(at.block, at.offset + 1)
 }
 
+pub spec fn Storage.slot_count(self) -> Int { @group_count * lanes }
+
+// Which group is at a place.
+pub spec fn Storage.group_at(self, at: Place) -> Int { @layout().group_at(at.block, at.offset) }
+
+// A slot's part of a row. The slots that are past the end count as blank padding.
+pub spec fn Storage.word(self, slot: Int, row: Int) -> u64 {
+  opaque
+
+  if slot < 0 or slot >= @slot_count() or row < 0 or row > words { return 0 }
+  group_is_in_block(@layout(), slot / lanes)
+  @blocks[@layout().block_of(slot / lanes)][@layout().offset_of(slot / lanes)][row][slot % lanes]
+}
+
+pub spec fn Storage.has_record(self, slot: Int) -> Bool { is_record(@word(slot, tag_row)) }
+
 // Adds groups of padding, or drops groups, to have room for `size` slots. The spare slots are
 // padding.
 pub fn Storage.resize(edit self, size: Size, edit observer: any Observer) {
   claim @group_count == groups_for(size)
+  claim every slot in 0..@slot_count() {
+    every row in 0..=words { @word(slot, row) == (old self).word(slot, row) }
+  }
 
   count = groups_for(size)
   for group in @group_count..count {
@@ -112,6 +134,14 @@ pub fn Storage.resize(edit self, size: Size, edit observer: any Observer) {
         == if other < block { after.groups_in(other) } else { before.groups_in(other) }
     }
 
+    invariant every other in 0..@blocks.size {
+      every offset in 0..@blocks[other].size {
+        is_old = other < before.block_count() and offset < before.groups_in(other)
+        @blocks[other][offset]
+          == if is_old { (old @blocks)[other][offset] } else { [[0; lanes]; words + 1] }
+      }
+    }
+
     if block == @blocks.size {
       @blocks.push([])
 
@@ -125,11 +155,19 @@ pub fn Storage.resize(edit self, size: Size, edit observer: any Observer) {
   }
 
   @group_count = count
+  prove every slot in 0..@slot_count() {
+    every row in 0..=words { @word(slot, row) == (old self).word(slot, row) }
+  } by {
+    group_is_in_block(after, slot / lanes)
+    group_is_in_block(before, slot / lanes)
+  }
 }
 
 pub inline fn Storage.load(self, at: Place, row: Int, edit observer: any Observer) -> secret Row {
   proved require @has(at) and 0 <= row <= words
+  claim every lane in 0..lanes { result[lane] == @word(@group_at(at) * lanes + lane, row) }
 
+  proof group_is_in_storage(@layout(), at.block, at.offset + 1)
   @report(:read, at, row, edit observer)
   copy @blocks[at.block][at.offset][row]
 }
@@ -142,7 +180,15 @@ pub inline fn Storage.store(
   edit observer: any Observer,
 ) {
   proved require @has(at) and 0 <= row <= words
+  claim every slot in 0..@slot_count() {
+    every other_row in 0..=words {
+      is_stored = slot / lanes == @group_at(at) and other_row == row
+      @word(slot, other_row)
+        == if is_stored { value[slot % lanes] } else { (old self).word(slot, other_row) }
+    }
+  }
 
+  proof group_is_in_storage(@layout(), at.block, at.offset + 1)
   @report(:write, at, row, edit observer)
   @blocks[at.block][at.offset][row] = copy value
 }
@@ -201,6 +247,7 @@ pub inline fn Storage.load_word(
   edit observer: any Observer,
 ) -> secret u64 {
   proved require slot < @group_count * lanes and 0 <= row <= words
+  claim result == @word(slot, row)
 
   at = @place(slot / lanes)
   @report(:read, at, row, edit observer)
@@ -215,6 +262,16 @@ pub inline fn Storage.store_word(
   edit observer: any Observer,
 ) {
   proved require slot < @group_count * lanes and 0 <= row <= words
+  claim every other in 0..@slot_count() {
+    every other_row in 0..=words {
+      @word(other, other_row)
+        == if other == slot and other_row == row {
+          value
+        } else {
+          (old self).word(other, other_row)
+        }
+    }
+  }
 
   at = @place(slot / lanes)
   @report(:write, at, row, edit observer)
@@ -251,29 +308,94 @@ fn access_to<words>(kind: AccessKind, array: Array, group: Int, row: Int) -> Acc
   Access { kind, array, index: group *% (words + 1) +% row }
 }
 
+// How many of the slots from `start` to `end` hold a record.
+pub spec fn Storage.records_in(self, start: Int, end: Int) -> Int {
+  claim 0 <= result <= max(end - start, 0)
+  claim (result == 0) == every slot in start..end { not @has_record(slot) }
+  decreases max(end - start, 0)
+
+  if end <= start { 0 } else { @records_in(start, end - 1) + Int(@has_record(end - 1)) }
+}
+
+spec fn sum_of(row: Row) -> Int {
+  Int(row[0]) + row[1] + row[2] + row[3] + row[4] + row[5] + row[6] + row[7]
+}
+
+pub proof fn records_in_two_parts<words>(
+  storage: Storage<words>,
+  start: Int,
+  middle: Int,
+  end: Int,
+) {
+  require start <= middle <= end
+  claim storage.records_in(start, end)
+    == storage.records_in(start, middle) + storage.records_in(middle, end)
+}
+
+proof fn records_in_group<words>(storage: Storage<words>, start: Int, end: Int) {
+  require start <= end
+  claim every lane in 0..lanes {
+    storage.records_in(start, end + lane + 1)
+      == storage.records_in(start, end + lane) + storage.word(end + lane, tag_row) % 2
+  }
+}
+
 // Returns how many of the slots from `start` on hold a record.
 pub simd fn Storage.count_records(self, start: Size, edit observer: any Observer) -> secret Int {
   proved require start <= @group_count * lanes
+  claim result == @records_in(start, @slot_count())
 
+  spec first = start.ceil_div(lanes)
   var counts: secret Row = [0; lanes]
   for group in start.ceil_div(lanes)..@group_count {
+    invariant every lane in 0..lanes { counts[lane] <= group - first }
+    invariant sum_of(counts) == @records_in(first * lanes, group * lanes)
+
     tags = @load(@place(group), tag_row, edit observer)
     for lane in 0..lanes { counts[lane] +%= tags[lane] & record_bit }
+    proof records_in_group(self, first * lanes, group * lanes)
   }
 
   var count: secret u64 = 0
   for lane in 0..lanes { count +%= counts[lane] }
+  proof records_in_two_parts(self, start, first * lanes, @slot_count())
   for slot in start..start.round_up(lanes) {
+    invariant count == @records_in(first * lanes, @slot_count()) + @records_in(start, slot)
+
     count +%= @load_word(slot, tag_row, edit observer) & record_bit
   }
 
   Int.wrap(count)
 }
 
+// Whether only the slots from `start` to `end`, and the first `rows` of the next, have been zeroed.
+pub spec fn Storage.is_cleared(
+  self,
+  before: Storage<words>,
+  start: Int,
+  end: Int,
+  rows: Int,
+) -> Bool {
+  every slot in 0..@slot_count() {
+    every row in 0..=words {
+      is_zeroed = start <= slot < end or (slot == end and row < rows)
+      @word(slot, row) == if is_zeroed { 0 } else { before.word(slot, row) }
+    }
+  }
+}
+
 // Makes padding of every slot from `start` on.
 pub fn Storage.clear_from(edit self, start: Size, edit observer: any Observer) {
+  claim @is_cleared(old self, start, @slot_count(), 0)
+
   for slot in start..@group_count * lanes {
-    for row in 0..words + 1 { @store_word(slot, row, 0, edit observer) }
+    invariant @is_cleared(old self, start, slot, 0)
+
+    for row in 0..words + 1 {
+      invariant @is_cleared(old self, start, slot, row)
+
+      @store_word(slot, row, 0, edit observer)
+    }
   }
 }
 
