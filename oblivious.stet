@@ -12,7 +12,7 @@ import ./core/expansion
 import ./core/ranks { SortKey }
 import ./core/recording
 import ./core/rows { lanes, mask_of }
-import ./core/storage { Storage, record_bit, row_of, tag_row }
+import ./core/storage { Storage, record_bit, records_in_two_parts, row_of, tag_row }
 
 pub type Access = recording.Access
 pub type AccessKind = recording.AccessKind
@@ -53,22 +53,52 @@ pub type Table<words, O: Observer = Unobserved> {
   // public, so it mustn't ever be worked out from the slots.
   is_packed: Bool = false,
 }
-  claim @size <= @storage.group_count * lanes
+  claim @size <= @storage.slot_count()
+
+  // For the four methods that move records, this is only tested.
+  claim every pub method except [sort_by, compact, expand, scatter] {
+    if are_sound(old @storage, old @size, old @is_packed) { are_sound(@storage, @size, @is_packed) }
+  }
+
+// Whether a slot holds a record, and the words that it holds.
+pub spec fn Table.has_record(self, position: Int) -> Bool { @storage.has_record(position) }
+
+pub spec fn Table.word(self, position: Int, word: Int) -> u64 { @storage.word(position, word + 1) }
+
+// What the methods rely on: padding is all zeros, the storage's spare slots are padding, and
+// `is_packed` is true to the slots.
+pub spec fn Table.is_sound(self) -> Bool { are_sound(@storage, @size, @is_packed) }
+
+spec fn are_sound<words>(storage: Storage<words>, size: Int, is_packed: Bool) -> Bool {
+  storage.is_padding_blank()
+    and (every slot in size..storage.slot_count() { not storage.has_record(slot) })
+    and (not is_packed or storage.is_packed())
+}
+
+// Whether the slots from `start` to `end` hold what they did before.
+pub spec fn Table.keeps(self, before: Table<words, O>, start: Int, end: Int) -> Bool {
+  every position in start..end {
+    @has_record(position) == before.has_record(position)
+      and every word in 0..words { @word(position, word) == before.word(position, word) }
+  }
+}
 
 // Steps are grouped into blocks of about `block_bytes`. That affects speed and the order of the
 // accesses, but never a result.
 pub fn Table.new(block_bytes: Size = default_block_bytes) -> Table<words, O> {
-  claim result.size == 0
+  claim result.size == 0 and result.is_sound()
 
   Table { storage: Storage.new(:table, block_bytes), size: 0, observer: O.new() }
 }
 
 // Adds a slot at the end, which holds the record.
 pub inline fn Table.push(edit self, record: secret [u64; words]) {
-  claim @size == old @size + 1
+  claim @size == old @size + 1 and @keeps(old self, 0, old @size)
+  claim @has_record(old @size) and every word in 0..words { @word(old @size, word) == record[word] }
 
   @size += 1
   if @size > @storage.group_count * lanes { @storage.resize(@size, edit @observer) }
+  prove if (old self).is_sound() { @is_sound() }
   @set(@size - 1, record, is_record: true)
 }
 
@@ -76,6 +106,13 @@ pub inline fn Table.push(edit self, record: secret [u64; words]) {
 // that's false and a record of zeros.
 pub inline fn Table.get(edit self, position: Int) -> secret (Bool, [u64; words]) {
   require 0 <= position < @size
+  claim result.0 == @has_record(position)
+  claim every word in 0..words { result.1[word] == @word(position, word) }
+  claim if @is_sound() and not result.0 {
+    every word in 0..words { result.1[word] == 0 }
+  }
+
+  claim @size == old @size and @keeps(old self, 0, @size)
 
   @storage.read_ahead(position)
   is_record = @storage.load_word(position, tag_row, edit @observer) & record_bit != 0
@@ -95,22 +132,45 @@ pub inline fn Table.set(
   is_record: secret Bool,
 ) {
   require 0 <= position < @size
+  claim @has_record(position) == is_record
+  claim every word in 0..words {
+    @word(position, word) == if is_record { record[word] } else { 0 }
+  }
+
+  claim @size == old @size
+    and @keeps(old self, 0, position)
+    and @keeps(old self, position + 1, @storage.slot_count())
 
   @is_packed = false
   kept = mask_of(is_record)
   @storage.store_word(position, tag_row, record_bit & kept, edit @observer)
   for word in 0..words {
+    invariant @has_record(position) == is_record
+    invariant every done in 0..word { @word(position, done) == record[done] & kept }
+    invariant every other in 0..@storage.slot_count() {
+      every row in 0..=words {
+        other == position or @storage.word(other, row) == (old @storage).word(other, row)
+      }
+    }
+
     @storage.store_word(position, row_of(word), record[word] & kept, edit @observer)
   }
 }
 
 // Returns the number of records, which is private.
-pub fn Table.count(edit self) -> secret Int { @storage.count_records(0, edit @observer) }
+pub fn Table.count(edit self) -> secret Int {
+  claim if @is_sound() { result == @storage.records_in(0, @size) }
+  claim @size == old @size and @keeps(old self, 0, @size)
+
+  proof records_in_two_parts(@storage, 0, @size, @storage.slot_count())
+  @storage.count_records(0, edit @observer)
+}
 
 // Sorts the records by one of their words, as an unsigned number, and puts the padding after them.
 // Records that tie keep their order, so to sort by several words, start with the least important.
 pub fn Table.sort_by(edit self, word: Int, order: Order = :ascending) {
   require 0 <= word < words
+  tested claim if (old self).is_sound() { @is_sound() }
 
   key = SortKey { word, is_descending: order is :descending }
   bitonic.sort_by_key(edit @storage, key, edit @observer)
@@ -121,6 +181,7 @@ pub fn Table.sort_by(edit self, word: Int, order: Order = :ascending) {
 // padding, and its size stays the same. There's a mark for each slot, which is ignored for padding.
 pub fn Table.compact(edit self, marks: secret [Bool]) {
   require marks.size == @size
+  tested claim if (old self).is_sound() { @is_sound() }
 
   compaction.keep_marked(edit @storage, marks, edit @observer)
   @is_packed = true
@@ -135,6 +196,7 @@ pub fn Table.expand(edit self, destinations: secret [Int], size: Size) fails Ref
   require destinations.size == @size
 
   claim @size == if succeeds { size } else { old @size }
+  tested claim if (old self).is_sound() { @is_sound() }
 
   is_valid = if @is_packed {
     expansion.expand_packed(edit @storage, destinations, size, edit @observer)
@@ -150,6 +212,7 @@ pub fn Table.scatter(edit self, destinations: secret [Int], size: Size) fails Re
   require destinations.size == @size
 
   claim @size == if succeeds { size } else { old @size }
+  tested claim if (old self).is_sound() { @is_sound() }
 
   is_valid = expansion.scatter(edit @storage, destinations, size, edit @observer)
   @finish_spread(is_valid, size)
@@ -175,6 +238,14 @@ fn Table.finish_spread(edit self, is_valid: secret Bool, size: Size) fails Refus
 pub fn Table.pad_to(edit self, size: Size) fails Refusal {
   claim @size == if succeeds { size } else { old @size }
   claim if size >= old @size { succeeds }
+  claim @keeps(old self, 0, min(@size, old @size))
+  claim if (old self).is_sound() {
+    fails == any position in size..old @size { (old self).has_record(position) }
+  }
+
+  claim if (old self).is_sound() {
+    every position in old @size..@size { not @has_record(position) }
+  }
 
   if size < @size {
     refuse_unless(@storage.count_records(size, edit @observer) == 0, :record_cut_off)
@@ -187,7 +258,7 @@ pub fn Table.pad_to(edit self, size: Size) fails Refusal {
 // Drops every slot from `size` on, whether or not it holds a record. Unlike `pad_to`, it can't
 // fail, so it doesn't reveal whether there were more records than fit.
 pub fn Table.truncate(edit self, size: Size) {
-  claim @size == min(size, old @size)
+  claim @size == min(size, old @size) and @keeps(old self, 0, @size)
 
   @size = min(size, @size)
   @storage.resize(@size, edit @observer)

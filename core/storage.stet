@@ -104,12 +104,25 @@ pub spec fn Storage.group_at(self, at: Place) -> Int { @layout().group_at(at.blo
 pub spec fn Storage.word(self, slot: Int, row: Int) -> u64 {
   opaque
 
+  claim if slot >= @slot_count() { result == 0 }
+
   if slot < 0 or slot >= @slot_count() or row < 0 or row > words { return 0 }
   group_is_in_block(@layout(), slot / lanes)
   @blocks[@layout().block_of(slot / lanes)][@layout().offset_of(slot / lanes)][row][slot % lanes]
 }
 
 pub spec fn Storage.has_record(self, slot: Int) -> Bool { is_record(@word(slot, tag_row)) }
+
+pub spec fn Storage.is_padding_blank(self) -> Bool {
+  every slot in 0..@slot_count() {
+    @has_record(slot) or every row in 1..=words { @word(slot, row) == 0 }
+  }
+}
+
+// Whether every record is before all of the padding.
+pub spec fn Storage.is_packed(self) -> Bool {
+  every slot in 1..@slot_count() { @has_record(slot - 1) or not @has_record(slot) }
+}
 
 // Adds groups of padding, or drops groups, to have room for `size` slots. The spare slots are
 // padding.
