@@ -198,6 +198,11 @@ pub fn Table.expand(edit self, destinations: secret [Int], size: Size) fails Ref
   claim @size == if succeeds { size } else { old @size }
   tested claim if (old self).is_sound() { @is_sound() }
 
+  // With gaps to close, the check relies on a compaction, and so is only tested.
+  claim if (old self).is_sound() and old @is_packed {
+    succeeds == expansion.are_valid(old @storage, destinations, size)
+  }
+
   is_valid = if @is_packed {
     expansion.expand_packed(edit @storage, destinations, size, edit @observer)
   } else {
@@ -222,6 +227,7 @@ pub fn Table.scatter(edit self, destinations: secret [Int], size: Size) fails Re
 // any other. None of them has moved a record.
 fn Table.finish_spread(edit self, is_valid: secret Bool, size: Size) fails Refusal {
   claim @size == if succeeds { size } else { old @size }
+  claim succeeds == is_valid
 
   refuse_unless(is_valid, :bad_destinations) catch refusal {
     @storage.resize(@size, edit @observer)

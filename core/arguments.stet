@@ -33,6 +33,10 @@ pub inline fn load_destinations(
   group: GroupCount,
   edit observer: any Observer,
 ) -> secret Row {
+  claim every lane in 0..lanes {
+    result[lane] == u64.wrap(destinations.get(group * lanes + lane) else 0)
+  }
+
   first = group * lanes
   report_reads(first, min(first + lanes, destinations.size), edit observer)
   if first + lanes > destinations.size { return last_destinations(destinations, first) }
@@ -44,6 +48,9 @@ pub inline fn load_destinations(
 
 fn last_destinations(destinations: secret [Int], first: Size) -> secret Row {
   require first + lanes > destinations.size
+  claim every lane in 0..lanes {
+    result[lane] == u64.wrap(destinations.get(first + lane) else 0)
+  }
 
   var row: secret Row = [0; lanes]
   for slot in first..destinations.size { row[slot - first] = u64.wrap(destinations[slot]) }

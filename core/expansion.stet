@@ -15,10 +15,22 @@ import ./layout { GroupCount, last_run_of_head }
 import ./recording { Observer }
 import ./rows { Row, lanes, mask_of, positions_in, window }
 import ./rules { ByRoute, ByTag }
-import ./storage { Storage, groups_for, record_bit, record_mask, row_of, tag_for, tag_row }
+import ./storage {
+  Storage, groups_for, is_record, record_bit, record_mask, row_of, tag_for, tag_row,
+}
 
 // This sorts after every record's label.
 const padding_tag: u64 = 1 << 62
+
+// Whether each record's destination is in range, and is above the one in the slot before it. If the
+// records are packed, that's all that an expansion asks.
+pub spec fn are_valid<words>(storage: Storage<words>, destinations: [Int], size: Int) -> Bool {
+  every slot, destination in destinations {
+    if storage.has_record(slot) {
+      0 <= destination < size and (slot == 0 or destinations[slot - 1] < destination)
+    }
+  }
+}
 
 // Returns whether the records' destinations increase and are below `size`.
 pub fn expand<words>(
@@ -46,6 +58,13 @@ pub fn expand_packed<words>(
   size: Size,
   edit observer: any Observer,
 ) -> secret Bool {
+  claim if (old storage).is_packed()
+      and every slot in destinations.size..(old storage).slot_count() {
+        not (old storage).has_record(slot)
+      } {
+    result == are_valid(old storage, destinations, size)
+  }
+
   is_valid = set_labels(edit storage, tag_row, destinations, size, edit observer)
   route(edit storage, size, is_valid, edit observer)
   is_valid
@@ -123,7 +142,61 @@ fn copy_of_tags<words, kept>(
 // Checks packed records' labels, a group at a time.
 type OrderCheck { previous: secret Row = [0; lanes], faults: secret Row = [0; lanes] }
 
+spec fn OrderCheck.is_clear(self) -> Bool {
+  every lane in 0..lanes { @faults[lane] == 0 }
+}
+
+spec fn may_follow(label: u64, earlier: u64, size: Int) -> Bool {
+  not is_record(label) or earlier < label <= 2 * size
+}
+
+// Whether the labels in a row are right, as far as the slot `end`.
+spec fn are_in_order<words>(storage: Storage<words>, row: Int, size: Int, end: Int) -> Bool {
+  every slot in 0..end {
+    may_follow(storage.word(slot, row), storage.word(slot - 1, row), size)
+  }
+}
+
+spec fn is_row_in_order(previous: Row, labels: Row, size: Int) -> Bool {
+  every lane in 0..lanes {
+    may_follow(labels[lane], if lane == 0 { previous[lanes - 1] } else { labels[lane - 1] }, size)
+  }
+}
+
+proof fn order_of_next_group<words>(
+  storage: Storage<words>,
+  row: Int,
+  size: Int,
+  group: Size,
+  previous: Row,
+  labels: Row,
+) {
+  require previous[lanes - 1] == storage.word(group * lanes - 1, row)
+  require every lane in 0..lanes { labels[lane] == storage.word(group * lanes + lane, row) }
+  claim are_in_order(storage, row, size, (group + 1) * lanes)
+    == (are_in_order(storage, row, size, group * lanes) and is_row_in_order(previous, labels, size))
+}
+
+spec fn label_for<words>(
+  storage: Storage<words>,
+  slot: Int,
+  destinations: [Int],
+  size: Int,
+) -> Int {
+  destination = destinations.get(slot) else 0
+  if not storage.has_record(slot) {
+    0
+  } else if 0 <= destination < size {
+    2 * destination + 1
+  } else {
+    2 * size + 1
+  }
+}
+
 inline fn OrderCheck.add(edit self, labels: secret Row, size: Size) {
+  claim @previous == labels
+  claim @is_clear() == ((old self).is_clear() and is_row_in_order(old @previous, labels, size))
+
   before = window<(lanes - 1)>(@previous, labels)
   for lane in 0..lanes {
     is_wrong = mask_of(labels[lane] <= before[lane]) | mask_of(labels[lane] > 2 * u64(size))
@@ -134,6 +207,8 @@ inline fn OrderCheck.add(edit self, labels: secret Row, size: Size) {
 }
 
 inline fn OrderCheck.passes(self) -> secret Bool {
+  claim result == @is_clear()
+
   var fault: secret u64 = 0
   for lane in 0..lanes { fault |= @faults[lane] }
   fault == 0
@@ -150,11 +225,26 @@ simd fn set_labels<words>(
   edit observer: any Observer,
 ) -> secret Bool {
   require 0 <= row <= words
+  claim storage.only_differs_in(old storage, row, 0, storage.group_count)
+  claim every slot in 0..storage.slot_count() {
+    storage.word(slot, row) == label_for(old storage, slot, destinations, size)
+  }
+
+  claim result == are_in_order(storage, row, size, storage.slot_count())
 
   simd512.enable()
 
   var check = OrderCheck {}
   for group in 0..storage.group_count {
+    invariant storage.only_differs_in(old storage, row, 0, group)
+    invariant every slot in 0..group * lanes {
+      storage.word(slot, row) == label_for(old storage, slot, destinations, size)
+    }
+
+    invariant check.previous[lanes - 1] == storage.word(group * lanes - 1, row)
+    invariant check.is_clear() == are_in_order(storage, row, size, group * lanes)
+
+    spec before = storage
     at = storage.place(group)
     tags = storage.load(at, tag_row, edit observer)
     var labels = load_destinations(destinations, group, edit observer)
@@ -162,7 +252,15 @@ simd fn set_labels<words>(
       labels[lane] = tag_for(min(labels[lane], u64(size))) & record_mask(tags[lane])
     }
 
+    prove every lane in 0..lanes {
+      labels[lane] == label_for(old storage, group * lanes + lane, destinations, size)
+    }
+
     storage.store(at, row, labels, edit observer)
+    prove every slot in -1..group * lanes { storage.word(slot, row) == before.word(slot, row) }
+    prove are_in_order(storage, row, size, group * lanes)
+      == are_in_order(before, row, size, group * lanes)
+    proof order_of_next_group(storage, row, size, group, check.previous, labels)
     check.add(labels, size)
   }
 
@@ -177,12 +275,18 @@ simd fn are_increasing<words>(
   edit observer: any Observer,
 ) -> secret Bool {
   require 0 <= row <= words
+  claim result == are_in_order(storage, row, size, storage.slot_count())
 
   simd512.enable()
 
   var check = OrderCheck {}
   for group in 0..storage.group_count {
-    check.add(storage.load(storage.place(group), row, edit observer), size)
+    invariant check.previous[lanes - 1] == storage.word(group * lanes - 1, row)
+    invariant check.is_clear() == are_in_order(storage, row, size, group * lanes)
+
+    labels = storage.load(storage.place(group), row, edit observer)
+    proof order_of_next_group(storage, row, size, group, check.previous, labels)
+    check.add(labels, size)
   }
 
   check.passes()

@@ -104,7 +104,7 @@ pub spec fn Storage.group_at(self, at: Place) -> Int { @layout().group_at(at.blo
 pub spec fn Storage.word(self, slot: Int, row: Int) -> u64 {
   opaque
 
-  claim if slot >= @slot_count() { result == 0 }
+  claim if slot < 0 or slot >= @slot_count() { result == 0 }
 
   if slot < 0 or slot >= @slot_count() or row < 0 or row > words { return 0 }
   group_is_in_block(@layout(), slot / lanes)
@@ -112,6 +112,22 @@ pub spec fn Storage.word(self, slot: Int, row: Int) -> u64 {
 }
 
 pub spec fn Storage.has_record(self, slot: Int) -> Bool { is_record(@word(slot, tag_row)) }
+
+// Whether nothing has changed but one row of the groups from `start` to `end`.
+pub spec fn Storage.only_differs_in(
+  self,
+  before: Storage<words>,
+  row: Int,
+  start: Int,
+  end: Int,
+) -> Bool {
+  every slot in 0..@slot_count() {
+    every other in 0..=words {
+      (other == row and start * lanes <= slot < end * lanes)
+        or @word(slot, other) == before.word(slot, other)
+    }
+  }
+}
 
 pub spec fn Storage.is_padding_blank(self) -> Bool {
   every slot in 0..@slot_count() {
