@@ -11,6 +11,10 @@ pub inline fn load_marks(
   group: GroupCount,
   edit observer: any Observer,
 ) -> secret Row {
+  claim every lane in 0..lanes {
+    result[lane] == mask_of(marks.get(group * lanes + lane) else false)
+  }
+
   first = group * lanes
   report_reads(first, min(first + lanes, marks.size), edit observer)
   if first + lanes > marks.size { return last_marks(marks, first) }
@@ -22,6 +26,7 @@ pub inline fn load_marks(
 
 fn last_marks(marks: secret [Bool], first: Size) -> secret Row {
   require first + lanes > marks.size
+  claim every lane in 0..lanes { result[lane] == mask_of(marks.get(first + lane) else false) }
 
   var row: secret Row = [0; lanes]
   for slot in first..marks.size { row[slot - first] = mask_of(marks[slot]) }

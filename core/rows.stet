@@ -168,9 +168,41 @@ pub inline fn select(mask: secret Row, chosen: secret Row, otherwise: secret Row
   row
 }
 
+// Keeps the lanes where the mask is set, and zeroes the rest.
+pub inline fn only(mask: secret Row, row: secret Row) -> secret Row {
+  claim every lane in 0..lanes {
+    (mask[lane] != 0 or result[lane] == 0) and (mask[lane] != all_ones or result[lane] == row[lane])
+  }
+
+  var kept: secret Row = [0; lanes]
+  for lane in 0..lanes { kept[lane] = row[lane] & mask[lane] }
+  kept
+}
+
+// Zeroes the lanes where the mask is set.
+pub inline fn without(mask: secret Row, row: secret Row) -> secret Row {
+  claim every lane in 0..lanes {
+    (mask[lane] != 0 or result[lane] == row[lane]) and (mask[lane] != all_ones or result[lane] == 0)
+  }
+
+  var kept: secret Row = [0; lanes]
+  for lane in 0..lanes { kept[lane] = row[lane] & ~mask[lane] }
+  kept
+}
+
+pub inline fn union(a: secret Row, b: secret Row) -> secret Row {
+  claim every lane in 0..lanes { result[lane] == a[lane] | b[lane] }
+
+  var both: secret Row = [0; lanes]
+  for lane in 0..lanes { both[lane] = a[lane] | b[lane] }
+  both
+}
+
 // Returns eight words of `a` followed by `b`, starting from lane `start` of `a`.
 pub inline fn window<start>(a: secret Row, b: secret Row) -> secret Row {
-  claim every lane in 0..lanes { result[lane] == (a[..] + b[..])[start + lane] }
+  claim every lane in 0..lanes {
+    result[lane] == if start + lane < lanes { a[start + lane] } else { b[start + lane - lanes] }
+  }
 
   var row: secret Row = [0; lanes]
   for lane in 0..lanes {
@@ -187,7 +219,7 @@ pub inline fn window<start>(a: secret Row, b: secret Row) -> secret Row {
 // Gives each lane the sum of its own word and those before it.
 pub inline fn running_sums(row: secret Row) -> secret Row {
   claim if every word in row { word <= 1 } {
-    every lane in 0..lanes { result[lane] == row[..=lane].sum() }
+    result[0] == row[0] and every lane in 1..lanes { result[lane] == result[lane - 1] + row[lane] }
   }
 
   add_earlier<4>(add_earlier<2>(add_earlier<1>(row)))

@@ -12,7 +12,7 @@
 import cpu/simd512
 import ./layout { GroupCount }
 import ./recording { Observer }
-import ./rows { Row, lanes, sign_mask, window }
+import ./rows { Row, lanes, mask_of, only, sign_mask, union, window, without }
 import ./storage { Storage, tag_row }
 
 const lane_bits = 3
@@ -148,6 +148,19 @@ inline fn carry_short<words>(
   }
 }
 
+spec fn staying_part<size>(group: [Row; size], row: Int, lane: Int, bit: Int) -> u64 {
+  require 0 <= row < size and 0 <= lane < lanes
+
+  if has_bit(group[tag_row][lane], bit + 1) { 0 } else { group[row][lane] }
+}
+
+// It's zero for a lane that's outside the group.
+spec fn moving_part<size>(group: [Row; size], row: Int, lane: Int, bit: Int) -> u64 {
+  require 0 <= row < size
+
+  if 0 <= lane < lanes and has_bit(group[tag_row][lane], bit + 1) { group[row][lane] } else { 0 }
+}
+
 // Shifts the group that's held by `distance` lanes, puts back what's still in it, and picks up the
 // one before it. Returns false if there isn't one.
 inline fn carry<words, distance>(
@@ -156,14 +169,46 @@ inline fn carry<words, distance>(
   edit held: secret [Row; words + 1],
   edit observer: any Observer,
 ) -> Bool {
+  require 1 <= distance <= lanes
   proved require 0 <= group < storage.group_count
-  claim 0 <= group <= old group
+  claim result == (old group > 0) and group == old group - Int(result)
+
+  // Each slot has whatever stays there, along with whatever arrives from `distance` slots later.
+  spec bit = distance.trailing_zeros()
+  spec first = old group * lanes
+  claim every row in 0..=words {
+    every lane in 0..lanes {
+      storage.word(first + lane, row)
+        == staying_part(old held, row, lane, bit) | moving_part(old held, row, lane + distance, bit)
+    }
+  }
+
+  claim if result {
+    every row in 0..=words {
+      every lane in 0..lanes {
+        held[row][lane]
+          == (old storage).word(first - lanes + lane, row)
+            | moving_part(old held, row, lane + distance - lanes, bit)
+      }
+    }
+  }
+
+  claim storage.only_differs_at(old storage, old group)
 
   var staying = split_off(edit held, distance.trailing_zeros())
+  spec stayed = staying
+  spec moving = held
   if distance < lanes {
     for row in 0..words + 1 {
-      moved = window<distance>(held[row], [0; lanes])
-      for lane in 0..lanes { staying[row][lane] |= moved[lane] }
+      invariant every later in row..=words { staying[later] == stayed[later] }
+      invariant every done in 0..row {
+        every lane in 0..lanes {
+          staying[done][lane]
+            == stayed[done][lane] | moving_part(old held, done, lane + distance, bit)
+        }
+      }
+
+      staying[row] = union(staying[row], window<distance>(held[row], [0; lanes]))
     }
   }
 
@@ -171,7 +216,17 @@ inline fn carry<words, distance>(
   if group == 0 { return false }
 
   group -= 1
-  for row in 0..words + 1 { held[row] = window<distance>([0; lanes], held[row]) }
+  for row in 0..words + 1 {
+    invariant every later in row..=words { held[later] == moving[later] }
+    invariant every done in 0..row {
+      every lane in 0..lanes {
+        held[done][lane] == moving_part(old held, done, lane + distance - lanes, bit)
+      }
+    }
+
+    held[row] = window<distance>([0; lanes], held[row])
+  }
+
   join(edit held, storage.load_group(storage.place(group), edit observer))
   true
 }
@@ -212,13 +267,33 @@ simd fn sweep<words>(
 
 // Leaves just the records that a shift moves, and returns those that stay.
 inline fn split_off<size>(edit group: secret [Row; size], bit: Bit) -> secret [Row; size] {
+  claim every row in 0..size {
+    every lane in 0..lanes {
+      result[row][lane] == staying_part(old group, row, lane, bit)
+        and group[row][lane] == moving_part(old group, row, lane, bit)
+    }
+  }
+
   var moves: secret Row = [0; lanes], staying: secret [Row; size] = [[0; lanes]; size]
   for lane in 0..lanes { moves[lane] = sign_mask(group[tag_row][lane] <<% (62 - bit)) }
+  prove every lane in 0..lanes {
+    moves[lane] == mask_of(has_bit(group[tag_row][lane], bit + 1))
+  }
+
   for row in 0..size {
-    for lane in 0..lanes {
-      staying[row][lane] = group[row][lane] & ~moves[lane]
-      group[row][lane] &= moves[lane]
+    invariant every later in row..size { group[later] == (old group)[later] }
+    invariant every done in 0..row {
+      every lane in 0..lanes {
+        staying[done][lane] == staying_part(old group, done, lane, bit)
+      }
     }
+
+    invariant every done in 0..row {
+      every lane in 0..lanes { group[done][lane] == moving_part(old group, done, lane, bit) }
+    }
+
+    staying[row] = without(moves, group[row])
+    group[row] = only(moves, group[row])
   }
 
   staying
@@ -226,7 +301,20 @@ inline fn split_off<size>(edit group: secret [Row; size], bit: Bit) -> secret [R
 
 // Adds records that are in other slots.
 inline fn join<size>(edit group: secret [Row; size], others: secret [Row; size]) {
+  claim every row in 0..size {
+    every lane in 0..lanes {
+      group[row][lane] == (old group)[row][lane] | others[row][lane]
+    }
+  }
+
   for row in 0..size {
-    for lane in 0..lanes { group[row][lane] |= others[row][lane] }
+    invariant every later in row..size { group[later] == (old group)[later] }
+    invariant every done in 0..row {
+      every lane in 0..lanes {
+        group[done][lane] == (old group)[done][lane] | others[done][lane]
+      }
+    }
+
+    group[row] = union(group[row], others[row])
   }
 }

@@ -129,6 +129,15 @@ pub spec fn Storage.only_differs_in(
   }
 }
 
+// Whether nothing has changed but one group.
+pub spec fn Storage.only_differs_at(self, before: Storage<words>, group: Int) -> Bool {
+  every slot in 0..@slot_count() {
+    every row in 0..=words {
+      slot / lanes == group or @word(slot, row) == before.word(slot, row)
+    }
+  }
+}
+
 pub spec fn Storage.is_padding_blank(self) -> Bool {
   every slot in 0..@slot_count() {
     @has_record(slot) or every row in 1..=words { @word(slot, row) == 0 }
@@ -228,6 +237,11 @@ pub inline fn Storage.load_group(
   edit observer: any Observer,
 ) -> secret [Row; words + 1] {
   proved require @has(at)
+  claim every row in 0..=words {
+    every lane in 0..lanes {
+      result[row][lane] == @word(@group_at(at) * lanes + lane, row)
+    }
+  }
 
   var group: secret [Row; words + 1] = [[0; lanes]; words + 1]
   for row in 0..words + 1 { group[row] = @load(at, row, edit observer) }
@@ -241,8 +255,22 @@ pub inline fn Storage.store_group(
   edit observer: any Observer,
 ) {
   proved require @has(at)
+  claim @only_differs_at(old self, @group_at(at))
+  claim every row in 0..=words {
+    every lane in 0..lanes { @word(@group_at(at) * lanes + lane, row) == group[row][lane] }
+  }
 
-  for row in 0..words + 1 { @store(at, row, group[row], edit observer) }
+  proof group_is_in_storage(@layout(), at.block, at.offset + 1)
+  for row in 0..words + 1 {
+    invariant @only_differs_at(old self, @group_at(at))
+    invariant every done in 0..row {
+      every lane in 0..lanes {
+        @word(@group_at(at) * lanes + lane, done) == group[done][lane]
+      }
+    }
+
+    @store(at, row, group[row], edit observer)
+  }
 }
 
 // Asks for a group to be brought into the cache, if it exists.
@@ -361,7 +389,7 @@ pub proof fn records_in_two_parts<words>(
     == storage.records_in(start, middle) + storage.records_in(middle, end)
 }
 
-proof fn records_in_group<words>(storage: Storage<words>, start: Int, end: Int) {
+pub proof fn records_in_group<words>(storage: Storage<words>, start: Int, end: Int) {
   require start <= end
   claim every lane in 0..lanes {
     storage.records_in(start, end + lane + 1)
