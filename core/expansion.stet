@@ -314,6 +314,27 @@ simd fn adopt_labels<words>(
   }
 }
 
+spec fn is_sort_tag(tag: u64, label: u64, slot: Int, is_valid: Bool) -> Bool {
+  opaque
+
+  is_record(tag) == is_record(label)
+    and if not is_valid {
+      tag / 2 == slot
+    } else if is_record(label) {
+      tag == label
+    } else {
+      tag >= padding_tag
+    }
+}
+
+inline fn sort_tag(label: secret u64, position: u64, is_valid: secret Bool) -> secret u64 {
+  claim if position < 1 << 62 { is_sort_tag(result, label, Int(position), is_valid) }
+
+  kept = mask_of(is_valid) | record_bit
+  tag = label | (padding_tag & ~record_mask(label))
+  (tag & kept) | ((position <<% 1) & ~kept)
+}
+
 // Tags the padding to be sorted last. But if the labels aren't valid, it tags each slot with its
 // own position, so that a sort leaves it there.
 simd fn set_sort_tags<words>(
@@ -321,20 +342,59 @@ simd fn set_sort_tags<words>(
   edit storage: Storage<words>,
   edit observer: any Observer,
 ) {
+  claim storage.only_differs_in(old storage, tag_row, 0, storage.group_count)
+  claim every slot in 0..storage.slot_count() {
+    is_sort_tag(storage.word(slot, tag_row), (old storage).word(slot, tag_row), slot, is_valid)
+  }
+
   simd512.enable()
 
-  kept = mask_of(is_valid) | record_bit
   for group in 0..storage.group_count {
+    invariant storage.only_differs_in(old storage, tag_row, 0, group)
+    invariant every slot in 0..group * lanes {
+      is_sort_tag(storage.word(slot, tag_row), (old storage).word(slot, tag_row), slot, is_valid)
+    }
+
     at = storage.place(group)
     var tags = storage.load(at, tag_row, edit observer)
     positions = positions_in(group)
-    for lane in 0..lanes {
-      tag = tags[lane] | (padding_tag & ~record_mask(tags[lane]))
-      tags[lane] = (tag & kept) | ((positions[lane] <<% 1) & ~kept)
+    for lane in 0..lanes { tags[lane] = sort_tag(tags[lane], positions[lane], is_valid) }
+
+    prove every lane in 0..lanes {
+      is_sort_tag(
+        tags[lane],
+        (old storage).word(group * lanes + lane, tag_row),
+        group * lanes + lane,
+        is_valid,
+      )
     }
 
     storage.store(at, tag_row, tags, edit observer)
   }
+}
+
+// A record stays a record. Its route leads to its label's slot, or nowhere if the call is refused.
+// Positions count the `missing` slots too.
+spec fn is_route(tag: u64, label: u64, position: Int, missing: Int, is_valid: Bool) -> Bool {
+  opaque
+
+  if not is_record(label) { return tag == 0 }
+  if not is_valid { return tag == record_bit }
+  is_record(tag) and (label >= padding_tag or position ^ Int(tag / 2) == missing + label / 2)
+}
+
+inline fn route_tag(
+  label: secret u64,
+  position: u64,
+  missing: u64,
+  is_valid: secret Bool,
+) -> secret u64 {
+  claim if missing <= position < 1 << 60 {
+    is_route(result, label, Int(position), Int(missing), is_valid)
+  }
+
+  changes = position ^ (missing +% (label >> 1))
+  tag_for(changes & mask_of(is_valid)) & record_mask(label)
 }
 
 // Turns each record's label into its route, which is the bits of its position that have to change.
@@ -344,17 +404,47 @@ simd fn set_routes<words>(
   is_valid: secret Bool,
   edit observer: any Observer,
 ) {
+  claim storage.only_differs_in(old storage, tag_row, 0, storage.group_count)
+  claim every slot in 0..storage.slot_count() {
+    is_route(
+      storage.word(slot, tag_row),
+      (old storage).word(slot, tag_row),
+      missing_groups * lanes + slot,
+      missing_groups * lanes,
+      is_valid,
+    )
+  }
+
   simd512.enable()
 
-  moves = mask_of(is_valid)
   missing_slots = u64(missing_groups * lanes)
   for group in 0..storage.group_count {
+    invariant storage.only_differs_in(old storage, tag_row, 0, group)
+    invariant every slot in 0..group * lanes {
+      is_route(
+        storage.word(slot, tag_row),
+        (old storage).word(slot, tag_row),
+        missing_groups * lanes + slot,
+        missing_groups * lanes,
+        is_valid,
+      )
+    }
+
     at = storage.place(group)
     var tags = storage.load(at, tag_row, edit observer)
     positions = positions_in(missing_groups + group)
     for lane in 0..lanes {
-      changes = positions[lane] ^ (missing_slots +% (tags[lane] >> 1))
-      tags[lane] = tag_for(changes & moves) & record_mask(tags[lane])
+      tags[lane] = route_tag(tags[lane], positions[lane], missing_slots, is_valid)
+    }
+
+    prove every lane in 0..lanes {
+      is_route(
+        tags[lane],
+        (old storage).word(group * lanes + lane, tag_row),
+        missing_groups * lanes + group * lanes + lane,
+        missing_groups * lanes,
+        is_valid,
+      )
     }
 
     storage.store(at, tag_row, tags, edit observer)

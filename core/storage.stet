@@ -198,6 +198,7 @@ pub fn Storage.resize(edit self, size: Size, edit observer: any Observer) {
   } by {
     group_is_in_block(after, slot / lanes)
     group_is_in_block(before, slot / lanes)
+    cases slot < (old self).slot_count()
   }
 }
 
@@ -416,9 +417,14 @@ pub simd fn Storage.count_records(self, start: Size, edit observer: any Observer
   var count: secret u64 = 0
   for lane in 0..lanes { count +%= counts[lane] }
   proof records_in_two_parts(self, start, first * lanes, @slot_count())
+  prove start.round_up(lanes) == first * lanes
+  prove count == @records_in(first * lanes, @slot_count())
   for slot in start..start.round_up(lanes) {
     invariant count == @records_in(first * lanes, @slot_count()) + @records_in(start, slot)
 
+    proof records_in_group(self, start, slot)
+    prove @records_in(start, slot + 1) == @records_in(start, slot) + @word(slot, tag_row) % 2
+    prove count <= 1 << 57
     count +%= @load_word(slot, tag_row, edit observer) & record_bit
   }
 
