@@ -12,7 +12,7 @@ import ./core/expansion
 import ./core/ranks { SortKey }
 import ./core/recording
 import ./core/rows { lanes, mask_of }
-import ./core/storage { Storage, record_bit, records_in_two_parts, row_of, tag_row }
+import ./core/storage { Storage, record_bit, row_of, tag_row }
 
 pub type Access = recording.Access
 pub type AccessKind = recording.AccessKind
@@ -98,7 +98,6 @@ pub inline fn Table.push(edit self, record: secret [u64; words]) {
 
   @size += 1
   if @size > @storage.group_count * lanes { @storage.resize(@size, edit @observer) }
-  prove if (old self).is_sound() { @is_sound() }
   @set(@size - 1, record, is_record: true)
 }
 
@@ -145,13 +144,7 @@ pub inline fn Table.set(
   kept = mask_of(is_record)
   @storage.store_word(position, tag_row, record_bit & kept, edit @observer)
   for word in 0..words {
-    invariant @has_record(position) == is_record
     invariant every done in 0..word { @word(position, done) == record[done] & kept }
-    invariant every other in 0..@storage.slot_count() {
-      every row in 0..=words {
-        other == position or @storage.word(other, row) == (old @storage).word(other, row)
-      }
-    }
 
     @storage.store_word(position, row_of(word), record[word] & kept, edit @observer)
   }
@@ -162,7 +155,6 @@ pub fn Table.count(edit self) -> secret Int {
   claim if @is_sound() { result == @storage.records_in(0, @size) }
   claim @size == old @size and @keeps(old self, 0, @size)
 
-  proof records_in_two_parts(@storage, 0, @size, @storage.slot_count())
   @storage.count_records(0, edit @observer)
 }
 

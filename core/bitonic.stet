@@ -9,9 +9,8 @@ import ./comparators {
   transpose_eighths,
 }
 import ./layout {
-  GroupCount, first_run_of_tail, last_run_before_tail, min_groups, next_piece_fits, nth_block,
-  piece_is_run, pieces_of_run, short_range_is_in_block, some_of_blocks, spacing_fits,
-  stride_is_in_run,
+  GroupCount, first_run_of_tail, last_run_before_tail, min_groups, next_piece_fits, piece_is_run,
+  pieces_of_run, short_range_is_in_block, some_of_blocks, stride_is_in_run,
 }
 import ./ranks { SortKey, restore_records, set_ranks }
 import ./recording { Observer }
@@ -58,6 +57,7 @@ fn sort<R: Rule, words>(edit storage: Storage<words>, key: SortKey?, edit observ
   // run is sorted downward and merged with all that follows it, which has been sorted upward.
   var start = storage.group_count
   while start > 0 {
+    // What has been sorted is shorter than the next run, so the two can be merged.
     invariant storage.layout().is_tail(start)
     decreases start
 
@@ -89,7 +89,6 @@ fn sort_run<R: Rule, words>(
   if run.count > storage.block_groups() {
     rising = Run { start: run.start, count: run.count / 2 }
     falling = Run { start: run.start + rising.count, count: rising.count, is_descending: true }
-    proof piece_is_run(storage.layout(), run.start, run.count, rising.start, rising.count)
     proof piece_is_run(storage.layout(), run.start, run.count, falling.start, falling.count)
     sort_run<R, words>(edit storage, rising, key, edit observer)
     sort_run<R, words>(edit storage, falling, key, edit observer)
@@ -185,7 +184,6 @@ fn split_runs<R: Rule, words>(
 
   var left = run.trailing_zeros() - piece.trailing_zeros()
   while left > 0 {
-    invariant 0 <= left <= run.trailing_zeros() - piece.trailing_zeros()
     decreases left
 
     steps = next_steps(left, tile_steps)
@@ -289,7 +287,6 @@ fn order_pieces<R: Rule, words>(
     .has_blocks(pieces.first, pieces.spacing, 1 << total_steps, span.start + span.count)
 
   spec end = span.start + span.count
-  proof spacing_fits(storage.layout(), pieces.first, pieces.spacing, 1 << total_steps, end)
 
   // Half of the next stretch is prefetched in each of two rounds. With only one round, the stretch
   // is long, and the processor does that itself.
@@ -308,7 +305,6 @@ fn order_pieces<R: Rule, words>(
     for run_start in 0..1 << total_steps by 1 << (left + steps) {
       for piece in run_start..run_start + (1 << left) {
         proof next_piece_fits(run_start, 1 << (left + steps), 1 << total_steps)
-        prove 1 << (left + steps) == (1 << steps) * (1 << left)
         proof some_of_blocks(
           storage.layout(),
           pieces.first,
@@ -319,7 +315,6 @@ fn order_pieces<R: Rule, words>(
           1 << left,
           1 << steps,
         )
-        prove storage.layout().has_block(nth_block(pieces.first, pieces.spacing, piece), end)
         first = pieces.first + piece * pieces.spacing
         match steps {
           1 => compare_blocks<R, words, 1>(
@@ -359,6 +354,7 @@ fn merge_to_end<R: Rule, words>(
 
   var start = first
   while start < storage.group_count {
+    // Each run that's taken from a tail starts a block, or is all in one.
     invariant storage.layout().is_tail(start)
 
     proof first_run_of_tail(storage.layout(), start)

@@ -5,7 +5,7 @@ import ./arguments { load_marks }
 import ./recording { Observer }
 import ./rows { Row, lanes, only, running_sums }
 import ./shifts { shift }
-import ./storage { Storage, is_record, record_mask, records_in_group, tag_for, tag_row }
+import ./storage { Storage, record_mask, tag_for, tag_row }
 
 // How much padding has been passed, in every lane, and how far each slot of it moves a record.
 type Gaps { total: secret Row, step: secret u64 }
@@ -149,8 +149,6 @@ proof fn distances_in_group<words>(
     not storage.has_record(group * lanes + lane)
       or first + sums[lane] == distance_at(storage, start, group * lanes + lane, passed, step)
   }
-
-  records_in_group(storage, start * lanes, group * lanes)
 }
 
 simd fn set_distances<words>(
@@ -199,15 +197,6 @@ simd fn set_distances<words>(
     for lane in 0..lanes { steps[lane] = gaps.step & ~tags[lane] }
     sums = running_sums(steps)
     spec slot = group * lanes
-    prove every lane in 0..lanes {
-      is_record(tags[lane]) == (old storage).has_record(slot + lane)
-    }
-
-    prove if is_counting {
-      every lane in 0..lanes {
-        steps[lane] == if is_record(tags[lane]) { 0 } else { gaps.step }
-      }
-    }
 
     proof if is_counting {
       distances_in_group(old storage, start, group, passed, gaps.step, steps, sums)

@@ -5,12 +5,11 @@
 
 import cpu/simd512
 import ./layout {
-  GroupCount, min_groups, next_piece_fits, partner_blocks, short_range_is_in_block,
-  short_stride_is_in_block, spacing_fits, tile_is_in_span,
+  GroupCount, min_groups, next_piece_fits, partner_blocks, short_range_is_in_block, tile_is_in_span,
 }
 import ./recording { Observer }
 import ./rows {
-  Row, are_masks, is_exchange, exchange, exchange_by_sums, first_of_pair, lanes, mask_of,
+  Row, are_masks, exchange, exchange_by_sums, first_of_pair, is_exchange, lanes, mask_of,
   min_and_max, partners, select, sign_mask, transpose,
 }
 import ./storage { Blocks, Place, Storage, tag_row }
@@ -377,7 +376,6 @@ pub simd fn compare_blocks<R: Rule, words, steps>(
 
   simd512.enable()
 
-  proof spacing_fits(storage.layout(), first, spacing, 1 << steps, span.start + span.count)
   last_bit = slot_bit(spacing.abs() * storage.block_groups())
   storage.with_blocks<(1 << steps)>(first, spacing, span.start + span.count, (edit blocks) => {
     blocks.check_end()
@@ -422,7 +420,6 @@ pub simd fn compare_range<R: Rule, words>(
         edit observer,
       )
     } else {
-      proof short_stride_is_in_block(storage.layout(), start, stride, count)
       proof short_range_is_in_block(storage.layout(), start, stride + count)
       prove group == start
       storage.with_blocks<1>(at.block, 0, span.start + span.count + stride, (edit block) => {

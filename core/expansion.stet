@@ -14,7 +14,7 @@ import ./comparators { compare_range }
 import ./layout { GroupCount, last_run_of_head }
 import ./recording { Observer }
 import ./rows { Row, lanes, mask_of, positions_in, window }
-import ./rules { ByRoute, ByTag }
+import ./rules { ByRoute }
 import ./storage {
   Storage, groups_for, is_record, record_bit, record_mask, row_of, tag_for, tag_row,
 }
@@ -241,6 +241,7 @@ simd fn set_labels<words>(
       storage.word(slot, row) == label_for(old storage, slot, destinations, size)
     }
 
+    // The check carries the last label from one group to the next.
     invariant check.previous[lanes - 1] == storage.word(group * lanes - 1, row)
     invariant check.is_clear() == are_in_order(storage, row, size, group * lanes)
 
@@ -258,8 +259,6 @@ simd fn set_labels<words>(
 
     storage.store(at, row, labels, edit observer)
     prove every slot in -1..group * lanes { storage.word(slot, row) == before.word(slot, row) }
-    prove are_in_order(storage, row, size, group * lanes)
-      == are_in_order(before, row, size, group * lanes)
     proof order_of_next_group(storage, row, size, group, check.previous, labels)
     check.add(labels, size)
   }
@@ -285,7 +284,6 @@ simd fn are_increasing<words>(
     invariant check.is_clear() == are_in_order(storage, row, size, group * lanes)
 
     labels = storage.load(storage.place(group), row, edit observer)
-    proof order_of_next_group(storage, row, size, group, check.previous, labels)
     check.add(labels, size)
   }
 
@@ -360,15 +358,6 @@ simd fn set_sort_tags<words>(
     positions = positions_in(group)
     for lane in 0..lanes { tags[lane] = sort_tag(tags[lane], positions[lane], is_valid) }
 
-    prove every lane in 0..lanes {
-      is_sort_tag(
-        tags[lane],
-        (old storage).word(group * lanes + lane, tag_row),
-        group * lanes + lane,
-        is_valid,
-      )
-    }
-
     storage.store(at, tag_row, tags, edit observer)
   }
 }
@@ -435,16 +424,6 @@ simd fn set_routes<words>(
     positions = positions_in(missing_groups + group)
     for lane in 0..lanes {
       tags[lane] = route_tag(tags[lane], positions[lane], missing_slots, is_valid)
-    }
-
-    prove every lane in 0..lanes {
-      is_route(
-        tags[lane],
-        (old storage).word(group * lanes + lane, tag_row),
-        missing_groups * lanes + group * lanes + lane,
-        missing_groups * lanes,
-        is_valid,
-      )
     }
 
     storage.store(at, tag_row, tags, edit observer)

@@ -122,7 +122,6 @@ proof fn multiple_is_aligned(layout: Layout, start: GroupCount, size: Int, count
     smaller_power_divides(start, full, size)
   } else {
     smaller_power_divides(full, size, full)
-    prove (start % full) % size == 0
     next_multiple_fits(start % full, size, full)
   }
 }
@@ -133,7 +132,6 @@ pub proof fn next_piece_fits(start: Int, size: Int, whole: Int) {
   claim start + size <= whole
 
   smaller_power_divides(whole, size, whole)
-  next_multiple_fits(start, size, whole)
 }
 
 pub proof fn group_is_in_block(layout: Layout, group: Int) {
@@ -163,11 +161,9 @@ pub proof fn piece_is_run(layout: Layout, start: Int, count: Int, piece: Int, si
   require start <= piece < start + count and (piece - start) % size == 0
   claim layout.has_run(piece, size)
 
-  smaller_power_divides(count, size, count)
   next_multiple_fits(piece - start, size, count)
   smaller_power_divides(piece - start, layout.full(), size)
   prove start % layout.full() == 0
-  prove piece % layout.full() == 0
 }
 
 pub proof fn last_run_before_tail(layout: Layout, start: GroupCount) {
@@ -179,7 +175,6 @@ pub proof fn last_run_before_tail(layout: Layout, start: GroupCount) {
   left = layout.total - start
   prove 1 << left.bit_width() <= count
   prove (start - count) % (2 * count) == 0
-  prove 1 << (left + count).bit_width() == 2 * count
   multiple_is_aligned(layout, start - count, 2 * count, count)
 }
 
@@ -191,12 +186,7 @@ pub proof fn first_run_of_tail(layout: Layout, start: GroupCount) {
   claim layout.has_run(start, count) and layout.has_range(start, left) and left - count < count
   claim layout.is_tail(start + count)
 
-  prove 1 << left.bit_width() == 2 * count
-  multiple_is_aligned(layout, start, 2 * count, count)
   multiple_is_aligned(layout, start, 2 * count, left)
-  smaller_power_divides(start, count, 2 * count)
-  prove (start + count) % count == 0
-  smaller_power_divides(start + count, 1 << (left - count).bit_width(), count)
 }
 
 pub proof fn last_run_of_head(layout: Layout, end: GroupCount) {
@@ -227,22 +217,6 @@ pub proof fn partner_blocks(layout: Layout, start: Int, stride: Int, count: Int,
   )
 }
 
-pub proof fn short_stride_is_in_block(layout: Layout, start: Int, stride: Int, count: Int) {
-  require layout.has_range(start, stride + count)
-    and stride.is_power_of_two()
-    and 0 < count < stride < layout.full()
-  claim stride + count <= layout.full()
-}
-
-pub proof fn spacing_fits(layout: Layout, first: Int, spacing: Int, blocks: Int, count: Int) {
-  require layout.has_blocks(first, spacing, blocks, count) and blocks >= 2
-  claim 0 <= first < layout.block_count() and 0 < spacing.abs() * layout.full() <= layout.total
-  claim count <= layout.full()
-
-  prove layout.has_block(nth_block(first, spacing, 0), count)
-  prove layout.has_block(nth_block(first, spacing, 1), count)
-}
-
 // A run is cut into 2^`steps` pieces, each of `spacing` blocks. `first` is in the first piece.
 pub proof fn pieces_of_run(
   layout: Layout,
@@ -263,8 +237,6 @@ pub proof fn pieces_of_run(
   claim layout.has_blocks(first, spacing, 1 << steps, size)
   claim layout.has_blocks(first + blocks - spacing, -spacing, 1 << steps, size)
 
-  prove blocks == spacing << steps by { cases steps }
-  prove every index in 0..1 << steps { 0 <= index * spacing <= blocks - spacing }
   prove every block in first..first + blocks - spacing + 1 { layout.has_block(block, size) } by {
     full_blocks_of_range(layout, start, count, block)
   }
@@ -304,10 +276,8 @@ pub proof fn tile_is_in_span(count: Size, stride: Size, steps: Int, number: Int)
   claim ((number - within) << steps) + (stride << steps) <= count
 
   prove (count >> steps).is_power_of_two()
-      and stride <= count >> steps
-      and (count >> steps) << steps == count by {
-    cases steps
-  }
+    and stride <= count >> steps
+    and (count >> steps) << steps == count
 
   next_piece_fits(number - within, stride, count >> steps)
 }
@@ -318,5 +288,4 @@ pub proof fn stride_is_in_run(run: Size, piece: Size, left: Int, steps: Int) {
   claim left <= 56 and (piece << left) << steps <= run and (piece << left).is_power_of_two()
 
   shift_of_sum(piece.trailing_zeros(), left)
-  shift_of_sum(piece.trailing_zeros() + left, steps)
 }

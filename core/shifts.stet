@@ -197,10 +197,8 @@ inline fn carry<words, distance>(
 
   var staying = split_off(edit held, distance.trailing_zeros())
   spec stayed = staying
-  spec moving = held
   if distance < lanes {
     for row in 0..words + 1 {
-      invariant every later in row..=words { staying[later] == stayed[later] }
       invariant every done in 0..row {
         every lane in 0..lanes {
           staying[done][lane]
@@ -217,7 +215,6 @@ inline fn carry<words, distance>(
 
   group -= 1
   for row in 0..words + 1 {
-    invariant every later in row..=words { held[later] == moving[later] }
     invariant every done in 0..row {
       every lane in 0..lanes {
         held[done][lane] == moving_part(old held, done, lane + distance - lanes, bit)
@@ -281,17 +278,6 @@ inline fn split_off<size>(edit group: secret [Row; size], bit: Bit) -> secret [R
   }
 
   for row in 0..size {
-    invariant every later in row..size { group[later] == (old group)[later] }
-    invariant every done in 0..row {
-      every lane in 0..lanes {
-        staying[done][lane] == staying_part(old group, done, lane, bit)
-      }
-    }
-
-    invariant every done in 0..row {
-      every lane in 0..lanes { group[done][lane] == moving_part(old group, done, lane, bit) }
-    }
-
     staying[row] = without(moves, group[row])
     group[row] = only(moves, group[row])
   }
@@ -307,14 +293,5 @@ inline fn join<size>(edit group: secret [Row; size], others: secret [Row; size])
     }
   }
 
-  for row in 0..size {
-    invariant every later in row..size { group[later] == (old group)[later] }
-    invariant every done in 0..row {
-      every lane in 0..lanes {
-        group[done][lane] == (old group)[done][lane] | others[done][lane]
-      }
-    }
-
-    group[row] = union(group[row], others[row])
-  }
+  for row in 0..size { group[row] = union(group[row], others[row]) }
 }

@@ -87,7 +87,6 @@ pub inline fn Storage.place(self, group: Int) -> Place {
     result.block == @layout().block_of(group) and result.offset == @layout().offset_of(group)
   }
 
-  proof if 0 <= group < @group_count { group_is_in_block(@layout(), group) }
   Place { block: group >> @block_bits, offset: group & (@block_groups() - 1) }
 }
 
@@ -193,12 +192,24 @@ pub fn Storage.resize(edit self, size: Size, edit observer: any Observer) {
   }
 
   @group_count = count
+
+  // A group is in the same place as before, so it's either unchanged or new.
+  prove every group in 0..count {
+    (block, offset) = (after.block_of(group), after.offset_of(group))
+    before.block_of(group) == block
+      and before.offset_of(group) == offset
+      and after.has_block(block, offset + 1)
+      and before.has_block(block, offset + 1) == (group < before.total)
+  } by {
+    group_is_in_block(after, group)
+    group_is_in_block(before, group)
+  }
+
   prove every slot in 0..@slot_count() {
     every row in 0..=words { @word(slot, row) == (old self).word(slot, row) }
   } by {
-    group_is_in_block(after, slot / lanes)
-    group_is_in_block(before, slot / lanes)
-    cases slot < (old self).slot_count()
+    unfold @word(slot, row)
+    unfold (old self).word(slot, row)
   }
 }
 
@@ -262,16 +273,7 @@ pub inline fn Storage.store_group(
   }
 
   proof group_is_in_storage(@layout(), at.block, at.offset + 1)
-  for row in 0..words + 1 {
-    invariant @only_differs_at(old self, @group_at(at))
-    invariant every done in 0..row {
-      every lane in 0..lanes {
-        @word(@group_at(at) * lanes + lane, done) == group[done][lane]
-      }
-    }
-
-    @store(at, row, group[row], edit observer)
-  }
+  for row in 0..words + 1 { @store(at, row, group[row], edit observer) }
 }
 
 // Asks for a group to be brought into the cache, if it exists.
@@ -379,18 +381,13 @@ spec fn sum_of(row: Row) -> Int {
   Int(row[0]) + row[1] + row[2] + row[3] + row[4] + row[5] + row[6] + row[7]
 }
 
-pub proof fn records_in_two_parts<words>(
-  storage: Storage<words>,
-  start: Int,
-  middle: Int,
-  end: Int,
-) {
+proof fn records_in_two_parts<words>(storage: Storage<words>, start: Int, middle: Int, end: Int) {
   require start <= middle <= end
   claim storage.records_in(start, end)
     == storage.records_in(start, middle) + storage.records_in(middle, end)
 }
 
-pub proof fn records_in_group<words>(storage: Storage<words>, start: Int, end: Int) {
+proof fn records_in_group<words>(storage: Storage<words>, start: Int, end: Int) {
   require start <= end
   claim every lane in 0..lanes {
     storage.records_in(start, end + lane + 1)
@@ -417,14 +414,9 @@ pub simd fn Storage.count_records(self, start: Size, edit observer: any Observer
   var count: secret u64 = 0
   for lane in 0..lanes { count +%= counts[lane] }
   proof records_in_two_parts(self, start, first * lanes, @slot_count())
-  prove start.round_up(lanes) == first * lanes
-  prove count == @records_in(first * lanes, @slot_count())
   for slot in start..start.round_up(lanes) {
     invariant count == @records_in(first * lanes, @slot_count()) + @records_in(start, slot)
 
-    proof records_in_group(self, start, slot)
-    prove @records_in(start, slot + 1) == @records_in(start, slot) + @word(slot, tag_row) % 2
-    prove count <= 1 << 57
     count +%= @load_word(slot, tag_row, edit observer) & record_bit
   }
 
@@ -452,8 +444,6 @@ pub fn Storage.clear_from(edit self, start: Size, edit observer: any Observer) {
   claim @is_cleared(old self, start, @slot_count(), 0)
 
   for slot in start..@group_count * lanes {
-    invariant @is_cleared(old self, start, slot, 0)
-
     for row in 0..words + 1 {
       invariant @is_cleared(old self, start, slot, row)
 
@@ -635,7 +625,6 @@ pub inline fn Blocks.prefetch_alternate(self, offset: Size, are_odd: Bool) {
 pub inline fn Blocks.group_at(self, at: Place) -> GroupCount {
   proved require @has(at)
 
-  proof group_is_in_storage(@layout, nth_block(@first, @spacing, at.block), @end)
   ((@first + at.block * @spacing) << @block_bits) + at.offset
 }
 

@@ -1,7 +1,7 @@
 // Grouping steps into blocks never changes a result, so these tests count misses in a model cache.
 
 import oblivious { Access, Observer, Table }
-import ./helpers { sample, observed_table_of }
+import ./helpers { observed_table_of, sample }
 
 const block_bytes = 12 * 1024
 const cache_rows = 2 * block_bytes / 64

@@ -1,6 +1,6 @@
-import oblivious { Recorder, Unobserved }
+import oblivious { Recorder }
 import ./helpers {
-  Plain, Record, Slots, block_sizes, contents, padded, sample, sample_marks, observed_table_of,
+  Plain, Record, Slots, block_sizes, contents, observed_table_of, padded, sample, sample_marks,
   table_of,
 }
 

@@ -1,4 +1,4 @@
-import oblivious { Unobserved, default_block_bytes }
+import oblivious { default_block_bytes }
 import ./helpers {
   Plain, Record, Slots, block_sizes, contents, padded, sample, sample_marks, sample_positions,
   table_of,

@@ -1,4 +1,3 @@
-import oblivious { Unobserved }
 import ./helpers { Plain, contents, largest, padded, table_of }
 
 test "padding keeps every record, or is refused and changes nothing" (slots: Plain, size: u8) {

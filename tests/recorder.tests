@@ -2,7 +2,7 @@
 // does, in each call and each array.
 
 import oblivious { Access, AccessKind, Array, Recorder }
-import ./helpers { block_sizes, sample, sample_marks, observed_table_of }
+import ./helpers { block_sizes, observed_table_of, sample, sample_marks }
 
 // `expand_packed` is an expansion that follows a compaction.
 type Call = sort | compact | expand | expand_packed | scatter

@@ -1,7 +1,7 @@
 // Each operation leaves its own scratch values in the tags, and `expand` relies on which calls came
 // before it. So this mixes them on one table, including calls that are refused.
 
-import oblivious { Order, Table, Unobserved }
+import oblivious { Order, Table }
 import random
 import ./compaction { plain_compact }
 import ./expansion { plain_expand, plain_scatter }

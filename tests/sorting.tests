@@ -1,4 +1,4 @@
-import oblivious { Order, Table, Unobserved }
+import oblivious { Order, Table }
 import ./helpers { Plain, Slots, block_sizes, contents, largest, padded, sample, table_of }
 
 // An insertion sort, which is stable.

@@ -1,5 +1,5 @@
-import oblivious { Access, Recorder, Refusal, Table, Unobserved }
-import ./helpers { Plain, contents, largest, sample, observed_table_of, table_of }
+import oblivious { Access, Recorder, Refusal, Table }
+import ./helpers { Plain, contents, largest, observed_table_of, sample, table_of }
 
 test "a table gives back the slots that it was given" (slots: Plain) {
   var table = table_of(slots)

@@ -1,7 +1,7 @@
 // Inputs with the same public sizes have to produce identical sequences of reads and writes.
 
 import oblivious { Recorder, Refusal, Table }
-import ./helpers { block_sizes, sample_marks, sample_of, sample_positions, observed_table_of }
+import ./helpers { block_sizes, observed_table_of, sample_marks, sample_of, sample_positions }
 
 // Runs an operation on several tables of one size, including the loading of each. The operation is
 // given a seed from which to make its own private arguments.
