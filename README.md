@@ -2,7 +2,7 @@
 
 Sorts, compacts, expands and pads private records, with array accesses that depend only on public sizes. Someone who watches the memory learns how many slots there are, but not what's in them, which were marked or where they went.
 
-Add it with `stet add DIR acme/oblivious`, and write `may reveal` below its entry in package.stet, which any package needs in order to be given secrets.
+Add it with `stet add DIR acme/oblivious`, and write `may reveal` below its entry in package.stet, which any package needs in order to be given secrets. `stet add` says that it has 44 unproved guards. They're tested as it runs, but all except a count of the slots are [proved never to fail](#whats-checked), from claims that `stet add` doesn't use.
 
 ```stet
 import acme/oblivious { Table }
@@ -37,7 +37,7 @@ demo/main.stet is a longer example, which `stet build demo/main.stet -o tmp/demo
 ## Calls
 A `Table<words>` is a list of slots, each of which is padding or a record of `words` u64s. Padding has a flag of its own, so a record may hold any values. A table may have any length.
 
-Records of up to 200 words are tested, and take no longer to build than those of eight. Some steps keep several groups of eight records on the stack, so somewhere above 30,000 words the compiler refuses the program.
+Records of up to 1,500 words are tested, and the width makes little difference to how long a build takes. The sort's stack frame grows with the width, so the compiler accepts 30,000 words, and refuses 200,000.
 
 | Call | What it does | Work |
 |-|-|-|
@@ -71,10 +71,43 @@ These are bench/main.stet's times for records of three words, on one core of a s
 bench/batch.stet takes a portal's applications through a whole batch of calls. That takes 1.25 s and 390 MB for 10 million records of three words, 0.64 s for 3 million of eight words, and 0.17 ms for 5,000 of three words. Work is done 64 slots at a time, so a smaller table costs nearly as much as one of 64.
 
 ## What's checked
-- **By the compiler, for every input:** no branch, index, loop bound or recorded access in the source depends on a record, a mark, a destination or which slots are padding. The package's only `reveal` is of whether a call fails.
-- **Proved,** for a sample width of record: `push` and `truncate` leave the right `size`, and `pad_to`, `expand` and `scatter` leave the size that was asked for, or the old one if they fail. `pad_to` never fails when it lengthens a table. `first_difference` finds the first difference between two traces, and is none only if they're identical.
-- **Only tested:** what the slots hold after each call, and which calls are refused. That's compared with plain versions at every small length, on generated inputs, and in a build with up to two million records. A batch of ten million is compared with known checksums. The blocking is tested against a model cache.
-- **Only tested:** that the machine code is oblivious too. test/addresses.sh compares every address that a build runs, reads and writes on different inputs. It covers the AVX2 code, and test/addresses_avx512.sh covers the AVX-512 code. Both include refused calls.
-- **Checked at run time:** positions, word numbers, the number of marks or destinations, and the package's own indexes. A wrong one panics. All of those are public.
+In short, the calls that don't move records are proved, and so are the single steps of those that do. **That a whole sort, compaction, expansion or scatter gives the right slots is only tested.**
+
+### By the compiler, for every input
+No branch, index, loop bound or recorded access in the source depends on a record, a mark, a destination or which slots are padding. The package's only `reveal` is of whether a call fails.
+
+### Proved
+A proof covers tables of any length and block size, but only the widths that this project gives it, which include 1, 3 and 16 words.
+
+Some of these suppose that the table is *sound*: its padding is all zeros, no record lies past its end, and if `expand` is going to skip closing the gaps, there are none. A new table is proved to be sound, and `push`, `get`, `set`, `count`, `pad_to` and `truncate` to keep it so. That `sort_by`, `compact`, `expand` and `scatter` do is only tested.
+
+- `push` and `set` store exactly the record that they're given, or for padding, zeros. They change no other slot. `get` returns what's there, and whether it's a record, whatever its words are.
+- In a sound table, padding reads as zeros, and `count` is the number of records.
+- `pad_to` and `truncate` leave the right size, and don't change the slots that remain. On a sound table, `pad_to` only adds padding, and is refused exactly when it would cut off a record. A refusal leaves every slot as it was.
+- `expand` and `scatter` leave the size that was asked for, or the old one if they fail.
+- Where `expand` skips closing the gaps of a sound table, as it does after `compact` or `sort_by`, it's refused exactly when a record's destination is out of range or out of order.
+- No call that meets its `require` lines has an index out of range or an overflow, at any length, unless it's a `push` onto 2^56 slots. That's proved.stet. It doesn't show that a call ends, or has enough memory or stack.
+- `first_difference` finds the first difference between two traces, and is none only if they're identical.
+
+These single steps are proved too. No proof joins them up, so none says that the steps run in the right order, or on the right slots.
+
+| Step | What's proved | Where the proof stops |
+|-|-|-|
+| Ranks | Two slots' ranks are in the order of a stable sort, in either direction, with padding last. A record gets its key back, and padding gets a zero. | The loops that apply them to a block |
+| Compare-and-swap | It swaps exactly the pairs that are out of order, or are routed, and a key moves with its tag. Swapping by its mask moves any other word in the same way. | It needs ranks below 2^63, and between lanes, no ties. That each word of a tile gets each mask is only tested. |
+| Marks and distances | Exactly the unmarked slots are zeroed. A record's distance counts the padding before it, and a padding slot's tag is zero. | Each is about one range of slots. |
+| Shift | A slot moves, whole, exactly if its distance has the shift's bit. For shifts of up to eight slots, it lands that many slots earlier. | That two records never land in one slot is only tested. |
+| Labels and routes | A record is labeled with its destination, and the check passes exactly if each label is in range and above the one in the slot before. A route is the bits in which a record's position differs from its label, and is empty if the call will be refused. None of that changes a record. | Where there are gaps, or in `scatter`, the labels are also copied, and packed or sorted, which is only tested. |
+
+An importer's release proves some of the package's claims again, for its own widths. slow/importer.sh checks that it can.
+
+### Only tested
+- **What the slots hold after `sort_by`, `compact`, `expand` and `scatter`,** which of the other spreads are refused, and that a refused spread changes nothing. That's compared with plain versions at every small length, on generated inputs, and in mixes of calls that include refusals, with records of 0, 1, 2, 3 and 9 words. test/large.sh does the same in a build, with 1, 3, 20 and 200 words and up to two million records. A batch of ten million is compared with known checksums.
+- **That the recorder sees every access.** Each way of reaching the storage has its reports checked exactly, as do the reads of marks and destinations. Each call's number of accesses is pinned for one table. Traces are compared at 0, 1, 2, 3, 9 and 20 words.
+- **That the machine code is oblivious too.** test/addresses.sh compares every address that the AVX2 code runs, reads and writes on three inputs, and test/addresses_avx512.sh does the same for the AVX-512 code. Both use records of two words, and include refused calls. Each is skipped on a machine that can't run it.
+- **The blocking,** against a model cache.
+
+### Checked at run time
+Positions, word numbers, and the number of marks or destinations. A wrong one panics. All of those are public.
 
 The package doesn't encrypt or wipe memory, and does nothing about power or speculation. Someone who can read the memory's contents, and not just watch its addresses, sees the records.
