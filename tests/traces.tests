@@ -95,6 +95,24 @@ test "a refused spread has the same trace as one that succeeds" (
   })
 }
 
+// The size stays the same either way, so nothing public tells the two tables apart.
+test "a later expansion doesn't show whether a spread was refused" {
+  var accepted = observed_table_of<Recorder, 1>([[1], [2]])
+  accepted.compact([true, true])
+  var refused = copy accepted
+  if each(false, true) {
+    accepted.expand([0, 1], 2)
+    expect refused.expand([0, 0], 2) fails :bad_destinations
+  } else {
+    accepted.scatter([0, 1], 2)
+    expect refused.scatter([0, 0], 2) fails :bad_destinations
+  }
+
+  accepted.expand([0, 1], 2)
+  refused.expand([0, 1], 2)
+  expect refused.observer.first_difference(accepted.observer) is none
+}
+
 fn expect_one_trace_of_every_call<words>(size: Size, seed: u32) {
   expect_one_trace<words>(size, seed, (edit table, own_seed) => {
     table.expand(List.filled(size, 0), size) catch _ {}
