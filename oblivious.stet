@@ -49,8 +49,9 @@ pub type Table<words, O: Observer = Unobserved> {
   pub readonly size: Size,
   pub observer: O,
 
-  // Whether the calls so far are sure to have left every record before all of the padding. It's
-  // public, so it mustn't ever be worked out from the slots.
+  // Whether the calls so far are sure to have left every record before all of the padding. It
+  // decides `expand`'s accesses, so it mustn't depend on the slots, or on whether a call was
+  // refused.
   is_packed: Bool = false,
 }
   claim @size <= @storage.slot_count()
@@ -58,6 +59,11 @@ pub type Table<words, O: Observer = Unobserved> {
   // For the four methods that move records, this is only tested.
   claim every pub method except [sort_by, compact, expand, scatter] {
     if are_sound(old @storage, old @size, old @is_packed) { are_sound(@storage, @size, @is_packed) }
+  }
+
+  // Each of the exceptions claims a fixed value for it.
+  claim every pub method except [push, set, sort_by, compact, expand, scatter] {
+    @is_packed == old @is_packed
   }
 
 // Whether a slot holds a record, and the words that it holds.
@@ -95,6 +101,7 @@ pub fn Table.new(block_bytes: Size = default_block_bytes) -> Table<words, O> {
 pub inline fn Table.push(edit self, record: secret [u64; words]) {
   claim @size == old @size + 1 and @keeps(old self, 0, old @size)
   claim @has_record(old @size) and every word in 0..words { @word(old @size, word) == record[word] }
+  claim not @is_packed
 
   @size += 1
   if @size > @storage.group_count * lanes { @storage.resize(@size, edit @observer) }
@@ -131,6 +138,7 @@ pub inline fn Table.set(
   is_record: secret Bool,
 ) {
   require 0 <= position < @size
+  claim not @is_packed
   claim @has_record(position) == is_record
   claim every word in 0..words {
     @word(position, word) == if is_record { record[word] } else { 0 }
@@ -162,6 +170,7 @@ pub fn Table.count(edit self) -> secret Int {
 // Records that tie keep their order, so to sort by several words, start with the least important.
 pub fn Table.sort_by(edit self, word: Int, order: Order = :ascending) {
   require 0 <= word < words
+  claim @is_packed
   tested claim if (old self).is_sound() { @is_sound() }
 
   key = SortKey { word, is_descending: order is :descending }
@@ -173,6 +182,7 @@ pub fn Table.sort_by(edit self, word: Int, order: Order = :ascending) {
 // padding, and its size stays the same. There's a mark for each slot, which is ignored for padding.
 pub fn Table.compact(edit self, marks: secret [Bool]) {
   require marks.size == @size
+  claim @is_packed
   tested claim if (old self).is_sound() { @is_sound() }
 
   compaction.keep_marked(edit @storage, marks, edit @observer)
@@ -188,6 +198,7 @@ pub fn Table.expand(edit self, destinations: secret [Int], size: Size) fails Ref
   require destinations.size == @size
 
   claim @size == if succeeds { size } else { old @size }
+  claim not @is_packed
   tested claim if (old self).is_sound() { @is_sound() }
 
   // With gaps to close, the check relies on a compaction, and so is only tested.
@@ -209,6 +220,7 @@ pub fn Table.scatter(edit self, destinations: secret [Int], size: Size) fails Re
   require destinations.size == @size
 
   claim @size == if succeeds { size } else { old @size }
+  claim not @is_packed
   tested claim if (old self).is_sound() { @is_sound() }
 
   is_valid = expansion.scatter(edit @storage, destinations, size, edit @observer)

@@ -1,6 +1,6 @@
 // Inputs with the same public sizes have to produce identical sequences of reads and writes.
 
-import oblivious { Recorder, Refusal, Table }
+import oblivious { Order, Recorder, Refusal, Table }
 import ./helpers { block_sizes, observed_table_of, sample_marks, sample_of, sample_positions }
 
 // Runs an operation on several tables of one size, including the loading of each. The operation is
@@ -130,4 +130,94 @@ test "records of other widths have one trace" (size: u8, seed: u32) {
   expect_one_trace_of_every_call<1>(size, seed)
   expect_one_trace_of_every_call<3>(size, seed)
   expect_one_trace_of_every_call<9>(size, seed)
+}
+
+// A call, with just its public arguments. A position wraps around, and the other numbers are sizes.
+type PublicCall =
+  | push
+  | get(u8)
+  | set(u8)
+  | count
+  | sort(Bool, Order)
+  | compact
+  | expand(u8)
+  | scatter(u8)
+  | pad_to(u8)
+  | truncate(u8)
+
+type PublicCalls = List<PublicCall> where it.size <= 8
+
+// The seed picks whether they increase, are shuffled or all clash. Any that don't fit are negative.
+fn sample_destinations(count: Size, size: Size, seed: Int) -> List<Int> {
+  if seed % 3 == 2 { return List.filled(count, 0) }
+
+  var destinations = sample_positions(min(count, size), size, seed)
+  if seed % 3 == 0 { destinations.sort() }
+  destinations.grow_to(count, -1)
+  destinations
+}
+
+// A refusal leaves the old size, which is public. This gives the table the size that was asked for,
+// off the record, so that its later calls can be compared with those of one that wasn't refused.
+fn force_size(edit table: Table<2, Recorder>, size: Size) {
+  recorded = table.observer.accesses.size
+  table.truncate(size)
+  table.pad_to(size) catch _ { panic("lengthening can't be refused") }
+  table.observer.accesses.truncate(recorded)
+}
+
+fn make_call(edit table: Table<2, Recorder>, call: PublicCall, seed: Int) {
+  match call {
+    :push => table.push([u64(seed), 1])
+    :get(position) => if table.size > 0 { _ = table.get(position % table.size) }
+    :set(position) => if table.size > 0 {
+      table.set(position % table.size, [u64(seed), 2], is_record: seed % 2 == 1)
+    }
+    :count => { _ = table.count() }
+    :sort(by_second, order) => table.sort_by(Int(by_second), order)
+    :compact => table.compact(sample_marks(table.size, seed))
+    :expand(size) => {
+      destinations = sample_destinations(table.size, size, seed)
+      table.expand(destinations, size) catch _ { force_size(edit table, size) }
+    }
+    :scatter(size) => {
+      destinations = sample_destinations(table.size, size, seed)
+      table.scatter(destinations, size) catch _ { force_size(edit table, size) }
+    }
+    :pad_to(size) => table.pad_to(size) catch _ { force_size(edit table, size) }
+    :truncate(size) => table.truncate(size)
+  }
+}
+
+fn expect_one_trace_of_calls(size: Size, seed: u32, calls: [PublicCall]) {
+  expect_one_trace<2>(size, seed, (edit table, own_seed) => {
+    for call in calls { make_call(edit table, call, own_seed) }
+  })
+}
+
+// Whatever a table remembers from one call mustn't let a later one show anything private.
+test "any mix of calls has one trace, whichever are refused" (
+  size: u8,
+  seed: u32,
+  calls: PublicCalls,
+) {
+  expect_one_trace_of_calls(size, seed, calls)
+}
+
+const each_call: List<PublicCall> = [
+  :push,
+  :get(1),
+  :set(1),
+  :count,
+  :sort(true, :descending),
+  :compact,
+  :expand(12),
+  :scatter(12),
+  :pad_to(3),
+  :truncate(6),
+]
+
+test "any three kinds of call have one trace, whichever are refused" {
+  (first, second) = (each(each_call), each(each_call))
+  for third in each_call { expect_one_trace_of_calls(9, 4, [first, second, third]) }
 }
