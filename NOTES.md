@@ -2,7 +2,7 @@
 
 ## Open questions about the spec
 - **What is public?** The spec says "public sizes". Here those are a table's number of slots, the width of its records, its block size, and which calls are made, with their sizes, positions, and the word and order to sort by. Records, marks, destinations, and which slots are padding are private.
-- **May a trace depend on earlier calls?** `expand`'s does. It skips closing the gaps if `compact` or `sort_by` has been called since the last `push`, `set`, or `expand` or `scatter` that succeeded. That shows nothing but which calls were made.
+- **May a trace depend on earlier calls?** `expand`'s does. It skips closing the gaps if `compact` or `sort_by` has been called since the last `push`, `set`, `expand` or `scatter`, even one that was refused. That shows nothing but which calls were made.
 - **May a refusal reveal something?** Padding to too short a length, or spreading records to slots that clash, can only be seen from private data. Such a call fails, which reveals that one bit, since losing a record silently seemed worse. It makes the same accesses as a call that succeeds.
 - **Is the sort stable?** The spec doesn't say, and a bitonic network isn't. This one is, so that applicants who tie stay in the order in which they applied.
 

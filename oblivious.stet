@@ -233,12 +233,13 @@ fn Table.finish_spread(edit self, is_valid: secret Bool, size: Size) fails Refus
   claim @size == if succeeds { size } else { old @size }
   claim succeeds == is_valid
 
+  // A refused table may still be packed, but using that would show that it was refused.
+  @is_packed = false
   refuse_unless(is_valid, :bad_destinations) catch refusal {
     @storage.resize(@size, edit @observer)
     fail refusal
   }
 
-  @is_packed = false
   @storage.resize(size, edit @observer)
   @size = size
 }

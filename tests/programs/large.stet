@@ -33,7 +33,7 @@ fn random_records<words>(size: Size, edit rng: random.Rng) -> List<[u64; words]>
 }
 
 // Each of these calls has one thing wrong with it. There have to be at least two records.
-fn check_refusals<words>(edit table: Table<words>, slots: [[u64; words]?]) {
+fn check_refusals<words>(edit table: Table<words>, slots: [[u64; words]?], is_packed: Bool) {
   size = slots.size
   last = slots.find_last_where(slot => slot is not none) else panic("there are no records")
   before = slots[..last].find_last_where(slot => slot is not none) else panic("there's one record")
@@ -47,6 +47,9 @@ fn check_refusals<words>(edit table: Table<words>, slots: [[u64; words]?]) {
     check("a refused expand", edit table, slots)
     table.scatter(destinations, size) catch _ { refused += 1 }
     check("a refused scatter", edit table, slots)
+
+    // After any spread, it takes a compaction for `expand` to skip closing the gaps again.
+    if is_packed { table.compact(List.filled(size, true)) }
   }
 
   if refused != 7 {
@@ -77,7 +80,7 @@ fn check_operations<words>(size: Size) {
   table.compact(marks)
   table.pad_to(kept.size)
   check("compact", edit table, kept)
-  check_refusals(edit table, kept)
+  check_refusals(edit table, kept, is_packed: true)
 
   table.expand(origins, size)
   check("expand", edit table, expanded)
@@ -91,7 +94,7 @@ fn check_operations<words>(size: Size) {
   for position, slot in expanded { scattered[destinations[position]] = slot }
   table.scatter(destinations, size)
   check("scatter", edit table, scattered)
-  check_refusals(edit table, scattered)
+  check_refusals(edit table, scattered, is_packed: false)
 
   // A third of the slots are padding by now.
   table.sort_by(0, :descending)
