@@ -86,7 +86,7 @@ Some of these suppose that the table is *sound*: its padding is all zeros, no re
 - `pad_to` and `truncate` leave the right size, and don't change the slots that remain. On a sound table, `pad_to` only adds padding, and is refused exactly when it would cut off a record. A refusal leaves every slot as it was.
 - `expand` and `scatter` leave the size that was asked for, or the old one if they fail.
 - Where `expand` skips closing the gaps of a sound table, as it does after `compact` or `sort_by`, it's refused exactly when a record's destination is out of range or out of order.
-- No call that meets its `require` lines has an index out of range or an overflow, at any length, unless it's a `push` onto 2^56 slots. That's proved.stet. It doesn't show that a call ends, or has enough memory or stack.
+- Every call that meets its `require` lines ends, and none has an index out of range or an overflow, at any length, unless it's a `push` onto 2^56 slots. That's proved.stet. It doesn't show that a call has enough memory or stack.
 - `first_difference` finds the first difference between two traces, and is none only if they're identical.
 
 These single steps are proved too. No proof joins them up, so none says that the steps run in the right order, or on the right slots.

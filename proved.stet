@@ -1,6 +1,6 @@
-// Has `stet prove` show that no guard in the package can fail, for any call that meets its
-// `require` lines. Generic code is only proved for the types that it's given, so this file gives it
-// some.
+// Has `stet prove` show that any call that meets its `require` lines ends, and that no guard in the
+// package can fail. Generic code is only proved for the types that it's given, so this file gives
+// it some.
 //
 // The `must` line is here and not in oblivious.stet. There it would cover an importer's release
 // too, which rejects the guards that only the package's claims can prove.
@@ -20,12 +20,14 @@ pub data Arguments {
 }
 
 // Records of more than eight words take other loops.
-pub fn no_call_panics(
+pub fn every_call_ends(
   edit narrow: Table<1>,
   edit recorded: Table<3, Recorder>,
   edit wide: Table<16>,
   arguments: Arguments,
 ) {
+  claim terminates
+
   make_each_call(edit narrow, arguments)
   make_each_call(edit recorded, arguments)
   make_each_call(edit wide, arguments)
