@@ -108,6 +108,6 @@ An importer's release proves some of the package's claims again, for its own wid
 - **The blocking,** against a model cache.
 
 ### Checked at run time
-Positions, word numbers, and the number of marks or destinations. A wrong one panics. All of those are public.
+Positions, word numbers, and the number of marks or destinations. A wrong one panics, as test/wrong_arguments.sh checks. All of those are public.
 
 The package doesn't encrypt or wipe memory, and does nothing about power or speculation. Someone who can read the memory's contents, and not just watch its addresses, sees the records.
