@@ -104,7 +104,7 @@ An importer's release proves some of the package's claims again, for its own wid
 ### Only tested
 - **What the slots hold after `sort_by`, `compact`, `expand` and `scatter`,** which of the other spreads are refused, and that a refused spread changes nothing. That's compared with plain versions at every small length, on generated inputs, and in mixes of calls that include refusals, with records of 0, 1, 2, 3 and 9 words. test/large.sh does the same in a build, with 1, 3, 20 and 200 words and up to two million records. A batch of ten million is compared with known checksums.
 - **That the recorder sees every access.** Each way of reaching the storage has its reports checked exactly, as do the reads of marks and destinations. Each call's number of accesses is pinned for one table. Traces are compared at 0, 1, 2, 3, 9 and 20 words.
-- **That the machine code is oblivious too.** test/addresses.sh compares every address that the AVX2 code runs, reads and writes on three inputs, and test/addresses_avx512.sh does the same for the AVX-512 code. Both use records of two words, and include refused calls. Each is skipped on a machine that can't run it.
+- **That the machine code is oblivious too.** test/addresses.sh compares every address that the AVX2 code runs, reads and writes on three inputs, and test/addresses_avx512.sh does the same for the AVX-512 code. They use records of two and nine words, and include refused calls. With AVX-512, nine words are left to slow/addresses_avx512_wide.sh. Each is skipped on a machine that can't run it.
 - **The blocking,** against a model cache.
 
 ### Checked at run time

@@ -28,13 +28,15 @@ trace() {
   grep -v '^==' "$work/log" | cksum
 }
 
-padding=$(trace padding)
-ties=$(trace ties)
-mixed=$(trace mixed)
-echo "traces: $padding, $ties, $mixed"
-test "$padding" = "$ties"
-test "$padding" = "$mixed"
-test "$(cksum < "$work/ties.out")" != "$(cksum < "$work/mixed.out")"
+for width in narrow wide; do
+  padding=$(trace padding $width)
+  ties=$(trace ties $width)
+  mixed=$(trace mixed $width)
+  echo "$width traces: $padding, $ties, $mixed"
+  test "$padding" = "$ties"
+  test "$padding" = "$mixed"
+  test "$(cksum < "$work/ties.out")" != "$(cksum < "$work/mixed.out")"
+done
 
 # Both kinds of leak have to be caught, or the comparisons above would show nothing.
 for leak in sort index; do

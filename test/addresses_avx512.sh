@@ -1,10 +1,12 @@
 #!/bin/sh
 # The same check as addresses.sh, of the AVX-512 code. It steps through the program on the real
-# processor, which is slow, so the inputs run side by side.
+# processor, which is slow, so the inputs run side by side, and it only takes one width of record.
 set -e
 
+width=${WIDTH:-narrow}
+
 skip() {
-  echo "$1" > "$SKIP_FILE"
+  echo "$1" > "${SKIP_FILE:-/dev/stderr}"
   exit 0
 }
 
@@ -40,7 +42,7 @@ done
 
 runs=
 for input in padding ties mixed; do
-  trace $input &
+  trace $input "$width" &
   runs="$runs $!"
 done
 

@@ -1,25 +1,37 @@
 // Runs every operation on private data from standard input, for the scripts that watch addresses.
-// Each byte makes one slot. To show that they can see a leak, the argument "sort" sorts the bytes
-// in an ordinary way instead, and "index" uses one as an index, with no branch that depends on it.
+// Each byte makes one slot. The argument "narrow" or "wide" chooses the records' width.
+//
+// To show that the scripts can see a leak, "sort" sorts the bytes in an ordinary way instead, and
+// "index" uses one as an index, with no branch that depends on it.
 
 import io
 import oblivious { Table }
 
+fn record_of<words>(byte: secret u64, position: Size) -> secret [u64; words] {
+  var record: secret [u64; words] = [byte; words]
+  record[1] = u64(position)
+  record
+}
+
 // Makes calls that are all refused. The first byte chooses which slot is at fault, and whether its
 // destination is repeated (0), too large (from 7 to 127) or negative. Returns the count of records.
-fn make_refused_calls(input: [u8]) -> secret Int {
+fn make_refused_calls<words>(input: [u8]) -> secret Int {
   size = input.size
   choice: secret u8 = input[0]
   culprit = (size / 2) +% Int(choice)
   wrong = 100 *% Int(i8.wrap(choice))
 
-  var table = Table<2>(block_bytes: 1024)
+  var table = Table<words>(block_bytes: 1024)
   var with_gaps: secret List<Int> = [], packed: secret List<Int> = []
   for position, public_byte in input {
     byte: secret u64 = u64(public_byte)
     is_culprit = position == culprit
-    table.push([0, 0])
-    table.set(position, [byte, 1], is_record: (byte & 3 != 0) | is_culprit | (position == 0))
+    table.push([0; words])
+    table.set(
+      position,
+      record_of<words>(byte, position),
+      is_record: (byte & 3 != 0) | is_culprit | (position == 0),
+    )
     with_gaps.push(position +% (Int(is_culprit) *% (wrong -% position)))
     packed.push(if position == 1 { wrong } else { position })
   }
@@ -34,22 +46,18 @@ fn make_refused_calls(input: [u8]) -> secret Int {
   table.count()
 }
 
-fn main() {
-  input = io.read_stdin()
+// Returns a checksum of the whole result, so that none of the work can be optimized away.
+fn make_calls<words>(input: [u8]) -> u64 {
   size = input.size
-  if Env.args() is [leak] {
-    io.write_stdout(if leak == "sort" { input.sorted() } else { [input[input[0]]] })
-    return
-  }
 
   // The blocks are small, so that the code for long tables runs too.
-  var table = Table<2>(block_bytes: 1024)
+  var table = Table<words>(block_bytes: 1024)
   var marks: secret List<Bool> = [], increasing: secret List<Int> = []
   var any_order: secret List<Int> = []
   for position, public_byte in input {
     byte: secret u64 = u64(public_byte)
-    table.push([0, 0])
-    table.set(position, [byte, u64(position)], is_record: byte & 3 != 0)
+    table.push([0; words])
+    table.set(position, record_of<words>(byte, position), is_record: byte & 3 != 0)
     marks.push(byte & 4 != 0)
     increasing.push(2 *% position +% Int.wrap(byte & 1))
     any_order.push(2 *% (position * 7 % size) +% Int.wrap(byte & 1))
@@ -67,8 +75,20 @@ fn main() {
   table.sort_by(1)
   table.pad_to(size)
 
-  // The result is written whole, so that none of the work can be optimized away.
-  var checksum: secret u64 = u64.wrap(table.count() +% make_refused_calls(input))
+  var checksum: secret u64 = u64.wrap(table.count() +% make_refused_calls<words>(input))
   for position in 0..size { checksum = checksum *% 31 +% table.get(position).1[0] }
-  io.write_stdout((reveal checksum).le_bytes())
+  reveal checksum
+}
+
+fn main() {
+  input = io.read_stdin()
+  match Env.args() {
+    ["narrow"] => io.write_stdout(make_calls<2>(input).le_bytes())
+
+    // Above eight words, the steps loop over a record in another way.
+    ["wide"] => io.write_stdout(make_calls<9>(input).le_bytes())
+    ["sort"] => io.write_stdout(input.sorted())
+    ["index"] => io.write_stdout([input[input[0]]])
+    else => panic("the argument has to be narrow, wide, sort or index")
+  }
 }
