@@ -1,9 +1,9 @@
 # Notes
 
 ## Open questions about the spec
-- **What is public?** The spec says "public sizes". Here those are a table's number of slots, the width of its records, its block size, and which calls are made, with their sizes, positions, and the word and order to sort by. Records, marks, destinations, and which slots are padding are private.
+- **What is public?** The spec says "public sizes". Here those are a table's number of slots, the width of its records, its block size, and which calls are made, with their sizes, positions, and the word and order to sort by. Records, marks, destinations, and which slots are padding are private. So a sort's trace shows which word it was by. Hiding that would take reading and writing every word while the ranks are set and undone.
 - **May a trace depend on earlier calls?** `expand`'s does. It skips closing the gaps if `compact` or `sort_by` has been called since the last `push`, `set`, `expand` or `scatter`, even one that was refused. That shows nothing but which calls were made.
-- **May a refusal reveal something?** Padding to too short a length, or spreading records to slots that clash, can only be seen from private data. Such a call fails, which reveals that one bit, since losing a record silently seemed worse. It makes the same accesses as a call that succeeds.
+- **May a refusal reveal something?** Padding to too short a length, or spreading records to slots that clash, can only be seen from private data. Such a call fails, which reveals that one bit, since losing a record silently seemed worse. It makes the same array accesses as a call that succeeds, but leaves the old size. So if it asked for another size, later accesses show that it was refused. The alternative is a call that always takes the new size, drops the records that don't fit, and returns a secret verdict.
 - **Is the sort stable?** The spec doesn't say, and a bitonic network isn't. This one is, so that applicants who tie stay in the order in which they applied.
 
 ## Rules that must always hold
@@ -13,7 +13,7 @@
 4. Expansion puts every record in the slot that was given for it, and padding in every other slot.
 5. Padding is never mistaken for a real record, nor a record for padding, whatever the record holds.
 6. Any length works, including zero and lengths that aren't powers of two.
-7. A call that would lose a record by accident is refused, and changes nothing.
+7. A call that would lose a record by accident is refused, and changes no slot.
 
 ## Other rules
 - Padding reads as a record of zeros, with `is_record` false. What `set` was given for it is dropped.

@@ -51,13 +51,13 @@ Records of up to 1,500 words are tested, and the width makes little difference t
 | `pad_to(size)` | Makes the table `size` slots long, by adding or removing padding at the end. Fails if that would cut off a record. | n |
 | `truncate(size)` | Drops the slots from `size` on, even records. | 1 |
 
-There's one mark or destination for each slot, and those of padding are ignored. A call that fails changes nothing, and makes the same accesses as one that succeeds. **The failure itself reveals one bit.** If it's private whether the records fit, use `truncate`.
+There's one mark or destination for each slot, and those of padding are ignored. A call that fails changes no slot, and makes the same array accesses as one that succeeds. **The failure itself reveals one bit,** since other code then runs, and the table keeps its old size, which later accesses show. If it's private whether the records fit, use `truncate`.
 
 ## Comparing traces
 A `Table<2, Recorder>` keeps each of its reads and writes in `table.observer.accesses`, and `a.observer.first_difference(b.observer)` is none if two traces are identical. Compare tables that have had the same calls. The recorder sees the table, its scratch space and your marks or destinations. It doesn't see prefetches, or the allocator copy a small table that grows, and neither depends on private data. A trace takes far more memory than its table, so for a large one, write an `Observer` that hashes or counts the accesses. A table with no observer pays nothing for this.
 
 ## Speed
-The sort is a bitonic network, and compaction makes one shift for each bit of the length. Expansion packs the records at the front, and then spreads them with the steps of one merge. They all work on eight slots at a time in vector registers, on one thread. A table is stored and worked on in blocks of at most 320 KB, which `Table<2>(block_bytes: n)` changes. Two blocks should fit in a core's cache.
+The sort is a bitonic network, and compaction makes one shift for each bit of the length. Expansion packs the records at the front, and then spreads them with the steps of one merge. They all work on eight slots at a time in vector registers, on one thread. A table is stored and worked on in blocks of at most 320 KB, which `Table<2>(block_bytes: n)` changes. But a block has at least 64 slots, so it's larger for records of 640 words or more. Two blocks should fit in a core's cache.
 
 Every call works in place. A slot takes 8 bytes more than its record, and a table keeps its memory when it's shortened. While they run, `scatter` needs another 8 bytes for each of the old slots, and `expand` needs 16. But after `compact` or `sort_by`, `expand` needs none and is several times faster, as long as the table has only been read, padded or truncated since.
 
@@ -74,7 +74,9 @@ bench/batch.stet takes a portal's applications through a whole batch of calls. T
 In short, the calls that don't move records are proved, and so are the single steps of those that do. **That a whole sort, compaction, expansion or scatter gives the right slots is only tested.**
 
 ### By the compiler, for every input
-No branch, index, loop bound or recorded access in the source depends on a record, a mark, a destination or which slots are padding. The package's only `reveal` is of whether a call fails.
+No branch, index, loop bound or recorded access in the source depends on a record, a mark, a destination or which slots are padding. The exception is what's passed to `reveal`. The package only does that with whether a call fails, but the compiler wouldn't stop another being added.
+
+That's about the source. **A JavaScript build isn't protected,** since the time that it takes may depend on the records.
 
 ### Proved
 A proof covers tables of any length and block size, but only the widths that this project gives it, which include 1, 3 and 16 words.
@@ -85,6 +87,7 @@ Some of these suppose that the table is *sound*: its padding is all zeros, no re
 - In a sound table, padding reads as zeros, and `count` is the number of records.
 - `pad_to` and `truncate` leave the right size, and don't change the slots that remain. On a sound table, `pad_to` only adds padding, and is refused exactly when it would cut off a record. A refusal leaves every slot as it was.
 - `expand` and `scatter` leave the size that was asked for, or the old one if they fail.
+- Whether `expand` skips closing the gaps depends only on which calls came before it, and not on whether they were refused.
 - Where `expand` skips closing the gaps of a sound table, as it does after `compact` or `sort_by`, it's refused exactly when a record's destination is out of range or out of order.
 - Every call that meets its `require` lines ends, and none has an index out of range or an overflow, at any length, unless it's a `push` onto 2^56 slots. That's proved.stet. It doesn't show that a call has enough memory or stack.
 - `first_difference` finds the first difference between two traces, and is none only if they're identical.
@@ -94,8 +97,8 @@ These single steps are proved too. No proof joins them up, so none says that the
 | Step | What's proved | Where the proof stops |
 |-|-|-|
 | Ranks | Two slots' ranks are in the order of a stable sort, in either direction, with padding last. A record gets its key back, and padding gets a zero. | The loops that apply them to a block |
-| Compare-and-swap | It swaps exactly the pairs that are out of order, or are routed, and a key moves with its tag. Swapping by its mask moves any other word in the same way. | It needs ranks below 2^63, and between lanes, no ties. That each word of a tile gets each mask is only tested. |
-| Marks and distances | Exactly the unmarked slots are zeroed. A record's distance counts the padding before it, and a padding slot's tag is zero. | Each is about one range of slots. |
+| Compare-and-swap | It swaps exactly the pairs that are out of order, or are routed, and a key moves with its tag. Swapping by its mask moves any other word in the same way. | It needs ranks below 2^63, and between lanes, no ties. That each word of a tile gets each mask is only tested, as is the mask of the step that mirrors lanes. |
+| Marks and distances | Exactly the unmarked slots are zeroed. A record's distance counts the padding before it, and a padding slot's tag is zero. | Each is about one range of slots, and supposes that the padding before that range was counted correctly. |
 | Shift | A slot moves, whole, exactly if its distance has the shift's bit. For shifts of up to eight slots, it lands that many slots earlier. | That two records never land in one slot is only tested. |
 | Labels and routes | A record is labeled with its destination, and the check passes exactly if each label is in range and above the one in the slot before. A route is the bits in which a record's position differs from its label, and is empty if the call will be refused. None of that changes a record. | Where there are gaps, or in `scatter`, the labels are also copied, and packed or sorted, which is only tested. |
 
@@ -103,8 +106,8 @@ An importer's release proves some of the package's claims again, for its own wid
 
 ### Only tested
 - **What the slots hold after `sort_by`, `compact`, `expand` and `scatter`,** which of the other spreads are refused, and that a refused spread changes nothing. That's compared with plain versions at every small length, on generated inputs, and in mixes of calls that include refusals, with records of 0, 1, 2, 3 and 9 words. test/large.sh does the same in a build, with 1, 3, 20 and 200 words and up to two million records. A batch of ten million is compared with known checksums.
-- **That the recorder sees every access.** Each way of reaching the storage has its reports checked exactly, as do the reads of marks and destinations. Each call's number of accesses is pinned for one table. Traces are compared at 0, 1, 2, 3, 9 and 20 words.
-- **That the machine code is oblivious too.** test/addresses.sh compares every address that the AVX2 code runs, reads and writes on three inputs, and test/addresses_avx512.sh does the same for the AVX-512 code. They use records of two and nine words, and include refused calls. With AVX-512, nine words are left to slow/addresses_avx512_wide.sh. Each is skipped on a machine that can't run it.
+- **That the recorder sees every access.** Each way of reaching the storage has its reports checked exactly, as do the reads of marks and destinations. Each call's number of accesses is pinned for one table. Traces are compared at 0, 1, 2, 3, 9 and 20 words, and at 2 words in mixes of calls that only some tables have refused.
+- **That the machine code is oblivious too.** test/addresses.sh compares every address that the AVX2 code runs, reads and writes on three inputs, and test/addresses_avx512.sh does the same for the AVX-512 code. They use records of two and nine words, and include refused calls. With AVX-512, nine words are left to slow/addresses_avx512_wide.sh. Each is skipped on a machine that can't run it. No test watches a release, or the code for an older x86-64, for arm64 or for Wasm.
 - **The blocking,** against a model cache.
 
 ### Checked at run time

@@ -25,7 +25,7 @@ pub const default_block_bytes = 320 * 1024
 
 pub type Order = ascending | descending
 
-// Why a call was refused. That it was refused is all that it reveals, and the table is unchanged.
+// Why a call was refused. That it was refused is all that it reveals, and no slot has changed.
 pub type Refusal = record_cut_off | bad_destinations
 
 Refusal is Shown {
