@@ -1,10 +1,7 @@
 # Notes
 
 ## Open questions about the spec
-- **What is public?** The spec says "public sizes". Here those are a table's number of slots, the width of its records, its block size, and which calls are made, with their sizes, positions, and the word and order to sort by. Records, marks, destinations, and which slots are padding are private. So a sort's trace shows which word it was by. Hiding that would take reading and writing every word while the ranks are set and undone.
-- **May a trace depend on earlier calls?** `expand`'s does. It skips closing the gaps if `compact` or `sort_by` has been called since the last `push`, `set`, `expand` or `scatter`, even one that was refused. That shows nothing but which calls were made.
-- **May a refusal reveal something?** Padding to too short a length, or spreading records to slots that clash, can only be seen from private data. Such a call fails, which reveals that one bit, since losing a record silently seemed worse. It makes the same array accesses as a call that succeeds, but leaves the old size. So if it asked for another size, later accesses show that it was refused. The alternative is a call that always takes the new size, drops the records that don't fit, and returns a secret verdict.
-- **Is the sort stable?** The spec doesn't say, and a bitonic network isn't. This one is, so that applicants who tie stay in the order in which they applied.
+None.
 
 ## Rules that must always hold
 1. Someone who watches the storage learns only public sizes: inputs with the same public sizes produce identical sequences of reads and writes.
@@ -14,8 +11,21 @@
 5. Padding is never mistaken for a real record, nor a record for padding, whatever the record holds.
 6. Any length works, including zero and lengths that aren't powers of two.
 7. A call that would lose a record by accident is refused, and changes no slot.
+8. A combined value comes from exactly the records with that key, each counted once, and never from padding or another key.
+9. No trace, of a total, a match or a later call, shows which keys are equal, how many groups or matches there are, or whether a sum overflowed.
+10. Matching loses and moves no record in either table.
+11. Nothing private makes a total or a match fail. A sum past 2^64 - 1 gives 2^64 - 1.
 
 ## Other rules
+- What's public is a table's number of slots, the width of its records, its block size, and which calls are made, with their sizes, their positions, the word and order to sort by, and the word numbers and ways of combining of a total or a match. Records, marks, destinations, and which slots are padding are private.
+- A trace may depend on which calls came before. `expand` skips closing the gaps if `compact`, `sort_by` or `total_by` has been called since the last `push`, `set`, `expand` or `scatter`, even one that was refused. `match_by` makes no difference to that, in either table.
+- A refusal may show. A refused call makes the same array accesses as one that succeeds, but it fails, and keeps the old size, which later accesses show.
+- The sort is stable, so applicants who tie stay in the order in which they applied.
+- Dropped records needn't be wiped from memory.
+- A key may name a word more than once, and a match may fill several words from the same word of the second table.
+- A count that a match fills in has to name a word that the second table has, though its values make no difference.
+- In a match, the first table's observer sees every access, with the second table's as `:second_table`. The second table's own observer sees just the reads of that table, as `:table`.
+- The marks that a total or a match works out appear in a trace as `:argument`. A match's scratch space has the first table's block size.
 - Padding reads as a record of zeros, with `is_record` false. What `set` was given for it is dropped.
 - `truncate` to more than a table's size does nothing.
 - A refusal from `expand` or `scatter` doesn't say which destination was wrong, or how, since that's private.
