@@ -7,12 +7,14 @@
 pub module
 
 import ./core/bitonic
+import ./core/combining
 import ./core/compaction
 import ./core/expansion
 import ./core/ranks { SortKey }
 import ./core/recording
 import ./core/rows { lanes, mask_of }
 import ./core/storage { Storage, record_bit, row_of, tag_row }
+import ./core/ways
 
 pub type Access = recording.Access
 pub type AccessKind = recording.AccessKind
@@ -20,6 +22,9 @@ pub type Array = recording.Array
 pub trait Observer = recording.Observer
 pub type Recorder = recording.Recorder
 pub type Unobserved = recording.Unobserved
+
+pub type Total = combining.Total
+pub type Way = ways.Way
 
 pub const default_block_bytes = 320 * 1024
 
@@ -56,13 +61,13 @@ pub type Table<words, O: Observer = Unobserved> {
 }
   claim @size <= @storage.slot_count()
 
-  // For the four methods that move records, this is only tested.
-  claim every pub method except [sort_by, compact, expand, scatter] {
+  // For the five methods that move records, this is only tested.
+  claim every pub method except [sort_by, compact, expand, scatter, total_by] {
     if are_sound(old @storage, old @size, old @is_packed) { are_sound(@storage, @size, @is_packed) }
   }
 
   // Each of the exceptions claims a fixed value for it.
-  claim every pub method except [push, set, sort_by, compact, expand, scatter] {
+  claim every pub method except [push, set, sort_by, compact, expand, scatter, total_by] {
     @is_packed == old @is_packed
   }
 
@@ -242,6 +247,24 @@ fn Table.finish_spread(edit self, is_valid: secret Bool, size: Size) fails Refus
 
   @storage.resize(size, edit @observer)
   @size = size
+}
+
+// Keeps the first record with each key, in order, at the front. Each word in `totals` is replaced
+// with its combination over all the records that had that key. The rest of the table becomes
+// padding, and its size stays the same.
+pub fn Table.total_by(edit self, key: Int, totals: [Total] = []) {
+  require 0 <= key < words
+  require totals.all(total => 0 <= total.word < words and total.word != key)
+  require are_different(totals.map(total => total.word))
+  claim @is_packed and @size == old @size
+  tested claim if (old self).is_sound() { @is_sound() }
+
+  combining.total(edit @storage, @size, key, totals, edit @observer)
+  @is_packed = true
+}
+
+fn are_different(numbers: [Int]) -> Bool {
+  numbers.all(number => numbers.count(other => other == number) == 1)
 }
 
 // Makes the table `size` slots long, by adding padding at the end or removing it. Fails if that

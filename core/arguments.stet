@@ -1,5 +1,5 @@
 // Reads a caller's list, which has an item for each slot, a group at a time. The slots that are
-// past its end read as zero.
+// past its end read as zero. It also writes the marks that a call works out for itself.
 
 import ./layout { GroupCount }
 import ./recording { Access, Observer }
@@ -31,6 +31,15 @@ fn last_marks(marks: secret [Bool], first: Size) -> secret Row {
   var row: secret Row = [0; lanes]
   for slot in first..marks.size { row[slot - first] = mask_of(marks[slot]) }
   row
+}
+
+pub inline fn push_mark(
+  edit marks: secret List<Bool>,
+  mark: secret Bool,
+  edit observer: any Observer,
+) {
+  observer.observe(Access { kind: :write, array: :argument, index: marks.size })
+  marks.push(mark)
 }
 
 pub inline fn load_destinations(

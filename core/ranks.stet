@@ -39,6 +39,11 @@ inline fn key_of(first: constant_time u64, tag: constant_time u64, flip: u64) ->
   (whole ^ flip) & record_mask(tag)
 }
 
+// A sort by key leaves each slot with its rank's tag, which has the position that it came from.
+pub inline fn position_before_sort(tag: constant_time u64) -> constant_time u64 {
+  (tag & (padding_bit - 1)) >> 1
+}
+
 // What a sort needs to know of a slot.
 pub spec data Slot { key: u64, tag: u64, position: Size }
 

@@ -3,8 +3,8 @@
 
 pub type AccessKind = read | write
 
-// `table` holds a table's own slots, and `scratch` the temporary ones of an expansion. `argument`
-// is the list of marks or destinations that the caller passed.
+// `table` holds a table's own slots, and `scratch` a call's temporary ones. `argument` is a list of
+// marks or destinations, which the caller passed or the call worked out.
 pub type Array = table | scratch | argument
 
 // In `argument` the index counts items. In the other arrays it counts rows of 64 bytes.

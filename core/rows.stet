@@ -37,6 +37,15 @@ pub inline fn mask_of(condition: constant_time Bool) -> constant_time u64 {
   0 -% u64(condition)
 }
 
+// An `if` for one word, with no branch.
+pub inline fn choose(
+  condition: secret Bool,
+  chosen: secret u64,
+  otherwise: secret u64,
+) -> secret u64 {
+  otherwise ^ ((chosen ^ otherwise) & mask_of(condition))
+}
+
 // Returns a mask that's set if the word's highest bit is.
 pub inline fn sign_mask(word: constant_time u64) -> constant_time u64 {
   claim result == if word >= 1 << 63 { all_ones } else { 0 }

@@ -1,0 +1,116 @@
+// Totals records by a key. Only the keys and the words to combine are copied to a worksheet and
+// sorted, in a round for each two words. The answers come back in the order of the table's slots.
+
+import cpu/simd512
+import ./arguments { load_marks, push_mark }
+import ./bitonic { sort_by_tag }
+import ./compaction { keep_marked }
+import ./recording { Observer }
+import ./rows { lanes, select }
+import ./storage { Storage, row_of, tag_row }
+import ./ways { Way }
+import ./worksheet {
+  Worksheet, combine_values, is_marked, key_row, mark_firsts, sort_by_row, value_count, value_row,
+}
+
+// A word to replace with its combination over the records that have the same key.
+pub data Total { word: Int, way: Way }
+
+pub fn total<words>(
+  edit storage: Storage<words>,
+  size: Size,
+  key: Int,
+  totals: [Total],
+  edit observer: any Observer,
+) {
+  proved require size <= storage.slot_count()
+  proved require 0 <= key < words
+  proved require every chosen in totals { 0 <= chosen.word < words }
+
+  var sheet = Worksheet.new(:scratch, storage.block_bytes)
+  sheet.resize(storage.group_count * lanes, edit observer)
+  copy_row(storage, tag_row, edit sheet, tag_row, edit observer)
+  copy_row(storage, row_of(key), edit sheet, key_row, edit observer)
+
+  var marks: secret List<Bool> = []
+  for round in 0..round_count(totals.size) {
+    batch = batch_of(totals, round)
+    for index, chosen in batch {
+      copy_row(storage, row_of(chosen.word), edit sheet, value_row(index), edit observer)
+    }
+
+    sort_by_row(edit sheet, key_row, edit observer)
+    for index, chosen in batch {
+      combine_values(edit sheet, value_row(index), chosen.way, edit observer)
+    }
+
+    mark_firsts(edit sheet, edit observer)
+    sort_by_tag(edit sheet, edit observer)
+
+    if round == 0 { marks = read_marks(sheet, size, edit observer) }
+    for index, chosen in batch {
+      fill_row(edit storage, row_of(chosen.word), sheet, value_row(index), marks, edit observer)
+    }
+  }
+
+  keep_marked(edit storage, marks, edit observer)
+}
+
+// Even with no words to combine, it takes a round to find the marks.
+inline fn round_count(values: Size) -> Size { max(values.ceil_div(value_count), 1) }
+
+inline fn batch_of<T>(values: [T], round: Size) -> [T] {
+  values[round * value_count..].first_items(value_count)
+}
+
+// Copies a row of each of a table's groups to the start of the worksheet.
+fn copy_row<words>(
+  storage: Storage<words>,
+  row: Int,
+  edit sheet: Worksheet,
+  sheet_row: Int,
+  edit observer: any Observer,
+) {
+  proved require 0 <= row <= words and 0 <= sheet_row <= key_row + value_count
+  proved require storage.group_count <= sheet.group_count
+
+  for group in 0..storage.group_count {
+    values = storage.load(storage.place(group), row, edit observer)
+    sheet.store(sheet.place(group), sheet_row, values, edit observer)
+  }
+}
+
+fn read_marks(sheet: Worksheet, size: Size, edit observer: any Observer) -> secret List<Bool> {
+  proved require size <= sheet.slot_count()
+
+  var marks: secret List<Bool> = []
+  marks.reserve_exact(size)
+  for slot in 0..size {
+    push_mark(edit marks, is_marked(sheet.load_word(slot, tag_row, edit observer)), edit observer)
+  }
+
+  marks
+}
+
+// Copies a row of the worksheet back to the table's marked slots.
+simd fn fill_row<words>(
+  edit storage: Storage<words>,
+  row: Int,
+  sheet: Worksheet,
+  sheet_row: Int,
+  marks: secret [Bool],
+  edit observer: any Observer,
+) {
+  proved require 0 <= row <= words and 0 <= sheet_row <= key_row + value_count
+  proved require storage.group_count <= sheet.group_count
+
+  simd512.enable()
+
+  for group in 0..storage.group_count {
+    at = storage.place(group)
+    marked = load_marks(marks, group, edit observer)
+    combined = sheet.load(sheet.place(group), sheet_row, edit observer)
+    values = select(marked, combined, storage.load(at, row, edit observer))
+    storage.store(at, row, values, edit observer)
+  }
+}
