@@ -252,9 +252,11 @@ fn Table.finish_spread(edit self, is_valid: secret Bool, size: Size) fails Refus
 // Keeps the first record with each key, in order, at the front. Each word in `totals` is replaced
 // with its combination over all the records that had that key. The rest of the table becomes
 // padding, and its size stays the same.
-pub fn Table.total_by(edit self, key: Int, totals: [Total] = []) {
-  require 0 <= key < words
-  require totals.all(total => 0 <= total.word < words and total.word != key)
+//
+// A key is one or more words, and records have the same key if all of those are equal.
+pub fn Table.total_by(edit self, key: [Int], totals: [Total] = []) {
+  require is_key(key, words)
+  require totals.all(total => 0 <= total.word < words and not key.has(total.word))
   require are_different(totals.map(total => total.word))
   claim @is_packed and @size == old @size
   tested claim if (old self).is_sound() { @is_sound() }
@@ -262,6 +264,8 @@ pub fn Table.total_by(edit self, key: Int, totals: [Total] = []) {
   combining.total(edit @storage, @size, key, totals, edit @observer)
   @is_packed = true
 }
+
+fn is_key(key: [Int], words: Int) -> Bool { key.size > 0 and key.all(word => 0 <= word < words) }
 
 fn are_different(numbers: [Int]) -> Bool {
   numbers.all(number => numbers.count(other => other == number) == 1)

@@ -10,7 +10,8 @@ import ./rows { lanes, select }
 import ./storage { Storage, row_of, tag_row }
 import ./ways { Way }
 import ./worksheet {
-  Worksheet, combine_values, is_marked, key_row, mark_firsts, sort_by_row, value_count, value_row,
+  Worksheet, combine_values, extend_keys, is_marked, key_row, mark_firsts, next_key_row,
+  sort_by_row, value_count, value_row,
 }
 
 // A word to replace with its combination over the records that have the same key.
@@ -19,18 +20,21 @@ pub data Total { word: Int, way: Way }
 pub fn total<words>(
   edit storage: Storage<words>,
   size: Size,
-  key: Int,
+  key: [Int],
   totals: [Total],
   edit observer: any Observer,
 ) {
   proved require size <= storage.slot_count()
-  proved require 0 <= key < words
+  proved require every word in key { 0 <= word < words }
   proved require every chosen in totals { 0 <= chosen.word < words }
 
   var sheet = Worksheet.new(:scratch, storage.block_bytes)
   sheet.resize(storage.group_count * lanes, edit observer)
   copy_row(storage, tag_row, edit sheet, tag_row, edit observer)
-  copy_row(storage, row_of(key), edit sheet, key_row, edit observer)
+  for index, word in key {
+    copy_row(storage, row_of(word), edit sheet, row_for_key(index), edit observer)
+    if index > 0 { extend_keys(edit sheet, edit observer) }
+  }
 
   var marks: secret List<Bool> = []
   for round in 0..round_count(totals.size) {
@@ -54,6 +58,10 @@ pub fn total<words>(
   }
 
   keep_marked(edit storage, marks, edit observer)
+}
+
+inline fn row_for_key(index: Size) -> Int {
+  if index == 0 { key_row } else { next_key_row }
 }
 
 // Even with no words to combine, it takes a round to find the marks.

@@ -4,10 +4,10 @@
 // A stable sort brings the records with each key together. A scan then works on every slot alike,
 // however many share a key, and a second sort returns each slot to its *origin*, where it started.
 
-import ./bitonic { sort_by_key }
+import ./bitonic { sort_by_key, sort_by_tag }
 import ./ranks { SortKey, position_before_sort }
 import ./recording { Observer }
-import ./rows { choose, lanes }
+import ./rows { choose, lanes, positions_in }
 import ./storage { Storage, record_bit, tag_row }
 import ./ways { Way }
 
@@ -84,5 +84,38 @@ pub fn mark_firsts(edit sheet: Worksheet, edit observer: any Observer) {
     key = load_key(sheet, slot, edit observer)
     set_mark(edit sheet, slot, key.is_record & (not is_same_key(key, previous)), edit observer)
     previous = key
+  }
+}
+
+// No values are loaded until the key is complete, so their rows are free until then.
+pub const next_key_row = key_row + 1
+const origin_row = key_row + 2
+
+// Folds the word in `next_key_row` into each key, by numbering the different pairs. Unlike a hash,
+// that never gives two of them the same word.
+pub fn extend_keys(edit sheet: Worksheet, edit observer: any Observer) {
+  // The second sort overwrites the origins that the first leaves in the tags.
+  for group in 0..sheet.group_count {
+    sheet.store(sheet.place(group), origin_row, positions_in(group), edit observer)
+  }
+
+  sort_by_row(edit sheet, next_key_row, edit observer)
+  sort_by_row(edit sheet, key_row, edit observer)
+  number_pairs(edit sheet, edit observer)
+  sort_by_tag(edit sheet, edit observer)
+}
+
+// A pair's number is the slot of the first record that has it. Each slot is tagged to be sorted
+// back.
+fn number_pairs(edit sheet: Worksheet, edit observer: any Observer) {
+  var previous: secret SlotKey = SlotKey {}, previous_word: secret u64 = 0, number: secret u64 = 0
+  for slot in 0..sheet.group_count * lanes {
+    key = load_key(sheet, slot, edit observer)
+    word = sheet.load_word(slot, next_key_row, edit observer)
+    origin = sheet.load_word(slot, origin_row, edit observer)
+    number = choose(is_same_key(key, previous) & (word == previous_word), number, u64(slot))
+    sheet.store_word(slot, key_row, number, edit observer)
+    sheet.store_word(slot, tag_row, return_tag(origin, mark: false, key.is_record), edit observer)
+    (previous, previous_word) = (key, word)
   }
 }

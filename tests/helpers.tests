@@ -1,5 +1,6 @@
 // Converts between tables and plain lists, in which none stands for padding.
 
+import arrays
 import oblivious { Observer, Table, Unobserved, default_block_bytes }
 import random
 
@@ -59,10 +60,11 @@ pub fn contents<words>(edit table: Table<words>) -> Slots<words> {
   slots
 }
 
+const awkward: [u64; 6] = [0, 1, (1 << 63) - 1, 1 << 63, largest - 1, largest]
+
 // Returns slots with many ties, and with the values that are likeliest to be confused with padding.
 // The seed also picks how much padding there is, from none to all.
 pub fn sample_of<words>(size: Size, seed: Int) -> Slots<words> {
-  awkward: [u64; 6] = [0, 1, (1 << 63) - 1, 1 << 63, largest - 1, largest]
   var rng = random.new(seed), slots = Slots<words>()
   padding_share = rng.below(5)
   for _ in 0..size {
@@ -78,6 +80,22 @@ pub fn sample_of<words>(size: Size, seed: Int) -> Slots<words> {
 }
 
 pub fn sample(size: Size, seed: Int) -> Plain { sample_of<2>(size, seed) }
+
+// Returns slots with so few different values that even keys of several words repeat.
+pub fn sample_with_repeats<words>(size: Size, seed: Int) -> Slots<words> {
+  sample_of<words>(size, seed).map(slot => {
+    slot.map(record => arrays.map(record, value => if awkward.has(value) {
+      value
+    } else {
+      value % 3
+    }))
+  })
+}
+
+// It may name a word more than once.
+pub fn sample_key(length: Size, words: Size, edit rng: random.Rng) -> List<Int> {
+  List.filled_by(length, _ => Int(rng.below(words)))
+}
 
 // Adds or drops slots at the end.
 pub fn padded<words>(slots: Slots<words>, size: Size) -> Slots<words> {

@@ -1,5 +1,9 @@
 import oblivious { Total, Way }
-import ./helpers { Slots, block_sizes, contents, largest, padded, sample_of, table_of }
+import random
+import ./helpers {
+  Slots, block_sizes, contents, sample_key, sample_with_repeats, largest, padded, sample_of,
+  table_of,
+}
 
 // There has to be at least one value.
 pub fn plain_combine(way: Way, values: [u64]) -> u64 {
@@ -12,9 +16,9 @@ pub fn plain_combine(way: Way, values: [u64]) -> u64 {
   }
 }
 
-pub fn plain_total<words>(slots: Slots<words>, key: Int, totals: [Total]) -> Slots<words> {
+pub fn plain_total<words>(slots: Slots<words>, key: [Int], totals: [Total]) -> Slots<words> {
   var kept = Slots<words>()
-  for _, same in slots.filter_map(slot => slot).group_by(record => record[key]) {
+  for _, same in slots.filter_map(slot => slot).group_by(record => key.map(word => record[word])) {
     var first = same[0]
     for total in totals {
       first[total.word] = plain_combine(total.way, same.map(record => record[total.word]))
@@ -27,7 +31,7 @@ pub fn plain_total<words>(slots: Slots<words>, key: Int, totals: [Total]) -> Slo
 }
 
 // Also checks that the block size makes no difference.
-pub fn totaled<words>(slots: Slots<words>, key: Int, totals: [Total]) -> Slots<words> {
+pub fn totaled<words>(slots: Slots<words>, key: [Int], totals: [Total]) -> Slots<words> {
   results = block_sizes.map(block_bytes => {
     var table = table_of(slots, block_bytes)
     table.total_by(key, totals)
@@ -47,9 +51,10 @@ test "totaling keeps the first record with each key, in order" {
     [0, 0, 5, 44],
     [3, 1, 5, 45],
   ]
-  expect totaled(slots, 0, [Total { word: 1, way: :sum }, Total { word: 2, way: :count }])
+  expect totaled(slots, [0], [Total { word: 1, way: :sum }, Total { word: 2, way: :count }])
     == [[7, 150, 2, 41], [3, 21, 2, 42], [0, 0, 1, 44], none, none, none]
-  expect totaled(slots, 0, []) == [[7, 100, 5, 41], [3, 20, 5, 42], [0, 0, 5, 44], none, none, none]
+  expect totaled(slots, [0], [])
+    == [[7, 100, 5, 41], [3, 20, 5, 42], [0, 0, 5, 44], none, none, none]
 }
 
 test "values are unsigned, and a sum stops at the largest" {
@@ -65,7 +70,7 @@ test "values are unsigned, and a sum stops at the largest" {
     Total { word: 2, way: :least },
     Total { word: 3, way: :greatest },
   ]
-  expect totaled(slots, 0, totals)
+  expect totaled(slots, [0], totals)
     == [[1, largest, 5, largest], [2, largest - 1, 4, 9], none, none, none]
 }
 
@@ -73,10 +78,48 @@ test "totaling agrees with a plain version at every length" {
   size = each(0..=140)
   slots = sample_of<3>(size, size)
   totals = [Total { word: 0, way: Way.all[size % 5] }]
-  expect totaled(slots, 1, totals) == plain_total(slots, 1, totals)
+  expect totaled(slots, [1], totals) == plain_total(slots, [1], totals)
 }
 
 test "one key can span many blocks" {
   slots: Slots<2> = List.filled_by(700, at => some([largest, u64(at + 1)]))
-  expect totaled(slots, 0, [Total { word: 1, way: :sum }]) == padded<2>([[largest, 245_350]], 700)
+  expect totaled(slots, [0], [Total { word: 1, way: :sum }]) == padded<2>([[largest, 245_350]], 700)
+}
+
+test "records only have the same key if all of its words are equal, in order" {
+  slots: Slots<3> = [[1, 2, 10], [2, 1, 20], [1, 3, 5], [1, 2, 30]]
+  expect totaled(slots, [0, 1], [Total { word: 2, way: :sum }])
+    == [[1, 2, 40], [2, 1, 20], [1, 3, 5], none]
+}
+
+test "a key may repeat a word, and be longer than a record" {
+  slots: Slots<2> = [[0, 1], none, [0, 0], [1, 0], [0, 1], [0, 0]]
+  expect totaled(slots, [0, 0, 1, 0, 1], []) == [[0, 1], [0, 0], [1, 0], none, none, none]
+}
+
+// Returns about two thirds of the words that aren't in the key, in any order.
+pub fn sample_totals(words: Size, key: [Int], edit rng: random.Rng) -> List<Total> {
+  var totals = List<Total>()
+  for word in 0..words {
+    if not key.has(word) and rng.below(3) > 0 {
+      totals.push(Total { word, way: Way.all[rng.below(5)] })
+    }
+  }
+
+  rng.shuffle(edit totals)
+  totals
+}
+
+fn expect_plain_totals<words>(size: Size, seed: Int) {
+  var rng = random.new(seed)
+  slots = sample_with_repeats<words>(size, seed)
+  key = sample_key(1 + rng.below(4), words, edit rng)
+  totals = sample_totals(words, key, edit rng)
+  expect totaled(slots, key, totals) == plain_total(slots, key, totals)
+}
+
+test "totaling agrees with a plain version for any key and words" (size: u8, seed: u32) {
+  expect_plain_totals<1>(size, seed)
+  expect_plain_totals<3>(size, seed)
+  expect_plain_totals<9>(size, seed)
 }
