@@ -23,6 +23,7 @@ pub trait Observer = recording.Observer
 pub type Recorder = recording.Recorder
 pub type Unobserved = recording.Unobserved
 
+pub type Fill = combining.Fill
 pub type Total = combining.Total
 pub type Way = ways.Way
 
@@ -263,6 +264,35 @@ pub fn Table.total_by(edit self, key: [Int], totals: [Total] = []) {
 
   combining.total(edit @storage, @size, key, totals, edit @observer)
   @is_packed = true
+}
+
+// Fills words of each record from all of the records in `second` that have its key, and returns a
+// mark for each slot, which is true if its record found any. Nothing else changes in either table.
+// A word of the key may be filled too, and the keys from before the call decide the matches.
+//
+// This table's observer sees every access, and the second's sees the reads of its own slots.
+pub fn Table.match_by<words, O: Observer, second_words, S: Observer>(
+  edit self,
+  key: [Int],
+  edit second: Table<second_words, S>,
+  second_key: [Int],
+  fills: [Fill] = [],
+) -> secret List<Bool> {
+  require is_key(key, words) and is_key(second_key, second_words)
+  require key.size == second_key.size
+  require fills.all(fill => 0 <= fill.word < words and 0 <= fill.from < second_words)
+  require are_different(fills.map(fill => fill.word))
+
+  combining.match_records(
+    edit @storage,
+    @size,
+    key,
+    second.storage,
+    second_key,
+    fills,
+    edit @observer,
+    edit second.observer,
+  )
 }
 
 fn is_key(key: [Int], words: Int) -> Bool { key.size > 0 and key.all(word => 0 <= word < words) }

@@ -1,5 +1,6 @@
-// Totals records by a key. Only the keys and the words to combine are copied to a worksheet and
-// sorted, in a round for each two words. The answers come back in the order of the table's slots.
+// Totals and matches records by a key. Only the keys and the words to combine are copied to a
+// worksheet and sorted, in a round for each two words. The answers come back in the order of the
+// table's slots.
 
 import cpu/simd512
 import ./arguments { load_marks, push_mark }
@@ -10,12 +11,15 @@ import ./rows { lanes, select }
 import ./storage { Storage, row_of, tag_row }
 import ./ways { Way }
 import ./worksheet {
-  Worksheet, combine_values, extend_keys, is_marked, key_row, mark_firsts, next_key_row,
-  sort_by_row, value_count, value_row,
+  Worksheet, combine_values, extend_keys, is_marked, key_row, mark_firsts, mark_matches,
+  next_key_row, sort_by_row, value_count, value_row,
 }
 
 // A word to replace with its combination over the records that have the same key.
 pub data Total { word: Int, way: Way }
+
+// A word to fill with the combination of the word `from` over the second table's matching records.
+pub data Fill { word: Int, from: Int, way: Way }
 
 pub fn total<words>(
   edit storage: Storage<words>,
@@ -45,7 +49,7 @@ pub fn total<words>(
 
     sort_by_row(edit sheet, key_row, edit observer)
     for index, chosen in batch {
-      combine_values(edit sheet, value_row(index), chosen.way, edit observer)
+      combine_values(edit sheet, value_row(index), chosen.way, first_source: 0, edit observer)
     }
 
     mark_firsts(edit sheet, edit observer)
@@ -58,6 +62,61 @@ pub fn total<words>(
   }
 
   keep_marked(edit storage, marks, edit observer)
+}
+
+// Returns a mark for each of the first `size` slots. The second table's slots follow the first's in
+// the worksheet.
+pub fn match_records<words, second_words>(
+  edit storage: Storage<words>,
+  size: Size,
+  key: [Int],
+  second: Storage<second_words>,
+  second_key: [Int],
+  fills: [Fill],
+  edit observer: any Observer,
+  edit second_observer: any Observer,
+) -> secret List<Bool> {
+  proved require size <= storage.slot_count() and key.size == second_key.size
+  proved require every word in key { 0 <= word < words }
+  proved require every word in second_key { 0 <= word < second_words }
+  proved require every fill in fills { 0 <= fill.word < words and 0 <= fill.from < second_words }
+
+  first_source = storage.group_count * lanes
+  var sheet = Worksheet.new(:scratch, storage.block_bytes)
+  sheet.resize(first_source + second.group_count * lanes, edit observer)
+  copy_row(storage, tag_row, edit sheet, tag_row, edit observer)
+  copy_second_row(second, tag_row, edit sheet, tag_row, edit observer, edit second_observer)
+  for index, word in key {
+    (from, row) = (row_of(second_key[index]), row_for_key(index))
+    copy_row(storage, row_of(word), edit sheet, row, edit observer)
+    copy_second_row(second, from, edit sheet, row, edit observer, edit second_observer)
+    if index > 0 { extend_keys(edit sheet, edit observer) }
+  }
+
+  // The keys stay in the worksheet, so filling a word of the key can't change a later round.
+  var marks: secret List<Bool> = []
+  for round in 0..round_count(fills.size) {
+    batch = batch_of(fills, round)
+    for index, fill in batch {
+      (from, row) = (row_of(fill.from), value_row(index))
+      copy_second_row(second, from, edit sheet, row, edit observer, edit second_observer)
+    }
+
+    sort_by_row(edit sheet, key_row, edit observer)
+    for index, fill in batch {
+      combine_values(edit sheet, value_row(index), fill.way, first_source, edit observer)
+    }
+
+    mark_matches(edit sheet, first_source, edit observer)
+    sort_by_tag(edit sheet, edit observer)
+
+    if round == 0 { marks = read_marks(sheet, size, edit observer) }
+    for index, fill in batch {
+      fill_row(edit storage, row_of(fill.word), sheet, value_row(index), marks, edit observer)
+    }
+  }
+
+  marks
 }
 
 inline fn row_for_key(index: Size) -> Int {
@@ -85,6 +144,25 @@ fn copy_row<words>(
   for group in 0..storage.group_count {
     values = storage.load(storage.place(group), row, edit observer)
     sheet.store(sheet.place(group), sheet_row, values, edit observer)
+  }
+}
+
+// The same for a match's second table, which goes at the end.
+fn copy_second_row<words>(
+  second: Storage<words>,
+  row: Int,
+  edit sheet: Worksheet,
+  sheet_row: Int,
+  edit observer: any Observer,
+  edit second_observer: any Observer,
+) {
+  proved require 0 <= row <= words and 0 <= sheet_row <= key_row + value_count
+  proved require second.group_count <= sheet.group_count
+
+  start = sheet.group_count - second.group_count
+  for group in 0..second.group_count {
+    values = second.load_for(edit observer, second.place(group), row, edit second_observer)
+    sheet.store(sheet.place(start + group), sheet_row, values, edit observer)
   }
 }
 

@@ -4,8 +4,9 @@
 pub type AccessKind = read | write
 
 // `table` holds a table's own slots, and `scratch` a call's temporary ones. `argument` is a list of
-// marks or destinations, which the caller passed or the call worked out.
-pub type Array = table | scratch | argument
+// marks or destinations, which the caller passed or the call worked out. `second_table` holds the
+// slots that a table is being matched against.
+pub type Array = table | scratch | argument | second_table
 
 // In `argument` the index counts items. In the other arrays it counts rows of 64 bytes.
 pub data Access { kind: AccessKind, array: Array, index: Int }

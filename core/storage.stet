@@ -222,6 +222,23 @@ pub inline fn Storage.load(self, at: Place, row: Int, edit observer: any Observe
   copy @blocks[at.block][at.offset][row]
 }
 
+// Reads a row for another table's match, and tells that table's observer too.
+pub inline fn Storage.load_for<words, R: Observer>(
+  self,
+  edit reader: R,
+  at: Place,
+  row: Int,
+  edit observer: any Observer,
+) -> secret Row {
+  proved require @has(at) and 0 <= row <= words
+
+  if R.is_watching {
+    reader.observe(Access { ..@access(:read, at, row), array: :second_table })
+  }
+
+  @load(at, row, edit observer)
+}
+
 pub inline fn Storage.store(
   edit self,
   at: Place,

@@ -64,3 +64,11 @@ test "counting and clearing report each row that they touch" {
     == accesses(:read, :table, [66, 69, 63, 63])
       + accesses(:write, :table, [69, 70, 71, 69, 70, 71])
 }
+
+test "a row that's read for a match is reported to both tables' observers" {
+  storage = three_blocks(:table)
+  var own = recording.Recorder {}, reader = recording.Recorder {}
+  _ = storage.load_for(edit reader, storage.place(9), 2, edit own)
+  expect own.accesses == accesses(:read, :table, [29])
+  expect reader.accesses == accesses(:read, :second_table, [29])
+}

@@ -3,6 +3,9 @@
 //
 // A stable sort brings the records with each key together. A scan then works on every slot alike,
 // however many share a key, and a second sort returns each slot to its *origin*, where it started.
+//
+// The records whose values are combined are the *sources*. They're those whose origin is at least
+// `first_source`, so a sort leaves them after the other records with their key.
 
 import ./bitonic { sort_by_key, sort_by_tag }
 import ./ranks { SortKey, position_before_sort }
@@ -40,16 +43,28 @@ inline fn is_same_key(a: secret SlotKey, b: secret SlotKey) -> secret Bool {
   a.is_record & b.is_record & (a.word == b.word)
 }
 
-// In a sorted worksheet, replaces each record's value with the combination of its own and those of
-// the later records with its key.
-pub fn combine_values(edit sheet: Worksheet, row: Int, way: Way, edit observer: any Observer) {
+inline fn is_source(tag: secret u64, first_source: Size) -> secret Bool {
+  (tag & record_bit != 0) & (position_before_sort(tag) >= u64(first_source))
+}
+
+// In a sorted worksheet, replaces each record's value with the combination of those of the sources
+// with its key, from its own slot on.
+pub fn combine_values(
+  edit sheet: Worksheet,
+  row: Int,
+  way: Way,
+  first_source: Size,
+  edit observer: any Observer,
+) {
   require key_row < row <= key_row + value_count
 
   var next: secret SlotKey = SlotKey {}, combined: secret u64 = way.initial()
   for slot in reverse 0..sheet.group_count * lanes {
     key = load_key(sheet, slot, edit observer)
     later = choose(is_same_key(key, next), combined, way.initial())
-    combined = way.combine(sheet.load_word(slot, row, edit observer), later)
+    tag = sheet.load_word(slot, tag_row, edit observer)
+    value = sheet.load_word(slot, row, edit observer)
+    combined = choose(is_source(tag, first_source), way.combine(value, later), later)
     sheet.store_word(slot, row, combined, edit observer)
     next = key
   }
@@ -84,6 +99,18 @@ pub fn mark_firsts(edit sheet: Worksheet, edit observer: any Observer) {
     key = load_key(sheet, slot, edit observer)
     set_mark(edit sheet, slot, key.is_record & (not is_same_key(key, previous)), edit observer)
     previous = key
+  }
+}
+
+// The same, but marks each record that is a source, or is followed by one with its key.
+pub fn mark_matches(edit sheet: Worksheet, first_source: Size, edit observer: any Observer) {
+  var next: secret SlotKey = SlotKey {}, is_matched: secret Bool = false
+  for slot in reverse 0..sheet.group_count * lanes {
+    key = load_key(sheet, slot, edit observer)
+    tag = sheet.load_word(slot, tag_row, edit observer)
+    is_matched = is_source(tag, first_source) | (is_same_key(key, next) & is_matched)
+    set_mark(edit sheet, slot, is_matched, edit observer)
+    next = key
   }
 }
 
