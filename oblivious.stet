@@ -255,6 +255,7 @@ fn Table.finish_spread(edit self, is_valid: secret Bool, size: Size) fails Refus
 // padding, and its size stays the same.
 //
 // A key is one or more words, and records have the same key if all of those are equal.
+// allow(slow-guard): the call goes through the same short lists anyway.
 pub fn Table.total_by(edit self, key: [Int], totals: [Total] = []) {
   require is_key(key, words)
   require totals.all(total => 0 <= total.word < words and not key.has(total.word))
@@ -271,6 +272,7 @@ pub fn Table.total_by(edit self, key: [Int], totals: [Total] = []) {
 // A word of the key may be filled too, and the keys from before the call decide the matches.
 //
 // This table's observer sees every access, and the second's sees the reads of its own slots.
+// allow(slow-guard): the call goes through the same short lists anyway.
 pub fn Table.match_by<words, O: Observer, second_words, S: Observer>(
   edit self,
   key: [Int],

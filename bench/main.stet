@@ -1,7 +1,7 @@
 // Times each operation on records of three words, beside the standard library's sort, whose
 // accesses depend on the data. Its argument is the number of records.
 
-import oblivious { Table }
+import oblivious { Fill, Table, Total }
 import random
 
 const rounds = 5
@@ -25,7 +25,7 @@ fn time(name: Str, records: [Record], operation: fn(edit Table<3>) fails oblivio
     checksum = (reveal table.get(0)).1[0]
   }
 
-  Console.print("{name.pad_end(12)}{"{best}".pad_start(12)}  (first word {checksum})")
+  Console.print("{name.pad_end(16)}{"{best}".pad_start(12)}  (first word {checksum})")
 }
 
 fn main() -> u8 {
@@ -47,6 +47,18 @@ fn main() -> u8 {
   time("compact", records, (edit table) => table.compact(marks))
   time("expand", records, (edit table) => table.expand(increasing, 2 * count))
   time("scatter", records, (edit table) => table.scatter(shuffled, 2 * count))
+
+  totals = [Total { word: 2, way: :sum }]
+  fills = [Fill { word: 2, from: 1, way: :sum }]
+  var second = load(records)
+  keys: List<List<Int>> = [[0], [0, 1]]
+  for key in keys {
+    time("total_by {key}", records, (edit table) => table.total_by(key, totals))
+    time("match_by {key}", records, (edit table) => {
+      _ = table.match_by(key, edit second, key, fills)
+    })
+  }
+
   time("std's sort", records, (edit table) => {
     table.set(0, records.sorted_by(record => record[0])[0], is_record: true)
   })
