@@ -25,3 +25,29 @@ check_limits get 0 1
 check_limits set 0 1
 check_limits sort_by 0 2
 for call in compact expand scatter; do check_limits $call 2 2; done
+
+# Takes a call, one of its arguments, the numbers that it has to accept, and those that it mustn't.
+check_argument() {
+  for number in $3; do "$work/program" "$1 $2" "$number"; done
+  for number in $4; do
+    if "$work/program" "$1 $2" "$number" 2> "$work/log"; then
+      echo "$1 accepted $number as its $2"
+      exit 1
+    fi
+
+    grep -q "Table.$1: require" "$work/log"
+  done
+}
+
+check_argument total_by key_length '1 4' '0'
+check_argument total_by key_word '0 2' '-1 3'
+check_argument total_by word '1 2' '-1 0 3'
+check_argument total_by later_word '2' '0 1 3'
+check_argument total_by word_of_longer_key '2' '0 1'
+check_argument match_by key_lengths '1 4' '0'
+check_argument match_by second_key_length '2' '0 1 3'
+check_argument match_by key_word '0 2' '-1 3'
+check_argument match_by second_key_word '0 1' '-1 2'
+check_argument match_by word '0 2' '-1 3'
+check_argument match_by later_word '0 2' '1 3'
+check_argument match_by from '0 1' '-1 2'
