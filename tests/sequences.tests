@@ -6,9 +6,12 @@ import random
 import ./compaction { plain_compact }
 import ./expansion { plain_expand, plain_scatter }
 import ./helpers {
-  Slots, block_sizes, contents, padded, sample_marks, sample_of, sample_positions, table_of,
+  Slots, block_sizes, contents, padded, sample_key, sample_marks, sample_of, sample_positions,
+  table_of,
 }
+import ./matching { plain_match, sample_fills }
 import ./sorting { plain_sort }
+import ./totaling { plain_total, sample_totals }
 
 // What's wrong with one record's destination.
 type Fault = negative | too_large | repeated | out_of_order
@@ -26,6 +29,8 @@ type Step =
   | lengthen(u8)
   | shorten(i8)
   | truncate(u8)
+  | total_by(u8)
+  | match_by(u8)
 
 type Steps = List<Step> where it.size <= 12
 
@@ -119,6 +124,24 @@ fn take_step<words>(edit table: Table<words>, edit model: Slots<words>, step: St
       table.truncate(size)
       model.truncate(size)
     }
+    :total_by(choice) => if words > 0 {
+      var rng = random.new(choice)
+      key = sample_key(1 + choice % 2, words, edit rng)
+      totals = sample_totals(words, key, edit rng)
+      table.total_by(key, totals)
+      model = plain_total(model, key, totals)
+    }
+
+    // The second table is a copy, so its tags have been used too.
+    :match_by(choice) => if words > 0 {
+      var rng = random.new(choice), second = copy table
+      key = sample_key(1 + choice % 2, words, edit rng)
+      second_key = sample_key(key.size, words, edit rng)
+      fills = sample_fills(words, words, edit rng)
+      (filled, marks) = plain_match(model, key, model, second_key, fills)
+      expect (reveal table.match_by(key, edit second, second_key, fills)) == marks
+      model = filled
+    }
   }
 }
 
@@ -160,6 +183,8 @@ const each_kind: List<Step> = [
   :shorten(0),
   :shorten(-1),
   :truncate(30),
+  :match_by(2),
+  :total_by(2),
 ]
 
 test "every kind of call works on several blocks of records of other widths" {

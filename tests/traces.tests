@@ -1,7 +1,9 @@
 // Inputs with the same public sizes have to produce identical sequences of reads and writes.
 
-import oblivious { Order, Recorder, Refusal, Table }
-import ./helpers { block_sizes, observed_table_of, sample_marks, sample_of, sample_positions }
+import oblivious { Fill, Order, Recorder, Refusal, Table, Total, Way }
+import ./helpers {
+  Record, block_sizes, largest, observed_table_of, sample_marks, sample_of, sample_positions,
+}
 
 // Runs an operation on several tables of one size, including the loading of each. The operation is
 // given a seed from which to make its own private arguments.
@@ -123,6 +125,14 @@ fn expect_one_trace_of_every_call<words>(size: Size, seed: u32) {
     table.expand(sample_positions(size, 2 * size, own_seed).sorted(), 2 * size)
     table.pad_to(size) catch _ {}
   })
+
+  if words > 0 {
+    expect_one_trace<words>(size, seed, (edit table, _) => {
+      var second = copy table
+      _ = table.match_by([0], edit second, [words - 1], [Fill { word: 0, from: 0, way: :sum }])
+      table.total_by([0, words - 1])
+    })
+  }
 }
 
 test "records of other widths have one trace" (size: u8, seed: u32) {
@@ -133,6 +143,7 @@ test "records of other widths have one trace" (size: u8, seed: u32) {
 }
 
 // A call, with just its public arguments. A position wraps around, and the other numbers are sizes.
+// A total or a match that combines nothing has both words as its key.
 type PublicCall =
   | push
   | get(u8)
@@ -144,6 +155,8 @@ type PublicCall =
   | scatter(u8)
   | pad_to(u8)
   | truncate(u8)
+  | total_by(Way?)
+  | match_by(u8, Way?)
 
 type PublicCalls = List<PublicCall> where it.size <= 8
 
@@ -186,6 +199,16 @@ fn make_call(edit table: Table<2, Recorder>, call: PublicCall, seed: Int) {
     }
     :pad_to(size) => table.pad_to(size) catch _ { force_size(edit table, size) }
     :truncate(size) => table.truncate(size)
+    :total_by(none) => table.total_by([1, 0])
+    :total_by(some(way)) => table.total_by([0], [Total { word: 1, way }])
+    :match_by(size, combined) => {
+      var second = observed_table_of<Recorder, 3>(sample_of<3>(size, seed + 1))
+      _ = if combined is some(way) {
+        table.match_by([0], edit second, [2], [Fill { word: 0, from: 1, way }])
+      } else {
+        table.match_by([1, 0], edit second, [0, 2])
+      }
+    }
   }
 }
 
@@ -215,9 +238,31 @@ const each_call: List<PublicCall> = [
   :scatter(12),
   :pad_to(3),
   :truncate(6),
+  :total_by(:sum),
+  :match_by(5, :least),
 ]
 
 test "any three kinds of call have one trace, whichever are refused" {
   (first, second) = (each(each_call), each(each_call))
   for third in each_call { expect_one_trace_of_calls(9, 4, [first, second, third]) }
+}
+
+// Returns each table's trace.
+fn traces_of_means_test(slot_at: fn(u64) -> Record?) -> (Recorder, Recorder) {
+  var table = observed_table_of<Recorder, 2>(List.filled_by(1000, at => slot_at(u64(at))))
+  var second = observed_table_of<Recorder, 2>(List.filled_by(3001, at => slot_at(u64(1000 + at))))
+  in_place = List.filled_by(1000, at => Int(at))
+  _ = table.match_by([0], edit second, [0], [Fill { word: 1, from: 1, way: :sum }])
+  table.expand(in_place, 1000)
+  table.total_by([0], [Total { word: 1, way: :sum }])
+  table.expand(in_place, 1000)
+  (table.observer, second.observer)
+}
+
+test "no trace shows which keys are equal, or whether a sum overflowed" {
+  padding = traces_of_means_test(_ => none)
+  for other in [traces_of_means_test(_ => [7, largest]), traces_of_means_test(at => [at, 1])] {
+    expect other.0.first_difference(padding.0) is none
+    expect other.1.first_difference(padding.1) is none
+  }
 }
