@@ -1,21 +1,26 @@
 // Grouping steps into blocks never changes a result, so these tests count misses in a model cache.
 
-import oblivious { Access, Observer, Table }
-import ./helpers { observed_table_of, sample }
+import oblivious { Access, Array, Fill, Observer, Table, Total }
+import ./helpers { observed_table_of, sample, table_of }
 
 const block_bytes = 12 * 1024
 const cache_rows = 2 * block_bytes / 64
 const size = 8192
 const table_rows = 3 * size / 8
+const scratch_rows = 4 * size / 8
 
-// Holds the rows that it fetched most recently.
-type Cache { fetched_at: List<Int> = List.filled(table_rows, -cache_rows), misses: Int = 0 }
+// Holds the rows that it fetched most recently, of one array.
+type Cache {
+  array: Array = :table,
+  fetched_at: List<Int> = List.filled(scratch_rows, -cache_rows),
+  misses: Int = 0,
+}
 
 Cache is Observer {
   fn new() -> Cache { Cache {} }
 
   fn observe(edit self, access: Access) {
-    if access.array is :table and @misses - @fetched_at[access.index] >= cache_rows {
+    if access.array == @array and @misses - @fetched_at[access.index] >= cache_rows {
       @misses += 1
       @fetched_at[access.index] = @misses
     }
@@ -59,4 +64,26 @@ test "a scatter's 104 steps take at most 13 passes over memory" {
   })
 
   expect passes <= 13
+}
+
+// The same for the scratch space of a total or a match, which is 32 blocks long.
+fn passes_over_scratch(table_size: Size, operation: fn(edit Table<2, Cache>)) -> Int {
+  var table = observed_table_of<Cache, 2>(sample(table_size, 1), block_bytes)
+  table.observer = Cache { array: :scratch }
+  operation(edit table)
+  table.observer.misses.ceil_div(scratch_rows)
+}
+
+// Most of them are for the two sorts. The rest clear the scratch space, copy to it and scan it.
+test "the 182 steps of a total or a match take at most 20 passes over its scratch space" {
+  totaling =
+    passes_over_scratch(size, (edit table) => table.total_by([0], [Total { word: 1, way: :sum }]))
+  expect totaling <= 20
+
+  var second = table_of(sample(size / 2, 2))
+  matching = passes_over_scratch(size / 2, (edit table) => {
+    _ = table.match_by([0], edit second, [0], [Fill { word: 1, from: 1, way: :sum }])
+  })
+
+  expect matching <= 20
 }

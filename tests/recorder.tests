@@ -1,8 +1,8 @@
 // Equal traces only show something if the recorder sees every access. These tests check that it
 // does, in each call and each array.
 
-import oblivious { Access, AccessKind, Array, Recorder }
-import ./helpers { block_sizes, observed_table_of, sample, sample_marks }
+import oblivious { Access, AccessKind, Array, Fill, Recorder, Total }
+import ./helpers { block_sizes, observed_table_of, sample, sample_marks, sample_of, table_of }
 
 // `expand_packed` is an expansion that follows a compaction.
 type Call = sort | compact | expand | expand_packed | scatter
@@ -80,4 +80,61 @@ test access_counts {
   :expand        => [9605, 9429, 5358, 5534]
   :expand_packed => [2272, 2272, 0, 0]
   :scatter       => [16_688, 16_512, 4640, 4816]
+}
+
+// Its key has two words, so that every kind of step runs.
+fn trace_of_total(size: Size) -> List<Access> {
+  var table = observed_table_of<Recorder, 3>(sample_of<3>(size, 4), block_bytes: 4000)
+  table.observer = Recorder {}
+  table.total_by([0, 1], [Total { word: 2, way: :sum }])
+  table.observer.accesses
+}
+
+// Returns each table's trace.
+fn traces_of_match(size: Size, second_size: Size) -> (List<Access>, List<Access>) {
+  var table = observed_table_of<Recorder, 2>(sample(size, 4), block_bytes: 4000)
+  var second = observed_table_of<Recorder, 3>(sample_of<3>(second_size, 4))
+  (table.observer, second.observer) = (Recorder {}, Recorder {})
+  _ = table.match_by([0, 1], edit second, [1, 0], [Fill { word: 1, from: 2, way: :sum }])
+  (table.observer.accesses, second.observer.accesses)
+}
+
+test "a total reads and writes every row of the table and the scratch space, and every mark" {
+  (trace, kind) = (trace_of_total(250), each(AccessKind.all))
+  expect distinct(indexes(trace, kind, :table)) == up_to(4 * 32)
+  expect distinct(indexes(trace, kind, :scratch)) == up_to(4 * 32)
+  expect distinct(indexes(trace, kind, :argument)) == up_to(250)
+}
+
+test "a match's trace has both tables, the scratch space and the marks" {
+  (trace, _) = traces_of_match(250, 100)
+  expect distinct(indexes(trace, :read, :table)) == up_to(3 * 32)
+  expect indexes(trace, :write, :table) == List.filled_by(32, group => 3 * group + 2)
+  expect indexes(trace, :read, :second_table).sorted() == up_to(4 * 16)
+  expect indexes(trace, :write, :second_table).is_empty()
+
+  kind = each(AccessKind.all)
+  expect distinct(indexes(trace, kind, :scratch)) == up_to(4 * (32 + 16))
+  expect indexes(trace, kind, :argument) == up_to(250)
+}
+
+test "the second table's own recorder sees just the reads of that table" {
+  (trace, own) = traces_of_match(250, 100)
+  reads = indexes(trace, :read, :second_table)
+  expect own == reads.map(index => Access { kind: :read, array: :table, index })
+}
+
+test "a second table that has no recorder is still in the first's trace" {
+  var table = observed_table_of<Recorder, 2>(sample(9, 4)), second = table_of(sample_of<1>(100, 4))
+  _ = table.match_by([0], edit second, [0])
+  expect indexes(table.observer.accesses, :read, :second_table).sorted() == up_to(2 * 16)
+}
+
+// Like `access_counts`, this only records today's steps.
+test "a total and a match make a known number of accesses to each array" {
+  counts = [trace_of_total(1350), traces_of_match(1350, 700).0].map(trace => {
+    Array.all.map(array => trace.count(access => access.array == array))
+  })
+
+  expect counts == [[21_464, 182_358, 4050, 0], [880, 306_390, 2700, 352]]
 }
