@@ -28,7 +28,7 @@ trace() {
   grep -v '^==' "$work/log" | cksum
 }
 
-for width in narrow wide; do
+for width in narrow wide keyed; do
   padding=$(trace padding $width)
   ties=$(trace ties $width)
   mixed=$(trace mixed $width)

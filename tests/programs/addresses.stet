@@ -1,11 +1,12 @@
 // Runs every operation on private data from standard input, for the scripts that watch addresses.
-// Each byte makes one slot. The argument "narrow" or "wide" chooses the records' width.
+// Each byte makes one slot. The argument "narrow" or "wide" chooses the records' width, and
+// "keyed" runs the totals and matches instead.
 //
 // To show that the scripts can see a leak, "sort" sorts the bytes in an ordinary way instead, and
 // "index" uses one as an index, with no branch that depends on it.
 
 import io
-import oblivious { Table }
+import oblivious { Fill, Table, Total, Way }
 
 fn record_of<words>(byte: secret u64, position: Size) -> secret [u64; words] {
   var record: secret [u64; words] = [byte; words]
@@ -80,6 +81,37 @@ fn make_calls<words>(input: [u8]) -> u64 {
   reveal checksum
 }
 
+// A byte decides its slot's key, and a value that's large enough for a few to overflow a sum.
+fn keyed_table<words>(input: [u8]) -> Table<words> {
+  var table = Table<words>(block_bytes: 1024)
+  for position, public_byte in input {
+    byte: secret u64 = u64(public_byte)
+    var record: secret [u64; words] = [byte; words]
+    record[1] = (byte <<% 56) +% u64(position)
+    table.push(record)
+    table.set(position, record, is_record: byte & 3 != 0)
+  }
+
+  table
+}
+
+// Combines in every way, with keys of one word and two, and returns a checksum.
+fn make_keyed_calls(input: [u8]) -> u64 {
+  var wide = keyed_table<9>(input.first_items(100)), narrow = keyed_table<2>(input.last_items(130))
+  fills = Way.all.map(way => Fill { word: 1 + Int(way), from: 1, way })
+  marks = wide.match_by([0], edit narrow, [0], fills)
+  wide.total_by([0, 8], [Total { word: 1, way: :sum }])
+  narrow.total_by([0], [Total { word: 1, way: :least }])
+
+  var checksum: secret u64 = 0
+  for position, mark in marks {
+    checksum = checksum *% 31 +% u64(mark) +% narrow.get(position).1[1]
+    for word in wide.get(position).1 { checksum = checksum *% 31 +% word }
+  }
+
+  reveal checksum
+}
+
 fn main() {
   input = io.read_stdin()
   match Env.args() {
@@ -87,8 +119,9 @@ fn main() {
 
     // Above eight words, the steps loop over a record in another way.
     ["wide"] => io.write_stdout(make_calls<9>(input).le_bytes())
+    ["keyed"] => io.write_stdout(make_keyed_calls(input).le_bytes())
     ["sort"] => io.write_stdout(input.sorted())
     ["index"] => io.write_stdout([input[input[0]]])
-    else => panic("the argument has to be narrow, wide, sort or index")
+    else => panic("the argument has to be narrow, wide, keyed, sort or index")
   }
 }
