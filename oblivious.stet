@@ -7,7 +7,7 @@
 pub module
 
 import ./core/bitonic
-import ./core/combining
+import ./core/combining { are_different, is_key }
 import ./core/compaction
 import ./core/expansion
 import ./core/ranks { SortKey }
@@ -284,6 +284,20 @@ pub fn Table.match_by<words, O: Observer, second_words, S: Observer>(
   require key.size == second_key.size
   require fills.all(fill => 0 <= fill.word < words and 0 <= fill.from < second_words)
   require are_different(fills.map(fill => fill.word))
+  require @fits_beside(second)
+
+  claim @size == old @size and result.size == @size
+  claim every position, is_marked in result {
+    @has_record(position) == (old self).has_record(position)
+      and (@has_record(position) or not is_marked)
+      and every word in 0..words {
+        @word(position, word) == (old self).word(position, word)
+          or (is_marked and fills.any(fill => fill.word == word))
+      }
+  }
+
+  claim second.size == old second.size and second.keeps(old second, 0, second.size)
+  claim second.is_packed == old second.is_packed and second.is_sound() == (old second).is_sound()
 
   combining.match_records(
     edit @storage,
@@ -297,10 +311,13 @@ pub fn Table.match_by<words, O: Observer, second_words, S: Observer>(
   )
 }
 
-fn is_key(key: [Int], words: Int) -> Bool { key.size > 0 and key.all(word => 0 <= word < words) }
-
-fn are_different(numbers: [Int]) -> Bool {
-  numbers.all(number => numbers.count(other => other == number) == 1)
+// Whether a Size can count both tables' slots. That's true of any two that fit in memory, but a
+// proof can't see that.
+internal fn Table.fits_beside<words, O: Observer, second_words, S: Observer>(
+  self,
+  second: Table<second_words, S>,
+) -> Bool {
+  Size.of((@storage.group_count + second.storage.group_count) * lanes) is not none
 }
 
 // Makes the table `size` slots long, by adding padding at the end or removing it. Fails if that

@@ -7,7 +7,8 @@
 
 must only panic explicitly
 
-import ./oblivious { Observer, Order, Recorder, Table }
+import ./core/combining { are_different, is_key }
+import ./oblivious { Fill, Observer, Order, Recorder, Table, Total }
 
 // Any arguments at all.
 pub data Arguments {
@@ -17,6 +18,10 @@ pub data Arguments {
   marks: List<Bool>,
   destinations: List<Int>,
   size: Size,
+  key: List<Int>,
+  second_key: List<Int>,
+  totals: List<Total>,
+  fills: List<Fill>,
 }
 
 // Records of more than eight words take other loops.
@@ -31,10 +36,13 @@ pub fn every_call_ends(
   make_each_call(edit narrow, arguments)
   make_each_call(edit recorded, arguments)
   make_each_call(edit wide, arguments)
+  make_keyed_calls(edit narrow, edit recorded, arguments)
+  make_keyed_calls(edit recorded, edit wide, arguments)
+  make_keyed_calls(edit wide, edit narrow, arguments)
 }
 
 fn make_each_call<words, O: Observer>(edit table: Table<words, O>, arguments: Arguments) {
-  Arguments { position, word, order, marks, destinations, size } = arguments
+  Arguments { position, word, order, marks, destinations, size, .. } = arguments
   table.push([0; words])
   if 0 <= position < table.size {
     (is_record, record) = table.get(position)
@@ -55,4 +63,26 @@ fn make_each_call<words, O: Observer>(edit table: Table<words, O>, arguments: Ar
   table.pad_to(size) catch _ {}
   table.truncate(size)
   table = Table<words, O>(block_bytes: size)
+}
+
+fn make_keyed_calls<words, O: Observer, second_words, S: Observer>(
+  edit table: Table<words, O>,
+  edit second: Table<second_words, S>,
+  arguments: Arguments,
+) {
+  Arguments { key, second_key, totals, fills, .. } = arguments
+  if not is_key(key, words) { return }
+
+  if totals.all(total => 0 <= total.word < words and not key.has(total.word))
+      and are_different(totals.map(total => total.word)) {
+    table.total_by(key, totals)
+  }
+
+  if is_key(second_key, second_words)
+      and key.size == second_key.size
+      and fills.all(fill => 0 <= fill.word < words and 0 <= fill.from < second_words)
+      and are_different(fills.map(fill => fill.word))
+      and table.fits_beside(second) {
+    _ = table.match_by(key, edit second, second_key, fills)
+  }
 }

@@ -8,7 +8,7 @@ import ./bitonic { sort_by_tag }
 import ./compaction { keep_marked }
 import ./recording { Observer }
 import ./rows { lanes, select }
-import ./storage { Storage, row_of, tag_row }
+import ./storage { Storage, record_bit, row_of, tag_row }
 import ./ways { Way }
 import ./worksheet {
   Worksheet, combine_values, extend_keys, is_marked, key_row, mark_firsts, mark_matches,
@@ -20,6 +20,14 @@ pub data Total { word: Int, way: Way }
 
 // A word to fill with the combination of the word `from` over the second table's matching records.
 pub data Fill { word: Int, from: Int, way: Way }
+
+pub fn is_key(key: [Int], words: Int) -> Bool {
+  key.size > 0 and key.all(word => 0 <= word < words)
+}
+
+pub fn are_different(numbers: [Int]) -> Bool {
+  numbers.all(number => numbers.count(other => other == number) == 1)
+}
 
 pub fn total<words>(
   edit storage: Storage<words>,
@@ -55,13 +63,32 @@ pub fn total<words>(
     mark_firsts(edit sheet, edit observer)
     sort_by_tag(edit sheet, edit observer)
 
-    if round == 0 { marks = read_marks(sheet, size, edit observer) }
+    if round == 0 { marks = read_marks(storage, sheet, size, edit observer) }
     for index, chosen in batch {
       fill_row(edit storage, row_of(chosen.word), sheet, value_row(index), marks, edit observer)
     }
   }
 
   keep_marked(edit storage, marks, edit observer)
+}
+
+spec fn are_on_records<words>(marks: [Bool], storage: Storage<words>) -> Bool {
+  every slot, mark in marks { storage.has_record(slot) or not mark }
+}
+
+// Whether nothing has changed but the words to fill, in the marked slots.
+spec fn is_only_filled<words>(
+  storage: Storage<words>,
+  before: Storage<words>,
+  marks: [Bool],
+  fills: [Fill],
+) -> Bool {
+  every slot in 0..storage.slot_count() {
+    every row in 0..=words {
+      storage.word(slot, row) == before.word(slot, row)
+        or (marks.get(slot) == true and any fill in fills { row == fill.word + 1 })
+    }
+  }
 }
 
 // Returns a mark for each of the first `size` slots. The second table's slots follow the first's in
@@ -80,6 +107,9 @@ pub fn match_records<words, second_words>(
   proved require every word in key { 0 <= word < words }
   proved require every word in second_key { 0 <= word < second_words }
   proved require every fill in fills { 0 <= fill.word < words and 0 <= fill.from < second_words }
+  proved require storage.slot_count() + second.slot_count() <= 1 << 56
+  claim result.size == size and are_on_records(result, old storage)
+  claim is_only_filled(storage, old storage, result, fills)
 
   first_source = storage.group_count * lanes
   var sheet = Worksheet.new(:scratch, storage.block_bytes)
@@ -96,6 +126,10 @@ pub fn match_records<words, second_words>(
   // The keys stay in the worksheet, so filling a word of the key can't change a later round.
   var marks: secret List<Bool> = []
   for round in 0..round_count(fills.size) {
+    invariant marks.size == (if round == 0 { 0 } else { size })
+      and are_on_records(marks, old storage)
+    invariant is_only_filled(storage, old storage, marks, fills)
+
     batch = batch_of(fills, round)
     for index, fill in batch {
       (from, row) = (row_of(fill.from), value_row(index))
@@ -110,8 +144,10 @@ pub fn match_records<words, second_words>(
     mark_matches(edit sheet, first_source, edit observer)
     sort_by_tag(edit sheet, edit observer)
 
-    if round == 0 { marks = read_marks(sheet, size, edit observer) }
+    if round == 0 { marks = read_marks(storage, sheet, size, edit observer) }
     for index, fill in batch {
+      invariant is_only_filled(storage, old storage, marks, fills)
+
       fill_row(edit storage, row_of(fill.word), sheet, value_row(index), marks, edit observer)
     }
   }
@@ -166,16 +202,47 @@ fn copy_second_row<words>(
   }
 }
 
-fn read_marks(sheet: Worksheet, size: Size, edit observer: any Observer) -> secret List<Bool> {
-  proved require size <= sheet.slot_count()
+// It reads the table's tags too, so that padding is never marked or filled, whatever the sorts did.
+fn read_marks<words>(
+  storage: Storage<words>,
+  sheet: Worksheet,
+  size: Size,
+  edit observer: any Observer,
+) -> secret List<Bool> {
+  proved require size <= storage.slot_count() <= sheet.slot_count()
+  claim result.size == size
+  claim every slot, mark in result {
+    mark == (storage.has_record(slot) and is_marked(sheet.word(slot, tag_row)))
+  }
 
   var marks: secret List<Bool> = []
   marks.reserve_exact(size)
   for slot in 0..size {
-    push_mark(edit marks, is_marked(sheet.load_word(slot, tag_row, edit observer)), edit observer)
+    is_record = storage.load_word(slot, tag_row, edit observer) & record_bit != 0
+    mark = is_marked(sheet.load_word(slot, tag_row, edit observer))
+    push_mark(edit marks, is_record & mark, edit observer)
   }
 
   marks
+}
+
+// Whether just the marked slots of the groups before `end` have been filled, and just in one row.
+spec fn is_row_filled<words>(
+  storage: Storage<words>,
+  before: Storage<words>,
+  row: Int,
+  sheet: Worksheet,
+  sheet_row: Int,
+  marks: [Bool],
+  end: Int,
+) -> Bool {
+  every slot in 0..storage.slot_count() {
+    every other in 0..=words {
+      is_filled = other == row and slot / lanes < end and marks.get(slot) == true
+      storage.word(slot, other)
+        == if is_filled { sheet.word(slot, sheet_row) } else { before.word(slot, other) }
+    }
+  }
 }
 
 // Copies a row of the worksheet back to the table's marked slots.
@@ -189,14 +256,26 @@ simd fn fill_row<words>(
 ) {
   proved require 0 <= row <= words and 0 <= sheet_row <= key_row + value_count
   proved require storage.group_count <= sheet.group_count
+  claim is_row_filled(storage, old storage, row, sheet, sheet_row, marks, storage.group_count)
 
   simd512.enable()
 
   for group in 0..storage.group_count {
+    invariant is_row_filled(storage, old storage, row, sheet, sheet_row, marks, group)
+
     at = storage.place(group)
     marked = load_marks(marks, group, edit observer)
     combined = sheet.load(sheet.place(group), sheet_row, edit observer)
     values = select(marked, combined, storage.load(at, row, edit observer))
+    prove every slot in group * lanes..(group + 1) * lanes {
+      values[slot % lanes]
+        == if marks.get(slot) == true {
+          sheet.word(slot, sheet_row)
+        } else {
+          (old storage).word(slot, row)
+        }
+    }
+
     storage.store(at, row, values, edit observer)
   }
 }

@@ -136,5 +136,5 @@ test "a total and a match make a known number of accesses to each array" {
     Array.all.map(array => trace.count(access => access.array == array))
   })
 
-  expect counts == [[21_464, 182_358, 4050, 0], [880, 306_390, 2700, 352]]
+  expect counts == [[22_814, 182_358, 4050, 0], [2230, 306_390, 2700, 352]]
 }
