@@ -74,9 +74,11 @@ pub proof fn ranks_are_in_order(a: Slot, b: Slot, key: SortKey) {
   claim if a.position != b.position { first.1 != second.1 }
 }
 
-// A record gets its key back, and padding stays padding and gets a zero.
+// A record gets its key back, and padding stays padding and gets a zero. Neither loses its
+// position.
 pub proof fn ranks_can_be_undone(slot: Slot, key: SortKey) {
   spec rank = slot.rank(key)
+  claim position_before_sort(rank.1) == slot.position
   claim is_record(rank.1) == is_record(slot.tag)
   claim key_of(rank.0, rank.1, key.flip()) == if is_record(slot.tag) { slot.key } else { 0 }
 }

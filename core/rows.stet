@@ -43,6 +43,8 @@ pub inline fn choose(
   chosen: secret u64,
   otherwise: secret u64,
 ) -> secret u64 {
+  claim result == if condition { chosen } else { otherwise }
+
   otherwise ^ ((chosen ^ otherwise) & mask_of(condition))
 }
 
