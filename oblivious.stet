@@ -1,5 +1,5 @@
-// Sorts, compacts, expands and pads private records, with array accesses that depend only on public
-// sizes.
+// Sorts, compacts, expands, pads, totals and matches private records, with array accesses that
+// depend only on public sizes.
 //
 // Whatever is private is marked `secret`, so the compiler rejects any branch, index or loop bound
 // that depends on it, here and in the caller's code.
