@@ -2,7 +2,7 @@
 
 Sorts, compacts, expands, pads, totals and matches private records, with array accesses that depend only on public sizes. Someone who watches the memory learns how many slots there are, but not what's in them, which were marked, which share a key or where they went.
 
-Add it with `stet add DIR acme/oblivious`, and write `may reveal` below its entry in package.stet, which any package needs in order to be given secrets. `stet add` says that it has 44 unproved guards. They're tested as it runs, but all except a count of the slots are [proved never to fail](#whats-checked), from claims that `stet add` doesn't use.
+Add it with `stet add DIR acme/oblivious`, and write `may reveal` below its entry in package.stet, which any package needs in order to be given secrets. `stet add` says that it has 52 unproved guards. They're tested as it runs, but all except a count of the slots are [proved never to fail](#whats-checked), from claims that `stet add` doesn't use.
 
 ```stet
 import acme/oblivious { Table }

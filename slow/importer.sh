@@ -20,7 +20,7 @@ if grep '`panic`' log; then exit 1; fi
 
 for types in '1, Unobserved' '5, Recorder' '64, Unobserved' '1500, Recorder'; do
   cat > main.stet <<END
-import acme/oblivious { Table, ${types#*, } }
+import acme/oblivious { Fill, Table, ${types#*, } }
 
 fn main() {
   var table = Table<$types>()
@@ -32,9 +32,15 @@ fn main() {
   table.scatter(List.filled_by(table.size, at => 99 - at), 100)
   table.truncate(2)
   Console.print("{reveal table.count()} {reveal table.get(1).1[0]}")
+
+  table.push([99; ${types%,*}])
+  var second = copy table
+  _ = table.match_by([0], edit second, [0], [Fill { word: 0, from: 0, way: :sum }])
+  table.total_by([0])
+  Console.print("{reveal table.count()} {reveal table.get(0).1[0]}")
 }
 END
   stet release main.stet > log 2>&1 || { cat log; exit 1; }
-  test "$(out/main)" = "1 99"
+  test "$(out/main)" = "$(printf '1 99\n1 198')"
   echo "Table<$types> was released"
 done
