@@ -131,7 +131,6 @@ proof fn combination_from_next(
     }
 
   rest = values_for(sheet, row, sheet.word(slot, key_row), first_source, slot + 1)
-  prove share_key(sheet, slot, slot + 1) or rest.size == 0
   combine_adds_one_value(way, sheet.word(slot, row), rest, later)
 }
 
