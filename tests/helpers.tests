@@ -1,6 +1,5 @@
 // Converts between tables and plain lists, in which none stands for padding.
 
-import arrays
 import oblivious { Observer, Table, Unobserved, default_block_bytes }
 import random
 
@@ -83,13 +82,15 @@ pub fn sample(size: Size, seed: Int) -> Plain { sample_of<2>(size, seed) }
 
 // Returns slots with so few different values that even keys of several words repeat.
 pub fn sample_with_repeats<words>(size: Size, seed: Int) -> Slots<words> {
-  sample_of<words>(size, seed).map(slot => {
-    slot.map(record => arrays.map(record, value => if awkward.has(value) {
-      value
-    } else {
-      value % 3
-    }))
-  })
+  var slots = sample_of<words>(size, seed)
+  for edit slot in slots {
+    edit record = slot else continue
+    for edit value in record {
+      if not awkward.has(value) { value %= 3 }
+    }
+  }
+
+  slots
 }
 
 // It may name a word more than once.
