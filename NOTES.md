@@ -1,7 +1,7 @@
 # Notes
 
 ## Open questions about the spec
-None.
+- What should `place` do when no slot is free? Its ticket doesn't say. By rule 7 it's refused, with `:no_free_slot`. Like any refusal, that reveals one bit, which here is that the table was full.
 
 ## Rules that must always hold
 1. Someone who watches the storage learns only public sizes: inputs with the same public sizes produce identical sequences of reads and writes.
@@ -15,10 +15,13 @@ None.
 9. No trace, of a total, a match or a later call, shows which keys are equal, how many groups or matches there are, or whether a sum overflowed.
 10. Matching loses and moves no record in either table.
 11. Nothing private makes a total or a match fail. A sum past 2^64 - 1 gives 2^64 - 1.
+12. Placing a record leaves every record that was in the table in its slot, unchanged.
+13. A record that has been placed takes exactly one slot: the lowest that was free, whose number is returned.
 
 ## Other rules
 - What's public is a table's number of slots, the width of its records, its block size, and which calls are made, with their sizes, their positions, the word and order to sort by, and the word numbers and ways of combining of a total or a match. Records, marks, destinations, and which slots are padding are private.
-- A trace may depend on which calls came before. `expand` skips closing the gaps if `compact`, `sort_by` or `total_by` has been called since the last `push`, `set`, `expand` or `scatter`, even one that was refused. `match_by` makes no difference to that, in either table.
+- The slot number that `place` returns is `secret`, since it shows which slots were padding. No trace shows it, of that call or a later one.
+- A trace may depend on which calls came before. `expand` skips closing the gaps if `compact`, `sort_by` or `total_by` has been called since the last `push`, `set`, `expand` or `scatter`, even one that was refused. `place` makes no difference to that, and nor does `match_by`, in either table.
 - A refusal may show. A refused call makes the same array accesses as one that succeeds, but it fails, and keeps the old size, which later accesses show.
 - The sort is stable, so applicants who tie stay in the order in which they applied.
 - Dropped records needn't be wiped from memory.
