@@ -1,5 +1,5 @@
-// Sorts, compacts, expands, pads, totals and matches private records, with array accesses that
-// depend only on public sizes.
+// Sorts, compacts, expands, pads, places, totals and matches private records, with array accesses
+// that depend only on public sizes.
 //
 // Whatever is private is marked `secret`, so the compiler rejects any branch, index or loop bound
 // that depends on it, here and in the caller's code.
@@ -10,6 +10,7 @@ import ./core/bitonic
 import ./core/combining { are_different, is_key }
 import ./core/compaction
 import ./core/expansion
+import ./core/placement
 import ./core/ranks { SortKey }
 import ./core/recording
 import ./core/rows { lanes, mask_of }
@@ -32,13 +33,14 @@ pub const default_block_bytes = 320 * 1024
 pub type Order = ascending | descending
 
 // Why a call was refused. That it was refused is all that it reveals, and no slot has changed.
-pub type Refusal = record_cut_off | bad_destinations
+pub type Refusal = record_cut_off | bad_destinations | no_free_slot
 
 Refusal is Shown {
   fn text(self) -> Text {
     match self {
       :record_cut_off => "a record lies beyond the length to pad to"
       :bad_destinations => "the records' destinations are out of range, repeated or out of order"
+      :no_free_slot => "the table has no free slot for the record"
     }
   }
 }
@@ -162,6 +164,18 @@ pub inline fn Table.set(
 
     @storage.store_word(position, row_of(word), record[word] & kept, edit @observer)
   }
+}
+
+// Puts the record in the first slot that's padding, and returns that slot's number, which is
+// private. No other slot changes. Fails if there's no padding.
+pub fn Table.place(edit self, record: secret [u64; words]) -> secret Int fails Refusal {
+  slot = placement.first_padding(@storage, @size, edit @observer)
+  has_room = slot < @size
+
+  // A packed table stays packed, since its first padding is just after its last record.
+  placement.store_record(edit @storage, slot, record, is_enabled: has_room, edit @observer)
+  refuse_unless(has_room, :no_free_slot)
+  slot
 }
 
 // Returns the number of records, which is private.

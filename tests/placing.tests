@@ -1,0 +1,81 @@
+import oblivious { Table }
+import ./helpers { Plain, Record, Slots, block_sizes, contents, largest, table_of }
+
+// Places the record in both a table and its plain model, and checks that their answers agree.
+pub fn place_in_both<words>(
+  edit table: Table<words>,
+  edit model: Slots<words>,
+  record: [u64; words],
+) {
+  if model.find_where(slot => slot is none) is some(free) {
+    expect reveal table.place(record) == free
+    model[free] = record
+  } else {
+    expect table.place(record) fails :no_free_slot
+  }
+}
+
+const booked: Plain = [[101, 5], [102, 6], [103, 7]]
+
+test "each record is placed in the lowest free slot" {
+  var table = table_of<2>([[101, 5], none, [103, 7], none])
+  expect reveal table.place([104, 9]) == 1
+  expect contents(edit table) == [[101, 5], [104, 9], [103, 7], none]
+  expect reveal table.place([105, 2]) == 3
+  expect table.size == 4 and reveal table.count() == 4
+}
+
+test "a record is placed as it was given, even beside an equal one" {
+  record: Record = [each(0, largest); 2]
+  var table = table_of<2>([none, none, none])
+  expect reveal table.place(record) == 0
+  expect reveal table.place(record) == 1
+  expect contents(edit table) == [record, record, none]
+}
+
+test "placing fills the gaps that a scatter left" {
+  var table = table_of(booked)
+  table.scatter([3, 0, 1], 6)
+  expect reveal table.place([104, 9]) == 2
+  expect reveal table.place([105, 2]) == 4
+  expect contents(edit table) == [[102, 6], [103, 7], [104, 9], [101, 5], [105, 2], none]
+}
+
+test "a record that's placed after a compaction can be expanded" {
+  var table = table_of(booked)
+  table.compact([false, true, false])
+  expect reveal table.place([104, 9]) == 1
+  table.expand([1, 3, 0], 4)
+  expect contents(edit table) == [none, [102, 6], none, [104, 9]]
+}
+
+test "a record that's placed where one was truncated can be sorted" {
+  var table = table_of(booked)
+  table.truncate(1)
+  table.pad_to(3)
+  expect reveal table.place([104, 9]) == 1
+  table.sort_by(1, :descending)
+  expect contents(edit table) == [[104, 9], [101, 5], none]
+}
+
+// Unless the size is a multiple of 64, the storage has spare slots, which mustn't count as free.
+test "a table with no free slot refuses the record, and doesn't change" {
+  slots: Plain = List.filled(each(0..=130), [0, 0])
+  var table = table_of(slots, each(block_sizes))
+  expect table.place([104, 9]) fails :no_free_slot
+  expect contents(edit table) == slots
+}
+
+test "a table of several blocks fills up in order, and then refuses" {
+  var table = Table<2>(each(block_sizes))
+  table.pad_to(131)
+  for slot in 0..131 { expect reveal table.place([u64(slot), 1]) == slot }
+  expect table.place([131, 1]) fails :no_free_slot
+  expect contents(edit table) == List.filled_by(131, slot => some([u64(slot), 1]))
+}
+
+test "placing agrees with a plain list" (slots: Plain, record: Record) {
+  var table = table_of(slots, each(block_sizes)), model = copy slots
+  place_in_both(edit table, edit model, record)
+  expect contents(edit table) == model
+}
