@@ -3,7 +3,7 @@
 
 import cpu/simd512
 import ./recording { Observer }
-import ./rows { Row, choose, lanes, mask_of, positions_in, select }
+import ./rows { Row, lanes, mask_of, positions_in, select }
 import ./storage { Storage, record_bit, record_mask, tag_row }
 
 // Returns the first of the slots before `size` that's padding, or `size` if none is.
@@ -14,17 +14,19 @@ pub simd fn first_padding<words>(
 ) -> secret Int {
   simd512.enable()
 
-  // Each lane finds its own first padding, which is the last that it sees.
+  // Each lane finds its own first padding. A record's mask is above every position.
   var firsts: secret Row = [u64(size); lanes]
-  for group in reverse 0..storage.group_count {
-    var taken = storage.load(storage.place(group), tag_row, edit observer)
-    for lane in 0..lanes { taken[lane] = record_mask(taken[lane]) }
-    firsts = select(taken, firsts, positions_in(group))
+  for group in 0..storage.group_count {
+    tags = storage.load(storage.place(group), tag_row, edit observer)
+    positions = positions_in(group)
+    for lane in 0..lanes {
+      firsts[lane] = min(firsts[lane], positions[lane] | record_mask(tags[lane]))
+    }
   }
 
   // The storage's spare slots are padding too, but none of them is before `size`.
   var first: secret u64 = u64(size)
-  for lane in 0..lanes { first = choose(firsts[lane] < first, firsts[lane], first) }
+  for lane in 0..lanes { first = min(first, firsts[lane]) }
   Int.wrap(first)
 }
 

@@ -20,7 +20,8 @@ END
   stet build "$work/main.stet" --dev -o "$work/main" > "$work/log" 2>&1
 }
 
-for condition in 'table.get(0).0' 'table.get(0).1[0] > 0' 'table.count() > 0'; do
+for condition in 'table.get(0).0' 'table.get(0).1[0] > 0' 'table.count() > 0' \
+  'table.place([2]) > 0'; do
   if build_branch_on "$condition"; then
     echo "a branch on $condition was accepted"
     exit 1

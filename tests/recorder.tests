@@ -82,6 +82,25 @@ test access_counts {
   :scatter       => [16_688, 16_512, 4640, 4816]
 }
 
+test "placing reads each tag, and then rewrites each row once, with no scratch space" {
+  var table = observed_table_of<Recorder, 2>(List.filled(250, none), each(block_sizes))
+  table.observer = Recorder {}
+  _ = table.place([104, 9])
+
+  trace = table.observer.accesses
+  expect indexes(trace, :read, :table) == List.filled_by(32, group => 3 * group) + up_to(3 * 32)
+  expect indexes(trace, :write, :table) == up_to(3 * 32)
+  expect trace.all(access => access.array is :table)
+}
+
+test "an expansion still skips closing the gaps if a record was placed since the compaction" {
+  var table = observed_table_of<Recorder, 2>([none, [101, 5]])
+  table.compact([true, true])
+  _ = table.place([104, 9])
+  table.expand([1, 3], 4)
+  expect table.observer.accesses.all(access => access.array is not :scratch)
+}
+
 // Its key has two words, so that every kind of step runs.
 fn trace_of_total(size: Size) -> List<Access> {
   var table = observed_table_of<Recorder, 3>(sample_of<3>(size, 4), block_bytes: 4000)

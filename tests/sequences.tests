@@ -10,6 +10,7 @@ import ./helpers {
   table_of,
 }
 import ./matching { plain_match, sample_fills }
+import ./placing { place_in_both }
 import ./sorting { plain_sort }
 import ./totaling { plain_total, sample_totals }
 
@@ -22,6 +23,7 @@ data Spread { spare: u8, fault: Fault? }
 type Step =
   | push(u64)
   | set(u8, u64?)
+  | place(u64)
   | sort(u8, Order)
   | compact(u8)
   | expand(Spread)
@@ -77,6 +79,7 @@ fn take_step<words>(edit table: Table<words>, edit model: Slots<words>, step: St
       table.set(position, record, is_record: value is not none)
       model[position] = if value is none { none } else { record }
     }
+    :place(value) => place_in_both(edit table, edit model, record_from<words>(value))
     :sort(choice, order) => if words > 0 {
       table.sort_by(choice % words, order)
       model = plain_sort(model, choice % words, order)
@@ -185,6 +188,7 @@ const each_kind: List<Step> = [
   :truncate(30),
   :match_by(2),
   :total_by(2),
+  :place(7),
 ]
 
 test "every kind of call works on several blocks of records of other widths" {

@@ -2,7 +2,7 @@
 
 import oblivious { Fill, Order, Recorder, Refusal, Table, Total, Way }
 import ./helpers {
-  Record, block_sizes, largest, observed_table_of, sample_marks, sample_of, sample_positions,
+  Plain, Record, block_sizes, largest, observed_table_of, sample_marks, sample_of, sample_positions,
 }
 
 // Runs an operation on several tables of one size, including the loading of each. The operation is
@@ -39,6 +39,25 @@ test "the trace of padding depends only on sizes, even if it's refused" (
   })
 
   expect_one_trace<2>(size, seed, (edit table, _) => table.truncate(new_size))
+}
+
+// The last round has no free slot.
+test "no trace shows where a record was placed, or whether it was refused" {
+  (size, block_bytes) = (each(1, 64, 70), each(block_sizes))
+  traces = List.filled_by(size + 1, free => {
+    slots: Plain = List.filled_by(size, at => if at == free { none } else { [u64(at), 1] })
+    var table = observed_table_of<Recorder, 2>(slots, block_bytes)
+    if free < size {
+      expect reveal table.place([u64(free), 2]) == free
+    } else {
+      expect table.place([0, 0]) fails :no_free_slot
+    }
+
+    table.expand(List.filled_by(size, at => Int(at)), size)
+    table.observer
+  })
+
+  expect traces.all(other => other.first_difference(traces[0]) is none)
 }
 
 test "the trace of a sort depends only on sizes" (size: u8, seed: u32, by_second: Bool) {
@@ -126,6 +145,10 @@ fn expect_one_trace_of_every_call<words>(size: Size, seed: u32) {
     table.pad_to(size) catch _ {}
   })
 
+  expect_one_trace<words>(size, seed, (edit table, own_seed) => {
+    _ = table.place([u64(own_seed); words]) catch _ {}
+  })
+
   if words > 0 {
     expect_one_trace<words>(size, seed, (edit table, _) => {
       var second = copy table
@@ -148,6 +171,7 @@ type PublicCall =
   | push
   | get(u8)
   | set(u8)
+  | place
   | count
   | sort(Bool, Order)
   | compact
@@ -185,6 +209,9 @@ fn make_call(edit table: Table<2, Recorder>, call: PublicCall, seed: Int) {
     :get(position) => if table.size > 0 { _ = table.get(position % table.size) }
     :set(position) => if table.size > 0 {
       table.set(position % table.size, [u64(seed), 2], is_record: seed % 2 == 1)
+    }
+    :place => {
+      _ = table.place([u64(seed), 3]) catch _ {}
     }
     :count => { _ = table.count() }
     :sort(by_second, order) => table.sort_by(Int(by_second), order)
@@ -231,6 +258,7 @@ const each_call: List<PublicCall> = [
   :push,
   :get(1),
   :set(1),
+  :place,
   :count,
   :sort(true, :descending),
   :compact,
