@@ -47,6 +47,19 @@ fn make_refused_calls<words>(input: [u8]) -> secret Int {
   table.count()
 }
 
+// Places a record in a slot that the input decides, and has another refused by a full table.
+// Returns the slot.
+fn make_placing_calls<words>(input: [u8]) -> secret Int {
+  late = record_of<words>(u64(input[0]), input.size)
+  var table = keyed_table<words>(input)
+  table.pad_to(input.size + 1)
+  slot = table.place(late)
+
+  for position in 0..table.size { table.set(position, late, is_record: true) }
+  _ = table.place(late) catch :no_free_slot { return slot }
+  panic("a full table took a record")
+}
+
 // Returns a checksum of the whole result, so that none of the work can be optimized away.
 fn make_calls<words>(input: [u8]) -> u64 {
   size = input.size
@@ -77,6 +90,7 @@ fn make_calls<words>(input: [u8]) -> u64 {
   table.pad_to(size)
 
   var checksum: secret u64 = u64.wrap(table.count() +% make_refused_calls<words>(input))
+  checksum = checksum *% 31 +% u64.wrap(make_placing_calls<words>(input))
   for position in 0..size { checksum = checksum *% 31 +% table.get(position).1[0] }
   reveal checksum
 }
