@@ -47,6 +47,10 @@ fn main() -> u8 {
   time("compact", records, (edit table) => table.compact(marks))
   time("expand", records, (edit table) => table.expand(increasing, 2 * count))
   time("scatter", records, (edit table) => table.scatter(shuffled, 2 * count))
+  time("place", records, (edit table) => {
+    table.set(count / 2, records[0], is_record: false)
+    _ = table.place(records[0])
+  })
 
   totals = [Total { word: 2, way: :sum }]
   fills = [Fill { word: 2, from: 1, way: :sum }]

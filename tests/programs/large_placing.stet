@@ -1,0 +1,50 @@
+// Places records among a million slots, and very wide ones among fewer. Unlike the tests, a build
+// of this runs the real vector instructions.
+
+import oblivious { Table, default_block_bytes }
+
+fn booked_record<words>(position: Size) -> [u64; words] {
+  var record = [u64(1); words]
+  record[0] += u64(position)
+  record
+}
+
+fn late_record<words>(turn: Size) -> [u64; words] { [u64(7 + turn); words] }
+
+// Fills each of the free slots, which are given in order, and then has one more record refused.
+fn check_placing<words>(size: Size, free: [Int], block_bytes: Size) {
+  name = "placing {words} words in blocks of {block_bytes} bytes"
+  var table = Table<words>(block_bytes)
+  for position in 0..size { table.push(booked_record<words>(position)) }
+  for position in free { table.set(position, [0; words], is_record: false) }
+
+  for turn, position in free {
+    slot = reveal table.place(late_record<words>(turn))
+    if slot != position { panic("{name} chose slot {slot}, and not {position}") }
+  }
+
+  var is_refused = false
+  _ = table.place([0; words]) catch :no_free_slot { is_refused = true }
+  if not is_refused { panic("{name} wasn't refused by a full table") }
+
+  if table.size != size or reveal table.count() != size { panic("{name} left the wrong count") }
+  for position in 0..size {
+    (is_record, record) = table.get(position)
+    expected = if free.find(position) is some(turn) {
+      late_record<words>(turn)
+    } else {
+      booked_record<words>(position)
+    }
+
+    var differs = not is_record
+    for word in 0..words { differs |= record[word] != expected[word] }
+    if reveal differs { panic("{name} is wrong at slot {position}") }
+  }
+}
+
+fn main() {
+  for block_bytes in [default_block_bytes, 0] {
+    check_placing<2>(1_000_003, [64, 500_000, 1_000_002], block_bytes)
+    check_placing<1500>(1001, [0, 7, 8, 1000], block_bytes)
+  }
+}
