@@ -169,6 +169,30 @@ pub inline fn Table.set(
 // Puts the record in the first slot that's padding, and returns that slot's number, which is
 // private. No other slot changes. Fails if there's no padding.
 pub fn Table.place(edit self, record: secret [u64; words]) -> secret Int fails Refusal {
+  claim @size == old @size
+  claim fails == every position in 0..@size { (old self).has_record(position) }
+  claim if fails { @keeps(old self, 0, @size) }
+
+  // The slot is the lowest that was free.
+  claim if succeeds {
+    0 <= result < @size
+      and not (old self).has_record(result)
+      and every position in 0..result { (old self).has_record(position) }
+  }
+
+  claim if succeeds {
+    @has_record(result) and every word in 0..words { @word(result, word) == record[word] }
+  }
+
+  claim if succeeds {
+    @keeps(old self, 0, result) and @keeps(old self, result + 1, @size)
+  }
+
+  // Whatever happens, no record loses its slot.
+  claim every position in 0..@size {
+    if (old self).has_record(position) { @keeps(old self, position, position + 1) }
+  }
+
   slot = placement.first_padding(@storage, @size, edit @observer)
   has_room = slot < @size
 

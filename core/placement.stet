@@ -12,11 +12,20 @@ pub simd fn first_padding<words>(
   size: Size,
   edit observer: any Observer,
 ) -> secret Int {
+  proved require size <= storage.slot_count()
+  claim 0 <= result <= size and every slot in 0..result { storage.has_record(slot) }
+  claim result == size or not storage.has_record(result)
+
   simd512.enable()
 
   // Each lane finds its own first padding. A record's mask is above every position.
   var firsts: secret Row = [u64(size); lanes]
   for group in 0..storage.group_count {
+    invariant every found in firsts { found == size or not storage.has_record(found) }
+    invariant every slot in 0..group * lanes {
+      storage.has_record(slot) or firsts[slot % lanes] <= slot
+    }
+
     tags = storage.load(storage.place(group), tag_row, edit observer)
     positions = positions_in(group)
     for lane in 0..lanes {
@@ -30,6 +39,27 @@ pub simd fn first_padding<words>(
   Int.wrap(first)
 }
 
+// Whether nothing has changed but the target slot, which has been given as much of the record as is
+// in the groups before `end` and the first `rows` of the next.
+spec fn is_stored<words>(
+  storage: Storage<words>,
+  before: Storage<words>,
+  target: Int,
+  record: [u64; words],
+  is_enabled: Bool,
+  end: Int,
+  rows: Int,
+) -> Bool {
+  every slot in 0..storage.slot_count() {
+    every row in 0..=words {
+      is_done = slot / lanes < end or (slot / lanes == end and row < rows)
+      word = if row == tag_row { record_bit } else { record[row - 1] }
+      storage.word(slot, row)
+        == if is_enabled and is_done and slot == target { word } else { before.word(slot, row) }
+    }
+  }
+}
+
 // Stores a record in a private slot. If it isn't enabled, it makes the same accesses and changes
 // nothing.
 pub simd fn store_record<words>(
@@ -39,9 +69,13 @@ pub simd fn store_record<words>(
   is_enabled: secret Bool,
   edit observer: any Observer,
 ) {
+  claim is_stored(storage, old storage, target, record, is_enabled, storage.group_count, 0)
+
   simd512.enable()
 
   for group in 0..storage.group_count {
+    invariant is_stored(storage, old storage, target, record, is_enabled, group, 0)
+
     at = storage.place(group)
     positions = positions_in(group)
     var chosen: secret Row = [0; lanes]
@@ -50,6 +84,8 @@ pub simd fn store_record<words>(
     }
 
     for row in 0..words + 1 {
+      invariant is_stored(storage, old storage, target, record, is_enabled, group, row)
+
       word = if row == tag_row { record_bit } else { record[row - 1] }
       values = select(chosen, [word; lanes], storage.load(at, row, edit observer))
       storage.store(at, row, values, edit observer)
