@@ -1,6 +1,6 @@
 # oblivious
 
-Sorts, compacts, expands, pads, totals and matches private records, with array accesses that depend only on public sizes. Someone who watches the memory learns how many slots there are, but not what's in them, which were marked, which share a key or where they went.
+Sorts, compacts, expands, pads, places, totals and matches private records, with array accesses that depend only on public sizes. Someone who watches the memory learns how many slots there are, but not what's in them, which were marked, which share a key or where they went.
 
 Add it with `stet add DIR acme/oblivious`, and write `may reveal` below its entry in package.stet, which any package needs in order to be given secrets. `stet add` says that it has 52 unproved guards. They're tested as it runs, but all except a count of the slots are [proved never to fail](#whats-checked), from claims that `stet add` doesn't use.
 
@@ -43,6 +43,7 @@ Records of up to 1,500 words are tested, and the width makes little difference t
 |-|-|-|
 | `push(record)` | Adds a record at the end. | 1 |
 | `get(position)`, `set(position, record, is_record)` | Read or replace the slot at a public position. | 1 |
+| `place(record)` | Puts the record in the first slot that's padding, and returns that slot's number, which is secret. No other slot changes. Fails if there's no padding. | n |
 | `size`, `count()` | The number of slots, which is public, and of records, which is secret. | 1, n |
 | `sort_by(word, order)` | Sorts by one word, unsigned, `:ascending` by default or `:descending`. Ties keep their order, and padding goes last. | n log² n |
 | `compact(marks)` | Moves the marked records to the front, in order. The other slots become padding. | n log n |
@@ -54,6 +55,11 @@ Records of up to 1,500 words are tested, and the width makes little difference t
 | `truncate(size)` | Drops the slots from `size` on, even records. | 1 |
 
 There's one mark or destination for each slot, and those of padding are ignored. A call that fails changes no slot, and makes the same array accesses as one that succeeds. **The failure itself reveals one bit,** since other code then runs, and the table keeps its old size, which later accesses show. If it's private whether the records fit, use `truncate`.
+
+## Placing a late record
+`place` reads and rewrites every slot, so its accesses don't show which one was free. The number that it returns is a `secret Int`, which you can keep in another record as `u64.wrap(slot)`. Printing it or passing it to `get` takes a `reveal`, and shows that the slot was free and that all those before it were taken.
+
+A full or zero-length table fails with `:no_free_slot`. If it's private whether the table is full, add a slot with `pad_to(size + 1)`, place the record, and then `truncate(size)`. The secret `slot < size` says whether the record was kept.
 
 ## Totaling and matching
 This means test drops repeated applications, and adds up each household's incomes from another table.
@@ -108,7 +114,7 @@ A `Table<2, Recorder>` keeps each of its reads and writes in `table.observer.acc
 ## Speed
 The sort is a bitonic network, and compaction makes one shift for each bit of the length. Expansion packs the records at the front, and then spreads them with the steps of one merge. They all work on eight slots at a time in vector registers, on one thread. A table is stored and worked on in blocks of at most 320 KB, which `Table<2>(block_bytes: n)` changes. But a block has at least 64 slots, so it's larger for records of 640 words or more. Two blocks should fit in a core's cache.
 
-Every call but `total_by` and `match_by` works in place. A slot takes 8 bytes more than its record, and a table keeps its memory when it's shortened. While they run, `scatter` needs another 8 bytes for each of the old slots, and `expand` needs 16. But after `compact` or `sort_by`, `expand` needs none and is several times faster, as long as the table has only been read, padded or truncated since.
+Every call but `total_by` and `match_by` works in place. A slot takes 8 bytes more than its record, and a table keeps its memory when it's shortened. While they run, `scatter` needs another 8 bytes for each of the old slots, and `expand` needs 16. But after `compact` or `sort_by`, `expand` needs none and is several times faster, as long as the table has only been read, padded, truncated or given records by `place` since.
 
 These are bench/main.stet's times for records of three words, on one core of a shared EPYC with AVX-512. They vary by a third with the machine's load. With only AVX2, the sort takes about three times as long.
 
@@ -118,6 +124,8 @@ These are bench/main.stet's times for records of three words, on one core of a s
 | 30 million | 2.0 s | 0.36 s | 1.4 s | 3.2 s | 1.6 s |
 
 bench/batch.stet takes a portal's applications through a whole batch of calls. That takes 1.25 s and 390 MB for 10 million records of three words, 0.64 s for 3 million of eight words, and 0.17 ms for 5,000 of three words. Work is done 64 slots at a time, so a smaller table costs nearly as much as one of 64.
+
+`place` needs no more memory. Among a million records of three words it takes about 4 ms, on one core of a shared Xeon with AVX-512, which is a quarter of what `compact` takes there.
 
 `total_by` and `match_by` copy just the key and the words to combine into scratch space, sort that by the key, scan it, and sort it back. While they run, they need another 32 bytes for each slot (of both tables, in a match), however wide the records or long the key, and a byte for each mark. Those two sorts are enough for a key of one word and two combined words. Each further word of the key takes three more sorts, and each further pair of combined words takes two.
 
@@ -141,9 +149,10 @@ That's about the source. **A JavaScript build isn't protected,** since the time 
 ### Proved
 A proof covers tables of any length and block size, but only the widths that this project gives it, which include 1, 3 and 16 words.
 
-Some of these suppose that the table is *sound*: its padding is all zeros, no record lies past its end, and if `expand` is going to skip closing the gaps, there are none. A new table is proved to be sound, and `push`, `get`, `set`, `count`, `pad_to`, `truncate` and `match_by` to keep it so. That `sort_by`, `compact`, `expand`, `scatter` and `total_by` do is only tested.
+Some of these suppose that the table is *sound*: its padding is all zeros, no record lies past its end, and if `expand` is going to skip closing the gaps, there are none. A new table is proved to be sound, and `push`, `get`, `set`, `place`, `count`, `pad_to`, `truncate` and `match_by` to keep it so. That `sort_by`, `compact`, `expand`, `scatter` and `total_by` do is only tested.
 
 - `push` and `set` store exactly the record that they're given, or for padding, zeros. They change no other slot. `get` returns what's there, and whether it's a record, whatever its words are.
+- `place` stores exactly the record that it's given in the lowest free slot, and returns that slot's number. The size and every other slot stay the same, so no record is lost or moved. It's refused exactly when no slot is free, and then changes none.
 - In a sound table, padding reads as zeros, and `count` is the number of records.
 - `pad_to` and `truncate` leave the right size, and don't change the slots that remain. On a sound table, `pad_to` only adds padding, and is refused exactly when it would cut off a record. A refusal leaves every slot as it was.
 - `expand` and `scatter` leave the size that was asked for, or the old one if they fail.
@@ -172,6 +181,7 @@ An importer's release proves some of the package's claims again, for its own wid
 ### Only tested
 - **What the slots hold after `sort_by`, `compact`, `expand` and `scatter`,** which of the other spreads are refused, and that a refused spread changes nothing. That's compared with plain versions at every small length, on generated inputs, and in mixes of calls that include refusals, with records of 0, 1, 2, 3 and 9 words. test/large.sh does the same in a build, with 1, 3, 20 and 200 words and up to two million records. A batch of ten million is compared with known checksums.
 - **The slots after `total_by`, and the values and marks of `match_by`.** They're compared with plain versions at every small length, on generated keys, words and ways, and in mixes of calls, with records of 1, 2, 3 and 9 words. test/large_keyed.sh checks known answers in a build, with up to four million slots, and with a key of 200 words and 200 words to fill.
+- **That `place`'s work is linear, and needs no scratch space.** Its whole trace is checked for one size of table. Its results, which are proved, are also tested in mixes of calls with records of 0, 1, 2, 3 and 9 words, and by test/large_placing.sh in a build, with a million slots and with records of 1,500 words.
 - **That the recorder sees every access.** Each way of reaching the storage has its reports checked exactly, as do the reads of marks and destinations. Each call's number of accesses is pinned for one table. Traces are compared at 0, 1, 2, 3, 9 and 20 words, and at 2 words in mixes of calls that only some tables have refused. Those of totals, matches and the calls after them are also compared where every key is the same and every sum overflows, where no two keys are equal, and where every slot is padding.
 - **That the machine code is oblivious too.** test/addresses.sh compares every address that the AVX2 code runs, reads and writes on three inputs, and test/addresses_avx512.sh does the same for the AVX-512 code. They use records of two and nine words, and include refused calls. With AVX-512, nine words are left to slow/addresses_avx512_wide.sh, and totals and matches to test/addresses_avx512_keyed.sh. Each is skipped on a machine that can't run it. No test watches a release, or the code for an older x86-64, for arm64 or for Wasm.
 - **The blocking,** against a model cache.

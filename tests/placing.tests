@@ -74,6 +74,16 @@ test "a table of several blocks fills up in order, and then refuses" {
   expect contents(edit table) == List.filled_by(131, slot => some([u64(slot), 1]))
 }
 
+test "an extra slot keeps a full table from refusing, as README.md suggests" {
+  is_full = each(false, true)
+  var table = table_of<2>([[101, 5], if is_full { [102, 6] } else { none }])
+  table.pad_to(3)
+  slot = table.place([104, 9])
+  table.truncate(2)
+  expect (reveal (slot < 2)) != is_full
+  expect contents(edit table) == [[101, 5], if is_full { [102, 6] } else { [104, 9] }]
+}
+
 test "placing agrees with a plain list" (slots: Plain, record: Record) {
   var table = table_of(slots, each(block_sizes)), model = copy slots
   place_in_both(edit table, edit model, record)
