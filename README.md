@@ -2,7 +2,7 @@
 
 Sorts, compacts, expands, pads, places, totals and matches private records, with array accesses that depend only on public sizes. Someone who watches the memory learns how many slots there are, but not what's in them, which were marked, which share a key or where they went.
 
-Add it with `stet add DIR acme/oblivious`, and write `may reveal` below its entry in package.stet, which any package needs in order to be given secrets. `stet add` says that it has 52 unproved guards. They're tested as it runs, but all except a count of the slots are [proved never to fail](#whats-checked), from claims that `stet add` doesn't use.
+Add it with `stet add DIR acme/oblivious`, and write `may reveal` below its entry in package.stet, which any package needs in order to be given secrets. `stet add` says that it has 52 unproved guards. They're tested as it runs, but all except a count of the slots are [proved never to fail](#whats-checked) for some widths of record, from claims that `stet add` doesn't use.
 
 ```stet
 import acme/oblivious { Table }
@@ -139,7 +139,7 @@ These are bench/main.stet's times for one sum, on one core of a shared Xeon with
 Matching a million applications against three million incomes takes about 1.3 s there, and another 129 MB.
 
 ## What's checked
-In short, the calls that don't move or combine records are proved, and so are the single steps of those that do. **That a whole sort, compaction, expansion, scatter or total gives the right slots, or a match the right values and marks, is only tested.**
+In short, for some widths of record, the calls that don't move or combine records are proved, and so are the single steps of those that do. **That a whole sort, compaction, expansion, scatter or total gives the right slots, or a match the right values and marks, is only tested.**
 
 ### By the compiler, for every input
 No branch, index, loop bound or recorded access in the source depends on a record, a mark, a destination or which slots are padding. The exception is what's passed to `reveal`. The package only does that with whether a call fails, but the compiler wouldn't stop another being added.
@@ -147,9 +147,11 @@ No branch, index, loop bound or recorded access in the source depends on a recor
 That's about the source. **A JavaScript build isn't protected,** since the time that it takes may depend on the records.
 
 ### Proved
-A proof covers tables of any length and block size, but only the widths that this project gives it, which include 1, 3 and 16 words.
+The proofs cover tables of any length and block size, but **only the widths that this project uses,** which include 1, 3 and 16 words. If you use another width, neither your release nor `stet prove deps` proves these rules for it.
 
-Some of these suppose that the table is *sound*: its padding is all zeros, no record lies past its end, and if `expand` is going to skip closing the gaps, there are none. A new table is proved to be sound, and `push`, `get`, `set`, `place`, `count`, `pad_to`, `truncate` and `match_by` to keep it so. That `sort_by`, `compact`, `expand`, `scatter` and `total_by` do is only tested.
+`expand` has a *fast path*, which it takes after `compact`, `sort_by` or `total_by`, since the records are then already at the front.
+
+Some rules need the table to be *sound*: its padding is all zeros, no record lies past its end, and if `expand` would take its fast path, the records really are at the front. It's proved that a new table is sound, and that `push`, `get`, `set`, `place`, `count`, `pad_to`, `truncate` and `match_by` keep it so. **That it's still sound after `sort_by`, `compact`, `expand`, `scatter` or `total_by` is only tested,** so from then on, those rules rest on tests too.
 
 - `push` and `set` store exactly the record that they're given, or for padding, zeros. They change no other slot. `get` returns what's there, and whether it's a record, whatever its words are.
 - `place` stores exactly the record that it's given in the lowest free slot, and returns that slot's number. The size and every other slot stay the same, so no record is lost or moved. It's refused exactly when no slot is free, and then changes none.
@@ -158,9 +160,9 @@ Some of these suppose that the table is *sound*: its padding is all zeros, no re
 - `expand` and `scatter` leave the size that was asked for, or the old one if they fail.
 - `match_by` loses and moves no record. It only changes the words that it was asked to fill, in the slots that it marks. There's a mark for each slot, and padding's is false. The second table's slots stay as they were.
 - `total_by` and `match_by` leave the size as it was.
-- Whether `expand` skips closing the gaps depends only on which calls came before it, and not on whether they were refused.
-- Where `expand` skips closing the gaps of a sound table, as it does after `compact` or `sort_by`, it's refused exactly when a record's destination is out of range or out of order.
-- Every call that meets its `require` lines ends, and none has an index out of range or an overflow, at any length, unless it's a `push` onto 2^56 slots. That's proved.stet. It doesn't show that a call has enough memory or stack.
+- Whether `expand` takes its fast path depends only on which calls came before it, and not on whether they were refused.
+- In a sound table, `expand`'s fast path refuses exactly when a record's destination is out of range or out of order.
+- Every call whose arguments pass the [checks at run time](#checked-at-run-time) ends, with no index out of range and no overflow, unless it's a `push` onto 2^56 slots. The proof, in proved.stet, doesn't rule out running out of memory or stack. It would also allow an explicit `panic`, though the package has none.
 - `first_difference` finds the first difference between two traces, and is none only if they're identical.
 
 These single steps are proved too. No proof joins them up, so none says that the steps run in the right order, or on the right slots.
@@ -176,7 +178,7 @@ These single steps are proved too. No proof joins them up, so none says that the
 | Marking and filling | A total marks exactly the first record with each key. A match marks a record of the first table exactly if one of the second with its key comes later. Each slot is tagged with where it came from. Filling copies one word to exactly the marked slots. | Marking supposes the same. Copying to the scratch space, and sorting it back, are only tested. |
 | Longer keys | A record's two words are replaced by the position of the first record that has the same two. | It supposes that the sorts have put the records with each pair together. |
 
-An importer's release proves some of the package's claims again, for its own widths. slow/importer.sh checks that it can.
+An importer's release proves some internal claims again for its own widths, such as that a block exists before it's read. slow/importer.sh checks that such a release passes.
 
 ### Only tested
 - **What the slots hold after `sort_by`, `compact`, `expand` and `scatter`,** which of the other spreads are refused, and that a refused spread changes nothing. That's compared with plain versions at every small length, on generated inputs, and in mixes of calls that include refusals, with records of 0, 1, 2, 3 and 9 words. test/large.sh does the same in a build, with 1, 3, 20 and 200 words and up to two million records. A batch of ten million is compared with known checksums.
