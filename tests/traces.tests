@@ -60,6 +60,20 @@ test "no trace shows where a record was placed, or whether it was refused" {
   expect traces.all(other => other.first_difference(traces[0]) is none)
 }
 
+test "placing five records in 100 slots doesn't show how many were booked" {
+  traces = [97, 98, 100].map(booked => {
+    slots: Plain = List.filled_by(100, at => if at < booked { [u64(at), 1] } else { none })
+    var table = observed_table_of<Recorder, 2>(slots)
+    {
+      for late in 0..5 { _ = table.place([u64(late), 2]) }
+    } catch _ {}
+
+    table.observer
+  })
+
+  expect traces.all(other => other.first_difference(traces[0]) is none)
+}
+
 test "the trace of a sort depends only on sizes" (size: u8, seed: u32, by_second: Bool) {
   expect_one_trace<2>(size, seed, (edit table, _) => table.sort_by(Int(by_second)))
 }
