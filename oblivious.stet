@@ -390,7 +390,11 @@ pub fn Table.truncate(edit self, size: Size) {
   @storage.clear_from(@size, edit @observer)
 }
 
-// This is the package's only `reveal`.
+// A caller sees a refusal without revealing anything, and what it sees adds up. So no other call
+// may have one.
+claim never uses refuse_unless except [Table.pad_to, Table.expand, Table.scatter]
+
+// This is the package's only `reveal`, as test/only_reveal.sh checks.
 fn refuse_unless(is_allowed: secret Bool, refusal: Refusal) fails Refusal {
   if not reveal is_allowed { fail refusal }
 }
