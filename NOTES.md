@@ -1,7 +1,7 @@
 # Notes
 
 ## Open questions about the spec
-- What should `place` do when no slot is free? Its ticket doesn't say. By rule 7 it's refused, with `:no_free_slot`. Like any refusal, that reveals one bit, which here is that the table was full.
+None.
 
 ## Rules that must always hold
 1. Someone who watches the storage learns only public sizes: inputs with the same public sizes produce identical sequences of reads and writes.
@@ -16,13 +16,15 @@
 10. Matching loses and moves no record in either table.
 11. Nothing private makes a total or a match fail. A sum past 2^64 - 1 gives 2^64 - 1.
 12. Placing a record leaves every record that was in the table in its slot, unchanged.
-13. A record that has been placed takes exactly one slot: the lowest that was free, whose number is returned.
+13. `place` says true exactly when it stored the record. That record takes exactly one slot: the lowest that was free, whose number is returned.
+14. Tables that have had the same calls leave the same trace when records are placed in them, however many of those fit. A caller can't learn from placing whether a table was full, except by revealing it.
+15. A refusal to pad, expand or scatter is the only thing that the package itself reveals.
 
 ## Other rules
 - What's public is a table's number of slots, the width of its records, its block size, and which calls are made, with their sizes, their positions, the word and order to sort by, and the word numbers and ways of combining of a total or a match. Records, marks, destinations, and which slots are padding are private.
-- The slot number that `place` returns is `secret`, since it shows which slots were padding. No trace shows it, of that call or a later one.
+- Both values that `place` returns are `secret`, since they show which slots were padding. No trace shows either, of that call or a later one.
 - A trace may depend on which calls came before. `expand` skips closing the gaps if `compact`, `sort_by` or `total_by` has been called since the last `push`, `set`, `expand` or `scatter`, even one that was refused. `place` makes no difference to that, and nor does `match_by`, in either table.
-- A refusal may show. A refused call makes the same array accesses as one that succeeds, but it fails, and keeps the old size, which later accesses show.
+- A refusal of `pad_to`, `expand` or `scatter` shows. A refused call makes the same array accesses as one that succeeds, but it fails, and keeps the old size, which later accesses show.
 - The sort is stable, so applicants who tie stay in the order in which they applied.
 - Dropped records needn't be wiped from memory.
 - A key may name a word more than once, and a match may fill several words from the same word of the second table.

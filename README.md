@@ -43,7 +43,7 @@ Records of up to 1,500 words are tested, and the width makes little difference t
 |-|-|-|
 | `push(record)` | Adds a record at the end. | 1 |
 | `get(position)`, `set(position, record, is_record)` | Read or replace the slot at a public position. | 1 |
-| `place(record)` | Puts the record in the first slot that's padding, and returns that slot's number, which is secret. No other slot changes. Fails if there's no padding. | n |
+| `place(record)` | Puts the record in the first slot that's padding, and returns true and that slot's number, or false and `size` if there's none. Both are secret. No other slot changes. | n |
 | `size`, `count()` | The number of slots, which is public, and of records, which is secret. | 1, n |
 | `sort_by(word, order)` | Sorts by one word, unsigned, `:ascending` by default or `:descending`. Ties keep their order, and padding goes last. | n log² n |
 | `compact(marks)` | Moves the marked records to the front, in order. The other slots become padding. | n log n |
@@ -57,9 +57,9 @@ Records of up to 1,500 words are tested, and the width makes little difference t
 There's one mark or destination for each slot, and those of padding are ignored. A call that fails changes no slot, and makes the same array accesses as one that succeeds. **The failure itself reveals one bit,** since other code then runs, and the table keeps its old size, which later accesses show. If it's private whether the records fit, use `truncate`.
 
 ## Placing a late record
-`place` reads and rewrites every slot, so its accesses don't show which one was free. The number that it returns is a `secret Int`, which you can keep in another record as `u64.wrap(slot)`. Printing it or passing it to `get` takes a `reveal`, and shows that the slot was free and that all those before it were taken.
+`(is_placed, slot) = table.place(record)` never fails. It reads and rewrites every slot, so its accesses don't show which one was free, or whether any was. A full or zero-length table gives false and its size, and no slot changes. **The record then isn't stored, and only these values say so.**
 
-A full or zero-length table fails with `:no_free_slot`. If it's private whether the table is full, add a slot with `pad_to(size + 1)`, place the record, and then `truncate(size)`. The secret `slot < size` says whether the record was kept.
+Both are secret. You can keep them in another record, as `u64(is_placed)` and `u64.wrap(slot)`. Printing either, branching on it, stopping a loop by it or passing it to `get` takes a `reveal`. Revealing `slot` shows that all those before it were taken, and placing until a revealed `is_placed` is false shows how many were free. To show nothing, place every late record, whether or not the earlier ones fit.
 
 ## Totaling and matching
 This means test drops repeated applications, and adds up each household's incomes from another table.
@@ -142,7 +142,7 @@ Matching a million applications against three million incomes takes about 1.3 s 
 In short, for some widths of record, the calls that don't move or combine records are proved, and so are the single steps of those that do. **That a whole sort, compaction, expansion, scatter or total gives the right slots, or a match the right values and marks, is only tested.**
 
 ### By the compiler, for every input
-No branch, index, loop bound or recorded access in the source depends on a record, a mark, a destination or which slots are padding. The exception is what's passed to `reveal`. The package only does that with whether a call fails, but the compiler wouldn't stop another being added.
+No branch, index, loop bound or recorded access in the source depends on a record, a mark, a destination or which slots are padding. The exception is what's passed to `reveal`. The package does that in one function, with whether a call is refused, and the compiler checks that only `pad_to`, `expand` and `scatter` reach that function. That there's no other `reveal` is only checked by test/only_reveal.sh, which searches the source.
 
 That's about the source. **A JavaScript build isn't protected,** since the time that it takes may depend on the records.
 
@@ -154,7 +154,7 @@ The proofs cover tables of any length and block size, but **only the widths that
 Some rules need the table to be *sound*: its padding is all zeros, no record lies past its end, and if `expand` would take its fast path, the records really are at the front. It's proved that a new table is sound, and that `push`, `get`, `set`, `place`, `count`, `pad_to`, `truncate` and `match_by` keep it so. **That it's still sound after `sort_by`, `compact`, `expand`, `scatter` or `total_by` is only tested,** so from then on, those rules rest on tests too.
 
 - `push` and `set` store exactly the record that they're given, or for padding, zeros. They change no other slot. `get` returns what's there, and whether it's a record, whatever its words are.
-- `place` stores exactly the record that it's given in the lowest free slot, and returns that slot's number. The size and every other slot stay the same, so no record is lost or moved. It's refused exactly when no slot is free, and then changes none.
+- If a slot is free, `place` stores exactly the record that it's given in the lowest one, and returns true and that slot's number. If none is, it returns false and the size, and changes no slot. The size and every other slot stay the same, so no record is lost or moved.
 - In a sound table, padding reads as zeros, and `count` is the number of records.
 - `pad_to` and `truncate` leave the right size, and don't change the slots that remain. On a sound table, `pad_to` only adds padding, and is refused exactly when it would cut off a record. A refusal leaves every slot as it was.
 - `expand` and `scatter` leave the size that was asked for, or the old one if they fail.

@@ -33,14 +33,13 @@ pub const default_block_bytes = 320 * 1024
 pub type Order = ascending | descending
 
 // Why a call was refused. That it was refused is all that it reveals, and no slot has changed.
-pub type Refusal = record_cut_off | bad_destinations | no_free_slot
+pub type Refusal = record_cut_off | bad_destinations
 
 Refusal is Shown {
   fn text(self) -> Text {
     match self {
       :record_cut_off => "a record lies beyond the length to pad to"
       :bad_destinations => "the records' destinations are out of range, repeated or out of order"
-      :no_free_slot => "the table has no free slot for the record"
     }
   }
 }
@@ -166,26 +165,30 @@ pub inline fn Table.set(
   }
 }
 
-// Puts the record in the first slot that's padding, and returns that slot's number, which is
-// private. No other slot changes. Fails if there's no padding.
-pub fn Table.place(edit self, record: secret [u64; words]) -> secret Int fails Refusal {
+// Puts the record in the first slot that's padding, and returns true and that slot's number. No
+// other slot changes. If there's no padding, it returns false and the table's size, and changes
+// nothing. Both values are private, so a full table doesn't show.
+pub fn Table.place(edit self, record: secret [u64; words]) -> secret (Bool, Int) {
+  spec is_placed = result.0
+  spec chosen = result.1
+
   claim @size == old @size
-  claim fails == every position in 0..@size { (old self).has_record(position) }
-  claim if fails { @keeps(old self, 0, @size) }
+  claim is_placed == any position in 0..@size { not (old self).has_record(position) }
+  claim if not is_placed { chosen == @size and @keeps(old self, 0, @size) }
 
   // The slot is the lowest that was free.
-  claim if succeeds {
-    0 <= result < @size
-      and not (old self).has_record(result)
-      and every position in 0..result { (old self).has_record(position) }
+  claim if is_placed {
+    0 <= chosen < @size
+      and not (old self).has_record(chosen)
+      and every position in 0..chosen { (old self).has_record(position) }
   }
 
-  claim if succeeds {
-    @has_record(result) and every word in 0..words { @word(result, word) == record[word] }
+  claim if is_placed {
+    @has_record(chosen) and every word in 0..words { @word(chosen, word) == record[word] }
   }
 
-  claim if succeeds {
-    @keeps(old self, 0, result) and @keeps(old self, result + 1, @size)
+  claim if is_placed {
+    @keeps(old self, 0, chosen) and @keeps(old self, chosen + 1, @size)
   }
 
   // Whatever happens, no record loses its slot.
@@ -198,8 +201,7 @@ pub fn Table.place(edit self, record: secret [u64; words]) -> secret Int fails R
 
   // A packed table stays packed, since its first padding is just after its last record.
   placement.store_record(edit @storage, slot, record, is_enabled: has_room, edit @observer)
-  refuse_unless(has_room, :no_free_slot)
-  slot
+  (has_room, slot)
 }
 
 // Returns the number of records, which is private.

@@ -49,7 +49,7 @@ fn make_each_call<words, O: Observer>(edit table: Table<words, O>, arguments: Ar
     table.set(position, record, is_record)
   }
 
-  _ = table.place([0; words]) catch _ {}
+  _ = table.place([0; words])
   _ = table.count()
   if 0 <= word < words { table.sort_by(word, order) }
   if marks.size == table.size { table.compact(marks) }

@@ -38,7 +38,7 @@ fn main() {
   _ = table.match_by([0], edit second, [0], [Fill { word: 0, from: 0, way: :sum }])
   table.total_by([0])
   Console.print("{reveal table.count()} {reveal table.get(0).1[0]}")
-  Console.print("{reveal table.place([7; ${types%,*}])}")
+  Console.print("{reveal table.place([7; ${types%,*}]).1}")
 }
 END
   stet release main.stet > log 2>&1 || { cat log; exit 1; }

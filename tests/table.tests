@@ -38,5 +38,4 @@ test "the recorder sees each row that a slot is in" {
 test "a refusal says what went wrong, and holds nothing private" {
   expect "{Refusal.record_cut_off}" == "a record lies beyond the length to pad to"
   expect "{Refusal.bad_destinations}".starts_with("the records' destinations are out of range")
-  expect "{Refusal.no_free_slot}" == "the table has no free slot for the record"
 }

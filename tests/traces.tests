@@ -47,12 +47,7 @@ test "no trace shows where a record was placed, or whether it was refused" {
   traces = List.filled_by(size + 1, free => {
     slots: Plain = List.filled_by(size, at => if at == free { none } else { [u64(at), 1] })
     var table = observed_table_of<Recorder, 2>(slots, block_bytes)
-    if free < size {
-      expect reveal table.place([u64(free), 2]) == free
-    } else {
-      expect table.place([0, 0]) fails :no_free_slot
-    }
-
+    expect (reveal table.place([u64(free), 2])) == (free < size, free)
     table.expand(List.filled_by(size, at => Int(at)), size)
     table.observer
   })
@@ -60,16 +55,23 @@ test "no trace shows where a record was placed, or whether it was refused" {
   expect traces.all(other => other.first_difference(traces[0]) is none)
 }
 
-test "placing five records in 100 slots doesn't show how many were booked" {
-  traces = [97, 98, 100].map(booked => {
-    slots: Plain = List.filled_by(100, at => if at < booked { [u64(at), 1] } else { none })
-    var table = observed_table_of<Recorder, 2>(slots)
-    {
-      for late in 0..5 { _ = table.place([u64(late), 2]) }
-    } catch _ {}
+// Places five records in 100 slots, checks the answers, and then expands the table.
+fn trace_of_late_records(booked: Size, answers: [(Bool, Int)]) -> Recorder {
+  slots: Plain = List.filled_by(100, at => if at < booked { [u64(at), 1] } else { none })
+  var table = observed_table_of<Recorder, 2>(slots)
+  for late in 0..5 { expect (reveal table.place([u64(late), 2])) == answers[late] }
+  expect reveal table.count() == 100
+  table.expand(List.filled_by(100, at => 2 * at), 200)
+  table.observer
+}
 
-    table.observer
-  })
+test "placing five records in 100 slots doesn't show how many were booked" {
+  full = (false, 100)
+  traces = [
+    trace_of_late_records(97, [(true, 97), (true, 98), (true, 99), full, full]),
+    trace_of_late_records(98, [(true, 98), (true, 99), full, full, full]),
+    trace_of_late_records(100, [full; 5]),
+  ]
 
   expect traces.all(other => other.first_difference(traces[0]) is none)
 }
@@ -160,7 +162,7 @@ fn expect_one_trace_of_every_call<words>(size: Size, seed: u32) {
   })
 
   expect_one_trace<words>(size, seed, (edit table, own_seed) => {
-    _ = table.place([u64(own_seed); words]) catch _ {}
+    _ = table.place([u64(own_seed); words])
   })
 
   if words > 0 {
@@ -224,9 +226,7 @@ fn make_call(edit table: Table<2, Recorder>, call: PublicCall, seed: Int) {
     :set(position) => if table.size > 0 {
       table.set(position % table.size, [u64(seed), 2], is_record: seed % 2 == 1)
     }
-    :place => {
-      _ = table.place([u64(seed), 3]) catch _ {}
-    }
+    :place => { _ = table.place([u64(seed), 3]) }
     :count => { _ = table.count() }
     :sort(by_second, order) => table.sort_by(Int(by_second), order)
     :compact => table.compact(sample_marks(table.size, seed))

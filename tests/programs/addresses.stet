@@ -47,17 +47,20 @@ fn make_refused_calls<words>(input: [u8]) -> secret Int {
   table.count()
 }
 
-// Places a record in a slot that the input decides, and has another refused by a full table.
-// Returns the slot.
+// Places two records in a table that has one free slot at its end, and any others that the input
+// decides. So the second only fits for some inputs. Returns a checksum of the answers.
 fn make_placing_calls<words>(input: [u8]) -> secret Int {
   late = record_of<words>(u64(input[0]), input.size)
   var table = keyed_table<words>(input)
   table.pad_to(input.size + 1)
-  slot = table.place(late)
 
-  for position in 0..table.size { table.set(position, late, is_record: true) }
-  _ = table.place(late) catch :no_free_slot { return slot }
-  panic("a full table took a record")
+  var checksum: secret Int = 0
+  for _ in 0..2 {
+    (is_placed, slot) = table.place(late)
+    checksum = (checksum *% 31 +% slot) *% 2 +% Int(is_placed)
+  }
+
+  checksum
 }
 
 // Returns a checksum of the whole result, so that none of the work can be optimized away.

@@ -19,13 +19,14 @@ fn check_placing<words>(size: Size, free: [Int], block_bytes: Size) {
   for position in free { table.set(position, [0; words], is_record: false) }
 
   for turn, position in free {
-    slot = reveal table.place(late_record<words>(turn))
+    (is_placed, slot) = reveal table.place(late_record<words>(turn))
+    if not is_placed { panic("{name} didn't find slot {position}") }
     if slot != position { panic("{name} chose slot {slot}, and not {position}") }
   }
 
-  var is_refused = false
-  _ = table.place([0; words]) catch :no_free_slot { is_refused = true }
-  if not is_refused { panic("{name} wasn't refused by a full table") }
+  if (reveal table.place([0; words])) != (false, size) {
+    panic("{name} wasn't refused by a full table")
+  }
 
   if table.size != size or reveal table.count() != size { panic("{name} left the wrong count") }
   for position in 0..size {
