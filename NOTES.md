@@ -24,7 +24,7 @@ None.
 - What's public is a table's number of slots, the width of its records, its block size, and which calls are made, with their sizes, their positions, the word and order to sort by, and the word numbers and ways of combining of a total or a match. Records, marks, destinations, and which slots are padding are private.
 - Both values that `place` returns are `secret`, since they show which slots were padding. No trace shows either, of that call or a later one.
 - A trace may depend on which calls came before. `expand` skips closing the gaps if `compact`, `sort_by` or `total_by` has been called since the last `push`, `set`, `expand` or `scatter`, even one that was refused. `place` makes no difference to that, and nor does `match_by`, in either table.
-- A refusal of `pad_to`, `expand` or `scatter` shows. A refused call makes the same array accesses as one that succeeds, but it fails, and keeps the old size, which later accesses show.
+- A refusal of `pad_to`, `expand` or `scatter` shows. A refused call makes the same array accesses as one that succeeds, but it fails, and keeps the old size, which later accesses show. Those answers add up over calls, and nothing stops or warns a caller who retries.
 - The sort is stable, so applicants who tie stay in the order in which they applied.
 - Dropped records needn't be wiped from memory.
 - A key may name a word more than once, and a match may fill several words from the same word of the second table.

@@ -54,7 +54,35 @@ Records of up to 1,500 words are tested, and the width makes little difference t
 | `pad_to(size)` | Makes the table `size` slots long, by adding or removing padding at the end. Fails if that would cut off a record. | n |
 | `truncate(size)` | Drops the slots from `size` on, even records. | 1 |
 
-There's one mark or destination for each slot, and those of padding are ignored. A call that fails changes no slot, and makes the same array accesses as one that succeeds. **The failure itself reveals one bit,** since other code then runs, and the table keeps its old size, which later accesses show. If it's private whether the records fit, use `truncate`.
+There's one mark or destination for each slot, and those of padding are ignored. A call that fails changes no slot, and makes the same array accesses as one that succeeds.
+
+### Refusals show, and they add up
+**Each call of `pad_to`, `expand` or `scatter` that could be refused shows whether it was, even when it succeeds.** After a refusal other code runs, and the table keeps its old size, which later accesses show. Those answers add up, and can give away the number of records, or which slots hold them. Padding to one slot fewer until that's refused gives the count, and trying one bad destination at a time gives the slots. Your code needs no `reveal` for that, and **you get no warning. So don't retry these calls, or search with them.**
+
+To show nothing:
+- **Cut to a public length** with `truncate`, after a `compact` or a `sort_by`. To learn whether all the records fit, compare the secret `count()` with that length beforehand. `pad_to` is never refused if it doesn't shorten the table.
+- **Give destinations that are valid whatever the records hold,** and whichever slots are padding, such as slot i to 2i in a table of twice the size.
+
+```stet
+import acme/oblivious { Table }
+
+fn main() {
+  var table = Table<1>()
+  for income in [52, 18, 64, 29, 90, 11, 75, 41] { table.push([u64(income)]) }
+
+  var qualifies: secret List<Bool> = []
+  for position in 0..table.size { qualifies.push(table.get(position).1[0] <= 30) }
+  table.compact(qualifies)
+
+  // None of these can be refused, however many qualified.
+  do_all_fit = table.count() <= 4
+  table.truncate(4)              // 18, 29, 11, padding
+  table.expand([0, 2, 4, 6], 8)
+
+  // Only this line shows anything.
+  Console.print(if reveal do_all_fit { "all fit" } else { "some were dropped" })
+}
+```
 
 ## Placing a late record
 `(is_placed, slot) = table.place(record)` never fails. It reads and rewrites every slot, so its accesses don't show which one was free, or whether any was. A full or zero-length table gives false and its size, and no slot changes. **The record then isn't stored, and only these values say so.**
@@ -187,7 +215,7 @@ An importer's release proves some internal claims again for its own widths, such
 - **That the recorder sees every access.** Each way of reaching the storage has its reports checked exactly, as do the reads of marks and destinations. Each call's number of accesses is pinned for one table. Traces are compared at 0, 1, 2, 3, 9 and 20 words, and at 2 words in mixes of calls that only some tables have refused. Those of totals, matches and the calls after them are also compared where every key is the same and every sum overflows, where no two keys are equal, and where every slot is padding.
 - **That the machine code is oblivious too.** test/addresses.sh compares every address that the AVX2 code runs, reads and writes on three inputs, and test/addresses_avx512.sh does the same for the AVX-512 code. They use records of two and nine words, and include refused calls. With AVX-512, nine words are left to slow/addresses_avx512_wide.sh, and totals and matches to test/addresses_avx512_keyed.sh. Each is skipped on a machine that can't run it. No test watches a release, or the code for an older x86-64, for arm64 or for Wasm.
 - **The blocking,** against a model cache.
-- **The two programs on this page,** which test/readme.sh runs.
+- **The three programs on this page,** which test/readme.sh runs.
 
 ### Checked at run time
 Positions, word numbers, the number of marks or destinations, and the keys and words of a total or a match. A wrong one panics, as test/wrong_arguments.sh checks. All of those are public.

@@ -32,7 +32,11 @@ pub const default_block_bytes = 320 * 1024
 
 pub type Order = ascending | descending
 
-// Why a call was refused. That it was refused is all that it reveals, and no slot has changed.
+// Why a call was refused. No slot has changed.
+//
+// A call that could be refused shows whether it was, even when it succeeds. Those answers add up,
+// with no warning, and can give away the count or which slots hold records. So don't retry such a
+// call, or search with it.
 pub type Refusal = record_cut_off | bad_destinations
 
 Refusal is Shown {
@@ -239,6 +243,8 @@ pub fn Table.compact(edit self, marks: secret [Bool]) {
 // everywhere else. There's a destination for each slot, which is ignored for padding. Fails unless
 // the records' destinations increase and are within the new size. `scatter` takes any order.
 //
+// Whether it fails shows, so give destinations that are valid whatever the records hold.
+//
 // It's faster after `compact` or `sort_by`, since it then knows that there are no gaps to close.
 pub fn Table.expand(edit self, destinations: secret [Int], size: Size) fails Refusal {
   require destinations.size == @size
@@ -362,6 +368,8 @@ internal fn Table.fits_beside<words, O: Observer, second_words, S: Observer>(
 
 // Makes the table `size` slots long, by adding padding at the end or removing it. Fails if that
 // would cut off a record, so compact or sort the table before you shorten it.
+//
+// Whether it fails shows. If it's private whether the records fit, use `count` and `truncate`.
 pub fn Table.pad_to(edit self, size: Size) fails Refusal {
   claim @size == if succeeds { size } else { old @size }
   claim if size >= old @size { succeeds }

@@ -18,4 +18,7 @@ run 1
 printf 'applicant 103\napplicant 102\npadding\npadding\n' | diff - "$work/printed"
 
 run 2
+echo 'all fit' | diff - "$work/printed"
+
+run 3
 sed -n 's/^It prints `\(.*\)`\.$/\1/p' README.md | diff - "$work/printed"

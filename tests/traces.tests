@@ -2,7 +2,8 @@
 
 import oblivious { Fill, Order, Recorder, Refusal, Table, Total, Way }
 import ./helpers {
-  Plain, Record, block_sizes, largest, observed_table_of, sample_marks, sample_of, sample_positions,
+  Plain, Record, Slots, block_sizes, largest, observed_table_of, sample_marks, sample_of,
+  sample_positions,
 }
 
 // Runs an operation on several tables of one size, including the loading of each. The operation is
@@ -74,6 +75,28 @@ test "placing five records in 100 slots doesn't show how many were booked" {
   ]
 
   expect traces.all(other => other.first_difference(traces[0]) is none)
+}
+
+// Cuts those who qualify to four slots, as README.md advises, and checks what's left and the count.
+fn trace_of_shortlist(limit: u64, shortlist: Slots<1>, count: Int) -> Recorder {
+  incomes: List<u64> = [52, 18, 64, 29, 90, 11, 75, 41]
+  var table = observed_table_of<Recorder, 1>(incomes.map(income => some([income])))
+  table.compact(incomes.map(income => income <= limit))
+  expect reveal table.count() == count
+  table.truncate(4)
+
+  expect table.size == 4
+  for position, slot in shortlist {
+    expect (reveal table.get(position)) == (slot is not none, slot else [0])
+  }
+
+  table.observer
+}
+
+test "counting and then truncating doesn't show whether all the records fit" {
+  fitting = trace_of_shortlist(30, [[18], [29], [11], none], count: 3)
+  too_many = trace_of_shortlist(60, [[52], [18], [29], [11]], count: 5)
+  expect fitting.first_difference(too_many) is none
 }
 
 test "the trace of a sort depends only on sizes" (size: u8, seed: u32, by_second: Bool) {
