@@ -19,6 +19,7 @@ None.
 13. `place` says true exactly when it stored the record. That record takes exactly one slot: the lowest that was free, whose number is returned.
 14. Tables that have had the same calls leave the same trace when records are placed in them, however many of those fit. A caller can't learn from placing whether a table was full, except by revealing it.
 15. A refusal to pad, expand or scatter is the only thing that the package itself reveals.
+16. Expanding or scattering takes at most one block more than the table's slots and the scratch space that README.md lists.
 
 ## Other rules
 - What's public is a table's number of slots, the width of its records, its block size, and which calls are made, with their sizes, their positions, the word and order to sort by, and the word numbers and ways of combining of a total or a match. Records, marks, destinations, and which slots are padding are private.

@@ -142,7 +142,11 @@ A `Table<2, Recorder>` keeps each of its reads and writes in `table.observer.acc
 ## Speed
 The sort is a bitonic network, and compaction makes one shift for each bit of the length. Expansion packs the records at the front, and then spreads them with the steps of one merge. They all work on eight slots at a time in vector registers, on one thread. A table is stored and worked on in blocks of at most 320 KB, which `Table<2>(block_bytes: n)` changes. But a block has at least 64 slots, so it's larger for records of 640 words or more. Two blocks should fit in a core's cache.
 
-Every call but `total_by` and `match_by` works in place. A slot takes 8 bytes more than its record, and a table keeps its memory when it's shortened. While they run, `scatter` needs another 8 bytes for each of the old slots, and `expand` needs 16. But after `compact` or `sort_by`, `expand` needs none and is several times faster, as long as the table has only been read, padded, truncated or given records by `place` since.
+Every call but `total_by` and `match_by` works in place. A slot takes 8 bytes more than its record, and a table keeps its memory when it's shortened. While they run, `scatter` needs another 8 bytes for each of the old slots, and `expand` needs 16. But after `compact` or `sort_by`, `expand` doesn't need those and is several times faster, as long as the table has only been read, padded, truncated or given records by `place` since.
+
+**Beyond that, `expand` and `scatter` may take at most one more block, and the table keeps that memory afterwards,** for when it grows. That's because they round a new size of more than a block up to whole blocks while they work, even on the faster path. Further calls reuse that block. A refused call takes and keeps as much as one that succeeds. So with blocks of 32 MiB, expanding 1,048,640 sorted records of three words to the same size takes another 34 MB, and scattering them about 42 MB.
+
+These figures leave out what it costs to allocate each block, which adds a few percent at the default size, and about 13% at the smallest. In a release as a library for another language, Stet can't reserve an exact size, so a table that grows may take one block more again.
 
 These are bench/main.stet's times for records of three words, on one core of a shared EPYC with AVX-512. They vary by a third with the machine's load. With only AVX2, the sort takes about three times as long.
 
@@ -215,6 +219,7 @@ An importer's release proves some internal claims again for its own widths, such
 - **That the recorder sees every access.** Each way of reaching the storage has its reports checked exactly, as do the reads of marks and destinations. Each call's number of accesses is pinned for one table. Traces are compared at 0, 1, 2, 3, 9 and 20 words, and at 2 words in mixes of calls that only some tables have refused. Those of totals, matches and the calls after them are also compared where every key is the same and every sum overflows, where no two keys are equal, and where every slot is padding.
 - **That the machine code is oblivious too.** test/addresses.sh compares every address that the AVX2 code runs, reads and writes on three inputs, and test/addresses_avx512.sh does the same for the AVX-512 code. They use records of two and nine words, and include refused calls. With AVX-512, nine words are left to slow/addresses_avx512_wide.sh, and totals and matches to test/addresses_avx512_keyed.sh. Each is skipped on a machine that can't run it. No test watches a release, or the code for an older x86-64, for arm64 or for Wasm.
 - **The blocking,** against a model cache.
+- **The memory that `expand` and `scatter` take.** slow/memory.sh, which is run by hand, measures the peak with records of three words and blocks of 32 and 256 MiB, to within 4 MiB.
 - **The three programs on this page,** which test/readme.sh runs.
 
 ### Checked at run time

@@ -179,14 +179,18 @@ pub fn Storage.resize(edit self, size: Size, edit observer: any Observer) {
       }
     }
 
+    groups = min(max(count - block * full, 0), full)
     if block == @blocks.size {
       @blocks.push([])
 
       // The first block grows as it's filled, so that a small table stays small.
       if block > 0 { @blocks[block].reserve_exact(full) }
+    } else if groups > @blocks[block].size and 2 * groups > full {
+      // A list that runs out of room doubles, which could reserve nearly two blocks. All of that
+      // is touched when it's freed.
+      @blocks[block].reserve_exact(full - @blocks[block].size)
     }
 
-    groups = min(max(count - block * full, 0), full)
     @blocks[block].grow_to(groups, [[0; lanes]; words + 1])
     @blocks[block].truncate(groups)
   }
