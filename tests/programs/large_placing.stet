@@ -24,7 +24,8 @@ fn check_placing<words>(size: Size, free: [Int], block_bytes: Size) {
     if slot != position { panic("{name} chose slot {slot}, and not {position}") }
   }
 
-  if (reveal table.place([0; words])) != (false, size) {
+  (is_extra_placed, extra_slot) = table.place([0; words])
+  if reveal (is_extra_placed | (extra_slot != size)) {
     panic("{name} wasn't refused by a full table")
   }
 
