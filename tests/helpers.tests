@@ -39,7 +39,7 @@ pub fn table_of<words>(
 
 // Also checks what has to hold after every call: padding is blank, and so is every slot past
 // the end.
-pub fn contents<words>(edit table: Table<words>) -> Slots<words> {
+pub fn contents<words, O: Observer + Copy>(edit table: Table<words, O>) -> Slots<words> {
   var slots = Slots<words>()
   for position in 0..table.size {
     (is_record, record) = reveal table.get(position)
