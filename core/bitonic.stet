@@ -97,7 +97,7 @@ fn sort_run<R: Rule, words>(
   }
 
   proof short_range_is_in_block(storage.layout(), run.start, run.count)
-  at = storage.place(run.start)
+  at = storage.locate(run.start)
   span = Span { start: at.offset, count: run.count }
   levels = merge_steps(run.count)
   storage.with_block(at.block, span.start + span.count, levels * (levels + 1) / 2, (edit block) => {
@@ -218,7 +218,7 @@ pub fn merge_run<R: Rule, words>(
 
   if run.count <= storage.block_groups() {
     proof short_range_is_in_block(storage.layout(), run.start, run.count)
-    at = storage.place(run.start)
+    at = storage.locate(run.start)
     span = Span { start: at.offset, count: run.count }
     direction = Direction { is_descending: run.is_descending }
     storage.with_block(at.block, span.start + span.count, merge_steps(run.count), (edit block) => {
@@ -240,7 +240,7 @@ pub fn merge_run<R: Rule, words>(
   }
 }
 
-// A merge's first steps only compare groups at the same place in different pieces of the run. So
+// A merge's first steps only compare groups at the same offset in different pieces of the run. So
 // they can all be done on the same short stretch of every piece, while that's in the cache.
 fn split_across_blocks<R: Rule, words>(
   edit storage: Storage<words>,

@@ -178,8 +178,8 @@ fn copy_row<words>(
   proved require storage.group_count <= sheet.group_count
 
   for group in 0..storage.group_count {
-    values = storage.load(storage.place(group), row, edit observer)
-    sheet.store(sheet.place(group), sheet_row, values, edit observer)
+    values = storage.load(storage.locate(group), row, edit observer)
+    sheet.store(sheet.locate(group), sheet_row, values, edit observer)
   }
 }
 
@@ -197,8 +197,8 @@ fn copy_second_row<words>(
 
   start = sheet.group_count - second.group_count
   for group in 0..second.group_count {
-    values = second.load_for(edit observer, second.place(group), row, edit second_observer)
-    sheet.store(sheet.place(start + group), sheet_row, values, edit observer)
+    values = second.load_for(edit observer, second.locate(group), row, edit second_observer)
+    sheet.store(sheet.locate(start + group), sheet_row, values, edit observer)
   }
 }
 
@@ -263,9 +263,9 @@ simd fn fill_row<words>(
   for group in 0..storage.group_count {
     invariant is_row_filled(storage, old storage, row, sheet, sheet_row, marks, group)
 
-    at = storage.place(group)
+    at = storage.locate(group)
     marked = load_marks(marks, group, edit observer)
-    combined = sheet.load(sheet.place(group), sheet_row, edit observer)
+    combined = sheet.load(sheet.locate(group), sheet_row, edit observer)
     values = select(marked, combined, storage.load(at, row, edit observer))
     prove every slot in group * lanes..(group + 1) * lanes {
       values[slot % lanes]

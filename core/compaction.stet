@@ -73,7 +73,7 @@ simd fn drop_unmarked<words>(
   for group in start..end {
     invariant are_dropped(storage, old storage, marks.all, start, group, 0)
 
-    at = storage.place(group)
+    at = storage.locate(group)
     kept = load_marks(marks.all, group, edit observer)
     for row in 0..words + 1 {
       invariant are_dropped(storage, old storage, marks.all, start, group, row)
@@ -192,7 +192,7 @@ simd fn set_distances<words>(
       }
     }
 
-    at = storage.place(group)
+    at = storage.locate(group)
     var tags = storage.load(at, tag_row, edit observer), steps: secret Row = [0; lanes]
     for lane in 0..lanes { steps[lane] = gaps.step & ~tags[lane] }
     sums = running_sums(steps)

@@ -12,7 +12,7 @@ import ./rows {
   Row, are_masks, exchange, exchange_by_sums, first_of_pair, is_exchange, lanes, mask_of,
   min_and_max, partners, select, sign_mask, transpose,
 }
-import ./storage { Blocks, Place, Storage, tag_row }
+import ./storage { Blocks, Location, Storage, tag_row }
 import ./rules { Rule }
 
 pub const key_row = 1
@@ -61,7 +61,7 @@ inline fn load_rows<words, count, size>(
 
   var rows: secret [Row; size] = [[0; lanes]; size]
   for index in 0..size {
-    at = Place { block: index % count, offset: tile.first + index * tile.spacing }
+    at = Location { block: index % count, offset: tile.first + index * tile.spacing }
     rows[index] = blocks.load(at, row, edit observer)
   }
 
@@ -78,7 +78,7 @@ inline fn store_rows<words, count, size>(
   proved require tile.fits(size, blocks.end) and 0 <= row <= words
 
   for index in 0..size {
-    at = Place { block: index % count, offset: tile.first + index * tile.spacing }
+    at = Location { block: index % count, offset: tile.first + index * tile.spacing }
     blocks.store(at, row, rows[index], edit observer)
   }
 }
@@ -407,7 +407,7 @@ pub simd fn compare_range<R: Rule, words>(
   end = start + count
   bit = slot_bit(stride)
   for group in start..end by storage.block_groups() {
-    at = storage.place(group)
+    at = storage.locate(group)
     span = Span { start: at.offset, count: min(end - group, storage.block_groups()) }
     if stride >= storage.block_groups() {
       proof partner_blocks(storage.layout(), start, stride, count, group)

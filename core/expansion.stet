@@ -132,8 +132,8 @@ fn copy_of_tags<words, kept>(
   var tags = Storage<kept>.new(:scratch, storage.block_bytes)
   tags.resize(storage.group_count * lanes, edit observer)
   for group in 0..storage.group_count {
-    row = storage.load(storage.place(group), tag_row, edit observer)
-    tags.store(tags.place(group), tag_row, row, edit observer)
+    row = storage.load(storage.locate(group), tag_row, edit observer)
+    tags.store(tags.locate(group), tag_row, row, edit observer)
   }
 
   tags
@@ -246,7 +246,7 @@ simd fn set_labels<words>(
     invariant check.is_clear() == are_in_order(storage, row, size, group * lanes)
 
     spec before = storage
-    at = storage.place(group)
+    at = storage.locate(group)
     tags = storage.load(at, tag_row, edit observer)
     var labels = load_destinations(destinations, group, edit observer)
     for lane in 0..lanes {
@@ -283,7 +283,7 @@ simd fn are_increasing<words>(
     invariant check.previous[lanes - 1] == storage.word(group * lanes - 1, row)
     invariant check.is_clear() == are_in_order(storage, row, size, group * lanes)
 
-    labels = storage.load(storage.place(group), row, edit observer)
+    labels = storage.load(storage.locate(group), row, edit observer)
     check.add(labels, size)
   }
 
@@ -301,9 +301,9 @@ simd fn adopt_labels<words>(
   simd512.enable()
 
   for group in 0..storage.group_count {
-    at = storage.place(group)
+    at = storage.locate(group)
     var tags = storage.load(at, tag_row, edit observer)
-    adopted = labels.load(labels.place(group), row_of(0), edit observer)
+    adopted = labels.load(labels.locate(group), row_of(0), edit observer)
     for lane in 0..lanes {
       tags[lane] = (adopted[lane] & ~record_bit) | (tags[lane] & record_bit)
     }
@@ -353,7 +353,7 @@ simd fn set_sort_tags<words>(
       is_sort_tag(storage.word(slot, tag_row), (old storage).word(slot, tag_row), slot, is_valid)
     }
 
-    at = storage.place(group)
+    at = storage.locate(group)
     var tags = storage.load(at, tag_row, edit observer)
     positions = positions_in(group)
     for lane in 0..lanes { tags[lane] = sort_tag(tags[lane], positions[lane], is_valid) }
@@ -419,7 +419,7 @@ simd fn set_routes<words>(
       )
     }
 
-    at = storage.place(group)
+    at = storage.locate(group)
     var tags = storage.load(at, tag_row, edit observer)
     positions = positions_in(missing_groups + group)
     for lane in 0..lanes {

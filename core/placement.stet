@@ -26,7 +26,7 @@ pub simd fn first_padding<words>(
       storage.has_record(slot) or firsts[slot % lanes] <= slot
     }
 
-    tags = storage.load(storage.place(group), tag_row, edit observer)
+    tags = storage.load(storage.locate(group), tag_row, edit observer)
     positions = positions_in(group)
     for lane in 0..lanes {
       firsts[lane] = min(firsts[lane], positions[lane] | record_mask(tags[lane]))
@@ -76,7 +76,7 @@ pub simd fn store_record<words>(
   for group in 0..storage.group_count {
     invariant is_stored(storage, old storage, target, record, is_enabled, group, 0)
 
-    at = storage.place(group)
+    at = storage.locate(group)
     positions = positions_in(group)
     var chosen: secret Row = [0; lanes]
     for lane in 0..lanes {

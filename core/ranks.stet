@@ -8,7 +8,7 @@ import cpu/simd512
 import ./comparators { Span, key_row }
 import ./recording { Observer }
 import ./rows { lanes, positions_in }
-import ./storage { Blocks, Place, is_record, record_bit, record_mask, row_of, tag_row }
+import ./storage { Blocks, Location, is_record, record_bit, record_mask, row_of, tag_row }
 
 const key_shift = 62
 const padding_bit: u64 = 1 << 61
@@ -97,7 +97,7 @@ pub simd fn set_ranks<words>(
 
   flip = key.flip()
   for offset in span.start..span.start + span.count {
-    at = Place { block: 0, offset }
+    at = Location { block: 0, offset }
     var tags = block.load(at, tag_row, edit observer)
     var keys = block.load(at, row_of(key.word), edit observer)
     positions = positions_in(block.group_at(at))
@@ -126,7 +126,7 @@ pub simd fn restore_records<words>(
 
   flip = key.flip()
   for offset in span.start..span.start + span.count {
-    at = Place { block: 0, offset }
+    at = Location { block: 0, offset }
     tags = block.load(at, tag_row, edit observer)
     var keys = block.load(at, key_row, edit observer)
     for lane in 0..lanes { keys[lane] = key_of(keys[lane], tags[lane], flip) }

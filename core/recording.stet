@@ -1,5 +1,5 @@
 // What someone who watches the storage would see. Nothing here is marked `secret`, so the compiler
-// rejects any access whose kind or place depends on private data.
+// rejects any access whose kind or index depends on private data.
 
 pub type AccessKind = read | write
 

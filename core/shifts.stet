@@ -130,7 +130,7 @@ inline fn carry_short<words>(
 ) {
   proved require 0 <= first < storage.group_count
 
-  var group = first, held = storage.load_group(storage.place(first), edit observer)
+  var group = first, held = storage.load_group(storage.locate(first), edit observer)
   if first_bit <= 0 and not carry<words, 1>(edit storage, edit group, edit held, edit observer) {
     return
   }
@@ -144,7 +144,7 @@ inline fn carry_short<words>(
   }
 
   if carry<words, 8>(edit storage, edit group, edit held, edit observer) {
-    storage.store_group(storage.place(group), held, edit observer)
+    storage.store_group(storage.locate(group), held, edit observer)
   }
 }
 
@@ -210,7 +210,7 @@ inline fn carry<words, distance>(
     }
   }
 
-  storage.store_group(storage.place(group), staying, edit observer)
+  storage.store_group(storage.locate(group), staying, edit observer)
   if group == 0 { return false }
 
   group -= 1
@@ -224,7 +224,7 @@ inline fn carry<words, distance>(
     held[row] = window<distance>([0; lanes], held[row])
   }
 
-  join(edit held, storage.load_group(storage.place(group), edit observer))
+  join(edit held, storage.load_group(storage.locate(group), edit observer))
   true
 }
 
@@ -244,17 +244,17 @@ simd fn sweep<words>(
   for first in start..end {
     storage.prefetch(first + ahead)
 
-    var group = first, at = storage.place(first), distance = reach(band.first)
+    var group = first, at = storage.locate(first), distance = reach(band.first)
     var held = storage.load_group(at, edit observer)
     for bit in band.first..band.end {
-      invariant 0 <= group <= first and distance > 0 and identical(at, storage.place(group))
+      invariant 0 <= group <= first and distance > 0 and identical(at, storage.locate(group))
 
       if distance > group { break }
 
       storage.store_group(at, split_off(edit held, bit), edit observer)
       group -= distance
       distance *= 2
-      at = storage.place(group)
+      at = storage.locate(group)
       join(edit held, storage.load_group(at, edit observer))
     }
 

@@ -51,7 +51,7 @@ pub type Storage<words> {
 pub spec fn Storage.layout(self) -> Layout { Layout { total: @group_count, bits: @block_bits } }
 
 // Where a group is, in a storage or among some blocks that it has lent.
-pub data Place { block: Int, offset: Int }
+pub data Location { block: Int, offset: Int }
 
 // Returns how many groups a storage of `size` slots has.
 pub fn groups_for(size: Size) -> GroupCount {
@@ -81,23 +81,23 @@ pub fn Storage.new(array: Array, block_bytes: Size) -> Storage<words> {
 
 pub inline fn Storage.block_groups(self) -> Size { 1 << @block_bits }
 
-pub inline fn Storage.place(self, group: Int) -> Place {
+pub inline fn Storage.locate(self, group: Int) -> Location {
   claim if 0 <= group < @group_count { @has(result) and @group_at(result) == group }
   claim if group >= 0 {
     result.block == @layout().block_of(group) and result.offset == @layout().offset_of(group)
   }
 
-  Place { block: group >> @block_bits, offset: group & (@block_groups() - 1) }
+  Location { block: group >> @block_bits, offset: group & (@block_groups() - 1) }
 }
 
-pub spec fn Storage.has(self, at: Place) -> Bool {
+pub spec fn Storage.has(self, at: Location) -> Bool {
   at.offset >= 0 and @layout().has_block(at.block, at.offset + 1)
 }
 
 pub spec fn Storage.slot_count(self) -> Int { @group_count * lanes }
 
-// Which group is at a place.
-pub spec fn Storage.group_at(self, at: Place) -> Int { @layout().group_at(at.block, at.offset) }
+// Which group is at a location.
+pub spec fn Storage.group_at(self, at: Location) -> Int { @layout().group_at(at.block, at.offset) }
 
 // A slot's part of a row. The slots that are past the end count as blank padding.
 pub spec fn Storage.word(self, slot: Int, row: Int) -> u64 {
@@ -197,7 +197,7 @@ pub fn Storage.resize(edit self, size: Size, edit observer: any Observer) {
 
   @group_count = count
 
-  // A group is in the same place as before, so it's either unchanged or new.
+  // A group has the same location as before, so it's either unchanged or new.
   prove every group in 0..count {
     (block, offset) = (after.block_of(group), after.offset_of(group))
     before.block_of(group) == block
@@ -217,7 +217,12 @@ pub fn Storage.resize(edit self, size: Size, edit observer: any Observer) {
   }
 }
 
-pub inline fn Storage.load(self, at: Place, row: Int, edit observer: any Observer) -> secret Row {
+pub inline fn Storage.load(
+  self,
+  at: Location,
+  row: Int,
+  edit observer: any Observer,
+) -> secret Row {
   proved require @has(at) and 0 <= row <= words
   claim every lane in 0..lanes { result[lane] == @word(@group_at(at) * lanes + lane, row) }
 
@@ -230,7 +235,7 @@ pub inline fn Storage.load(self, at: Place, row: Int, edit observer: any Observe
 pub inline fn Storage.load_for<words, R: Observer>(
   self,
   edit reader: R,
-  at: Place,
+  at: Location,
   row: Int,
   edit observer: any Observer,
 ) -> secret Row {
@@ -245,7 +250,7 @@ pub inline fn Storage.load_for<words, R: Observer>(
 
 pub inline fn Storage.store(
   edit self,
-  at: Place,
+  at: Location,
   row: Int,
   value: secret Row,
   edit observer: any Observer,
@@ -266,7 +271,7 @@ pub inline fn Storage.store(
 
 pub inline fn Storage.load_group(
   self,
-  at: Place,
+  at: Location,
   edit observer: any Observer,
 ) -> secret [Row; words + 1] {
   proved require @has(at)
@@ -283,7 +288,7 @@ pub inline fn Storage.load_group(
 
 pub inline fn Storage.store_group(
   edit self,
-  at: Place,
+  at: Location,
   group: secret [Row; words + 1],
   edit observer: any Observer,
 ) {
@@ -299,7 +304,7 @@ pub inline fn Storage.store_group(
 
 // Asks for a group to be brought into the cache, if it exists.
 pub inline fn Storage.prefetch(self, group: Size) {
-  at = @place(group)
+  at = @locate(group)
   if at.block < @blocks.size and at.offset < @blocks[at.block].size {
     prefetch_group(@blocks[at.block][at.offset])
   }
@@ -309,7 +314,7 @@ pub inline fn Storage.prefetch(self, group: Size) {
 pub inline fn Storage.read_ahead(self, slot: Size) {
   proved require slot < @group_count * lanes
 
-  at = @place(slot / lanes)
+  at = @locate(slot / lanes)
   ahead = at.offset + read_ahead_groups
   if slot % lanes == 0 and ahead < @blocks[at.block].size {
     prefetch_group(@blocks[at.block][ahead])
@@ -330,7 +335,7 @@ pub inline fn Storage.load_word(
   proved require slot < @group_count * lanes and 0 <= row <= words
   claim result == @word(slot, row)
 
-  at = @place(slot / lanes)
+  at = @locate(slot / lanes)
   @report(:read, at, row, edit observer)
   @blocks[at.block][at.offset][row][slot % lanes]
 }
@@ -354,7 +359,7 @@ pub inline fn Storage.store_word(
     }
   }
 
-  at = @place(slot / lanes)
+  at = @locate(slot / lanes)
   @report(:write, at, row, edit observer)
   @blocks[at.block][at.offset][row][slot % lanes] = value
 }
@@ -362,7 +367,7 @@ pub inline fn Storage.store_word(
 inline fn Storage.report<words, O: Observer>(
   self,
   kind: AccessKind,
-  at: Place,
+  at: Location,
   row: Int,
   edit observer: O,
 ) {
@@ -377,7 +382,7 @@ inline fn Storage.report_new<words, O: Observer>(self, group: Int, row: Int, edi
   }
 }
 
-fn Storage.access(self, kind: AccessKind, at: Place, row: Int) -> Access {
+fn Storage.access(self, kind: AccessKind, at: Location, row: Int) -> Access {
   proved require @has(at)
 
   proof group_is_in_storage(@layout(), at.block, at.offset + 1)
@@ -427,7 +432,7 @@ pub simd fn Storage.count_records(self, start: Size, edit observer: any Observer
     invariant every lane in 0..lanes { counts[lane] <= group - first }
     invariant sum_of(counts) == @records_in(first * lanes, group * lanes)
 
-    tags = @load(@place(group), tag_row, edit observer)
+    tags = @load(@locate(group), tag_row, edit observer)
     for lane in 0..lanes { counts[lane] +%= tags[lane] & record_bit }
     proof records_in_group(self, first * lanes, group * lanes)
   }
@@ -611,7 +616,9 @@ pub inline fn Storage.with_block(
   if has_next { swap(edit block.upcoming, edit @blocks[number + 1]) }
 }
 
-pub spec fn Blocks.has(self, at: Place) -> Bool { 0 <= at.block < count and 0 <= at.offset < @end }
+pub spec fn Blocks.has(self, at: Location) -> Bool {
+  0 <= at.block < count and 0 <= at.offset < @end
+}
 
 // Returns how many rows a group has. The compiler unrolls a loop whose count it knows, which for
 // wide records would take it many minutes.
@@ -643,7 +650,7 @@ pub inline fn Blocks.prefetch_alternate(self, offset: Size, are_odd: Bool) {
 }
 
 // Returns a group's number in the whole storage.
-pub inline fn Blocks.group_at(self, at: Place) -> GroupCount {
+pub inline fn Blocks.group_at(self, at: Location) -> GroupCount {
   proved require @has(at)
 
   ((@first + at.block * @spacing) << @block_bits) + at.offset
@@ -659,7 +666,7 @@ pub inline fn Blocks.check_end(self) {
   }
 }
 
-pub inline fn Blocks.load(self, at: Place, row: Int, edit observer: any Observer) -> secret Row {
+pub inline fn Blocks.load(self, at: Location, row: Int, edit observer: any Observer) -> secret Row {
   proved require @has(at) and 0 <= row <= words
 
   @report(:read, at, row, edit observer)
@@ -668,7 +675,7 @@ pub inline fn Blocks.load(self, at: Place, row: Int, edit observer: any Observer
 
 pub inline fn Blocks.store(
   edit self,
-  at: Place,
+  at: Location,
   row: Int,
   value: secret Row,
   edit observer: any Observer,
@@ -682,7 +689,7 @@ pub inline fn Blocks.store(
 inline fn Blocks.report<words, count, O: Observer>(
   self,
   kind: AccessKind,
-  at: Place,
+  at: Location,
   row: Int,
   edit observer: O,
 ) {
@@ -691,7 +698,7 @@ inline fn Blocks.report<words, count, O: Observer>(
   if O.is_watching { observer.observe(@access(kind, at, row)) }
 }
 
-fn Blocks.access(self, kind: AccessKind, at: Place, row: Int) -> Access {
+fn Blocks.access(self, kind: AccessKind, at: Location, row: Int) -> Access {
   proved require @has(at)
 
   access_to<words>(kind, @array, @group_at(at), row)

@@ -22,7 +22,7 @@ test "growing reports a write of each new row, and shrinking reports nothing" {
 test "a row, a word and a group are each reported where they are" {
   (array, group, row) = (each(Array.all), each(0, 7, 8, 23), each(0..3))
   var storage = three_blocks(array), recorder = recording.Recorder {}
-  at = storage.place(group)
+  at = storage.locate(group)
   storage.store(at, row, storage.load(at, row, edit recorder), edit recorder)
   slot = group * lanes + 7
   storage.store_word(slot, row, storage.load_word(slot, row, edit recorder), edit recorder)
@@ -39,12 +39,12 @@ test "a row of a lent block is reported where it came from" {
   array = each(Array.all)
   var storage = three_blocks(array), recorder = recording.Recorder {}
   storage.with_blocks<2>(2, -2, 8, (edit blocks) => {
-    row = blocks.load(Place { block: 0, offset: 1 }, 2, edit recorder)
-    blocks.store(Place { block: 1, offset: 3 }, 1, row, edit recorder)
+    row = blocks.load(Location { block: 0, offset: 1 }, 2, edit recorder)
+    blocks.store(Location { block: 1, offset: 3 }, 1, row, edit recorder)
   })
 
   storage.with_block(1, 8, 1, (edit block) => {
-    at = Place { block: 0, offset: 7 }
+    at = Location { block: 0, offset: 7 }
     block.store(at, 0, block.load(at, 1, edit recorder), edit recorder)
   })
 
@@ -68,7 +68,7 @@ test "counting and clearing report each row that they touch" {
 test "a row that's read for a match is reported to both tables' observers" {
   storage = three_blocks(:table)
   var own = recording.Recorder {}, reader = recording.Recorder {}
-  _ = storage.load_for(edit reader, storage.place(9), 2, edit own)
+  _ = storage.load_for(edit reader, storage.locate(9), 2, edit own)
   expect own.accesses == accesses(:read, :table, [29])
   expect reader.accesses == accesses(:read, :second_table, [29])
 }

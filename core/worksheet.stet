@@ -317,7 +317,7 @@ const origin_row = key_row + 2
 pub fn extend_keys(edit sheet: Worksheet, edit observer: any Observer) {
   // The second sort overwrites the origins that the first leaves in the tags.
   for group in 0..sheet.group_count {
-    sheet.store(sheet.place(group), origin_row, positions_in(group), edit observer)
+    sheet.store(sheet.locate(group), origin_row, positions_in(group), edit observer)
   }
 
   sort_by_row(edit sheet, next_key_row, edit observer)
