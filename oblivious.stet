@@ -9,6 +9,7 @@ pub module
 import ./core/bitonic
 import ./core/combining { are_different, is_key }
 import ./core/compaction
+import ./core/counting { count_records, records_in }
 import ./core/expansion
 import ./core/placement
 import ./core/ranks { SortKey }
@@ -210,10 +211,10 @@ pub fn Table.place(edit self, record: secret [u64; words]) -> secret (Bool, Int)
 
 // Returns the number of records, which is private.
 pub fn Table.count(edit self) -> secret Int {
-  claim if @is_sound() { result == @storage.records_in(0, @size) }
+  claim if @is_sound() { result == records_in(@storage, 0, @size) }
   claim @size == old @size and @keeps(old self, 0, @size)
 
-  @storage.count_records(0, edit @observer)
+  count_records(@storage, 0, edit @observer)
 }
 
 // Sorts the records by one of their words, as an unsigned number, and puts the padding after them.
@@ -383,7 +384,7 @@ pub fn Table.pad_to(edit self, size: Size) fails Refusal {
   }
 
   if size < @size {
-    refuse_unless(@storage.count_records(size, edit @observer) == 0, :record_cut_off)
+    refuse_unless(count_records(@storage, size, edit @observer) == 0, :record_cut_off)
   }
 
   @storage.resize(size, edit @observer)

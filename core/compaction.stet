@@ -2,6 +2,7 @@
 
 import cpu/simd512
 import ./arguments { load_marks }
+import ./counting { records_in }
 import ./recording { Observer }
 import ./rows { Row, lanes, only, running_sums }
 import ./shifts { shift }
@@ -99,7 +100,7 @@ spec fn distance_at<words>(
 ) -> Int {
   opaque
 
-  padding = slot - start * lanes - storage.records_in(start * lanes, slot)
+  padding = slot - start * lanes - records_in(storage, start * lanes, slot)
   if step == 0 { passed } else { passed + padding }
 }
 

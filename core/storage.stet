@@ -394,61 +394,6 @@ fn access_to<words>(kind: AccessKind, array: Array, group: Int, row: Int) -> Acc
   Access { kind, array, index: group *% (words + 1) +% row }
 }
 
-// How many of the slots from `start` to `end` hold a record.
-pub spec fn Storage.records_in(self, start: Int, end: Int) -> Int {
-  claim 0 <= result <= max(end - start, 0)
-  claim (result == 0) == every slot in start..end { not @has_record(slot) }
-  decreases max(end - start, 0)
-
-  if end <= start { 0 } else { @records_in(start, end - 1) + Int(@has_record(end - 1)) }
-}
-
-spec fn sum_of(row: Row) -> Int {
-  Int(row[0]) + row[1] + row[2] + row[3] + row[4] + row[5] + row[6] + row[7]
-}
-
-proof fn records_in_two_parts<words>(storage: Storage<words>, start: Int, middle: Int, end: Int) {
-  require start <= middle <= end
-  claim storage.records_in(start, end)
-    == storage.records_in(start, middle) + storage.records_in(middle, end)
-}
-
-proof fn records_in_group<words>(storage: Storage<words>, start: Int, end: Int) {
-  require start <= end
-  claim every lane in 0..lanes {
-    storage.records_in(start, end + lane + 1)
-      == storage.records_in(start, end + lane) + storage.word(end + lane, tag_row) % 2
-  }
-}
-
-// Returns how many of the slots from `start` on hold a record.
-pub simd fn Storage.count_records(self, start: Size, edit observer: any Observer) -> secret Int {
-  proved require start <= @group_count * lanes
-  claim result == @records_in(start, @slot_count())
-
-  spec first = start.ceil_div(lanes)
-  var counts: secret Row = [0; lanes]
-  for group in start.ceil_div(lanes)..@group_count {
-    invariant every lane in 0..lanes { counts[lane] <= group - first }
-    invariant sum_of(counts) == @records_in(first * lanes, group * lanes)
-
-    tags = @load(@locate(group), tag_row, edit observer)
-    for lane in 0..lanes { counts[lane] +%= tags[lane] & record_bit }
-    proof records_in_group(self, first * lanes, group * lanes)
-  }
-
-  var count: secret u64 = 0
-  for lane in 0..lanes { count +%= counts[lane] }
-  proof records_in_two_parts(self, start, first * lanes, @slot_count())
-  for slot in start..start.round_up(lanes) {
-    invariant count == @records_in(first * lanes, @slot_count()) + @records_in(start, slot)
-
-    count +%= @load_word(slot, tag_row, edit observer) & record_bit
-  }
-
-  Int.wrap(count)
-}
-
 // Whether only the slots from `start` to `end`, and the first `rows` of the next, have been zeroed.
 pub spec fn Storage.is_cleared(
   self,

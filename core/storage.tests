@@ -1,5 +1,7 @@
 // Every access goes through one of these functions, so each has to report exactly what it touches.
 
+import ./counting { count_records }
+
 fn accesses(kind: AccessKind, array: Array, indexes: [Int]) -> List<Access> {
   indexes.map(index => Access { kind, array, index })
 }
@@ -58,7 +60,7 @@ test "a row of a lent block is reported where it came from" {
 
 test "counting and clearing report each row that they touch" {
   var storage = three_blocks(:table), recorder = recording.Recorder {}
-  _ = storage.count_records(21 * lanes + 6, edit recorder)
+  _ = count_records(storage, 21 * lanes + 6, edit recorder)
   storage.clear_from(23 * lanes + 6, edit recorder)
   expect recorder.accesses
     == accesses(:read, :table, [66, 69, 63, 63])
