@@ -1,5 +1,5 @@
-// The memory that holds a table's slots. Its field is private, so every access goes through this
-// module, which reports it to an observer.
+// The memory that holds a table's slots. The blocks are private to this module and its parts, in
+// storage/, so every access goes through a function here, which reports it to an observer.
 //
 // Slots are stored in groups of eight. A group has one row for its slots' tags and then one for
 // each word of their records, so a row is one vector and one cache line's worth of bytes.
@@ -10,6 +10,8 @@
 // A tag's lowest bit is 1 for a record and 0 for padding. Its other bits are scratch space, which
 // each algorithm sets before it reads them. Between calls, a padding slot's words are zero.
 
+part storage/lending, storage/prefetching
+
 import ./layout {
   BlockBits, GroupCount, Layout, group_is_in_block, group_is_in_storage, min_groups, nth_block,
 }
@@ -19,12 +21,6 @@ import ./rows { Row, lanes }
 const row_bytes = 8 * lanes
 pub const tag_row = 0
 pub const record_bit: u64 = 1
-
-// Reading this many groups takes about as long as fetching one from memory.
-const read_ahead_groups = 16
-
-// A step's loop over the rows is unrolled for records of up to this many words.
-const unrolled_words = 8
 
 pub type Storage<words> {
   array: Array,
@@ -302,29 +298,6 @@ pub inline fn Storage.store_group(
   for row in 0..words + 1 { @store(at, row, group[row], edit observer) }
 }
 
-// Asks for a group to be brought into the cache, if it exists.
-pub inline fn Storage.prefetch(self, group: Size) {
-  at = @locate(group)
-  if at.block < @blocks.size and at.offset < @blocks[at.block].size {
-    prefetch_group(@blocks[at.block][at.offset])
-  }
-}
-
-// For a loop that reads the slots in order, prefetches a group that it will soon reach.
-pub inline fn Storage.read_ahead(self, slot: Size) {
-  proved require slot < @group_count * lanes
-
-  at = @locate(slot / lanes)
-  ahead = at.offset + read_ahead_groups
-  if slot % lanes == 0 and ahead < @blocks[at.block].size {
-    prefetch_group(@blocks[at.block][ahead])
-  }
-}
-
-inline fn prefetch_group<size>(group: secret [Row; size]) {
-  for row in 0..size { group[row].prefetch(0) }
-}
-
 // Reads one slot's part of a row.
 pub inline fn Storage.load_word(
   self,
@@ -421,230 +394,4 @@ pub fn Storage.clear_from(edit self, start: Size, edit observer: any Observer) {
       @store_word(slot, row, 0, edit observer)
     }
   }
-}
-
-// Evenly spaced blocks that have been taken out of a storage for a loop to work on. It can keep
-// their addresses in registers, where it would otherwise look one up for every row.
-pub type Blocks<words, count> {
-  array: Array,
-  groups: secret [List<[Row; words + 1]>; count],
-
-  // Where they came from, in blocks.
-  first: Int,
-  spacing: Int,
-  block_bits: BlockBits,
-  rows: Size,
-
-  layout: ProofOnly<Layout>,
-
-  // The work only touches each block's groups before this one.
-  pub readonly end: Size,
-
-  // The block that's likely to be worked on next, of which the first `fetched` groups have been
-  // prefetched. Each takes `pace` of the `work` that's been done on this one.
-  upcoming: secret List<[Row; words + 1]> = [],
-  fetched: Size = 0,
-  pace: Size = 0,
-  work: Int = 0,
-} where rows == words + 1
-  // No work changes a block's size, so the storage is whole again once they're back.
-  claim every index in 0..count {
-    @groups[index].size == @layout.groups_in(nth_block(@first, @spacing, index))
-  }
-  claim every index in 0..count { @layout.has_block(nth_block(@first, @spacing, index), @end) }
-  claim @block_bits == @layout.bits
-  claim @fetched == @upcoming.size or (@fetched < @upcoming.size and 0 <= @work < @pace)
-  claim @upcoming.size == if @pace == 0 { 0 } else { @layout.groups_in(@first + 1) }
-
-// Lends `count` blocks that are `spacing` apart.
-pub inline fn Storage.with_blocks<words, count>(
-  edit self,
-  first: Int,
-  spacing: Int,
-  end: Size,
-  work: fn(edit Blocks<words, count>),
-) {
-  proved require count == 1 or spacing != 0
-  proved require every index in 0..count {
-    @layout().has_block(nth_block(first, spacing, index), end)
-  }
-
-  var blocks = Blocks<words, count> {
-    array: @array,
-    groups: [List<[Row; words + 1]>(); count],
-    first,
-    spacing,
-    block_bits: @block_bits,
-    rows: @rows,
-    layout: proof_only(@layout()),
-    end,
-  }
-
-  swap_blocks(edit blocks.groups, edit @blocks, first, spacing)
-  work(edit blocks)
-  swap_blocks(edit blocks.groups, edit @blocks, first, spacing)
-}
-
-// Swaps each of the `lent` lists with its block.
-inline fn swap_blocks<size, count>(
-  edit lent: secret [List<[Row; size]>; count],
-  edit all: secret List<List<[Row; size]>>,
-  first: Int,
-  spacing: Int,
-) {
-  proved require count == 1 or spacing != 0
-  proved require every index in 0..count { 0 <= nth_block(first, spacing, index) < all.size }
-  claim are_swapped(old lent, old all, lent, all, first, spacing, count)
-
-  for index in 0..count {
-    invariant are_swapped(old lent, old all, lent, all, first, spacing, index)
-
-    prove 0 <= nth_block(first, spacing, index) < all.size
-    swap(edit lent[index], edit all[first + index * spacing])
-  }
-}
-
-// Whether the sizes are as they should be once the first `done` lists have been swapped.
-spec fn are_swapped<size, count>(
-  old_lent: [List<[Row; size]>; count],
-  old_all: [List<[Row; size]>],
-  lent: [List<[Row; size]>; count],
-  all: [List<[Row; size]>],
-  first: Int,
-  spacing: Int,
-  done: Int,
-) -> Bool {
-  all.size == old_all.size
-    and (every index in 0..count {
-      block = nth_block(first, spacing, index)
-      if index < done {
-        0 <= block < all.size
-          and lent[index].size == old_all[block].size
-          and all[block].size == old_lent[index].size
-      } else {
-        lent[index].size == old_lent[index].size
-      }
-    })
-    and every block in 0..all.size {
-      all[block].size == old_all[block].size
-        or any index in 0..done { block == nth_block(first, spacing, index) }
-    }
-}
-
-// Lends one block, for work that takes each of its groups through `steps` steps. The next block is
-// prefetched evenly over that time, since a burst of prefetches would only stall the processor.
-pub inline fn Storage.with_block(
-  edit self,
-  number: Int,
-  end: Size,
-  steps: Size,
-  work: fn(edit Blocks<words, 1>),
-) {
-  proved require @layout().has_block(number, end) and steps > 0
-
-  var block = Blocks<words, 1> {
-    array: @array,
-    layout: proof_only(@layout()),
-    groups: [@blocks[number].take()],
-    first: number,
-    spacing: 0,
-    block_bits: @block_bits,
-    rows: @rows,
-    end,
-    pace: steps,
-  }
-
-  has_next = number + 1 < @blocks.size
-  if has_next { swap(edit block.upcoming, edit @blocks[number + 1]) }
-  work(edit block)
-  swap(edit block.groups[0], edit @blocks[number])
-  if has_next { swap(edit block.upcoming, edit @blocks[number + 1]) }
-}
-
-pub spec fn Blocks.has(self, at: Location) -> Bool {
-  0 <= at.block < count and 0 <= at.offset < @end
-}
-
-// Returns how many rows a group has. The compiler unrolls a loop whose count it knows, which for
-// wide records would take it many minutes.
-pub inline fn Blocks.row_count(self) -> Size {
-  if words <= unrolled_words { words + 1 } else { @rows }
-}
-
-// Notes that some groups have been through some steps, and prefetches in proportion.
-pub inline fn Blocks.note_progress(edit self, groups: Size, steps: Size) {
-  proved require groups <= 8 and steps <= 6
-
-  if @fetched == @upcoming.size { return }
-
-  @work += groups * steps
-  while @work >= @pace and @fetched < @upcoming.size {
-    prefetch_group(@upcoming[@fetched])
-    @fetched += 1
-    @work -= @pace
-  }
-}
-
-// Prefetches the same group of every other block, where it exists.
-pub inline fn Blocks.prefetch_alternate(self, offset: Size, are_odd: Bool) {
-  for index in 0..count {
-    if (index % 2 == 1) == are_odd and offset < @groups[index].size {
-      prefetch_group(@groups[index][offset])
-    }
-  }
-}
-
-// Returns a group's number in the whole storage.
-pub inline fn Blocks.group_at(self, at: Location) -> GroupCount {
-  proved require @has(at)
-
-  ((@first + at.block * @spacing) << @block_bits) + at.offset
-}
-
-// Checks a loop's bounds once, so that its accesses needn't.
-pub inline fn Blocks.check_end(self) {
-  for index in 0..count {
-    // This is what lets the compiler drop the guards from the caller's loop.
-    invariant every earlier in 0..index { @end <= @groups[earlier].size }
-
-    _ = @groups[index][..@end]
-  }
-}
-
-pub inline fn Blocks.load(self, at: Location, row: Int, edit observer: any Observer) -> secret Row {
-  proved require @has(at) and 0 <= row <= words
-
-  @report(:read, at, row, edit observer)
-  copy @groups[at.block][at.offset][row]
-}
-
-pub inline fn Blocks.store(
-  edit self,
-  at: Location,
-  row: Int,
-  value: secret Row,
-  edit observer: any Observer,
-) {
-  proved require @has(at) and 0 <= row <= words
-
-  @report(:write, at, row, edit observer)
-  @groups[at.block][at.offset][row] = copy value
-}
-
-inline fn Blocks.report<words, count, O: Observer>(
-  self,
-  kind: AccessKind,
-  at: Location,
-  row: Int,
-  edit observer: O,
-) {
-  proved require @has(at)
-
-  if O.is_watching { observer.observe(@access(kind, at, row)) }
-}
-
-fn Blocks.access(self, kind: AccessKind, at: Location, row: Int) -> Access {
-  proved require @has(at)
-
-  access_to<words>(kind, @array, @group_at(at), row)
 }

@@ -3,7 +3,7 @@
 # package reveals if it has no other `reveal`, which the compiler would allow.
 set -e
 
-reveals=$(sed 's|//.*||' oblivious.stet core/*.stet | grep -w reveal)
+reveals=$(sed 's|//.*||' oblivious.stet core/*.stet core/*/*.stet | grep -w reveal)
 echo "$reveals"
 test "$reveals" = '  if not reveal is_allowed { fail refusal }'
 grep -A 1 '^fn refuse_unless(' oblivious.stet | grep -qF "$reveals"
