@@ -10,7 +10,7 @@
 // A tag's lowest bit is 1 for a record and 0 for padding. Its other bits are scratch space, which
 // each algorithm sets before it reads them. Between calls, a padding slot's words are zero.
 
-part storage/lending, storage/prefetching
+part storage/lending, storage/prefetching, storage/resizing
 
 import ./layout {
   BlockBits, GroupCount, Layout, group_is_in_block, group_is_in_storage, min_groups, nth_block,
@@ -142,75 +142,6 @@ pub spec fn Storage.is_padding_blank(self) -> Bool {
 // Whether every record is before all of the padding.
 pub spec fn Storage.is_packed(self) -> Bool {
   every slot in 1..@slot_count() { @has_record(slot - 1) or not @has_record(slot) }
-}
-
-// Adds groups of padding, or drops groups, to have room for `size` slots. The spare slots are
-// padding.
-pub fn Storage.resize(edit self, size: Size, edit observer: any Observer) {
-  claim @group_count == groups_for(size)
-  claim every slot in 0..@slot_count() {
-    every row in 0..=words { @word(slot, row) == (old self).word(slot, row) }
-  }
-
-  count = groups_for(size)
-  for group in @group_count..count {
-    for row in 0..words + 1 { @report_new(group, row, edit observer) }
-  }
-
-  full = @block_groups()
-  spec before = @layout()
-  spec after = Layout { ..before, total: count }
-  for block in min(count, @group_count) / full..max(count, @group_count).ceil_div(full) {
-    invariant block <= @blocks.size and before.block_count() <= @blocks.size
-    invariant every other in 0..@blocks.size {
-      @blocks[other].size
-        == if other < block { after.groups_in(other) } else { before.groups_in(other) }
-    }
-
-    invariant every other in 0..@blocks.size {
-      every offset in 0..@blocks[other].size {
-        is_old = other < before.block_count() and offset < before.groups_in(other)
-        @blocks[other][offset]
-          == if is_old { (old @blocks)[other][offset] } else { [[0; lanes]; words + 1] }
-      }
-    }
-
-    groups = min(max(count - block * full, 0), full)
-    if block == @blocks.size {
-      @blocks.push([])
-
-      // The first block grows as it's filled, so that a small table stays small.
-      if block > 0 { @blocks[block].reserve_exact(full) }
-    } else if groups > @blocks[block].size and 2 * groups > full {
-      // A list that runs out of room doubles, which could reserve nearly two blocks. All of that
-      // is touched when it's freed.
-      @blocks[block].reserve_exact(full - @blocks[block].size)
-    }
-
-    @blocks[block].grow_to(groups, [[0; lanes]; words + 1])
-    @blocks[block].truncate(groups)
-  }
-
-  @group_count = count
-
-  // A group has the same location as before, so it's either unchanged or new.
-  prove every group in 0..count {
-    (block, offset) = (after.block_of(group), after.offset_of(group))
-    before.block_of(group) == block
-      and before.offset_of(group) == offset
-      and after.has_block(block, offset + 1)
-      and before.has_block(block, offset + 1) == (group < before.total)
-  } by {
-    group_is_in_block(after, group)
-    group_is_in_block(before, group)
-  }
-
-  prove every slot in 0..@slot_count() {
-    every row in 0..=words { @word(slot, row) == (old self).word(slot, row) }
-  } by {
-    unfold @word(slot, row)
-    unfold (old self).word(slot, row)
-  }
 }
 
 pub inline fn Storage.load(
@@ -347,12 +278,6 @@ inline fn Storage.report<words, O: Observer>(
   proved require @has(at)
 
   if O.is_watching { observer.observe(@access(kind, at, row)) }
-}
-
-inline fn Storage.report_new<words, O: Observer>(self, group: Int, row: Int, edit observer: O) {
-  if O.is_watching {
-    observer.observe(access_to<words>(:write, @array, group, row))
-  }
 }
 
 fn Storage.access(self, kind: AccessKind, at: Location, row: Int) -> Access {
