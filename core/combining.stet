@@ -11,7 +11,7 @@ import ./rows { lanes, select }
 import ./storage { Storage, record_bit, row_of, tag_row }
 import ./ways { Way }
 import ./worksheet {
-  Worksheet, combine_values, extend_keys, is_marked, key_row, mark_firsts, mark_matches,
+  Worksheet, combine_values, extend_keys, is_marked, key_row, last_row, mark_firsts, mark_matches,
   next_key_row, sort_by_row, value_count, value_row,
 }
 
@@ -174,7 +174,7 @@ fn copy_row<words>(
   sheet_row: Int,
   edit observer: any Observer,
 ) {
-  proved require 0 <= row <= words and 0 <= sheet_row <= key_row + value_count
+  proved require 0 <= row <= words and 0 <= sheet_row <= last_row
   proved require storage.group_count <= sheet.group_count
 
   for group in 0..storage.group_count {
@@ -192,7 +192,7 @@ fn copy_second_row<words>(
   edit observer: any Observer,
   edit second_observer: any Observer,
 ) {
-  proved require 0 <= row <= words and 0 <= sheet_row <= key_row + value_count
+  proved require 0 <= row <= words and 0 <= sheet_row <= last_row
   proved require second.group_count <= sheet.group_count
 
   start = sheet.group_count - second.group_count
@@ -254,7 +254,7 @@ simd fn fill_row<words>(
   marks: secret [Bool],
   edit observer: any Observer,
 ) {
-  proved require 0 <= row <= words and 0 <= sheet_row <= key_row + value_count
+  proved require 0 <= row <= words and 0 <= sheet_row <= last_row
   proved require storage.group_count <= sheet.group_count
   claim is_row_filled(storage, old storage, row, sheet, sheet_row, marks, storage.group_count)
 

@@ -15,7 +15,8 @@ import ./rows {
 import ./storage { Blocks, Location, Storage, tag_row }
 import ./rules { Rule }
 
-pub const key_row = 1
+// The row of the first word, by which a rule that has a key orders the slots.
+pub const compared_row = 1
 
 // Neighboring groups in one block.
 pub data Span { start: Size, count: Size }
@@ -103,7 +104,7 @@ spec fn is_swapped<R: Rule>(key: u64, tag: u64, later_key: u64, later_tag: u64, 
 }
 
 inline fn first_carried_row<R: Rule>() -> Int {
-  if R.has_key { key_row + 1 } else { tag_row + 1 }
+  if R.has_key { compared_row + 1 } else { tag_row + 1 }
 }
 
 inline fn load_ranks<R: Rule, words, count, size>(
@@ -115,7 +116,7 @@ inline fn load_ranks<R: Rule, words, count, size>(
 
   tags: secret [Row; size] = load_rows(blocks, tile, tag_row, edit observer)
   var keys: secret [Row; size] = [[0; lanes]; size]
-  if R.has_key { keys = load_rows(blocks, tile, key_row, edit observer) }
+  if R.has_key { keys = load_rows(blocks, tile, compared_row, edit observer) }
   Ranks { keys, tags }
 }
 
@@ -128,7 +129,7 @@ inline fn store_ranks<R: Rule, words, count, size>(
   proved require tile.fits(size, blocks.end)
 
   if R.has_key {
-    store_rows(edit blocks, tile, key_row, ranks.keys, edit observer)
+    store_rows(edit blocks, tile, compared_row, ranks.keys, edit observer)
   }
 
   store_rows(edit blocks, tile, tag_row, ranks.tags, edit observer)

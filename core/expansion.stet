@@ -78,14 +78,15 @@ pub fn scatter<words>(
   edit observer: any Observer,
 ) -> secret Bool {
   _ = set_labels(edit storage, tag_row, destinations, size, edit observer)
-  is_valid = are_different(storage, size, edit observer)
+  is_valid = can_scatter(storage, size, edit observer)
   set_sort_tags(is_valid, edit storage, edit observer)
   sort_by_tag(edit storage, edit observer)
   route(edit storage, size, is_valid, edit observer)
   is_valid
 }
 
-fn are_different<words>(
+// Returns whether the labeled records all have different destinations, which are below `size`.
+fn can_scatter<words>(
   storage: Storage<words>,
   size: Size,
   edit observer: any Observer,

@@ -5,7 +5,7 @@
 // Padding is also given the largest key, so it follows every record.
 
 import cpu/simd512
-import ./comparators { Span, key_row }
+import ./comparators { Span, compared_row }
 import ./recording { Observer }
 import ./rows { lanes, positions_in }
 import ./storage { Blocks, Location, is_record, record_bit, record_mask, row_of, tag_row }
@@ -105,9 +105,9 @@ pub simd fn set_ranks<words>(
       (keys[lane], tags[lane]) = rank_of(keys[lane], tags[lane], positions[lane], flip)
     }
 
-    displaced = block.load(at, key_row, edit observer)
+    displaced = block.load(at, compared_row, edit observer)
     block.store(at, row_of(key.word), displaced, edit observer)
-    block.store(at, key_row, keys, edit observer)
+    block.store(at, compared_row, keys, edit observer)
     block.store(at, tag_row, tags, edit observer)
   }
 }
@@ -128,10 +128,10 @@ pub simd fn restore_records<words>(
   for offset in span.start..span.start + span.count {
     at = Location { block: 0, offset }
     tags = block.load(at, tag_row, edit observer)
-    var keys = block.load(at, key_row, edit observer)
+    var keys = block.load(at, compared_row, edit observer)
     for lane in 0..lanes { keys[lane] = key_of(keys[lane], tags[lane], flip) }
     displaced = block.load(at, row_of(key.word), edit observer)
-    block.store(at, key_row, displaced, edit observer)
+    block.store(at, compared_row, displaced, edit observer)
     block.store(at, row_of(key.word), keys, edit observer)
   }
 }

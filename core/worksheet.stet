@@ -18,13 +18,19 @@ pub const value_count = 2
 
 pub type Worksheet = Storage<(1 + value_count)>
 
+// After the tags come the key's row, and then one for each value.
 pub const key_row = 1
+pub const last_row = key_row + value_count
+
+// No values are loaded until the key is complete, so their rows are free until then.
+pub const next_key_row = key_row + 1
+const origin_row = key_row + 2
 
 pub inline fn value_row(index: Size) -> Int { key_row + 1 + index }
 
 // Sorts the records by one row, and leaves each slot's origin in its tag.
 pub fn sort_by_row(edit sheet: Worksheet, row: Int, edit observer: any Observer) {
-  require key_row <= row <= key_row + value_count
+  require key_row <= row <= last_row
 
   sort_by_key(edit sheet, SortKey { word: row - 1, is_descending: false }, edit observer)
 }
@@ -143,7 +149,7 @@ spec fn is_only_scanned(
   end: Int,
 ) -> Bool {
   every slot in 0..sheet.slot_count() {
-    every other in 0..=key_row + value_count {
+    every other in 0..=last_row {
       (other == row and start <= slot < end) or sheet.word(slot, other) == before.word(slot, other)
     }
   }
@@ -158,7 +164,7 @@ pub fn combine_values(
   first_source: Size,
   edit observer: any Observer,
 ) {
-  require key_row < row <= key_row + value_count
+  require key_row < row <= last_row
   spec end = (old sheet).slot_count()
   claim is_only_scanned(sheet, old sheet, row, 0, end)
   claim every slot in 0..end {
@@ -307,10 +313,6 @@ pub fn mark_matches(edit sheet: Worksheet, first_source: Size, edit observer: an
     next = key
   }
 }
-
-// No values are loaded until the key is complete, so their rows are free until then.
-pub const next_key_row = key_row + 1
-const origin_row = key_row + 2
 
 // Folds the word in `next_key_row` into each key, by numbering the different pairs. Unlike a hash,
 // that never gives two of them the same word.
