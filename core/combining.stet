@@ -6,7 +6,8 @@ import cpu/simd512
 import ./arguments { load_marks, push_mark }
 import ./bitonic { sort_by_tag }
 import ./compaction { keep_marked }
-import ./recording { Observer }
+import ./layout { GroupCount }
+import ./recording { Observer, Unobserved }
 import ./rows { lanes, select }
 import ./storage { Storage, record_bit, row_of, tag_row }
 import ./ways { Way }
@@ -29,6 +30,13 @@ pub fn are_different(numbers: [Int]) -> Bool {
   numbers.all(number => numbers.count(other => other == number) == 1)
 }
 
+// The table that a match takes its values from.
+data SecondTable<words> { storage: read Storage<words>, key: [Int] }
+
+// Which table a row is copied from. The second's slots follow the first's in the worksheet.
+type Side = first | second
+
+// Fills the first record with each key from all that have that key, and drops the others.
 pub fn total<words>(
   edit storage: Storage<words>,
   size: Size,
@@ -40,36 +48,43 @@ pub fn total<words>(
   proved require every word in key { 0 <= word < words }
   proved require every chosen in totals { 0 <= chosen.word < words }
 
-  var sheet = Worksheet.new(:scratch, storage.block_bytes)
-  sheet.resize(storage.group_count * lanes, edit observer)
-  copy_row(storage, tag_row, edit sheet, tag_row, edit observer)
-  for index, word in key {
-    copy_row(storage, row_of(word), edit sheet, row_for_key(index), edit observer)
-    if index > 0 { extend_keys(edit sheet, edit observer) }
-  }
-
-  var marks: secret List<Bool> = []
-  for round in 0..round_count(totals.size) {
-    batch = batch_of(totals, round)
-    for index, chosen in batch {
-      copy_row(storage, row_of(chosen.word), edit sheet, value_row(index), edit observer)
-    }
-
-    sort_by_row(edit sheet, key_row, edit observer)
-    for index, chosen in batch {
-      combine_values(edit sheet, value_row(index), chosen.way, first_source: 0, edit observer)
-    }
-
-    mark_firsts(edit sheet, edit observer)
-    sort_by_tag(edit sheet, edit observer)
-
-    if round == 0 { marks = read_marks(storage, sheet, size, edit observer) }
-    for index, chosen in batch {
-      fill_row(edit storage, row_of(chosen.word), sheet, value_row(index), marks, edit observer)
-    }
-  }
-
+  fills = totals.map(chosen => Fill { word: chosen.word, from: chosen.word, way: chosen.way })
+  var nobody = Unobserved {}
+  marks =
+    fill_by_key<words, 0>(edit storage, size, key, second: none, fills, edit observer, edit nobody)
   keep_marked(edit storage, marks, edit observer)
+}
+
+// Fills each record from the second table's that have its key, and returns a mark for each of the
+// first `size` slots.
+pub fn match_records<words, second_words>(
+  edit storage: Storage<words>,
+  size: Size,
+  key: [Int],
+  second: Storage<second_words>,
+  second_key: [Int],
+  fills: [Fill],
+  edit observer: any Observer,
+  edit second_observer: any Observer,
+) -> secret List<Bool> {
+  proved require size <= storage.slot_count() and key.size == second_key.size
+  proved require every word in key { 0 <= word < words }
+  proved require every word in second_key { 0 <= word < second_words }
+  proved require every fill in fills { 0 <= fill.word < words and 0 <= fill.from < second_words }
+  proved require storage.slot_count() + second.slot_count() <= 1 << 56
+  claim result.size == size and are_on_records(result, old storage)
+  claim is_only_filled(storage, old storage, result, fills)
+
+  source = SecondTable { storage: second, key: second_key }
+  fill_by_key<words, second_words>(
+    edit storage,
+    size,
+    key,
+    source,
+    fills,
+    edit observer,
+    edit second_observer,
+  )
 }
 
 spec fn are_on_records<words>(marks: [Bool], storage: Storage<words>) -> Bool {
@@ -91,39 +106,45 @@ spec fn is_only_filled<words>(
   }
 }
 
-// Returns a mark for each of the first `size` slots. The second table's slots follow the first's in
-// the worksheet.
-pub fn match_records<words, second_words>(
+// Whether each table has the words of its key, the keys are equally long, and one worksheet can
+// hold both tables.
+spec fn can_load<words, second_words>(
+  storage: Storage<words>,
+  key: [Int],
+  second: SecondTable<second_words>?,
+) -> Bool {
+  (every word in key { 0 <= word < words })
+    and if second is some(other) {
+      other.key.size == key.size
+        and storage.slot_count() + other.storage.slot_count() <= 1 << 56
+        and every word in other.key { 0 <= word < second_words }
+    } else {
+      true
+    }
+}
+
+// Does the rounds of a match, or with no second table, those of a total. They only differ in which
+// records are the sources, and which are marked and filled. Returns the marks.
+fn fill_by_key<words, second_words>(
   edit storage: Storage<words>,
   size: Size,
   key: [Int],
-  second: Storage<second_words>,
-  second_key: [Int],
+  second: SecondTable<second_words>?,
   fills: [Fill],
   edit observer: any Observer,
   edit second_observer: any Observer,
 ) -> secret List<Bool> {
-  proved require size <= storage.slot_count() and key.size == second_key.size
-  proved require every word in key { 0 <= word < words }
-  proved require every word in second_key { 0 <= word < second_words }
-  proved require every fill in fills { 0 <= fill.word < words and 0 <= fill.from < second_words }
-  proved require storage.slot_count() + second.slot_count() <= 1 << 56
+  proved require size <= storage.slot_count() and can_load(storage, key, second)
+  proved require every fill in fills {
+    0 <= fill.word < words and 0 <= fill.from < if second is none { words } else { second_words }
+  }
+
   claim result.size == size and are_on_records(result, old storage)
   claim is_only_filled(storage, old storage, result, fills)
 
-  first_source = storage.group_count * lanes
-  var sheet = Worksheet.new(:scratch, storage.block_bytes)
-  sheet.resize(first_source + second.group_count * lanes, edit observer)
-  copy_row(storage, tag_row, edit sheet, tag_row, edit observer)
-  copy_second_row(second, tag_row, edit sheet, tag_row, edit observer, edit second_observer)
-  for index, word in key {
-    (from, row) = (row_of(second_key[index]), row_for_key(index))
-    copy_row(storage, row_of(word), edit sheet, row, edit observer)
-    copy_second_row(second, from, edit sheet, row, edit observer, edit second_observer)
-    if index > 0 { extend_keys(edit sheet, edit observer) }
-  }
-
   // The keys stay in the worksheet, so filling a word of the key can't change a later round.
+  var sheet = worksheet_of_keys(storage, key, second, edit observer, edit second_observer)
+  first_source = if second is none { 0 } else { storage.group_count * lanes }
   var marks: secret List<Bool> = []
   for round in 0..round_count(fills.size) {
     invariant marks.size == (if round == 0 { 0 } else { size })
@@ -132,8 +153,12 @@ pub fn match_records<words, second_words>(
 
     batch = batch_of(fills, round)
     for index, fill in batch {
-      (from, row) = (row_of(fill.from), value_row(index))
-      copy_second_row(second, from, edit sheet, row, edit observer, edit second_observer)
+      (from, to) = (row_of(fill.from), value_row(index))
+      if second is some(other) {
+        copy_row(:second, other.storage, from, edit sheet, to, edit observer, edit second_observer)
+      } else {
+        copy_row(:first, storage, from, edit sheet, to, edit observer, edit second_observer)
+      }
     }
 
     sort_by_row(edit sheet, key_row, edit observer)
@@ -141,7 +166,12 @@ pub fn match_records<words, second_words>(
       combine_values(edit sheet, value_row(index), fill.way, first_source, edit observer)
     }
 
-    mark_matches(edit sheet, first_source, edit observer)
+    if second is none {
+      mark_firsts(edit sheet, edit observer)
+    } else {
+      mark_matches(edit sheet, first_source, edit observer)
+    }
+
     sort_by_tag(edit sheet, edit observer)
 
     if round == 0 { marks = read_marks(storage, sheet, size, edit observer) }
@@ -155,37 +185,61 @@ pub fn match_records<words, second_words>(
   marks
 }
 
-inline fn row_for_key(index: Size) -> Int {
-  if index == 0 { key_row } else { next_key_row }
+// Returns a worksheet that has each slot's tag, and its key folded into one word.
+fn worksheet_of_keys<words, second_words>(
+  storage: Storage<words>,
+  key: [Int],
+  second: SecondTable<second_words>?,
+  edit observer: any Observer,
+  edit second_observer: any Observer,
+) -> Worksheet {
+  proved require can_load(storage, key, second)
+  claim result.group_count == storage.group_count + group_count_of(second)
+
+  var sheet = Worksheet.new(:scratch, storage.block_bytes)
+  sheet.resize((storage.group_count + group_count_of(second)) * lanes, edit observer)
+  copy_row(:first, storage, tag_row, edit sheet, tag_row, edit observer, edit second_observer)
+  if second is some(other) {
+    copy_row(
+      :second,
+      other.storage,
+      tag_row,
+      edit sheet,
+      tag_row,
+      edit observer,
+      edit second_observer,
+    )
+  }
+
+  for index, word in key {
+    to = if index == 0 { key_row } else { next_key_row }
+    copy_row(:first, storage, row_of(word), edit sheet, to, edit observer, edit second_observer)
+    if second is some(other) {
+      from = row_of(other.key[index])
+      copy_row(:second, other.storage, from, edit sheet, to, edit observer, edit second_observer)
+    }
+
+    if index > 0 { extend_keys(edit sheet, edit observer) }
+  }
+
+  sheet
+}
+
+inline fn group_count_of<words>(second: SecondTable<words>?) -> GroupCount {
+  if second is some(other) { other.storage.group_count } else { 0 }
 }
 
 // Even with no words to combine, it takes a round to find the marks.
 inline fn round_count(values: Size) -> Size { max(values.ceil_div(value_count), 1) }
 
-inline fn batch_of<T>(values: [T], round: Size) -> [T] {
-  values[round * value_count..].first_items(value_count)
+inline fn batch_of(fills: [Fill], round: Size) -> [Fill] {
+  fills[round * value_count..].first_items(value_count)
 }
 
-// Copies a row of each of a table's groups to the start of the worksheet.
+// Copies a row of each of a table's groups to its side of the worksheet.
 fn copy_row<words>(
+  side: Side,
   storage: Storage<words>,
-  row: Int,
-  edit sheet: Worksheet,
-  sheet_row: Int,
-  edit observer: any Observer,
-) {
-  proved require 0 <= row <= words and 0 <= sheet_row <= last_row
-  proved require storage.group_count <= sheet.group_count
-
-  for group in 0..storage.group_count {
-    values = storage.load(storage.locate(group), row, edit observer)
-    sheet.store(sheet.locate(group), sheet_row, values, edit observer)
-  }
-}
-
-// The same for a match's second table, which goes at the end.
-fn copy_second_row<words>(
-  second: Storage<words>,
   row: Int,
   edit sheet: Worksheet,
   sheet_row: Int,
@@ -193,11 +247,16 @@ fn copy_second_row<words>(
   edit second_observer: any Observer,
 ) {
   proved require 0 <= row <= words and 0 <= sheet_row <= last_row
-  proved require second.group_count <= sheet.group_count
+  proved require storage.group_count <= sheet.group_count
 
-  start = sheet.group_count - second.group_count
-  for group in 0..second.group_count {
-    values = second.load_for(edit observer, second.locate(group), row, edit second_observer)
+  start = if side is :first { 0 } else { sheet.group_count - storage.group_count }
+  for group in 0..storage.group_count {
+    at = storage.locate(group)
+    values = match side {
+      :first => storage.load(at, row, edit observer)
+      :second => storage.load_for(edit observer, at, row, edit second_observer)
+    }
+
     sheet.store(sheet.locate(start + group), sheet_row, values, edit observer)
   }
 }
