@@ -15,7 +15,8 @@ import ./core/placement
 import ./core/ranks { SortKey }
 import ./core/recording
 import ./core/rows { lanes, mask_of }
-import ./core/storage { Storage, record_bit, row_of, tag_row }
+import ./core/storage { Storage, row_of, tag_row }
+import ./core/tags { has_record_bit, record_bit }
 import ./core/ways
 
 pub type Access = recording.Access
@@ -133,7 +134,7 @@ pub inline fn Table.get(edit self, position: Int) -> secret (Bool, [u64; words])
   claim @size == old @size and @keeps(old self, 0, @size)
 
   @storage.read_ahead(position)
-  is_record = @storage.load_word(position, tag_row, edit @observer) & record_bit != 0
+  is_record = has_record_bit(@storage.load_word(position, tag_row, edit @observer))
   var record: secret [u64; words] = [0; words]
   for word in 0..words {
     record[word] = @storage.load_word(position, row_of(word), edit @observer)

@@ -9,10 +9,11 @@ import ./compaction { keep_marked }
 import ./layout { GroupCount }
 import ./recording { Observer, Unobserved }
 import ./rows { lanes, select }
-import ./storage { Storage, record_bit, row_of, tag_row }
+import ./storage { Storage, row_of, tag_row }
+import ./tags { has_record_bit, is_marked }
 import ./ways { Way }
 import ./worksheet {
-  Worksheet, combine_values, extend_keys, is_marked, key_row, last_row, mark_firsts, mark_matches,
+  Worksheet, combine_values, extend_keys, key_row, last_row, mark_firsts, mark_matches,
   next_key_row, sort_by_row, value_count, value_row,
 }
 
@@ -277,7 +278,7 @@ fn read_marks<words>(
   var marks: secret List<Bool> = []
   marks.reserve_exact(size)
   for slot in 0..size {
-    is_record = storage.load_word(slot, tag_row, edit observer) & record_bit != 0
+    is_record = has_record_bit(storage.load_word(slot, tag_row, edit observer))
     mark = is_marked(sheet.load_word(slot, tag_row, edit observer))
     push_mark(edit marks, is_record & mark, edit observer)
   }

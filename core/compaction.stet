@@ -6,7 +6,8 @@ import ./counting { records_in }
 import ./recording { Observer }
 import ./rows { Row, lanes, only, running_sums }
 import ./shifts { shift }
-import ./storage { Storage, record_mask, tag_for, tag_row }
+import ./storage { Storage, tag_row }
+import ./tags { record_mask, tag_for }
 
 // How much padding has been passed, in every lane, and how far each slot of it moves a record.
 type Gaps { total: secret Row, step: secret u64 }

@@ -12,8 +12,9 @@ import ./rows {
   Row, are_masks, exchange, exchange_by_sums, first_of_pair, is_exchange, lanes, mask_of,
   min_and_max, partners, select, sign_mask, transpose,
 }
-import ./storage { Blocks, Location, Storage, tag_row }
 import ./rules { Rule }
+import ./storage { Blocks, Location, Storage, tag_row }
+import ./tags { number_bit_mask }
 
 // The row of the first word, by which a rule that has a key orders the slots.
 pub const compared_row = 1
@@ -161,7 +162,7 @@ inline fn Ranks.must_swap(
   for lane in 0..lanes {
     difference = tags[lane] -% @tags[group][lane]
     mask[lane] = if R.is_routing {
-      sign_mask((tags[lane] | @tags[group][lane]) <<% (62 - bit))
+      number_bit_mask(tags[lane] | @tags[group][lane], bit)
     } else if R.has_key {
       sign_mask(keys[lane] -% @keys[group][lane] -% (difference >> 63))
     } else {

@@ -2,7 +2,8 @@
 
 import ./recording { Observer }
 import ./rows { Row, lanes }
-import ./storage { Storage, record_bit, tag_row }
+import ./storage { Storage, tag_row }
+import ./tags { record_bit }
 
 // How many of the slots from `start` to `end` hold a record.
 pub spec fn records_in<words>(storage: Storage<words>, start: Int, end: Int) -> Int {

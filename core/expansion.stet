@@ -15,12 +15,10 @@ import ./layout { GroupCount, last_run_of_head }
 import ./recording { Observer }
 import ./rows { Row, lanes, mask_of, positions_in, window }
 import ./rules { ByRoute }
-import ./storage {
-  Storage, groups_for, is_record, record_bit, record_mask, row_of, tag_for, tag_row,
+import ./storage { Storage, groups_for, row_of, tag_row }
+import ./tags {
+  is_record, is_route, is_sort_tag, record_bit, record_mask, route_tag, sort_tag, tag_for,
 }
-
-// This sorts after every record's label.
-const padding_tag: u64 = 1 << 62
 
 // Whether each record's destination is in range, and is above the one in the slot before it. If the
 // records are packed, that's all that an expansion asks.
@@ -313,27 +311,6 @@ simd fn adopt_labels<words>(
   }
 }
 
-spec fn is_sort_tag(tag: u64, label: u64, slot: Int, is_valid: Bool) -> Bool {
-  opaque
-
-  is_record(tag) == is_record(label)
-    and if not is_valid {
-      tag / 2 == slot
-    } else if is_record(label) {
-      tag == label
-    } else {
-      tag >= padding_tag
-    }
-}
-
-inline fn sort_tag(label: secret u64, position: u64, is_valid: secret Bool) -> secret u64 {
-  claim if position < 1 << 62 { is_sort_tag(result, label, Int(position), is_valid) }
-
-  kept = mask_of(is_valid) | record_bit
-  tag = label | (padding_tag & ~record_mask(label))
-  (tag & kept) | ((position <<% 1) & ~kept)
-}
-
 // Tags the padding to be sorted last. But if the labels aren't valid, it tags each slot with its
 // own position, so that a sort leaves it there.
 simd fn set_sort_tags<words>(
@@ -361,30 +338,6 @@ simd fn set_sort_tags<words>(
 
     storage.store(at, tag_row, tags, edit observer)
   }
-}
-
-// A record stays a record. Its route leads to its label's slot, or nowhere if the call is refused.
-// Positions count the `missing` slots too.
-spec fn is_route(tag: u64, label: u64, position: Int, missing: Int, is_valid: Bool) -> Bool {
-  opaque
-
-  if not is_record(label) { return tag == 0 }
-  if not is_valid { return tag == record_bit }
-  is_record(tag) and (label >= padding_tag or position ^ Int(tag / 2) == missing + label / 2)
-}
-
-inline fn route_tag(
-  label: secret u64,
-  position: u64,
-  missing: u64,
-  is_valid: secret Bool,
-) -> secret u64 {
-  claim if missing <= position < 1 << 60 {
-    is_route(result, label, Int(position), Int(missing), is_valid)
-  }
-
-  changes = position ^ (missing +% (label >> 1))
-  tag_for(changes & mask_of(is_valid)) & record_mask(label)
 }
 
 // Turns each record's label into its route, which is the bits of its position that have to change.

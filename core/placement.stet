@@ -4,7 +4,8 @@
 import cpu/simd512
 import ./recording { Observer }
 import ./rows { Row, lanes, mask_of, positions_in, select }
-import ./storage { Storage, record_bit, record_mask, tag_row }
+import ./storage { Storage, tag_row }
+import ./tags { record_bit, record_mask }
 
 // Returns the first of the slots before `size` that's padding, or `size` if none is.
 pub simd fn first_padding<words>(

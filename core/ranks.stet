@@ -1,47 +1,18 @@
 // Turns each slot's key and position into the two numbers that the comparators order it by.
-//
-// Both have to be below 2^63, so the first is the key without its lowest bit. The second is the
-// tag, which has that bit, then one that's set for padding, then the position, which breaks ties.
-// Padding is also given the largest key, so it follows every record.
+// tags.stet lays out their bits.
 
 import cpu/simd512
 import ./comparators { Span, compared_row }
 import ./recording { Observer }
 import ./rows { lanes, positions_in }
-import ./storage { Blocks, Location, is_record, record_bit, record_mask, row_of, tag_row }
-
-const key_shift = 62
-const padding_bit: u64 = 1 << 61
+import ./storage { Blocks, Location, row_of, tag_row }
+import ./tags { is_record, key_of, position_before_sort, rank_of }
 
 pub data SortKey { word: Int, is_descending: Bool }
 
 // Sorting downward is sorting the keys' complements upward.
 inline fn SortKey.flip(self) -> u64 {
   if @is_descending { ~u64(0) } else { 0 }
-}
-
-// Returns the two numbers for a slot with this key, tag and position.
-inline fn rank_of(
-  key: constant_time u64,
-  tag: constant_time u64,
-  position: u64,
-  flip: u64,
-) -> constant_time (u64, u64) {
-  is_padding = ~record_mask(tag)
-  whole = (key ^ flip) | is_padding
-  flags = ((whole & 1) <<% key_shift) | (is_padding & padding_bit) | (tag & record_bit)
-  (whole >> 1, flags | (position <<% 1))
-}
-
-// Returns the key that a rank was made from, or zero for padding.
-inline fn key_of(first: constant_time u64, tag: constant_time u64, flip: u64) -> constant_time u64 {
-  whole = (first <<% 1) | (tag >> key_shift)
-  (whole ^ flip) & record_mask(tag)
-}
-
-// A sort by key leaves each slot with its rank's tag, which has the position that it came from.
-pub inline fn position_before_sort(tag: constant_time u64) -> constant_time u64 {
-  (tag & (padding_bit - 1)) >> 1
 }
 
 // What a sort needs to know of a slot.

@@ -20,8 +20,7 @@ pub data ByTag {}
 
 pub ByTag is Rule {}
 
-// Swaps two slots that are 2^k apart if either one's route has bit k. A route is the part of a tag
-// that's above the record bit.
+// Swaps two slots that are 2^k apart if either one's route has bit k.
 pub data ByRoute {}
 
 pub ByRoute is Rule { is_routing = true }

@@ -1,6 +1,6 @@
 // Moves each record toward the front by its own distance, with one shift for each bit of a
 // distance. The shift for bit k moves a record by 2^k slots if its distance has that bit. A
-// record's distance is in its tag, above the record bit, and all of a padding slot has to be zero.
+// record's distance is its tag's number, and all of a padding slot has to be zero.
 //
 // The records have to keep their order, and no distance may be less than the one before it. Then no
 // two ever meet, as long as the shifts start with the lowest bit.
@@ -12,8 +12,9 @@
 import cpu/simd512
 import ./layout { GroupCount }
 import ./recording { Observer }
-import ./rows { Row, lanes, mask_of, only, sign_mask, union, window, without }
+import ./rows { Row, lanes, mask_of, only, union, window, without }
 import ./storage { Storage, tag_row }
+import ./tags { number_bit_mask }
 
 const lane_bits = 3
 
@@ -272,7 +273,7 @@ inline fn split_off<size>(edit group: secret [Row; size], bit: Bit) -> secret [R
   }
 
   var moves: secret Row = [0; lanes], staying: secret [Row; size] = [[0; lanes]; size]
-  for lane in 0..lanes { moves[lane] = sign_mask(group[tag_row][lane] <<% (62 - bit)) }
+  for lane in 0..lanes { moves[lane] = number_bit_mask(group[tag_row][lane], bit) }
   prove every lane in 0..lanes {
     moves[lane] == mask_of(has_bit(group[tag_row][lane], bit + 1))
   }

@@ -7,8 +7,7 @@
 // Groups are stored in cache-sized blocks, each of which is allocated by itself. So a table that
 // grows isn't copied, and doesn't need room for twice its size.
 //
-// A tag's lowest bit is 1 for a record and 0 for padding. Its other bits are scratch space, which
-// each algorithm sets before it reads them. Between calls, a padding slot's words are zero.
+// tags.stet says what a tag holds. Between calls, a padding slot's words are zero.
 
 part storage/lending, storage/prefetching, storage/resizing
 
@@ -17,10 +16,10 @@ import ./layout {
 }
 import ./recording { Access, AccessKind, Array, Observer }
 import ./rows { Row, lanes }
+import ./tags { is_record }
 
 const row_bytes = 8 * lanes
 pub const tag_row = 0
-pub const record_bit: u64 = 1
 
 pub type Storage<words> {
   array: Array,
@@ -58,16 +57,6 @@ pub fn groups_for(size: Size) -> GroupCount {
 
 // Returns the row that holds a word of each record.
 pub inline fn row_of(word: Size) -> Int { word + 1 }
-
-pub spec fn is_record(tag: u64) -> Bool { tag % 2 == 1 }
-
-// Returns a record's tag, with a number in its scratch space.
-pub inline fn tag_for(number: constant_time u64) -> constant_time u64 {
-  (number <<% 1) | record_bit
-}
-
-// Returns a mask that's set if the tag is a record's.
-pub inline fn record_mask(tag: constant_time u64) -> constant_time u64 { 0 -% (tag & record_bit) }
 
 // A block has at least `min_groups`, however small `block_bytes` is.
 pub fn Storage.new(array: Array, block_bytes: Size) -> Storage<words> {

@@ -8,10 +8,11 @@
 // `first_source`, so a sort leaves them after the other records with their key.
 
 import ./bitonic { sort_by_key, sort_by_tag }
-import ./ranks { SortKey, position_before_sort }
+import ./ranks { SortKey }
 import ./recording { Observer }
 import ./rows { choose, lanes, positions_in }
-import ./storage { Storage, record_bit, tag_row }
+import ./storage { Storage, tag_row }
+import ./tags { has_record_bit, is_return_tag, position_before_sort, return_tag }
 import ./ways { Way, combine_adds_one_value }
 
 pub const value_count = 2
@@ -73,7 +74,7 @@ inline fn load_key(sheet: Worksheet, slot: Size, edit observer: any Observer) ->
   proved require slot < sheet.group_count * lanes
   claim result.is_at(sheet, slot)
 
-  is_record = sheet.load_word(slot, tag_row, edit observer) & record_bit != 0
+  is_record = has_record_bit(sheet.load_word(slot, tag_row, edit observer))
   SlotKey { word: sheet.load_word(slot, key_row, edit observer), is_record }
 }
 
@@ -82,7 +83,7 @@ inline fn is_same_key(a: secret SlotKey, b: secret SlotKey) -> secret Bool {
 }
 
 inline fn is_source(tag: secret u64, first_source: Size) -> secret Bool {
-  (tag & record_bit != 0) & (position_before_sort(tag) >= u64(first_source))
+  has_record_bit(tag) & (position_before_sort(tag) >= u64(first_source))
 }
 
 spec fn has_source(sheet: Worksheet, slot: Int, key: u64, first_source: Size) -> Bool {
@@ -197,25 +198,6 @@ pub fn combine_values(
   }
 }
 
-const mark_bit: u64 = 2
-
-spec fn is_return_tag(tag: u64, origin: u64, mark: Bool, is_record: Bool) -> Bool {
-  opaque
-
-  (origin >= 1 << 61 or tag / 4 == origin)
-    and is_marked(tag) == mark
-    and (tag % 2 == 1) == is_record
-}
-
-// Returns a tag that sorts a slot back to its origin, and takes a mark there.
-inline fn return_tag(origin: secret u64, mark: secret Bool, is_record: secret Bool) -> secret u64 {
-  claim is_return_tag(result, origin, mark, is_record)
-
-  (origin <<% 2) | choose(mark, mark_bit, 0) | u64(is_record)
-}
-
-pub inline fn is_marked(tag: secret u64) -> secret Bool { tag & mark_bit != 0 }
-
 // Whether a slot of a sorted worksheet has been tagged to return with this mark.
 spec fn returns_with(sheet: Worksheet, sorted: Worksheet, slot: Int, mark: Bool) -> Bool {
   origin = position_before_sort(sorted.word(slot, tag_row))
@@ -233,7 +215,7 @@ inline fn set_mark(
   claim returns_with(sheet, old sheet, slot, mark)
 
   tag = sheet.load_word(slot, tag_row, edit observer)
-  marked = return_tag(position_before_sort(tag), mark, tag & record_bit != 0)
+  marked = return_tag(position_before_sort(tag), mark, has_record_bit(tag))
   sheet.store_word(slot, tag_row, marked, edit observer)
 }
 
