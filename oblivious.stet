@@ -247,7 +247,8 @@ pub fn Table.compact(edit self, marks: secret [Bool]) {
 //
 // Whether it fails shows, so give destinations that are valid whatever the records hold.
 //
-// It's faster after `compact` or `sort_by`, since it then knows that there are no gaps to close.
+// It's faster after `compact`, `sort_by` or `total_by`, since it then knows that there are no gaps
+// to close.
 pub fn Table.expand(edit self, destinations: secret [Int], size: Size) fails Refusal {
   require destinations.size == @size
 
