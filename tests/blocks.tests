@@ -1,7 +1,8 @@
 // Grouping steps into blocks never changes a result, so these tests count misses in a model cache.
 
 import oblivious { Access, Array, Fill, Observer, Table, Total }
-import ./helpers { observed_table_of, sample, table_of }
+import ./support/samples { sample }
+import ./support/tables { observed_table_of, table_of }
 
 const block_bytes = 12 * 1024
 const cache_rows = 2 * block_bytes / 64

@@ -1,17 +1,7 @@
 import oblivious { Recorder }
-import ./helpers {
-  Plain, Record, Slots, block_sizes, contents, observed_table_of, padded, sample, sample_marks,
-  table_of,
-}
-
-pub fn plain_compact<words>(slots: Slots<words>, marks: [Bool]) -> Slots<words> {
-  var kept = Slots<words>()
-  for position, slot in slots {
-    if marks[position] and slot is not none { kept.push(slot) }
-  }
-
-  padded(kept, slots.size)
-}
+import ./support/models { padded, plain_compact }
+import ./support/samples { sample, sample_marks }
+import ./support/tables { Plain, Record, block_sizes, contents, observed_table_of, table_of }
 
 fn expect_marked_records(slots: Plain, marks: [Bool]) {
   expected = plain_compact(slots, marks)

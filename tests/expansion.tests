@@ -1,31 +1,7 @@
 import oblivious { default_block_bytes }
-import ./helpers {
-  Plain, Record, Slots, block_sizes, contents, padded, sample, sample_marks, sample_positions,
-  table_of,
-}
-
-// Returns none if a record has no slot of its own.
-pub fn plain_scatter<words>(slots: Slots<words>, destinations: [Int], size: Size) -> Slots<words>? {
-  var spread = padded<words>([], size)
-  for position, slot in slots {
-    if slot is none { continue }
-    destination = destinations[position]
-    if destination < 0 or destination >= size or spread[destination] is not none { return none }
-    spread[destination] = slot
-  }
-
-  spread
-}
-
-// The same, but it's also none if the records' destinations are out of order.
-pub fn plain_expand<words>(slots: Slots<words>, destinations: [Int], size: Size) -> Slots<words>? {
-  var used = List<Int>()
-  for position, slot in slots {
-    if slot is not none { used.push(destinations[position]) }
-  }
-
-  if used.is_sorted() { plain_scatter(slots, destinations, size) } else { none }
-}
+import ./support/models { plain_expand, plain_scatter }
+import ./support/samples { sample, sample_marks, sample_positions }
+import ./support/tables { Plain, Record, block_sizes, contents, table_of }
 
 fn expect_plain_spread(
   slots: Plain,

@@ -1,36 +1,9 @@
 import oblivious { Fill, Total, Way }
 import random
-import ./helpers {
-  Slots, block_sizes, contents, largest, sample_key, sample_of, sample_with_repeats, table_of,
-}
-import ./totaling { plain_combine, totaled }
-
-// The first table's slots after a match, and the marks.
-pub type Matched<words> = (Slots<words>, List<Bool>)
-
-pub fn plain_match<words, second_words>(
-  slots: Slots<words>,
-  key: [Int],
-  second: Slots<second_words>,
-  second_key: [Int],
-  fills: [Fill],
-) -> Matched<words> {
-  var filled = copy slots, marks = List.filled(slots.size, false)
-  others = second.filter_map(slot => slot)
-  by_key = others.group_by(other => second_key.map(word => other[word]))
-  for position, slot in slots {
-    var record = slot else continue
-    matches = by_key.get(key.map(word => record[word])) else continue
-    for fill in fills {
-      record[fill.word] = plain_combine(fill.way, matches.map(other => other[fill.from]))
-    }
-
-    filled[position] = record
-    marks[position] = true
-  }
-
-  (filled, marks)
-}
+import ./support/calls { totaled }
+import ./support/models { Matched, plain_match }
+import ./support/samples { sample_fills, sample_key, sample_of, sample_with_repeats }
+import ./support/tables { Slots, block_sizes, contents, largest, table_of }
 
 // Also checks that the second table isn't changed, and that the block sizes make no difference.
 fn matched<words, second_words>(
@@ -128,19 +101,6 @@ test "matching agrees with a plain version at every length" {
   (slots, second) = (sample_of<3>(size, size), sample_of<2>(size * 37 % 141, size + 1))
   fills = [Fill { word: 0, from: 1, way: Way.all[size % 5] }]
   expect matched(slots, [2], second, [0], fills) == plain_match(slots, [2], second, [0], fills)
-}
-
-// Fills about two thirds of the words, in any order.
-pub fn sample_fills(words: Size, second_words: Size, edit rng: random.Rng) -> List<Fill> {
-  var fills = List<Fill>()
-  for word in 0..words {
-    if rng.below(3) > 0 {
-      fills.push(Fill { word, from: rng.below(second_words), way: Way.all[rng.below(5)] })
-    }
-  }
-
-  rng.shuffle(edit fills)
-  fills
 }
 
 fn expect_plain_match<words, second_words>(size: Size, second_size: Size, seed: Int) {

@@ -1,4 +1,5 @@
-import ./helpers { Plain, contents, largest, padded, table_of }
+import ./support/models { padded }
+import ./support/tables { Plain, contents, largest, table_of }
 
 test "padding keeps every record, or is refused and changes nothing" (slots: Plain, size: u8) {
   var table = table_of(slots)

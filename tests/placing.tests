@@ -1,19 +1,6 @@
 import oblivious { Table }
-import ./helpers { Plain, Record, Slots, block_sizes, contents, largest, table_of }
-
-// Places the record in both a table and its plain model, and checks that their answers agree.
-pub fn place_in_both<words>(
-  edit table: Table<words>,
-  edit model: Slots<words>,
-  record: [u64; words],
-) {
-  if model.find_where(slot => slot is none) is some(free) {
-    expect (reveal table.place(record)) == (true, free)
-    model[free] = record
-  } else {
-    expect (reveal table.place(record)) == (false, model.size)
-  }
-}
+import ./support/calls { place_in_both }
+import ./support/tables { Plain, Record, block_sizes, contents, largest, table_of }
 
 const booked: Plain = [[101, 5], [102, 6], [103, 7]]
 

@@ -2,7 +2,8 @@
 // does, in each call and each array.
 
 import oblivious { Access, AccessKind, Array, Fill, Recorder, Total }
-import ./helpers { block_sizes, observed_table_of, sample, sample_marks, sample_of, table_of }
+import ./support/samples { sample, sample_marks, sample_of }
+import ./support/tables { block_sizes, observed_table_of, table_of }
 
 // `expand_packed` is an expansion that follows a compaction.
 type Call = sort | compact | expand | expand_packed | scatter

@@ -3,16 +3,14 @@
 
 import oblivious { Order, Table }
 import random
-import ./compaction { plain_compact }
-import ./expansion { plain_expand, plain_scatter }
-import ./helpers {
-  Slots, block_sizes, contents, padded, sample_key, sample_marks, sample_of, sample_positions,
-  table_of,
+import ./support/calls { place_in_both }
+import ./support/models {
+  padded, plain_compact, plain_expand, plain_match, plain_scatter, plain_sort, plain_total,
 }
-import ./matching { plain_match, sample_fills }
-import ./placing { place_in_both }
-import ./sorting { plain_sort }
-import ./totaling { plain_total, sample_totals }
+import ./support/samples {
+  sample_fills, sample_key, sample_marks, sample_of, sample_positions, sample_totals,
+}
+import ./support/tables { Slots, block_sizes, contents, table_of }
 
 // What's wrong with one record's destination.
 type Fault = negative | too_large | repeated | out_of_order

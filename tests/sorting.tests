@@ -1,19 +1,7 @@
 import oblivious { Order, Table }
-import ./helpers { Plain, Slots, block_sizes, contents, largest, padded, sample, table_of }
-
-// An insertion sort, which is stable.
-pub fn plain_sort<words>(slots: Slots<words>, word: Int, order: Order) -> Slots<words> {
-  var sorted = List<[u64; words]>()
-  for record in slots.filter_map(slot => slot) {
-    at = sorted.find_where(other => {
-      if order is :ascending { other[word] > record[word] } else { other[word] < record[word] }
-    })
-
-    sorted.insert(at else sorted.size, record)
-  }
-
-  List.filled_by(slots.size, at => if at < sorted.size { sorted[at] } else { none })
-}
+import ./support/models { padded, plain_sort }
+import ./support/samples { sample }
+import ./support/tables { Plain, block_sizes, contents, largest, table_of }
 
 fn expect_plain_order(slots: Plain, word: Int, order: Order) {
   expected = plain_sort(slots, word, order)

@@ -1,5 +1,6 @@
 import oblivious { Access, Recorder, Refusal, Table }
-import ./helpers { Plain, contents, largest, observed_table_of, sample, table_of }
+import ./support/samples { sample }
+import ./support/tables { Plain, contents, largest, observed_table_of, table_of }
 
 test "a table gives back the slots that it was given" (slots: Plain) {
   var table = table_of(slots)

@@ -1,46 +1,9 @@
 import oblivious { Total, Way }
 import random
-import ./helpers {
-  Slots, block_sizes, contents, sample_key, sample_with_repeats, largest, padded, sample_of,
-  table_of,
-}
-
-// There has to be at least one value.
-pub fn plain_combine(way: Way, values: [u64]) -> u64 {
-  match way {
-    :first => values[0]
-    :sum => u64.of(values.sum(value => i128(value))) else largest
-    :least => values.sorted()[0]
-    :greatest => values.sorted()[values.size - 1]
-    :count => u64(values.size)
-  }
-}
-
-pub fn plain_total<words>(slots: Slots<words>, key: [Int], totals: [Total]) -> Slots<words> {
-  var kept = Slots<words>()
-  for _, same in slots.filter_map(slot => slot).group_by(record => key.map(word => record[word])) {
-    var first = same[0]
-    for total in totals {
-      first[total.word] = plain_combine(total.way, same.map(record => record[total.word]))
-    }
-
-    kept.push(first)
-  }
-
-  padded(kept, slots.size)
-}
-
-// Also checks that the block size makes no difference.
-pub fn totaled<words>(slots: Slots<words>, key: [Int], totals: [Total]) -> Slots<words> {
-  results = block_sizes.map(block_bytes => {
-    var table = table_of(slots, block_bytes)
-    table.total_by(key, totals)
-    contents(edit table)
-  })
-
-  expect results.all(other => other == results[0])
-  results[0]
-}
+import ./support/calls { totaled }
+import ./support/models { padded, plain_total }
+import ./support/samples { sample_key, sample_of, sample_totals, sample_with_repeats }
+import ./support/tables { Slots, largest }
 
 test "totaling keeps the first record with each key, in order" {
   slots: Slots<4> = [
@@ -95,19 +58,6 @@ test "records only have the same key if all of its words are equal, in order" {
 test "a key may repeat a word, and be longer than a record" {
   slots: Slots<2> = [[0, 1], none, [0, 0], [1, 0], [0, 1], [0, 0]]
   expect totaled(slots, [0, 0, 1, 0, 1], []) == [[0, 1], [0, 0], [1, 0], none, none, none]
-}
-
-// Returns about two thirds of the words that aren't in the key, in any order.
-pub fn sample_totals(words: Size, key: [Int], edit rng: random.Rng) -> List<Total> {
-  var totals = List<Total>()
-  for word in 0..words {
-    if not key.has(word) and rng.below(3) > 0 {
-      totals.push(Total { word, way: Way.all[rng.below(5)] })
-    }
-  }
-
-  rng.shuffle(edit totals)
-  totals
 }
 
 fn expect_plain_totals<words>(size: Size, seed: Int) {

@@ -1,10 +1,8 @@
 // Inputs with the same public sizes have to produce identical sequences of reads and writes.
 
 import oblivious { Fill, Order, Recorder, Refusal, Table, Total, Way }
-import ./helpers {
-  Plain, Record, Slots, block_sizes, largest, observed_table_of, sample_marks, sample_of,
-  sample_positions,
-}
+import ./support/samples { sample_destinations, sample_marks, sample_of, sample_positions }
+import ./support/tables { Plain, Record, Slots, block_sizes, largest, observed_table_of }
 
 // Runs an operation on several tables of one size, including the loading of each. The operation is
 // given a seed from which to make its own private arguments.
@@ -222,16 +220,6 @@ type PublicCall =
   | match_by(u8, Way?)
 
 type PublicCalls = List<PublicCall> where it.size <= 8
-
-// The seed picks whether they increase, are shuffled or all clash. Any that don't fit are negative.
-fn sample_destinations(count: Size, size: Size, seed: Int) -> List<Int> {
-  if seed % 3 == 2 { return List.filled(count, 0) }
-
-  var destinations = sample_positions(min(count, size), size, seed)
-  if seed % 3 == 0 { destinations.sort() }
-  destinations.grow_to(count, -1)
-  destinations
-}
 
 // A refusal leaves the old size, which is public. This gives the table the size that was asked for,
 // off the record, so that its later calls can be compared with those of one that wasn't refused.

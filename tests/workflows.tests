@@ -1,7 +1,7 @@
 // Worked examples in which each call relies on what the one before it left.
 
 import oblivious { Fill, Recorder, Table, Total }
-import ./helpers { Plain, Slots, contents, largest, observed_table_of, table_of }
+import ./support/tables { Plain, Slots, contents, largest, observed_table_of, table_of }
 
 // Expands the table, and returns whether that touched scratch space.
 fn expands_with_scratch(edit table: Table<2, Recorder>, destinations: [Int], size: Size) -> Bool {
