@@ -1,5 +1,5 @@
 import oblivious { default_block_bytes }
-import ./support/models { plain_expand, plain_scatter }
+import ./support/calls { SpreadCall, spread_in_both }
 import ./support/samples { sample, sample_marks, sample_positions }
 import ./support/tables { Plain, Record, block_sizes, contents, table_of }
 
@@ -9,21 +9,9 @@ fn expect_plain_spread(
   size: Size,
   block_bytes: Size = default_block_bytes,
 ) {
-  var expanded = table_of(slots, block_bytes), scattered = copy expanded
-  if plain_scatter(slots, destinations, size) is some(spread) {
-    scattered.scatter(destinations, size)
-    expect contents(edit scattered) == spread
-  } else {
-    expect scattered.scatter(destinations, size) fails :bad_destinations
-    expect contents(edit scattered) == slots
-  }
-
-  if plain_expand(slots, destinations, size) is some(spread) {
-    expanded.expand(destinations, size)
-    expect contents(edit expanded) == spread
-  } else {
-    expect expanded.expand(destinations, size) fails :bad_destinations
-    expect contents(edit expanded) == slots
+  for call in SpreadCall.all {
+    var table = table_of(slots, block_bytes), model = copy slots
+    spread_in_both(edit table, edit model, call, destinations, size)
   }
 }
 
@@ -50,10 +38,10 @@ fn expect_valid_spreads(count: Size, spare: Size, seed: Int) {
 }
 
 test "spreading agrees with a plain version, or is refused and changes nothing" (
-  placed: List<(Record?, Int)>,
+  destined: List<(Record?, Int)>,
   size: u8,
 ) {
-  expect_plain_spread(placed.map(pair => pair.0), placed.map(pair => pair.1), size)
+  expect_plain_spread(destined.map(pair => pair.0), destined.map(pair => pair.1), size)
 }
 
 test "spreading works at every length" {
@@ -126,15 +114,9 @@ test "a compacted table's expansion is done, or is refused and changes nothing" 
   slots: Plain = [[0, 0], [1, 1], each(none, some([u64(2), 2]))]
   size = each(0..=4)
   destinations = [each(-1, 0, 1), each(0, 1, 2, Int.max_value()), each(1, 2, 3, 4, 1 << 62)]
-  var table = table_of(slots)
+  var table = table_of(slots), model = copy slots
   table.compact([true; 3])
-  if plain_expand(slots, destinations, size) is some(spread) {
-    table.expand(destinations, size)
-    expect contents(edit table) == spread
-  } else {
-    expect table.expand(destinations, size) fails :bad_destinations
-    expect contents(edit table) == slots
-  }
+  spread_in_both(edit table, edit model, :expand, destinations, size)
 }
 
 type Unpacking = push | set | expand | scatter

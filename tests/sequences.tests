@@ -3,10 +3,8 @@
 
 import oblivious { Order, Table }
 import random
-import ./support/calls { place_in_both }
-import ./support/models {
-  padded, plain_compact, plain_expand, plain_match, plain_scatter, plain_sort, plain_total,
-}
+import ./support/calls { place_in_both, spread_in_both }
+import ./support/models { padded, plain_compact, plain_match, plain_sort, plain_total }
 import ./support/samples {
   sample_fills, sample_key, sample_marks, sample_of, sample_positions, sample_totals,
 }
@@ -89,21 +87,11 @@ fn take_step<words>(edit table: Table<words>, edit model: Slots<words>, step: St
     }
     :expand(spread) => {
       (destinations, size) = destinations_of(model, spread, is_ordered: true, seed)
-      if plain_expand(model, destinations, size) is some(expanded) {
-        table.expand(destinations, size)
-        model = expanded
-      } else {
-        expect table.expand(destinations, size) fails :bad_destinations
-      }
+      spread_in_both(edit table, edit model, :expand, destinations, size)
     }
     :scatter(spread) => {
       (destinations, size) = destinations_of(model, spread, is_ordered: false, seed)
-      if plain_scatter(model, destinations, size) is some(scattered) {
-        table.scatter(destinations, size)
-        model = scattered
-      } else {
-        expect table.scatter(destinations, size) fails :bad_destinations
-      }
+      spread_in_both(edit table, edit model, :scatter, destinations, size)
     }
     :lengthen(spare) => {
       table.pad_to(model.size + spare)
