@@ -1,6 +1,7 @@
 // Grouping steps into blocks never changes a result, so these tests count misses in a model cache.
 
 import oblivious { Access, Array, Fill, Observer, Table, Total }
+import ./support/lists { up_to }
 import ./support/samples { sample }
 import ./support/tables { observed_table_of, table_of }
 
@@ -46,13 +47,11 @@ test "a compaction's 13 shifts take at most 2 passes over memory" {
   expect passes_over_memory((edit table) => table.compact(List.filled(size, true))) <= 2
 }
 
-fn in_place() -> List<Int> { List.filled_by(size, at => Int(at)) }
-
 // It takes two passes to close the gaps, two for the merge, and three over just the tags, which are
 // a third of the rows.
 test "an expansion's 13 shifts and 13 steps take at most 5 passes over memory" {
   passes = passes_over_memory((edit table) => {
-    table.expand(in_place(), size) catch _ { panic("they're valid") }
+    table.expand(up_to(size), size) catch _ { panic("they're valid") }
   })
 
   expect passes <= 5
@@ -61,7 +60,7 @@ test "an expansion's 13 shifts and 13 steps take at most 5 passes over memory" {
 // It takes a sort's passes, two for the merge, and four over just the tags.
 test "a scatter's 104 steps take at most 13 passes over memory" {
   passes = passes_over_memory((edit table) => {
-    table.scatter(in_place(), size) catch _ { panic("they're valid") }
+    table.scatter(up_to(size), size) catch _ { panic("they're valid") }
   })
 
   expect passes <= 13

@@ -1,5 +1,6 @@
 import oblivious { default_block_bytes }
 import ./support/calls { SpreadCall, spread_in_both }
+import ./support/lists { up_to }
 import ./support/samples { sample, sample_marks, sample_positions }
 import ./support/tables { Plain, Record, block_sizes, contents, table_of }
 
@@ -85,7 +86,7 @@ test "every way of giving three slots a destination is done or refused" {
 test "more records than slots are refused, even if the first ones fit" {
   size = each(0, 15, 16, 17, 32)
   slots: Plain = List.filled(33, [1, 1])
-  expect_plain_spread(slots, List.filled_by(33, at => Int(at)), size)
+  expect_plain_spread(slots, up_to(33), size)
 }
 
 test "one repeated destination is refused wherever it is" {
@@ -137,6 +138,6 @@ test "expansion closes the gaps that a call has made since the last compaction" 
 
   slots = contents(edit table)
   records = slots.filter(slot => slot is not none)
-  table.expand(destinations_for(slots, List.filled_by(records.size, at => Int(at))), records.size)
+  table.expand(destinations_for(slots, up_to(records.size)), records.size)
   expect contents(edit table) == records
 }

@@ -2,6 +2,7 @@
 // does, in each call and each array.
 
 import oblivious { Access, AccessKind, Array, Fill, Recorder, Total }
+import ./support/lists { up_to }
 import ./support/samples { sample, sample_marks, sample_of }
 import ./support/tables { block_sizes, observed_table_of, table_of }
 
@@ -12,12 +13,11 @@ fn trace_of(call: Call, size: Size, block_bytes: Size) -> List<Access> {
   var table = observed_table_of<Recorder, 2>(sample(size, 4), block_bytes)
   if call is :expand_packed { table.compact(List.filled(size, true)) }
   table.observer = Recorder {}
-  in_place = List.filled_by(size, at => Int(at))
   match call {
     :sort => table.sort_by(1)
     :compact => table.compact(sample_marks(size, 1))
-    :expand | :expand_packed => table.expand(in_place, size) catch _ { panic("they're valid") }
-    :scatter => table.scatter(in_place, size) catch _ { panic("they're valid") }
+    :expand | :expand_packed => table.expand(up_to(size), size) catch _ { panic("they're valid") }
+    :scatter => table.scatter(up_to(size), size) catch _ { panic("they're valid") }
   }
 
   table.observer.accesses
@@ -28,8 +28,6 @@ fn indexes(trace: [Access], kind: AccessKind, array: Array) -> List<Int> {
 }
 
 fn distinct(indexes: [Int]) -> List<Int> { Set.of(indexes).keys().sorted() }
-
-fn up_to(end: Size) -> List<Int> { List.filled_by(end, at => Int(at)) }
 
 test "each mark or destination is read once, in order, and is never written" {
   (call, size) = (each(Call.all), each(0, 1, 7, 8, 9, 64, 65, 300))

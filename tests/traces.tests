@@ -1,6 +1,7 @@
 // Inputs with the same public sizes have to produce identical sequences of reads and writes.
 
 import oblivious { Fill, Order, Recorder, Refusal, Table, Total, Way }
+import ./support/lists { up_to }
 import ./support/samples { sample_destinations, sample_marks, sample_of, sample_positions }
 import ./support/tables { Plain, Record, Slots, block_sizes, largest, observed_table_of }
 
@@ -47,7 +48,7 @@ test "no trace shows where a record was placed, or whether it was refused" {
     slots: Plain = List.filled_by(size, at => if at == free { none } else { [u64(at), 1] })
     var table = observed_table_of<Recorder, 2>(slots, block_bytes)
     expect (reveal table.place([u64(free), 2])) == (free < size, free)
-    table.expand(List.filled_by(size, at => Int(at)), size)
+    table.expand(up_to(size), size)
     table.observer
   })
 
@@ -304,11 +305,10 @@ test "any three kinds of call have one trace, whichever are refused" {
 fn traces_of_means_test(slot_at: fn(u64) -> Record?) -> (Recorder, Recorder) {
   var table = observed_table_of<Recorder, 2>(List.filled_by(1000, at => slot_at(u64(at))))
   var second = observed_table_of<Recorder, 2>(List.filled_by(3001, at => slot_at(u64(1000 + at))))
-  in_place = List.filled_by(1000, at => Int(at))
   _ = table.match_by([0], edit second, [0], [Fill { word: 1, from: 1, way: :sum }])
-  table.expand(in_place, 1000)
+  table.expand(up_to(1000), 1000)
   table.total_by([0], [Total { word: 1, way: :sum }])
-  table.expand(in_place, 1000)
+  table.expand(up_to(1000), 1000)
   (table.observer, second.observer)
 }
 

@@ -3,6 +3,7 @@
 
 import oblivious { Access, Observer, Table }
 import random
+import ../support/lists { up_to }
 
 fn check<words>(name: Str, edit table: Table<words>, expected: [[u64; words]?]) {
   if table.size != expected.size { panic("{name} left {table.size} slots of {words} words") }
@@ -86,10 +87,10 @@ fn check_operations<words>(size: Size) {
   check("expand", edit table, expanded)
 
   // This moves no record, but has gaps to close first.
-  table.expand(List.filled_by(size, at => Int(at)), size)
+  table.expand(up_to(size), size)
   check("expand with gaps", edit table, expanded)
 
-  var destinations = List.filled_by(size, at => Int(at)), scattered = copy expanded
+  var destinations = up_to(size), scattered = copy expanded
   rng.shuffle(edit destinations)
   for position, slot in expanded { scattered[destinations[position]] = slot }
   table.scatter(destinations, size)

@@ -2,6 +2,7 @@
 // the tests, a build of this runs the real vector instructions.
 
 import oblivious { Fill, Table, Total }
+import ../support/lists { up_to }
 
 fn table_by<words>(size: Size, record_at: fn(u64) -> [u64; words]) -> Table<words> {
   var table = Table<words>()
@@ -93,7 +94,7 @@ fn check_wide<words>() {
   check_marks("the wide match", reveal table.match_by([0], edit second, [0], fills), 1001, 1001)
   check("the wide match", edit table, 1001, i => [3 * (i % 10 % 4); words])
 
-  table.total_by(List.filled_by(words, word => Int(word)))
+  table.total_by(up_to(words))
   check("the wide total", edit table, 1001, i => if i < 4 { [3 * i; words] } else { none })
 }
 

@@ -3,6 +3,7 @@
 
 import oblivious { Table }
 import unix
+import ../support/lists { up_to }
 
 const slot_bytes = 32
 
@@ -41,7 +42,7 @@ fn table_of(origin: Origin, size: Size, block_bytes: Size) -> Table<3> {
 // had only reserved.
 fn rise_in_peak(take table: Table<3>, call: Call, new_size: Size) -> Int {
   size = table.size
-  destinations = List.filled_by(size, at => Int(at))
+  destinations = up_to(size)
   if call is not :expand { table.sort_by(0) }
 
   before = peak_bytes()

@@ -2,6 +2,7 @@
 
 import oblivious { Fill, Total, Way }
 import random
+import ./lists { up_to }
 import ./tables { Plain, Slots, largest }
 
 const awkward: [u64; 6] = [0, 1, (1 << 63) - 1, 1 << 63, largest - 1, largest]
@@ -47,7 +48,7 @@ pub fn sample_marks(size: Size, seed: Int) -> List<Bool> {
 
 // Returns `count` different positions below `size`, in any order.
 pub fn sample_positions(count: Size, size: Size, seed: Int) -> List<Int> {
-  var rng = random.new(seed + 2), positions = List.filled_by(size, at => Int(at))
+  var rng = random.new(seed + 2), positions = up_to(size)
   rng.shuffle(edit positions)
   positions.truncate(count)
   positions
