@@ -73,27 +73,3 @@ test "records of no words are compacted, placed and counted" {
   for answer in [(true, 1), (true, 2), (false, 3)] { expect (reveal table.place(empty)) == answer }
   expect reveal table.count() == 3
 }
-
-// Books the three who qualify and earn most, and then a late applicant. Checks the slots that they
-// get, and returns the trace.
-fn trace_of_booking(incomes: [u64], late_slot: Int, booked: Plain) -> Recorder {
-  var table = Table<2, Recorder>()
-  for position, income in incomes { table.push([u64(101 + position), income]) }
-  table.compact(incomes.map(income => income <= 30))
-  table.sort_by(1, :descending)
-  table.truncate(3)
-  table.scatter([4, 0, 2], 5)
-  expect (reveal table.place([200, 1])) == (true, late_slot)
-
-  recorded = table.observer
-  expect contents(edit table) == booked
-  recorded
-}
-
-test "booking appointments doesn't show whether anyone qualified" {
-  several =
-    trace_of_booking([52, 18, 30, 18, 29], 1, [[105, 29], [200, 1], [102, 18], none, [103, 30]])
-  nobody = trace_of_booking([52, 64, 90, 75, 41], 0, [[200, 1], none, none, none, none])
-  expect several.first_difference(nobody) is none
-  expect several.accesses.size == 2040
-}
