@@ -46,14 +46,14 @@ test "a record that's placed where one was truncated can be sorted" {
 }
 
 // Unless the size is a multiple of 64, the storage has spare slots, which mustn't count as free.
-test "a table with no free slot refuses the record, and doesn't change" {
+test "a table with no free slot returns false, and doesn't change" {
   slots: Plain = List.filled(each(0..=130), [0, 0])
   var table = table_of(slots, each(block_sizes))
   expect (reveal table.place([104, 9])) == (false, slots.size)
   expect contents(edit table) == slots
 }
 
-test "a table of several blocks fills up in order, and then refuses" {
+test "a table of several blocks fills up in order, and then has no room" {
   var table = Table<2>(each(block_sizes))
   table.pad_to(131)
   for slot in 0..131 { expect (reveal table.place([u64(slot), 1])) == (true, slot) }

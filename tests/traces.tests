@@ -42,7 +42,7 @@ test "the trace of padding depends only on sizes, even if it's refused" (
 }
 
 // The last round has no free slot.
-test "no trace shows where a record was placed, or whether it was refused" {
+test "no trace shows where a record was placed, or whether it fit" {
   (size, block_bytes) = (each(1, 64, 70), each(block_sizes))
   traces = List.filled_by(size + 1, free => {
     slots: Plain = List.filled_by(size, at => if at == free { none } else { [u64(at), 1] })

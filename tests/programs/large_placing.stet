@@ -11,7 +11,7 @@ fn booked_record<words>(position: Size) -> [u64; words] {
 
 fn late_record<words>(turn: Size) -> [u64; words] { [u64(7 + turn); words] }
 
-// Fills each of the free slots, which are given in order, and then has one more record refused.
+// Fills each of the free slots, which are given in order, and then tries a record that can't fit.
 fn check_placing<words>(size: Size, free: [Int], block_bytes: Size) {
   name = "placing {words} words in blocks of {block_bytes} bytes"
   var table = Table<words>(block_bytes)
@@ -26,7 +26,7 @@ fn check_placing<words>(size: Size, free: [Int], block_bytes: Size) {
 
   (is_extra_placed, extra_slot) = table.place([0; words])
   if reveal (is_extra_placed | (extra_slot != size)) {
-    panic("{name} wasn't refused by a full table")
+    panic("{name} didn't say that the table was full")
   }
 
   if table.size != size or reveal table.count() != size { panic("{name} left the wrong count") }
