@@ -1,13 +1,3 @@
 #!/bin/sh
-# Checks placing in large tables in an optimized build, with each width of vector that this
-# processor has.
-set -e
-
-work=$(mktemp -d)
-trap 'rm -rf "$work"' EXIT
-
-stet build tests/programs/large_placing.stet -o "$work/widest"
-"$work/widest"
-
-stet build tests/programs/large_placing.stet --no-avx512 -o "$work/narrower"
-"$work/narrower"
+# Checks placing in large tables.
+exec test/support/run_optimized.sh tests/programs/large_placing.stet

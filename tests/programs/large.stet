@@ -4,18 +4,10 @@
 import oblivious { Access, Observer, Table }
 import random
 import ../support/lists { up_to }
+import ./checking { check_slots }
 
 fn check<words>(name: Str, edit table: Table<words>, expected: [[u64; words]?]) {
-  if table.size != expected.size { panic("{name} left {table.size} slots of {words} words") }
-  for position, slot in expected {
-    (is_record, record) = table.get(position)
-    expected_record = slot else [0; words]
-    var differs = is_record != (slot is not none)
-    for word in 0..words { differs |= record[word] != expected_record[word] }
-    if reveal differs {
-      panic("{name} is wrong at slot {position}, with records of {words} words")
-    }
-  }
+  check_slots(name, edit table, expected.size, position => expected[Int(position)])
 }
 
 // The keys cover all 64 bits, and many of them tie.

@@ -3,28 +3,12 @@
 
 import oblivious { Fill, Table, Total }
 import ../support/lists { up_to }
+import ./checking { check_slots }
 
 fn table_by<words>(size: Size, record_at: fn(u64) -> [u64; words]) -> Table<words> {
   var table = Table<words>()
   for position in 0..size { table.push(record_at(u64(position))) }
   table
-}
-
-fn check<words>(
-  name: Str,
-  edit table: Table<words>,
-  size: Size,
-  slot_at: fn(u64) -> [u64; words]?,
-) {
-  if table.size != size { panic("{name} has {table.size} slots") }
-  for position in 0..size {
-    slot = slot_at(u64(position))
-    (is_record, record) = table.get(position)
-    expected = slot else [0; words]
-    var differs = is_record != (slot is not none)
-    for word in 0..words { differs |= record[word] != expected[word] }
-    if reveal differs { panic("{name} is wrong at slot {position}") }
-  }
 }
 
 fn check_marks(name: Str, marks: [Bool], size: Size, matched: Size) {
@@ -44,15 +28,15 @@ fn check_incomes() {
   if taken >= 10s { panic("the match took too long") }
 
   check_marks("the match", reveal marks, 1_000_000, Size(households))
-  check("the match", edit applications, 1_000_000, i => [
+  check_slots("the match", edit applications, 1_000_000, i => [
     i,
     i,
     if i < households { 6 * i + 7_500_000 } else { 0 },
   ])
-  check("the second table", edit incomes, 3_000_000, j => [j % households, j])
+  check_slots("the second table", edit incomes, 3_000_000, j => [j % households, j])
 
   incomes.total_by([0], [Total { word: 1, way: :sum }])
-  check("the total", edit incomes, 3_000_000, j => if j < households {
+  check_slots("the total", edit incomes, 3_000_000, j => if j < households {
     [j, 6 * j + 7_500_000]
   } else {
     none
@@ -73,7 +57,7 @@ fn check_few_keys() {
     ],
   )
 
-  check("the total by few keys", edit table, 1_200_000, i => {
+  check_slots("the total by few keys", edit table, 1_200_000, i => {
     if i >= 6 { return none }
     last = 1_199_994 + i
     [(i % 2) << 63, ~(i % 3), i, u64.max_value(), ~last, last, 200_000]
@@ -92,10 +76,10 @@ fn check_wide<words>() {
   var second = table_by<2>(30, j => [j % 10, j % 10 % 4])
   fills = List.filled_by(words, word => Fill { word, from: 1, way: :sum })
   check_marks("the wide match", reveal table.match_by([0], edit second, [0], fills), 1001, 1001)
-  check("the wide match", edit table, 1001, i => [3 * (i % 10 % 4); words])
+  check_slots("the wide match", edit table, 1001, i => [3 * (i % 10 % 4); words])
 
   table.total_by(up_to(words))
-  check("the wide total", edit table, 1001, i => if i < 4 { [3 * i; words] } else { none })
+  check_slots("the wide total", edit table, 1001, i => if i < 4 { [3 * i; words] } else { none })
 }
 
 fn main() {

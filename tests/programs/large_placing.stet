@@ -2,6 +2,7 @@
 // of this runs the real vector instructions.
 
 import oblivious { Table, default_block_bytes }
+import ./checking { check_slots }
 
 fn booked_record<words>(position: Size) -> [u64; words] {
   var record = [u64(1); words]
@@ -29,19 +30,12 @@ fn check_placing<words>(size: Size, free: [Int], block_bytes: Size) {
     panic("{name} didn't say that the table was full")
   }
 
-  if table.size != size or reveal table.count() != size { panic("{name} left the wrong count") }
-  for position in 0..size {
-    (is_record, record) = table.get(position)
-    expected = if free.find(position) is some(turn) {
-      late_record<words>(turn)
-    } else {
-      booked_record<words>(position)
-    }
-
-    var differs = not is_record
-    for word in 0..words { differs |= record[word] != expected[word] }
-    if reveal differs { panic("{name} is wrong at slot {position}") }
-  }
+  if reveal table.count() != size { panic("{name} left the wrong count") }
+  check_slots(name, edit table, size, position => if free.find(Int(position)) is some(turn) {
+    late_record<words>(turn)
+  } else {
+    booked_record<words>(Size(position))
+  })
 }
 
 fn main() {

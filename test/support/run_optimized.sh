@@ -1,0 +1,12 @@
+#!/bin/sh
+# Runs a program in an optimized build, with each width of vector that this processor has.
+set -e
+
+work=$(mktemp -d)
+trap 'rm -rf "$work"' EXIT
+
+stet build "$1" -o "$work/widest"
+"$work/widest"
+
+stet build "$1" --no-avx512 -o "$work/narrower"
+"$work/narrower"
