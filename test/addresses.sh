@@ -10,14 +10,7 @@ if ! command -v valgrind > /dev/null; then
   exit 0
 fi
 
-work=$(mktemp -d)
-trap 'rm -rf "$work"' EXIT
-stet build tests/programs/addresses.stet -o "$work/program"
-
-size=601
-head -c $size /dev/zero > "$work/padding"
-tr '\0' '\377' < "$work/padding" > "$work/ties"
-seq 1000 | tr '\n' g | head -c $size > "$work/mixed"
+. test/support/addresses_setup.sh
 
 # Prints a checksum of every address that the program runs, reads or writes.
 trace() {

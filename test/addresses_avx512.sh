@@ -15,14 +15,7 @@ for tool in python3 objdump; do
   command -v $tool > /dev/null || skip "$tool isn't installed"
 done
 
-work=$(mktemp -d)
-trap 'rm -rf "$work"' EXIT
-stet build tests/programs/addresses.stet -o "$work/program"
-
-size=601
-head -c $size /dev/zero > "$work/padding"
-tr '\0' '\377' < "$work/padding" > "$work/ties"
-seq 1000 | tr '\n' g | head -c $size > "$work/mixed"
+. test/support/addresses_setup.sh
 
 trace() {
   input=$1

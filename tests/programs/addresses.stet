@@ -14,6 +14,21 @@ fn record_of<words>(byte: secret u64, position: Size) -> secret [u64; words] {
   record
 }
 
+// Each byte decides whether its slot is padding, its key, and a value that's large enough for a few
+// to overflow a sum.
+fn table_from_bytes<words>(input: [u8]) -> Table<words> {
+  var table = Table<words>(block_bytes: 1024)
+  for position, public_byte in input {
+    byte: secret u64 = u64(public_byte)
+    var record: secret [u64; words] = [byte; words]
+    record[1] = (byte <<% 56) +% u64(position)
+    table.push(record)
+    table.set(position, record, is_record: byte & 3 != 0)
+  }
+
+  table
+}
+
 // Makes calls that are all refused. The first byte chooses which slot is at fault, and whether its
 // destination is repeated (0), too large (from 7 to 127) or negative. Returns the count of records.
 fn make_refused_calls<words>(input: [u8]) -> secret Int {
@@ -51,7 +66,7 @@ fn make_refused_calls<words>(input: [u8]) -> secret Int {
 // decides. So the second only fits for some inputs. Returns a checksum of the answers.
 fn make_placing_calls<words>(input: [u8]) -> secret Int {
   late = record_of<words>(u64(input[0]), input.size)
-  var table = keyed_table<words>(input)
+  var table = table_from_bytes<words>(input)
   table.pad_to(input.size + 1)
 
   var checksum: secret Int = 0
@@ -98,23 +113,10 @@ fn make_calls<words>(input: [u8]) -> u64 {
   reveal checksum
 }
 
-// A byte decides its slot's key, and a value that's large enough for a few to overflow a sum.
-fn keyed_table<words>(input: [u8]) -> Table<words> {
-  var table = Table<words>(block_bytes: 1024)
-  for position, public_byte in input {
-    byte: secret u64 = u64(public_byte)
-    var record: secret [u64; words] = [byte; words]
-    record[1] = (byte <<% 56) +% u64(position)
-    table.push(record)
-    table.set(position, record, is_record: byte & 3 != 0)
-  }
-
-  table
-}
-
 // Combines in every way, with keys of one word and two, and returns a checksum.
 fn make_keyed_calls(input: [u8]) -> u64 {
-  var wide = keyed_table<9>(input.first_items(100)), narrow = keyed_table<2>(input.last_items(130))
+  var wide = table_from_bytes<9>(input.first_items(100))
+  var narrow = table_from_bytes<2>(input.last_items(130))
   fills = Way.all.map(way => Fill { word: 1 + Int(way), from: 1, way })
   marks = wide.match_by([0], edit narrow, [0], fills)
   wide.total_by([0, 8], [Total { word: 1, way: :sum }])
