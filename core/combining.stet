@@ -23,6 +23,17 @@ pub data Total { word: Int, way: Way }
 // A word to fill with the combination of the word `from` over the second table's matching records.
 pub data Fill { word: Int, from: Int, way: Way }
 
+// Lets the rounds read a caller's list of either kind, with no copy to allocate.
+trait Filling { as_fill(self) -> Fill }
+
+Fill is Filling {
+  inline fn as_fill(self) -> Fill { self }
+}
+
+Total is Filling {
+  inline fn as_fill(self) -> Fill { Fill { word: @word, from: @word, way: @way } }
+}
+
 pub fn is_key(key: [Int], words: Int) -> Bool {
   key.size > 0 and key.all(word => 0 <= word < words)
 }
@@ -49,10 +60,16 @@ pub fn total<words>(
   proved require every word in key { 0 <= word < words }
   proved require every chosen in totals { 0 <= chosen.word < words }
 
-  fills = totals.map(chosen => Fill { word: chosen.word, from: chosen.word, way: chosen.way })
   var nobody = Unobserved {}
-  marks =
-    fill_by_key<words, 0>(edit storage, size, key, second: none, fills, edit observer, edit nobody)
+  marks = fill_by_key<words, 0, Total>(
+    edit storage,
+    size,
+    key,
+    second: none,
+    totals,
+    edit observer,
+    edit nobody,
+  )
   keep_marked(edit storage, marks, edit observer)
 }
 
@@ -77,7 +94,7 @@ pub fn match_records<words, second_words>(
   claim is_only_filled(storage, old storage, result, fills)
 
   source = SecondTable { storage: second, key: second_key }
-  fill_by_key<words, second_words>(
+  fill_by_key<words, second_words, Fill>(
     edit storage,
     size,
     key,
@@ -93,16 +110,16 @@ spec fn are_on_records<words>(marks: [Bool], storage: Storage<words>) -> Bool {
 }
 
 // Whether nothing has changed but the words to fill, in the marked slots.
-spec fn is_only_filled<words>(
+spec fn is_only_filled<words, F: Filling>(
   storage: Storage<words>,
   before: Storage<words>,
   marks: [Bool],
-  fills: [Fill],
+  fills: [F],
 ) -> Bool {
   every slot in 0..storage.slot_count() {
     every row in 0..=words {
       storage.word(slot, row) == before.word(slot, row)
-        or (marks.get(slot) == true and any fill in fills { row == fill.word + 1 })
+        or (marks.get(slot) == true and any chosen in fills { row == chosen.as_fill().word + 1 })
     }
   }
 }
@@ -126,17 +143,18 @@ spec fn can_load<words, second_words>(
 
 // Does the rounds of a match, or with no second table, those of a total. They only differ in which
 // records are the sources, and which are marked and filled. Returns the marks.
-fn fill_by_key<words, second_words>(
+fn fill_by_key<words, second_words, F: Filling>(
   edit storage: Storage<words>,
   size: Size,
   key: [Int],
   second: SecondTable<second_words>?,
-  fills: [Fill],
+  fills: [F],
   edit observer: any Observer,
   edit second_observer: any Observer,
 ) -> secret List<Bool> {
   proved require size <= storage.slot_count() and can_load(storage, key, second)
-  proved require every fill in fills {
+  proved require every chosen in fills {
+    fill = chosen.as_fill()
     0 <= fill.word < words and 0 <= fill.from < if second is none { words } else { second_words }
   }
 
@@ -153,8 +171,8 @@ fn fill_by_key<words, second_words>(
     invariant is_only_filled(storage, old storage, marks, fills)
 
     batch = batch_of(fills, round)
-    for index, fill in batch {
-      (from, to) = (row_of(fill.from), value_row(index))
+    for index, chosen in batch {
+      (from, to) = (row_of(chosen.as_fill().from), value_row(index))
       if second is some(other) {
         copy_row(:second, other.storage, from, edit sheet, to, edit observer, edit second_observer)
       } else {
@@ -163,8 +181,14 @@ fn fill_by_key<words, second_words>(
     }
 
     sort_by_row(edit sheet, key_row, edit observer)
-    for index, fill in batch {
-      combine_values(edit sheet, value_row(index), fill.way, first_source, edit observer)
+    for index, chosen in batch {
+      combine_values(
+        edit sheet,
+        value_row(index),
+        chosen.as_fill().way,
+        first_source,
+        edit observer,
+      )
     }
 
     if second is none {
@@ -176,10 +200,17 @@ fn fill_by_key<words, second_words>(
     sort_by_tag(edit sheet, edit observer)
 
     if round == 0 { marks = read_marks(storage, sheet, size, edit observer) }
-    for index, fill in batch {
+    for index, chosen in batch {
       invariant is_only_filled(storage, old storage, marks, fills)
 
-      fill_row(edit storage, row_of(fill.word), sheet, value_row(index), marks, edit observer)
+      fill_row(
+        edit storage,
+        row_of(chosen.as_fill().word),
+        sheet,
+        value_row(index),
+        marks,
+        edit observer,
+      )
     }
   }
 
@@ -233,7 +264,7 @@ inline fn group_count_of<words>(second: SecondTable<words>?) -> GroupCount {
 // Even with no words to combine, it takes a round to find the marks.
 inline fn round_count(values: Size) -> Size { max(values.ceil_div(value_count), 1) }
 
-inline fn batch_of(fills: [Fill], round: Size) -> [Fill] {
+inline fn batch_of<F>(fills: [F], round: Size) -> [F] {
   fills[round * value_count..].first_items(value_count)
 }
 
