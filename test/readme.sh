@@ -1,24 +1,20 @@
 #!/bin/sh
-# Runs README.md's programs as they're shown, apart from the scope that an importer gives the package.
+# Runs README.md's programs as they're shown, and checks that each prints what the page says.
 set -e
 
 mkdir -p tmp
 work=$(mktemp -d tmp/readme_XXXXXX)
 trap 'rm -rf "$work"' EXIT
 
-# Runs the nth program.
-run() {
-  awk -v wanted="$1" '/^```/ { inside = /stet/ && ++seen == wanted; next } inside' README.md |
-    sed 's|acme/oblivious|oblivious|' > "$work/main.stet"
-  stet build "$work/main.stet" --dev -o "$work/main"
-  "$work/main" > "$work/printed"
+# Takes a language and a number, n, and prints the page's nth block in that language.
+block() {
+  awk -v language="$1" -v wanted="$2" \
+    '/^```/ { inside = $0 ~ language && ++seen == wanted; next } inside' README.md
 }
 
-run 1
-printf 'applicant 103\napplicant 102\npadding\npadding\n' | diff - "$work/printed"
-
-run 2
-echo 'all fit' | diff - "$work/printed"
-
-run 3
-sed -n 's/^It prints `\(.*\)`\.$/\1/p' README.md | diff - "$work/printed"
+for number in 1 2 3; do
+  block stet $number > "$work/main.stet"
+  stet build "$work/main.stet" --dev -o "$work/main"
+  "$work/main" > "$work/printed"
+  block text $number | diff - "$work/printed"
+done
