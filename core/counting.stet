@@ -48,6 +48,7 @@ pub simd fn count_records<words>(
   spec first = start.ceil_div(lanes)
   var counts: secret Row = [0; lanes]
   for group in start.ceil_div(lanes)..storage.group_count {
+    // No lane's count can wrap, since each group adds at most one.
     invariant every lane in 0..lanes { counts[lane] <= group - first }
     invariant sum_of(counts) == records_in(storage, first * lanes, group * lanes)
 
@@ -58,6 +59,8 @@ pub simd fn count_records<words>(
 
   var count: secret u64 = 0
   for lane in 0..lanes { count +%= counts[lane] }
+
+  // That leaves the slots before the first whole group.
   proof records_in_two_parts(storage, start, first * lanes, storage.slot_count())
   for slot in start..start.round_up(lanes) {
     invariant count

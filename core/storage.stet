@@ -272,6 +272,7 @@ inline fn Storage.report<words, O: Observer>(
 fn Storage.access(self, kind: AccessKind, at: Location, row: Int) -> Access {
   proved require @has(at)
 
+  // The group exists, so its number can't overflow.
   proof group_is_in_storage(@layout(), at.block, at.offset + 1)
   access_to<words>(kind, @array, (at.block << @block_bits) + at.offset, row)
 }

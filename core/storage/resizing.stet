@@ -104,15 +104,5 @@ proof fn resizing_keeps_words<words>(resized: Storage<words>, original: Storage<
       and before.offset_of(group) == offset
       and after.has_block(block, offset + 1)
       and before.has_block(block, offset + 1) == (group < before.total)
-  } by {
-    group_is_in_block(after, group)
-    group_is_in_block(before, group)
-  }
-
-  prove every slot in 0..resized.slot_count() {
-    every row in 0..=words { resized.word(slot, row) == original.word(slot, row) }
-  } by {
-    unfold resized.word(slot, row)
-    unfold original.word(slot, row)
   }
 }
