@@ -1,3 +1,6 @@
 #!/bin/sh
 # Checks sorting, compacting and spreading large tables.
-exec test/support/run_optimized.sh tests/programs/large.stet
+set -e
+
+. test/support/run_optimized.sh
+run_optimized tests/programs/large.stet

@@ -1,3 +1,6 @@
 #!/bin/sh
 # Checks large totals and matches.
-exec test/support/run_optimized.sh tests/programs/large_keyed.stet
+set -e
+
+. test/support/run_optimized.sh
+run_optimized tests/programs/large_keyed.stet

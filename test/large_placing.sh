@@ -1,3 +1,6 @@
 #!/bin/sh
 # Checks placing in large tables.
-exec test/support/run_optimized.sh tests/programs/large_placing.stet
+set -e
+
+. test/support/run_optimized.sh
+run_optimized tests/programs/large_placing.stet
